@@ -1,0 +1,142 @@
+// Where wheels fit, and which of them mesh. Lengths are in millimeters, from the frame's top left.
+import json { Json }
+import ./rate { Teeth }
+
+pub const width = 1_000
+pub const height = 800
+pub const shaft_radius = 5
+
+pub type X = Int where 0 <= it <= width
+pub type Y = Int where 0 <= it <= height
+pub type Layer = Int where 1 <= it <= 3
+
+pub data Point is Json { x: X, y: Y }
+
+// The size of a wheel's teeth. Each tooth adds `step` to its radius, and stands `height` above
+// that.
+pub table Pitch | step: u8 | height: u8 {
+  fine          | 2        | 4
+  coarse        | 3        | 6
+}
+
+pub Pitch is Json
+
+pub data Gear { teeth: Teeth, pitch: Pitch }
+
+pub fn Gear.radius(self) -> Int { @teeth * @pitch.step }
+pub fn Gear.outer_radius(self) -> Int { @radius() + @pitch.height }
+
+// A wheel in the frame. Wheels at the same point share a shaft, which runs through every layer.
+pub data Mount { gear: Gear, at: Point, layer: Layer }
+
+pub fn Point.squared_distance(self, other: Point) -> Int {
+  (@x - other.x) * (@x - other.x) + (@y - other.y) * (@y - other.y)
+}
+
+// Whether the points are less than 1 mm from being `distance` apart.
+pub fn Point.is_spaced(self, other: Point, distance: Int) -> Bool {
+  (distance - 1) * (distance - 1) < @squared_distance(other) < (distance + 1) * (distance + 1)
+}
+
+fn Point.is_at_least(self, other: Point, distance: Int) -> Bool {
+  @squared_distance(other) >= distance * distance
+}
+
+pub fn Mount.meshes(self, other: Mount) -> Bool {
+  // The same rule in a millwright's terms: the spacing is the module times the mean tooth count.
+  spec module = if @gear.pitch is :fine { 4 } else { 6 }
+  spec spacing = module * (@gear.teeth + other.gear.teeth) / 2
+  spec dx = @at.x - other.at.x
+  spec dy = @at.y - other.at.y
+  claim result
+    == (@layer == other.layer
+      and @gear.pitch == other.gear.pitch
+      and (spacing - 1) * (spacing - 1) < dx * dx + dy * dy < (spacing + 1) * (spacing + 1))
+
+  @layer == other.layer
+    and @gear.pitch == other.gear.pitch
+    and @at.is_spaced(other.at, @gear.radius() + other.gear.radius())
+}
+
+// A wheel that meshes never does so with its own shaft, and one tooth more or fewer won't do.
+pub proof fn only_one_size_meshes(a: Mount, b: Mount, teeth: Teeth) {
+  require a.meshes(b)
+  claim a.at != b.at and b.meshes(a)
+  claim if a.meshes(Mount { ..b, gear: Gear { teeth, pitch: b.gear.pitch } }) {
+    teeth == b.gear.teeth
+  }
+}
+
+fn Mount.is_inside(self) -> Bool {
+  reach = @gear.outer_radius()
+  reach <= @at.x <= width - reach and reach <= @at.y <= height - reach
+}
+
+fn Mount.clears_shaft(self, shaft: Point) -> Bool {
+  @at == shaft or @at.is_at_least(shaft, @gear.outer_radius() + shaft_radius)
+}
+
+fn Mount.fits_beside(self, other: Mount) -> Bool {
+  @layer != other.layer
+    or @meshes(other)
+    or @at.is_at_least(other.at, @gear.outer_radius() + other.gear.outer_radius())
+}
+
+pub type Fault = sticks_out(Mount) | covers_shaft(Mount, Point) | clashes(Mount, Mount)
+
+// Returns the first reason that these wheels can't be mounted among the frame's fixed shafts.
+pub fn find_fault(fixed: [Point], mounts: [Mount]) -> Fault? {
+  claim (result is none) == every i in 0..mounts.size {
+    mounts[i].is_inside()
+      and every shaft in fixed { mounts[i].clears_shaft(shaft) }
+      and every other in mounts { mounts[i].clears_shaft(other.at) }
+      and every other in mounts[..i] { other.fits_beside(mounts[i]) }
+  }
+
+  for i, mount in mounts {
+    if not mount.is_inside() { return :sticks_out(mount) }
+    if mounts[..i].first_where(other => not other.fits_beside(mount)) is some(other) {
+      return :clashes(other, mount)
+    }
+
+    if fixed.first_where(shaft => not mount.clears_shaft(shaft)) is some(shaft) {
+      return :covers_shaft(mount, shaft)
+    }
+
+    if mounts.first_where(other => not mount.clears_shaft(other.at)) is some(other) {
+      return :covers_shaft(mount, other.at)
+    }
+  }
+
+  none
+}
+
+fn Point.describe(self) -> Text { "({@x}, {@y})" }
+
+pub fn Mount.describe(self) -> Text {
+  "{@gear.pitch.name} {@gear.teeth} at {@at.describe()} in layer {@layer}"
+}
+
+// Says what's wrong, with the distances that a restorer needs to mend it.
+pub fn Fault.describe(self) -> Text {
+  match self {
+    :sticks_out(mount) => {
+      "The {mount.describe()} reaches {mount.gear.outer_radius()} mm, and sticks out of the frame."
+    }
+    :covers_shaft(mount, shaft) => {
+      room = mount.gear.outer_radius() + shaft_radius
+      "The {mount.describe()} hits the shaft at {shaft.describe()}. It needs {room} mm."
+    }
+    :clashes(a, b) => {
+      apart = F64(a.at.squared_distance(b.at)).sqrt().to_fixed(1)
+      clear = a.gear.outer_radius() + b.gear.outer_radius()
+      mesh = if a.gear.pitch == b.gear.pitch {
+        "mesh at {a.gear.radius() + b.gear.radius()} mm"
+      } else {
+        "can't mesh"
+      }
+
+      "The {a.describe()} hits the {b.describe()}. They're {apart} mm apart, {mesh}, and clear each other at {clear} mm."
+    }
+  }
+}

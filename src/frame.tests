@@ -1,0 +1,48 @@
+fn fine(teeth: Teeth, x: X, y: Y, layer: Layer = 1) -> Mount {
+  Mount { gear: Gear { teeth, pitch: :fine }, at: Point { x, y }, layer }
+}
+
+fn coarse(teeth: Teeth, x: X, y: Y) -> Mount {
+  Mount { gear: Gear { teeth, pitch: :coarse }, at: Point { x, y }, layer: 1 }
+}
+
+test "wheels mesh when their spacing is within a millimeter of their radii" {
+  wheel = fine(20, 300, 300)
+  expect wheel.meshes(fine(30, 400, 300)) and wheel.meshes(fine(30, 360, 380))
+  expect wheel.meshes(fine(30, 371, 371))  // 100.4 mm
+  expect not wheel.meshes(fine(30, 401, 300)) and not wheel.meshes(fine(30, 399, 300))
+  expect coarse(20, 300, 300).meshes(coarse(30, 450, 300))
+}
+
+test "wheels of different pitches or layers don't mesh" {
+  expect not fine(20, 300, 300).meshes(coarse(20, 400, 300))
+  expect not fine(20, 300, 300).meshes(fine(30, 400, 300, 2))
+}
+
+test "wheels in a layer have to mesh or stay clear" {
+  wheel = fine(20, 300, 300)
+  expect find_fault([], [wheel, fine(30, each(400, 408), 300)]) is none
+  expect find_fault([], [wheel, fine(30, each(300, 399, 401, 407), 300)]) is some(:clashes(_, _))
+  expect find_fault([], [wheel, coarse(20, 400, 300)]) is some(:clashes(_, _))
+  expect find_fault([], [wheel, wheel]) is some(:clashes(_, _))
+  expect find_fault([], [wheel, fine(30, 300, 300, 2)]) is none
+}
+
+test "a wheel has to clear the shafts of every layer, and the fixed ones" {
+  wheel = fine(50, 300, 300)
+  expect find_fault([], [wheel, fine(8, 409, 300, 2)]) is none
+  expect find_fault([], [wheel, fine(8, 408, 300, 2)]) is some(:covers_shaft(_, _))
+  expect find_fault([Point { x: 300, y: 300 }, Point { x: 300, y: 409 }], [wheel]) is none
+  expect find_fault([Point { x: 300, y: 408 }], [wheel]) is some(:covers_shaft(_, _))
+}
+
+test "a wheel's teeth have to stay inside the frame" {
+  expect find_fault([], [fine(50, 104, 104), fine(50, 896, 696)]) is none
+  (x, y) = each((103, 400), (897, 400), (500, 103), (500, 697))
+  expect find_fault([], [fine(50, x, y)]) is some(:sticks_out(_))
+}
+
+test "a clash says how to mend it" {
+  expect find_fault([], [fine(20, 300, 300), fine(30, 403, 300)])?.describe()
+    == "The fine 20 at (300, 300) in layer 1 hits the fine 30 at (403, 300) in layer 1. They're 103.0 mm apart, mesh at 100 mm, and clear each other at 108 mm."
+}
