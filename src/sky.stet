@@ -1,0 +1,110 @@
+// The invented sky, and what a dial earns by following it.
+import big { Integer }
+import json { Json }
+import random { Rng }
+import ./rate { Rate }
+
+// A dial is close while it's at most `slack` minutes ahead of the sky or behind it.
+pub table Dial | slack: u8 | base_wage: u8 {
+  hours        | 10        | 2
+  moon         | 30        | 3
+  seasons      | 60        | 5
+}
+
+pub type Direction = clockwise | anticlockwise
+pub Dial is Json
+pub Direction is Json
+
+fn Direction.sign(self) -> Int {
+  if self is :clockwise { 1 } else { -1 }
+}
+
+// One turn of something in the sky, in thousandths of a day.
+pub type Period = Int where 1_000 <= it <= 400_000
+pub data Cycle { millidays: Period, direction: Direction }
+
+pub fn Cycle.rate(self) -> Rate { Rate(1_000 * @direction.sign(), @millidays) }
+
+pub data Sky { moon: Cycle, seasons: Cycle }
+
+pub fn Sky.cycle(self, dial: Dial) -> Cycle {
+  match dial {
+    :hours => Cycle { millidays: 1_000, direction: :clockwise }
+    :moon => @moon
+    :seasons => @seasons
+  }
+}
+
+pub fn invent(edit rng: Rng) -> Sky {
+  moon = Cycle { millidays: rng.between(17_000, 37_000), direction: any_direction(edit rng) }
+  seasons = Cycle { millidays: rng.between(150_000, 400_000), direction: any_direction(edit rng) }
+  Sky { moon, seasons }
+}
+
+fn any_direction(edit rng: Rng) -> Direction {
+  if rng.below(2) == 0 { :clockwise } else { :anticlockwise }
+}
+
+const minutes_a_day = 1_440
+
+// How many minutes a dial gains on the sky each day, as a fraction. A slow dial's is negative.
+data Gain { minutes: Integer, days: Integer }
+
+fn gain(cycle: Cycle, rate: Rate) -> Gain {
+  days = rate.days.mul_int(1_000)
+  shown = rate.turns.mul_int(cycle.millidays * cycle.direction.sign())
+  Gain { minutes: shown.sub(days).mul_int(minutes_a_day), days }
+}
+
+// How far a dial is ahead after `days`, rounded for display. Wages never depend on this.
+pub fn minutes_ahead(cycle: Cycle, rate: Rate, days: Size) -> F64 {
+  daily = gain(cycle, rate)
+  daily.minutes.mul_int(days).divide_to_float(daily.days) else panic("no train is that fast")
+}
+
+// Whether a dial that was set right `days` ago shows a time within its slack of the true one. A
+// dial that has made t turns shows t periods. Whole turns count, so lapping the sky doesn't help.
+pub spec fn keeps_time(dial: Dial, cycle: Cycle, rate: Rate, days: Int) -> Bool {
+  turns = if cycle.direction is :clockwise { rate.turns.value() } else { -rate.turns.value() }
+
+  // These are in minutes, multiplied by `scale` to keep them whole.
+  scale = 1_000 * rate.days.value()
+  shown = days * turns * cycle.millidays * 1_440
+  truth = days * 1_440 * scale
+  truth - dial.slack * scale <= shown <= truth + dial.slack * scale
+}
+
+pub fn is_close(dial: Dial, cycle: Cycle, rate: Rate, days: Size) -> Bool {
+  claim result == keeps_time(dial, cycle, rate, days)
+
+  daily = gain(cycle, rate)
+  daily.minutes.mul_int(days).abs().compare(daily.days.mul_int(dial.slack)) <= 0
+}
+
+// A long run pays more, so a true train beats a rough one that's set again every few days.
+table multiplier(days: Size) -> u8 {
+  0       => 0
+  1..=6   => 1
+  7..=29  => 2
+  30..=99 => 3
+  else    => 4
+}
+
+// What a dial earns for the last of the `days` whole days that it has run since it was set.
+pub fn wage(dial: Dial, cycle: Cycle, rate: Rate, days: Size) -> Size {
+  claim (result > 0) == (days > 0 and keeps_time(dial, cycle, rate, days))
+  claim result == 0 or dial.base_wage <= result <= 4 * dial.base_wage
+
+  // A dial that stands still or runs backward is never paid, however often it's right by chance.
+  claim if result > 0 {
+    if cycle.direction is :clockwise { rate.turns.value() > 0 } else { rate.turns.value() < 0 }
+  }
+
+  if is_close(dial, cycle, rate, days) { dial.base_wage * multiplier(days) } else { 0 }
+}
+
+// A dial can't stray and come back, so looking at it each dawn is enough.
+pub proof fn was_close_all_along(dial: Dial, cycle: Cycle, rate: Rate, days: Size, earlier: Size) {
+  require keeps_time(dial, cycle, rate, days), earlier <= days
+  claim keeps_time(dial, cycle, rate, earlier)
+}
