@@ -1,0 +1,103 @@
+// A tower's clockwork: its fixed shafts, and how the mounted wheels turn them.
+import random { Rng }
+import ./frame { Fault, Mount, Point }
+import ./rate { Rate, roll_together, same }
+import ./sky { Dial }
+import ./train { Mesh }
+
+pub type DriveTurns = Int where 4 <= it <= 9
+
+// What a tower comes with. Its drive turns clockwise, `drive_turns` times a day.
+pub data Arbors { drive_turns: DriveTurns, drive: Point, hours: Point, moon: Point, seasons: Point }
+
+pub fn Arbors.of_dial(self, dial: Dial) -> Point {
+  match dial {
+    :hours => @hours
+    :moon => @moon
+    :seasons => @seasons
+  }
+}
+
+pub fn Arbors.points(self) -> List<Point> { [@drive, @hours, @moon, @seasons] }
+
+// The shafts stand roughly in a ring, in the order that a train would visit them.
+pub fn invent(edit rng: Rng) -> Arbors {
+  Arbors {
+    drive_turns: rng.between(4, 9),
+    drive: near(edit rng, 360, 530),
+    hours: near(edit rng, 360, 270),
+    moon: near(edit rng, 640, 270),
+    seasons: near(edit rng, 640, 530),
+  }
+}
+
+fn near(edit rng: Rng, x: Int, y: Int) -> Point {
+  Point { x: rng.between(x - 25, x + 25), y: rng.between(y - 25, y + 25) }
+}
+
+pub fn Arbors.find_fault(self, mounts: [Mount]) -> Fault? { frame.find_fault(@points(), mounts) }
+
+pub data Shafts { points: List<Point>, rates: List<Rate> } where points.size == rates.size
+
+// A jam names two neighboring shafts on a loop whose ratios conflict.
+pub type Works = running(Shafts) | jammed(Point, Point)
+
+pub fn run(arbors: Arbors, mounts: [Mount]) -> Works {
+  // Unless the clock is jammed, its drive keeps its rate, and all wheels in mesh roll together.
+  claim if result is :running(_) {
+    same(result.rate_at(arbors.drive), Rate(arbors.drive_turns, 1)) and every a in mounts {
+      every b in mounts {
+        if a.meshes(b) {
+          roll_together(result.rate_at(a.at), a.gear.teeth, result.rate_at(b.at), b.gear.teeth)
+        }
+      }
+    }
+  }
+
+  // A shaft's number is the first place that its point has in this list.
+  points = arbors.points() + mounts.map(mount => mount.at)
+  match train.solve(points.size, find_meshes(points, mounts), Rate(arbors.drive_turns, 1)) {
+    :running(rates) => :running(Shafts { points, rates })
+    :jammed(mesh) => :jammed(points[mesh.a], points[mesh.b])
+  }
+}
+
+// Nothing turns in a jammed clock, or where there's no shaft.
+pub fn Works.rate_at(self, point: Point) -> Rate {
+  if self is :running(shafts) and shafts.points.find(point) is some(shaft) {
+    shafts.rates[shaft]
+  } else {
+    Rate(0, 1)
+  }
+}
+
+fn mesh_of(shafts: [Point], a: Mount, b: Mount) -> Mesh {
+  require shafts.has(a.at), shafts.has(b.at)
+
+  Mesh {
+    a: shafts.find(a.at) else panic("every wheel's shaft is listed"),
+    a_teeth: a.gear.teeth,
+    b: shafts.find(b.at) else panic("every wheel's shaft is listed"),
+    b_teeth: b.gear.teeth,
+  }
+}
+
+// Lists each mesh twice, once from each of its wheels.
+fn find_meshes(shafts: [Point], mounts: [Mount]) -> List<Mesh> {
+  require mounts.all(mount => shafts.has(mount.at))
+
+  // No mesh is missed, and none is made up.
+  claim every a in mounts {
+    every b in mounts {
+      if a.meshes(b) { result.has(mesh_of(shafts, a, b)) }
+    }
+  }
+
+  claim every mesh in result {
+    any a in mounts {
+      any b in mounts { a.meshes(b) and mesh == mesh_of(shafts, a, b) }
+    }
+  }
+
+  mounts.flat_map(a => mounts.filter(b => a.meshes(b)).map(b => mesh_of(shafts, a, b)))
+}
