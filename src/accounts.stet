@@ -2,8 +2,10 @@
 import server/account
 import server/http { Anyone, NoLimit, Request, Response, SignedIn }
 import server/members
+import server/saved_state { Tx }
 import server/verbs { Verbs }
-import ./state { database }
+import ./state { database, State }
+import ./towns
 
 pub fn add_routes(edit router: http.Router<Text>) {
   router.write("POST /logout", log_out)
@@ -14,6 +16,12 @@ pub fn add_routes(edit router: http.Router<Text>) {
     group.write("POST /login", log_in)
     group.write("DELETE /me", leave)
   })
+
+  members.on_removed(edit router, database, remove_member)
+}
+
+fn remove_member(edit state: State, edit tx: Tx, _id: Str) {
+  if state.towers.has(tx.user_id) { towns.abandon(edit state, tx.user_id) }
 }
 
 // server/members limits these two itself.

@@ -2,36 +2,29 @@
 import server/access_test { Customer }
 import server/request_search
 import server/scenarios { TestClient, anonymous, as_user, day, kill, start, wait }
-
-fn with_server(scenario: fn()) { scenarios.run(main, scenario) }
-
-fn sign_up(name: Str) -> TestClient {
-  as_user(name).with_login(anonymous().post("/join", "name={name}&password={name}+password", :form))
-}
-
-fn log_in(name: Str) -> TestClient {
-  as_user(name)
-    .with_login(anonymous().post("/login", "name={name}&password={name}+password", :form))
-}
+import ./helpers { found, log_in, sign_up, with_server }
 
 test "a town is founded once for each idempotency key, even after a crash" with scenarios {
   with_server(() => {
     ann = sign_up("ann").with_header("idempotency-key", "k")
-    id = ann.post("/towns", `{"name":"Orlo"}`).text_at("id")
+    id = ann.post("/towns", `{"town":"Orlo","tower":"Old Tom"}`).text_at("town")
     kill()
     start([])
-    expect ann.post("/towns", `{"name":"Orlo"}`).text_at("id") == id
+    expect ann.post("/towns", `{"town":"Orlo","tower":"Old Tom"}`).text_at("town") == id
   })
 }
 
 fn set_up_customer(name: Str) -> Customer {
   (owner, spare) = (sign_up(name), log_in(name))
+  _ = found(owner, name)
   Customer { people: [owner], leavers: [(spare, spare.new_request("POST", "/logout", ""))] }
 }
 
 test "each route keeps restorers apart" with scenarios {
   set_time_limit(5m)
-  access_test.run(with_server, set_up_customer)
+
+  // Any restorer may look at a town's standings, and join it.
+  access_test.run(with_server, set_up_customer, [:shared("GET /towns"), :shared("/towns/:id/*")])
 }
 
 // This sends thousands of generated requests, and fails if one breaks a rule in state.stet, causes

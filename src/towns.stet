@@ -1,18 +1,94 @@
-// The routes for towns.
+// Founding a town, taking a tower in one, and giving it up.
+import error
 import json { Json }
+import random
 import server/http { Created, Reply, Request, Response, SignedIn }
 import server/verbs { Verbs }
-import ./state { database, Name, Town }
+import ./sky
+import ./state { database, max_towers, Name, State, Tower, Town }
+import ./views { TowerView, TownSummary, TownView }
+import ./works
 
-pub fn add_routes(edit router: http.Router<Text>) { router.write("POST /towns", found) }
+pub fn add_routes(edit router: http.Router<Text>) {
+  router.read("GET /towns", list)
+  router.write("POST /towns", found)
+  router.read("GET /towns/:id", show)
+  router.write("POST /towns/:id/towers", join)
+  router.read("GET /tower", show_tower)
+  router.write("DELETE /tower", leave)
+}
 
-data NewTown is Json { name: Name }
-data TownView is Json { id: Text, name: Text }
+type PageSize = Int where 1 <= it <= 200
+data Wanted is http.Query { from: Text = "", limit: PageSize = 50 }
+data TownPage is Json { towns: List<TownSummary>, next: Text? }
+
+fn list(_: SignedIn<Text>, request: Request, wanted: Wanted) -> TownPage {
+  database.read(request, state => {
+    page = state.towns.all().page(wanted.from, wanted.limit, (id, town) => views.summary(id, town))
+    TownPage { towns: page.items, next: page.next }
+  })
+}
+
+fn show(_: SignedIn<Text>, request: Request, id: Str) -> TownView {
+  database.read(request, state => views.town(state, id))
+}
+
+fn show_tower(caller: SignedIn<Text>, request: Request) -> TowerView {
+  database.read(request, state => views.tower(state, caller.id))
+}
+
+data NewTown is Json { town: Name, tower: Name }
 
 fn found(caller: SignedIn<Text>, request: Request, new: NewTown) -> Response {
   database.write(request, caller, (state, tx) => {
     id = tx.new_id()
-    state.towns.insert(id, Town { name: new.name })
-    Created(TownView { id, name: new.name }).respond()
+    var rng = fresh_rng()
+    state.towns.insert(id, Town { name: new.town, sky: sky.invent(edit rng) })
+    settle(edit state, tx.user_id, id, new.tower)
+    Created(views.tower(state, tx.user_id)).respond()
   })
+}
+
+data NewTower is Json { tower: Name }
+
+fn join(caller: SignedIn<Text>, request: Request, id: Str, new: NewTower) -> Response {
+  database.write(request, caller, (state, tx) => {
+    settle(edit state, tx.user_id, id, new.tower)
+    Created(views.tower(state, tx.user_id)).respond()
+  })
+}
+
+pub fn fresh_rng() -> random.Rng { random.new(Random.below(Int.max_value())) }
+
+// Gives the restorer a tower in this town, and the last place in its queue.
+fn settle(edit state: State, restorer: Str, town_id: Str, name: Name) {
+  var town = error.found(state.towns.get(town_id))
+  if state.towers.has(restorer) { fail error.conflict("You have a tower.", code: "has_tower") }
+  if town.queue.size >= max_towers {
+    fail error.conflict("Every tower in this town is taken.", code: "town_full")
+  }
+
+  var rng = fresh_rng()
+  state.towers.insert(restorer, Tower { town: town_id, name, arbors: works.invent(edit rng) })
+  town.queue.push(restorer)
+  state.towns.put(town_id, town)
+}
+
+fn leave(caller: SignedIn<Text>, request: Request) -> Response {
+  database.write(request, caller, (state, tx) => {
+    abandon(edit state, tx.user_id)
+    http.empty(204)
+  })
+}
+
+// Removes all that a restorer has. A town goes with its last tower.
+pub fn abandon(edit state: State, restorer: Str) {
+  home = state.home(restorer)
+  state.towers.remove(restorer)
+  queue = home.town.queue.filter(id => id != restorer)
+  if queue.is_empty() {
+    state.towns.remove(home.tower.town)
+  } else {
+    state.towns.put(home.tower.town, Town { ..home.town, queue })
+  }
 }

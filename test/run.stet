@@ -8,8 +8,8 @@ import web
 
 data Login is Json { name: Text, password: Text }
 data Joined is Json { token: Text }
-data NewTown is Json { name: Text }
-data Town is Json { id: Text, name: Text }
+data NewTown is Json { town: Text, tower: Text }
+data Tower is Json { town: Text, name: Text }
 
 // Starts the server, and waits until it says that it's ready.
 fn start() -> exec.Child {
@@ -26,8 +26,12 @@ fn main() {
   login = Login { name: "ann", password: "a long password" }
   token = api.post_json<Joined>("/join", json.encode(login)).token
   api.auth = web.bearer_from_secret(copy token, url)
-  town = api.post_json<Town>("/towns", json.encode(NewTown { name: "Orlo" }))
-  if town.name != "Orlo" { panic("the town has the wrong name") }
+  tower = api.post_json<Tower>("/towns", json.encode(NewTown { town: "Orlo", tower: "Old Tom" }))
+
+  // The tower is really on the disk.
+  _ = exec.stop(server, :kill, 0s)
+  server = start()
+  if api.get_json<Tower>("/tower") != tower { panic("the tower is lost") }
 
   // On Windows, :term is a kill.
   stopped = exec.stop(server, :term, 10s)

@@ -1,0 +1,47 @@
+import tasks
+import server/scenarios { becomes_true }
+import ./helpers { sign_up, with_server }
+
+test "restorers share a town, each with one tower" with scenarios {
+  with_server(() => {
+    (ann, bo) = (sign_up("ann"), sign_up("bo"))
+    expect ann.get("/tower").text_at("error") == "no_tower"
+    town = helpers.found(ann, "Orlo")
+    expect bo.get("/towns").int_at("towns.0.free_towers") == 5
+    expect helpers.join(bo, town, "Zyt").int_at("dials.size") == 3
+    expect bo.get(town).text_at("standings.1.tower") == "Zyt"
+
+    expect helpers.join(bo, town, "Again").text_at("error") == "has_tower"
+    expect bo.post("/towns", `{"town":"a","tower":"b"}`).text_at("error") == "has_tower"
+    expect bo.get("/towns").int_at("towns.size") == 1
+    expect helpers.join(sign_up("cy"), "/towns/nowhere", "Lost").status() == 404
+    expect helpers.join(sign_up("di"), town, each(" ", "a\nb", "a".repeat(41))).status() == 400
+  })
+}
+
+test "when two restorers want the last tower, only one gets it" with scenarios {
+  with_server(() => {
+    town = helpers.found(sign_up("ann"), "Orlo")
+    for i in 0..4 {
+      expect helpers.join(sign_up("early{i}"), town, "Early").status() == 201
+    }
+
+    late = [sign_up("bo"), sign_up("cy")]
+    statuses = simulate(
+      only: [],
+      () => tasks.map_index(2, i => helpers.join(late[i], town, "Late").status()),
+    )
+    expect statuses.sorted() == [201, 409]
+  })
+}
+
+test "a tower goes with its restorer's account, and a town with its last tower" with scenarios {
+  with_server(() => {
+    (ann, bo) = (sign_up("ann"), sign_up("bo"))
+    town = helpers.found(ann, "Orlo")
+    _ = helpers.join(bo, town, "Zyt")
+    expect ann.delete("/me").status() == 204
+    expect becomes_true(10s, () => bo.get(town).int_at("standings.size") == 1)
+    expect bo.delete("/tower").status() == 204 and bo.get(town).status() == 404
+  })
+}

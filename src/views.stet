@@ -1,0 +1,59 @@
+// What the routes send. A town's view is for every restorer, and a tower's is only for its own.
+import error
+import json { Json }
+import ./frame { Point }
+import ./sky { Dial, Direction }
+import ./state { max_towers, State, Town }
+
+pub data TownSummary is Json { id: Text, name: Text, free_towers: Int }
+
+pub fn summary(id: Str, town: Town) -> TownSummary {
+  TownSummary { id, name: town.name, free_towers: max_towers - town.queue.size }
+}
+
+pub data CycleView is Json {
+  dial: Dial,
+  direction: Direction,
+  days_per_turn: F64,
+  slack_minutes: Int,
+  base_wage: Int,
+}
+
+pub data Standing is Json { tower: Text, draft_place: Int }
+pub data TownView is Json { id: Text, name: Text, sky: List<CycleView>, standings: List<Standing> }
+
+pub fn town(state: State, id: Str) -> TownView {
+  found = error.found(state.towns.get(id))
+  var standings = List<Standing>()
+  for place, restorer in found.queue {
+    standings.push(Standing { tower: state.home(restorer).tower.name, draft_place: place + 1 })
+  }
+
+  TownView { id, name: found.name, sky: Dial.all.map(dial => cycle_view(found, dial)), standings }
+}
+
+fn cycle_view(in_town: Town, dial: Dial) -> CycleView {
+  cycle = in_town.sky.cycle(dial)
+  CycleView {
+    dial,
+    direction: cycle.direction,
+    days_per_turn: F64(cycle.millidays) / 1_000.0,
+    slack_minutes: dial.slack,
+    base_wage: dial.base_wage,
+  }
+}
+
+pub data DriveView is Json { at: Point, turns_per_day: Int }
+pub data DialView is Json { dial: Dial, at: Point }
+pub data TowerView is Json { town: Text, name: Text, drive: DriveView, dials: List<DialView> }
+
+pub fn tower(state: State, restorer: Str) -> TowerView {
+  home = state.home(restorer)
+  arbors = home.tower.arbors
+  TowerView {
+    town: home.tower.town,
+    name: home.tower.name,
+    drive: DriveView { at: arbors.drive, turns_per_day: arbors.drive_turns },
+    dials: Dial.all.map(dial => DialView { dial, at: arbors.of_dial(dial) }),
+  }
+}
