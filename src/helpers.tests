@@ -1,9 +1,16 @@
 // Steps for the tests that run the real server on a simulated network, disk and clock.
 import json
-import server/scenarios { Reply, TestClient, anonymous, as_user }
+import server/scenarios { Reply, TestClient, anonymous, as_user, wait }
 import ./main
 
-pub fn with_server(scenario: fn()) { scenarios.run(main.main, scenario) }
+pub const short_day = 20s
+
+pub fn with_server(scenario: fn()) {
+  scenarios.run(main.main, settings: ["DAY_SECONDS={short_day.seconds()}"], scenario)
+}
+
+// The extra moment lets the last dawn finish.
+pub fn pass_days(days: Int) { wait(short_day * days + 100ms) }
 
 pub fn sign_up(name: Str) -> TestClient {
   as_user(name).with_login(anonymous().post("/join", "name={name}&password={name}+password", :form))

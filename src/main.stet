@@ -10,12 +10,14 @@ import server/http
 import server/members
 import server/saved_state
 import ./accounts
-import ./state { database }
+import ./dawn
+import ./state { database, max_day_seconds }
 import ./towns
 
 fn add_routes(edit router: http.Router<Text>) {
   accounts.add_routes(edit router)
   towns.add_routes(edit router)
+  dawn.add_job(edit router)
   router.health("/healthz", () => true)
 }
 
@@ -28,6 +30,7 @@ pub fn main() {
   system.private_file_modes()  // so that this machine's other users can't read what it saves
   host = settings.host("HOST") else "127.0.0.1"
   port = settings.port("PORT") else 8080
+  day_seconds = settings.int("DAY_SECONDS", 1, max_day_seconds) else 86_400
 
   http_config = http.Config {
     max_body: 65_536,
@@ -40,15 +43,17 @@ pub fn main() {
     // Up to four cores serve requests. They share what's provided above, and each has its own
     // copy of anything that's created inside this call.
     cores.each(config.core_count(port), _ => {
-      http.serve(
-        host,
-        port,
-        http_config,
-        sign_in,
-        http.coded_errors,
-        add_routes,
-        store: database.upkeep(),
-      )
+      with settings.Given = settings.give(towns.Pace { day_seconds }) {
+        http.serve(
+          host,
+          port,
+          http_config,
+          sign_in,
+          http.coded_errors,
+          add_routes,
+          store: database.upkeep(),
+        )
+      }
     })
   }
 }

@@ -2,6 +2,7 @@
 import error
 import server/saved_state { Tx }
 import server/store
+import ./frame { Gear }
 import ./sky { Sky }
 import ./works { Arbors }
 
@@ -11,19 +12,41 @@ pub type Name = Text
       and not it.chars.any(c => c.is_unsafe_to_print()), "must be 1 to 40 printable characters"
 
 pub const max_towers = 6
+pub const max_day_seconds = 604_800
+
+pub type DaySeconds = Int where 1 <= it <= max_day_seconds
 
 // Restorers in one town share a sky, and compete for its salvage.
 pub data Town {
   name: Name,
   sky: Sky,
+  day_seconds: DaySeconds,
+  next_dawn: Moment,
+  day: Size = 1,
+  wheels_made: Size = 0,
   queue: List<Text> = [],  // The ids of its restorers, in the order that they'll draft.
 }
+
+pub fn Town.new_wheel_number(edit self) -> Int {
+  @wheels_made += 1
+  @wheels_made
+}
+
+pub data TownIndexes { dawn: store.Due }
+
+pub TownIndexes is store.Indexes<Text, Town> {
+  fn add_keys(edit self, _id: Text, town: Town) { @dawn.add(town.next_dawn) }
+}
+
+// Each wheel is one row, so it has one owner at most. One that has none is in the yard.
+pub data Wheel { gear: Gear, owner: Text?, ready_on: Size }
 
 pub data Tower { town: Text, name: Name, arbors: Arbors }
 
 pub type State {
-  pub towns: store.Table<Text, Town> = store.Table(),
-  pub towers: store.Table<Text, Tower> = store.Table(),  // by the id of its restorer
+  pub towns: store.Table<Text, Town, store.InMemory, TownIndexes> = store.Table(),
+  pub towers: store.Table<Text, Tower> = store.Table(),         // by the id of its restorer
+  pub wheels: store.Table<(Text, Int), Wheel> = store.Table(),  // by town and number
 }
 
 pub State is store.Tables
@@ -39,6 +62,16 @@ pub fn State.home(self, restorer: Str) -> Home {
   Home { restorer, tower, town }
 }
 
+// A restorer's wheels with their numbers, or for none, those in the yard.
+pub fn State.wheels_of(self, town_id: Str, owner: Str?) -> List<(Int, Wheel)> {
+  var found = List<(Int, Wheel)>()
+  for row in @wheels.all().under(town_id) {
+    if row.value().owner == owner { found.push((row.key().1, row.value())) }
+  }
+
+  found
+}
+
 pub State is saved_state.Stored {
   keeps_members = true
 
@@ -46,13 +79,30 @@ pub State is saved_state.Stored {
   // saved.
   fn rules(before: State, after: State, edit tx: Tx) {
     // A new table won't compile until it's listed here.
-    State { towns, towers } = after
+    State { towns, towers, wheels } = after
 
     sky_is_fixed = towns.all_changes(before.towns, (_, was, now) => {
       was is none or now is none or was?.sky == now?.sky
     })
 
     tx.guard_rule("a town's sky never changes", sky_is_fixed)
+
+    days_in_order = towns.all_changes(before.towns, (_, was, now) => {
+      some(old_town) = was else return true
+      some(town) = now else return true
+      if town.day == old_town.day { return town.next_dawn == old_town.next_dawn }
+      town.day == old_town.day + 1
+        and old_town.next_dawn <= tx.now
+        and old_town.next_dawn < town.next_dawn
+    })
+
+    tx.guard_rule("a town's days pass one at a time, and never early", days_in_order)
+
+    wheel_is_fixed = wheels.all_changes(before.wheels, (_, was, now) => {
+      was is none or now is none or (was?.gear == now?.gear and was?.ready_on == now?.ready_on)
+    })
+
+    tx.guard_rule("a wheel keeps its teeth and its date", wheel_is_fixed)
 
     own_tower = towers.all_changes(before.towers, (restorer, _, _) => restorer == tx.user_id)
     tx.guard_rule("only its restorer changes a tower", own_tower)

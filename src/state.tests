@@ -4,10 +4,25 @@ import random
 import ./sky
 import ./works
 
-// Ann and Bo share the town "t".
+const dawn = Moment.epoch() + 60s
+
+// Ann and Bo share the town "t", whose yard has wheel 1.
 fn two_towers() -> State {
   var state = State {}, rng = random.new(1)
-  state.towns.put("t", Town { name: "Orlo", sky: sky.invent(edit rng), queue: ["ann", "bo"] })
+  state.towns.put("t", Town {
+    name: "Orlo",
+    sky: sky.invent(edit rng),
+    day_seconds: 60,
+    next_dawn: dawn,
+    queue: ["ann", "bo"],
+  })
+
+  state.wheels.put(("t", 1), Wheel {
+    gear: Gear { teeth: 20, pitch: :fine },
+    owner: none,
+    ready_on: 1,
+  })
+
   for id in ["ann", "bo"] {
     state.towers.put(id, Tower { town: "t", name: "Tom", arbors: works.invent(edit rng) })
   }
@@ -16,9 +31,9 @@ fn two_towers() -> State {
 }
 
 // Returns whether the rules let `user_id` make this edit.
-fn is_allowed(user_id: Str, make_edit: fn(edit State)) -> Bool {
+fn is_allowed(user_id: Str, make_edit: fn(edit State), now: Moment = dawn) -> Bool {
   before = two_towers()
-  var after = copy before, tx = saved_state.fake_tx(user_id, Moment.epoch())
+  var after = copy before, tx = saved_state.fake_tx(user_id, now)
   make_edit(edit after)
   saved_state.run_rules(before, after, edit tx)
   tx.broken_rule is none
@@ -26,6 +41,29 @@ fn is_allowed(user_id: Str, make_edit: fn(edit State)) -> Bool {
 
 fn State.edit_town(edit self, change: fn(edit Town)) { expect @towns.update("t", change) }
 fn State.edit_ann(edit self, change: fn(edit Tower)) { expect @towers.update("ann", change) }
+
+fn State.edit_wheel(edit self, number: Int, change: fn(edit Wheel)) {
+  expect @wheels.update(("t", number), change)
+}
+
+fn State.pass_days(edit self, days: Size) {
+  @edit_town(town => {
+    town.day += days
+    town.next_dawn += 60s
+  })
+}
+
+test "a town's days pass one at a time, and never early" {
+  expect is_allowed("", state => state.pass_days(1))
+  expect not is_allowed("", state => state.pass_days(1), now: dawn - 1ms)
+  expect not is_allowed("", state => state.pass_days(each(0, 2)))
+  expect not is_allowed("", state => state.edit_town(town => town.day += 1))
+}
+
+test "a wheel keeps its teeth and its date" {
+  expect not is_allowed("ann", state => state.edit_wheel(1, wheel => wheel.gear.teeth = 21))
+  expect not is_allowed("ann", state => state.edit_wheel(1, wheel => wheel.ready_on = 0))
+}
 
 test "a town's sky never changes" {
   expect not is_allowed("ann", state => state.edit_town(town => town.sky.moon.millidays += 1))

@@ -1,13 +1,14 @@
 // Founding a town, taking a tower in one, and giving it up.
 import error
 import json { Json }
-import random
+import settings
 import server/http { Created, Reply, Request, Response, SignedIn }
 import server/verbs { Verbs }
 import ./sky
-import ./state { database, max_towers, Name, State, Tower, Town }
+import ./state { database, DaySeconds, max_towers, Name, State, Tower, Town }
 import ./views { TowerView, TownSummary, TownView }
 import ./works
+import ./yard { fresh_rng }
 
 pub fn add_routes(edit router: http.Router<Text>) {
   router.read("GET /towns", list)
@@ -37,13 +38,20 @@ fn show_tower(caller: SignedIn<Text>, request: Request) -> TowerView {
   database.read(request, state => views.tower(state, caller.id))
 }
 
+// The length of a day in the towns that are founded from now on.
+pub data Pace { day_seconds: DaySeconds }
+
 data NewTown is Json { town: Name, tower: Name }
 
 fn found(caller: SignedIn<Text>, request: Request, new: NewTown) -> Response {
+  day_seconds = settings.Given<Pace>.get().day_seconds
   database.write(request, caller, (state, tx) => {
     id = tx.new_id()
     var rng = fresh_rng()
-    state.towns.insert(id, Town { name: new.town, sky: sky.invent(edit rng) })
+    next_dawn = tx.now + Duration.from_seconds(day_seconds)
+    var town = Town { name: new.town, sky: sky.invent(edit rng), day_seconds, next_dawn }
+    yard.deliver(edit state, id, edit town, yard.opening_count, edit rng)
+    state.towns.insert(id, town)
     settle(edit state, tx.user_id, id, new.tower)
     Created(views.tower(state, tx.user_id)).respond()
   })
@@ -57,8 +65,6 @@ fn join(caller: SignedIn<Text>, request: Request, id: Str, new: NewTower) -> Res
     Created(views.tower(state, tx.user_id)).respond()
   })
 }
-
-pub fn fresh_rng() -> random.Rng { random.new(Random.below(Int.max_value())) }
 
 // Gives the restorer a tower in this town, and the last place in its queue.
 fn settle(edit state: State, restorer: Str, town_id: Str, name: Name) {
@@ -88,6 +94,7 @@ pub fn abandon(edit state: State, restorer: Str) {
   queue = home.town.queue.filter(id => id != restorer)
   if queue.is_empty() {
     state.towns.remove(home.tower.town)
+    _ = state.wheels.remove_range(:under(home.tower.town))
   } else {
     state.towns.put(home.tower.town, Town { ..home.town, queue })
   }

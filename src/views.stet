@@ -1,9 +1,10 @@
 // What the routes send. A town's view is for every restorer, and a tower's is only for its own.
 import error
 import json { Json }
-import ./frame { Point }
+import ./frame { Pitch, Point }
 import ./sky { Dial, Direction }
 import ./state { max_towers, State, Town }
+import ./yard
 
 pub data TownSummary is Json { id: Text, name: Text, free_towers: Int }
 
@@ -20,7 +21,17 @@ pub data CycleView is Json {
 }
 
 pub data Standing is Json { tower: Text, draft_place: Int }
-pub data TownView is Json { id: Text, name: Text, sky: List<CycleView>, standings: List<Standing> }
+pub data Salvage is Json { wheel: Int, teeth: Int, pitch: Pitch, radius: Int, last_day: Int }
+
+pub data TownView is Json {
+  id: Text,
+  name: Text,
+  day: Int,
+  next_dawn: Moment,
+  sky: List<CycleView>,
+  yard: List<Salvage>,
+  standings: List<Standing>,
+}
 
 pub fn town(state: State, id: Str) -> TownView {
   found = error.found(state.towns.get(id))
@@ -29,7 +40,21 @@ pub fn town(state: State, id: Str) -> TownView {
     standings.push(Standing { tower: state.home(restorer).tower.name, draft_place: place + 1 })
   }
 
-  TownView { id, name: found.name, sky: Dial.all.map(dial => cycle_view(found, dial)), standings }
+  TownView {
+    id,
+    name: found.name,
+    day: found.day,
+    next_dawn: found.next_dawn,
+    sky: Dial.all.map(dial => cycle_view(found, dial)),
+    yard: state.wheels_of(id, none).map(((number, wheel)) => Salvage {
+      wheel: number,
+      teeth: wheel.gear.teeth,
+      pitch: wheel.gear.pitch,
+      radius: wheel.gear.radius(),
+      last_day: yard.last_day(wheel),
+    }),
+    standings,
+  }
 }
 
 fn cycle_view(in_town: Town, dial: Dial) -> CycleView {

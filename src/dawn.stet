@@ -1,0 +1,28 @@
+// Dawn ends a town's day. All that it does is one change, so a crash can't leave it half done.
+import random { Rng }
+import server/http
+import server/jobs
+import server/saved_state { Tx }
+import ./state { database, State }
+import ./yard
+
+pub fn add_job(edit router: http.Router<Text>) {
+  router.background(() => jobs.when_due(database, s => s.towns.times(it => it.dawn), on_dawn))
+}
+
+fn on_dawn(edit state: State, edit tx: Tx, town_id: Str) {
+  var rng = yard.fresh_rng()
+  end_day(edit state, town_id, tx.now, edit rng)
+}
+
+pub fn end_day(edit state: State, town_id: Str, now: Moment, edit rng: Rng) {
+  var town = state.towns.get(town_id) else panic("a town whose dawn is due is there")
+  if now < town.next_dawn { panic("dawn only comes when it's due") }
+
+  // Counting from the last dawn, and not from now, makes up the days that an outage missed.
+  town.day += 1
+  town.next_dawn += Duration.from_seconds(town.day_seconds)
+  yard.melt_unwanted(edit state, town_id, town.day)
+  yard.deliver(edit state, town_id, edit town, yard.daily_count(town), edit rng)
+  state.towns.put(town_id, town)
+}

@@ -1,0 +1,39 @@
+import server/scenarios { becomes_true, day, kill, start, stored_rows, wait }
+import ./helpers { found, pass_days, short_day, sign_up, with_server }
+import ./main
+
+test "salvage arrives each dawn, and is melted after three days" with scenarios {
+  with_server(() => {
+    ann = sign_up("ann")
+    town = found(ann, "Orlo")
+    for (today, count, oldest) in [(1, 6, 1), (2, 9, 1), (3, 12, 1), (4, 9, 7), (5, 9, 10)] {
+      seen = ann.get(town)
+      expect seen.int_at("day") == today and seen.int_at("yard.size") == count
+      expect seen.int_at("yard.0.wheel") == oldest
+      pass_days(1)
+    }
+
+    expect ann.delete("/tower").status() == 204 and stored_rows("wheels").is_empty()
+  })
+}
+
+test "the days that an outage missed are made up" with scenarios {
+  with_server(() => {
+    ann = sign_up("ann")
+    town = found(ann, "Orlo")
+    kill()
+    wait(short_day * 10)
+    start([])
+    expect becomes_true(10s, () => ann.get(town).int_at("day") == 11)
+  })
+}
+
+test "a day is 24 hours unless the operator says otherwise" with scenarios {
+  scenarios.run(main.main, () => {
+    ann = sign_up("ann")
+    town = found(ann, "Orlo")
+    wait(day - 10s, jumps: 10)
+    expect ann.get(town).int_at("day") == 1
+    expect becomes_true(15s, () => ann.get(town).int_at("day") == 2)
+  })
+}

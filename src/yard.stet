@@ -1,0 +1,38 @@
+// The salvage yard, where a few wheels turn up each day.
+import random { Rng }
+import ./frame { Gear }
+import ./state { State, Town, Wheel }
+
+pub const opening_count = 6
+const days_in_yard = 3
+
+pub fn fresh_rng() -> Rng { random.new(Random.below(Int.max_value())) }
+
+// From 3 to 5, so a full town never has one for everybody.
+pub fn daily_count(town: Town) -> Size { 2 + town.queue.size.ceil_div(2) }
+
+// A slow train needs as many pinions as large wheels. The coarse ones are kept small enough to fit
+// on a dial's shaft.
+fn salvage(edit rng: Rng) -> Gear {
+  is_coarse = rng.below(4) == 0
+  is_pinion = rng.below(5) < 2
+  largest = if is_coarse { 72 } else { 120 }
+  teeth = if is_pinion { rng.between(8, 19) } else { rng.between(20, largest) }
+  Gear { teeth, pitch: if is_coarse { :coarse } else { :fine } }
+}
+
+pub fn deliver(edit state: State, town_id: Str, edit town: Town, count: Size, edit rng: Rng) {
+  for _ in 0..count {
+    wheel = Wheel { gear: salvage(edit rng), owner: none, ready_on: town.day }
+    state.wheels.insert((town_id, town.new_wheel_number()), wheel)
+  }
+}
+
+// The last day that an unclaimed wheel is in the yard.
+pub fn last_day(wheel: Wheel) -> Int { wheel.ready_on + days_in_yard - 1 }
+
+pub fn melt_unwanted(edit state: State, town_id: Str, today: Size) {
+  for (number, wheel) in state.wheels_of(town_id, none) {
+    if last_day(wheel) < today { state.wheels.remove((town_id, number)) }
+  }
+}
