@@ -30,3 +30,7 @@ pub fn found(client: TestClient, name: Str) -> Text {
 pub fn join(client: TestClient, town: Str, name: Str) -> Reply {
   client.post("{town}/towers", json.object().put("tower", name).finish())
 }
+
+pub fn cut(client: TestClient, teeth: Int) -> Reply {
+  client.post("/tower/wheels", json.object().put("teeth", teeth).put("pitch", "fine").finish())
+}

@@ -10,6 +10,7 @@ import server/http
 import server/members
 import server/saved_state
 import ./accounts
+import ./cutter
 import ./dawn
 import ./state { database, max_day_seconds }
 import ./towns
@@ -17,6 +18,7 @@ import ./towns
 fn add_routes(edit router: http.Router<Text>) {
   accounts.add_routes(edit router)
   towns.add_routes(edit router)
+  cutter.add_routes(edit router)
   dawn.add_job(edit router)
   router.health("/healthz", () => true)
 }

@@ -1,8 +1,9 @@
 // These tests run the real server on a simulated network, disk and clock.
+import tasks
 import server/access_test { Customer }
 import server/request_search
-import server/scenarios { TestClient, anonymous, as_user, day, kill, start, wait }
-import ./helpers { found, log_in, sign_up, with_server }
+import server/scenarios { Reply, TestClient, day, kill, start, wait }
+import ./helpers { cut, found, log_in, sign_up, with_server }
 
 test "a town is founded once for each idempotency key, even after a crash" with scenarios {
   with_server(() => {
@@ -14,9 +15,32 @@ test "a town is founded once for each idempotency key, even after a crash" with 
   })
 }
 
+fn order_with_key(client: TestClient, i: Int) -> Reply {
+  cut(client.with_header("idempotency-key", "key-{i}"), 8)
+}
+
+// This runs many times, each with a different crash, power loss or disk fault inside `simulate`.
+test "whatever fails, an acknowledged order is kept, and a retry isn't charged twice"
+    with scenarios {
+  scenarios.run(main, () => {
+    ann = sign_up("ann")
+    _ = found(ann, "Orlo")
+    replies = simulate(() => tasks.map_index(3, i => order_with_key(ann, i)))
+    saved = ann.get("/tower")
+    expect saved.int_at("coins") == 100 - 6 * saved.int_at("wheels.size")
+    for reply in replies {
+      if reply.end is :status(201) { expect saved.contains(reply.body) }
+    }
+
+    expect tasks.map_index(3, i => order_with_key(ann, i).status()) == [201, 201, 201]
+    expect ann.get("/tower").int_at("coins") == 82 and ann.get("/tower").int_at("wheels.size") == 3
+  })
+}
+
 fn set_up_customer(name: Str) -> Customer {
   (owner, spare) = (sign_up(name), log_in(name))
   _ = found(owner, name)
+  _ = cut(owner, 8)
   Customer { people: [owner], leavers: [(spare, spare.new_request("POST", "/logout", ""))] }
 }
 

@@ -12,6 +12,7 @@ pub type Name = Text
       and not it.chars.any(c => c.is_unsafe_to_print()), "must be 1 to 40 printable characters"
 
 pub const max_towers = 6
+pub const max_wheels = 40
 pub const max_day_seconds = 604_800
 
 pub type DaySeconds = Int where 1 <= it <= max_day_seconds
@@ -38,10 +39,17 @@ pub TownIndexes is store.Indexes<Text, Town> {
   fn add_keys(edit self, _id: Text, town: Town) { @dawn.add(town.next_dawn) }
 }
 
-// Each wheel is one row, so it has one owner at most. One that has none is in the yard.
+// Each wheel is one row, so it has one owner at most. One that has none is in the yard. `ready_on`
+// is the day that it reached the yard, or leaves the cutter.
 pub data Wheel { gear: Gear, owner: Text?, ready_on: Size }
 
-pub data Tower { town: Text, name: Name, arbors: Arbors }
+pub data Tower {
+  town: Text,
+  name: Name,
+  arbors: Arbors,
+  coins: Size = 100,
+  cutter_free_on: Size = 0,
+}
 
 pub type State {
   pub towns: store.Table<Text, Town, store.InMemory, TownIndexes> = store.Table(),
@@ -60,6 +68,36 @@ pub fn State.home(self, restorer: Str) -> Home {
   tower = @towers.get(restorer) else fail error.new(404, "You have no tower.", code: "no_tower")
   town = @towns.get(tower.town) else panic("a town lasts as long as its towers")
   Home { restorer, tower, town }
+}
+
+// The caller's home, for a move in the game. Once dawn is due, as after an outage, moves wait until
+// it has passed. Otherwise they would count toward days that are already over.
+pub fn State.home_to_change(self, tx: Tx) -> Home {
+  found = @home(tx.user_id)
+  if found.town.next_dawn <= tx.now {
+    fail error.conflict("Dawn is breaking. Try again in a moment.", code: "dawn")
+  }
+
+  found
+}
+
+// One of the restorer's own wheels, which isn't still at the cutter.
+pub fn State.wheel_in_hand(self, home: Home, number: Int) -> Wheel {
+  claim if succeeds {
+    result.owner == home.restorer and result.ready_on <= home.town.day
+  }
+
+  wheel = @wheels.get((home.tower.town, number)) else fail not_yours(number)
+  if wheel.owner != home.restorer { fail not_yours(number) }
+  if wheel.ready_on > home.town.day {
+    fail error.conflict("Wheel {number} is ready on day {wheel.ready_on}.", code: "not_ready")
+  }
+
+  wheel
+}
+
+fn not_yours(number: Int) -> error.Error {
+  error.new(404, "You have no wheel {number}.", code: "no_wheel")
 }
 
 // A restorer's wheels with their numbers, or for none, those in the yard.
@@ -103,6 +141,19 @@ pub State is saved_state.Stored {
     })
 
     tx.guard_rule("a wheel keeps its teeth and its date", wheel_is_fixed)
+
+    one_owner = wheels.all_changes(before.wheels, (_, was, now) => {
+      was?.owner is none or now is none or was?.owner == now?.owner
+    })
+
+    tx.guard_rule("a wheel never passes from its owner", one_owner)
+
+    own_wheels = wheels.all_changes(before.wheels, (_, was, now) => {
+      owner = was?.owner else now?.owner
+      owner is none or owner == tx.user_id
+    })
+
+    tx.guard_rule("only its owner orders, changes or scraps a wheel", own_wheels)
 
     own_tower = towers.all_changes(before.towers, (restorer, _, _) => restorer == tx.user_id)
     tx.guard_rule("only its restorer changes a tower", own_tower)

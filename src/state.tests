@@ -6,7 +6,11 @@ import ./works
 
 const dawn = Moment.epoch() + 60s
 
-// Ann and Bo share the town "t", whose yard has wheel 1.
+fn wheel_of(owner: Str?) -> Wheel {
+  Wheel { gear: Gear { teeth: 20, pitch: :fine }, owner, ready_on: 1 }
+}
+
+// Ann and Bo share the town "t". Wheel 1 is in the yard, and Ann has wheel 2.
 fn two_towers() -> State {
   var state = State {}, rng = random.new(1)
   state.towns.put("t", Town {
@@ -17,12 +21,8 @@ fn two_towers() -> State {
     queue: ["ann", "bo"],
   })
 
-  state.wheels.put(("t", 1), Wheel {
-    gear: Gear { teeth: 20, pitch: :fine },
-    owner: none,
-    ready_on: 1,
-  })
-
+  state.wheels.put(("t", 1), wheel_of(none))
+  state.wheels.put(("t", 2), wheel_of("ann"))
   for id in ["ann", "bo"] {
     state.towers.put(id, Tower { town: "t", name: "Tom", arbors: works.invent(edit rng) })
   }
@@ -73,4 +73,24 @@ test "only its restorer changes a tower" {
   expect is_allowed("ann", state => state.towers.remove("ann"))
   expect not is_allowed(each("bo", ""), state => state.towers.remove("ann"))
   expect not is_allowed(each("bo", ""), state => state.edit_ann(tower => tower.name = "Mine"))
+}
+
+test "a wheel never passes from its owner" {
+  user = each("ann", "bo", "")
+  expect not is_allowed(user, state => state.edit_wheel(2, wheel => wheel.owner = "bo"))
+  expect not is_allowed(user, state => state.edit_wheel(2, wheel => wheel.owner = none))
+}
+
+test "only its owner orders, changes or scraps a wheel" {
+  expect is_allowed("ann", state => state.wheels.remove(("t", 2)))
+  expect not is_allowed(each("bo", ""), state => state.wheels.remove(("t", 2)))
+  expect not is_allowed("bo", state => state.wheels.put(("t", 3), wheel_of("ann")))
+}
+
+test "no move is taken while dawn is due" {
+  _ = two_towers().home_to_change(saved_state.fake_tx("ann", dawn - 1ms))
+  expect two_towers().home_to_change(saved_state.fake_tx("ann", dawn)) fails error.Error {
+    status: 409,
+    ..,
+  }
 }

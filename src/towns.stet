@@ -91,10 +91,14 @@ fn leave(caller: SignedIn<Text>, request: Request) -> Response {
 pub fn abandon(edit state: State, restorer: Str) {
   home = state.home(restorer)
   state.towers.remove(restorer)
+  for (number, _) in state.wheels_of(home.tower.town, restorer) {
+    state.wheels.remove((home.tower.town, number))
+  }
+
   queue = home.town.queue.filter(id => id != restorer)
   if queue.is_empty() {
     state.towns.remove(home.tower.town)
-    _ = state.wheels.remove_range(:under(home.tower.town))
+    yard.clear(edit state, home.tower.town)
   } else {
     state.towns.put(home.tower.town, Town { ..home.town, queue })
   }

@@ -3,7 +3,7 @@ import error
 import json { Json }
 import ./frame { Pitch, Point }
 import ./sky { Dial, Direction }
-import ./state { max_towers, State, Town }
+import ./state { max_towers, State, Town, Wheel }
 import ./yard
 
 pub data TownSummary is Json { id: Text, name: Text, free_towers: Int }
@@ -70,7 +70,27 @@ fn cycle_view(in_town: Town, dial: Dial) -> CycleView {
 
 pub data DriveView is Json { at: Point, turns_per_day: Int }
 pub data DialView is Json { dial: Dial, at: Point }
-pub data TowerView is Json { town: Text, name: Text, drive: DriveView, dials: List<DialView> }
+pub data WheelView is Json { wheel: Int, teeth: Int, pitch: Pitch, radius: Int, ready_on: Int }
+
+pub fn wheel(number: Int, owned: Wheel) -> WheelView {
+  WheelView {
+    wheel: number,
+    teeth: owned.gear.teeth,
+    pitch: owned.gear.pitch,
+    radius: owned.gear.radius(),
+    ready_on: owned.ready_on,
+  }
+}
+
+pub data TowerView is Json {
+  town: Text,
+  name: Text,
+  day: Int,
+  coins: Int,
+  drive: DriveView,
+  dials: List<DialView>,
+  wheels: List<WheelView>,
+}
 
 pub fn tower(state: State, restorer: Str) -> TowerView {
   home = state.home(restorer)
@@ -78,7 +98,11 @@ pub fn tower(state: State, restorer: Str) -> TowerView {
   TowerView {
     town: home.tower.town,
     name: home.tower.name,
+    day: home.town.day,
+    coins: home.tower.coins,
     drive: DriveView { at: arbors.drive, turns_per_day: arbors.drive_turns },
     dials: Dial.all.map(dial => DialView { dial, at: arbors.of_dial(dial) }),
+    wheels: state.wheels_of(home.tower.town, restorer)
+      .map(((number, owned)) => wheel(number, owned)),
   }
 }

@@ -36,3 +36,7 @@ pub fn melt_unwanted(edit state: State, town_id: Str, today: Size) {
     if last_day(wheel) < today { state.wheels.remove((town_id, number)) }
   }
 }
+
+pub fn clear(edit state: State, town_id: Str) {
+  for (number, _) in state.wheels_of(town_id, none) { state.wheels.remove((town_id, number)) }
+}

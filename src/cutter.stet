@@ -1,0 +1,75 @@
+// Having new wheels cut, and selling unwanted ones for scrap.
+import error
+import json { Json }
+import server/http { Created, Reply, Request, Response, SignedIn }
+import server/verbs { Verbs }
+import ./frame { Gear, Pitch }
+import ./rate { Teeth }
+import ./state { database, max_wheels, Tower, Wheel }
+import ./views
+
+pub fn add_routes(edit router: http.Router<Text>) {
+  router.write("POST /tower/wheels", order)
+  router.write("DELETE /tower/wheels/:number", scrap)
+}
+
+const scrap_price = 2
+
+fn price(teeth: Teeth) -> Size {
+  claim result > scrap_price  // Nobody gets rich by cutting wheels to scrap them.
+
+  4 + teeth / 4
+}
+
+fn days_to_cut(teeth: Teeth) -> Size { teeth.ceil_div(40) }
+
+// Pays for a wheel, and returns the day that it will be ready. The cutter does one at a time.
+fn book(edit tower: Tower, teeth: Teeth, today: Size) -> Size {
+  claim fails == (old tower.coins < price(teeth))
+  claim if fails { identical(tower, old tower) }
+  claim if succeeds {
+    tower.coins == old tower.coins - price(teeth)
+      and result > today
+      and result > old tower.cutter_free_on
+  }
+
+  if tower.coins < price(teeth) {
+    fail error.conflict("That wheel costs {price(teeth)} coins.", code: "too_few_coins")
+  }
+
+  tower.coins -= price(teeth)
+  tower.cutter_free_on = max(tower.cutter_free_on, today) + days_to_cut(teeth)
+  tower.cutter_free_on
+}
+
+data Order is Json { teeth: Teeth, pitch: Pitch }
+
+fn order(caller: SignedIn<Text>, request: Request, wanted: Order) -> Response {
+  database.write(request, caller, (state, tx) => {
+    var home = state.home_to_change(tx)
+    town_id = home.tower.town
+    if state.wheels_of(town_id, tx.user_id).size >= max_wheels {
+      fail error.conflict("Your rack is full. Scrap a wheel first.", code: "rack_full")
+    }
+
+    ready_on = book(edit home.tower, wanted.teeth, home.town.day)
+    gear = Gear { teeth: wanted.teeth, pitch: wanted.pitch }
+    wheel = Wheel { gear, owner: tx.user_id, ready_on }
+    number = home.town.new_wheel_number()
+    state.wheels.insert((town_id, number), wheel)
+    state.towers.put(tx.user_id, home.tower)
+    state.towns.put(town_id, home.town)
+    Created(views.wheel(number, wheel)).respond()
+  })
+}
+
+fn scrap(caller: SignedIn<Text>, request: Request, number: Int) -> Response {
+  database.write(request, caller, (state, tx) => {
+    var home = state.home_to_change(tx)
+    _ = state.wheel_in_hand(home, number)
+    state.wheels.remove((home.tower.town, number))
+    home.tower.coins += scrap_price
+    state.towers.put(tx.user_id, home.tower)
+    http.empty(204)
+  })
+}
