@@ -1,4 +1,5 @@
 // Where wheels fit, and which of them mesh. Lengths are in millimeters, from the frame's top left.
+import error { Sentence }
 import json { Json }
 import ./rate { Teeth }
 
@@ -36,6 +37,18 @@ pub fn Point.squared_distance(self, other: Point) -> Int {
 // Whether the points are less than 1 mm from being `distance` apart.
 pub fn Point.is_spaced(self, other: Point, distance: Int) -> Bool {
   (distance - 1) * (distance - 1) < @squared_distance(other) < (distance + 1) * (distance + 1)
+}
+
+// Every point in the frame that `is_spaced` this far from here.
+pub fn Point.ring(self, distance: Size) -> List<Point> {
+  var points = List<Point>()
+  for x in max(@x - distance, 0)..=min(@x + distance, width) {
+    for y in max(@y - distance, 0)..=min(@y + distance, height) {
+      if @is_spaced(Point { x, y }, distance) { points.push(Point { x, y }) }
+    }
+  }
+
+  points
 }
 
 fn Point.is_at_least(self, other: Point, distance: Int) -> Bool {
@@ -111,14 +124,14 @@ pub fn find_fault(fixed: [Point], mounts: [Mount]) -> Fault? {
   none
 }
 
-fn Point.describe(self) -> Text { "({@x}, {@y})" }
+fn Point.describe(self) -> Sentence { "({@x}, {@y})" }
 
-pub fn Mount.describe(self) -> Text {
-  "{@gear.pitch.name} {@gear.teeth} at {@at.describe()} in layer {@layer}"
+fn Mount.describe(self) -> Sentence {
+  "{@gear.pitch} {@gear.teeth} at {@at.describe()} in layer {@layer}"
 }
 
 // Says what's wrong, with the distances that a restorer needs to mend it.
-pub fn Fault.describe(self) -> Text {
+pub fn Fault.describe(self) -> Sentence {
   match self {
     :sticks_out(mount) => {
       "The {mount.describe()} reaches {mount.gear.outer_radius()} mm, and sticks out of the frame."
@@ -128,9 +141,9 @@ pub fn Fault.describe(self) -> Text {
       "The {mount.describe()} hits the shaft at {shaft.describe()}. It needs {room} mm."
     }
     :clashes(a, b) => {
-      apart = F64(a.at.squared_distance(b.at)).sqrt().to_fixed(1)
+      apart = (F64(a.at.squared_distance(b.at)).sqrt() * 10.0).round() / 10.0
       clear = a.gear.outer_radius() + b.gear.outer_radius()
-      mesh = if a.gear.pitch == b.gear.pitch {
+      mesh: Sentence = if a.gear.pitch == b.gear.pitch {
         "mesh at {a.gear.radius() + b.gear.radius()} mm"
       } else {
         "can't mesh"

@@ -43,6 +43,7 @@ test "a wheel's teeth have to stay inside the frame" {
 }
 
 test "a clash says how to mend it" {
-  expect find_fault([], [fine(20, 300, 300), fine(30, 403, 300)])?.describe()
-    == "The fine 20 at (300, 300) in layer 1 hits the fine 30 at (403, 300) in layer 1. They're 103.0 mm apart, mesh at 100 mm, and clear each other at 108 mm."
+  fault = find_fault([], [fine(20, 300, 300), fine(30, 403, 300)]) else panic("they clash")
+  expect "{fault.describe()}"
+    == "The fine 20 at (300, 300) in layer 1 hits the fine 30 at (403, 300) in layer 1. They're 103 mm apart, mesh at 100 mm, and clear each other at 108 mm."
 }

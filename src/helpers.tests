@@ -1,7 +1,9 @@
 // Steps for the tests that run the real server on a simulated network, disk and clock.
 import json
 import server/scenarios { Reply, TestClient, anonymous, as_user, wait }
+import ./frame { Gear, Mount, Point }
 import ./main
+import ./rate { Teeth }
 
 pub const short_day = 20s
 
@@ -33,4 +35,21 @@ pub fn join(client: TestClient, town: Str, name: Str) -> Reply {
 
 pub fn cut(client: TestClient, teeth: Int) -> Reply {
   client.post("/tower/wheels", json.object().put("teeth", teeth).put("pitch", "fine").finish())
+}
+
+fn point_at(reply: Reply, path: Str) -> Point { json.decode<Point>(reply.json_at(path)) }
+
+fn fine(teeth: Teeth, at: Point) -> Mount {
+  Mount { gear: Gear { teeth, pitch: :fine }, at, layer: 1 }
+}
+
+// A pinion, an idler and a wheel that drive the client's hour dial exactly.
+pub fn hour_train(client: TestClient) -> List<Mount> {
+  tower = client.get("/tower")
+  (drive, dial) = (point_at(tower, "drive.at"), point_at(tower, "dials.0.at"))
+  teeth = 8 * tower.int_at("drive.turns_per_day")
+  spots = client.get(
+    "/spots?x1={drive.x}&y1={drive.y}&r1=136&x2={dial.x}&y2={dial.y}&r2={120 + 2 * teeth}"
+  )
+  [fine(8, drive), fine(60, point_at(spots, "spots.0")), fine(teeth, dial)]
 }

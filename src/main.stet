@@ -12,6 +12,7 @@ import server/saved_state
 import ./accounts
 import ./cutter
 import ./dawn
+import ./drawing_board
 import ./state { database, max_day_seconds }
 import ./towns
 
@@ -19,6 +20,7 @@ fn add_routes(edit router: http.Router<Text>) {
   accounts.add_routes(edit router)
   towns.add_routes(edit router)
   cutter.add_routes(edit router)
+  drawing_board.add_routes(edit router)
   dawn.add_job(edit router)
   router.health("/healthz", () => true)
 }

@@ -3,7 +3,7 @@ import tasks
 import server/access_test { Customer }
 import server/request_search
 import server/scenarios { Reply, TestClient, day, kill, start, wait }
-import ./helpers { cut, found, log_in, sign_up, with_server }
+import ./helpers { cut, found, log_in, pass_days, sign_up, with_server }
 
 test "a town is founded once for each idempotency key, even after a crash" with scenarios {
   with_server(() => {
@@ -40,7 +40,11 @@ test "whatever fails, an acknowledged order is kept, and a retry isn't charged t
 fn set_up_customer(name: Str) -> Customer {
   (owner, spare) = (sign_up(name), log_in(name))
   _ = found(owner, name)
+  spare_wheel = cut(owner, 8).int_at("wheel")
   _ = cut(owner, 8)
+  pass_days(2)
+  _ = owner.delete("/tower/wheels/{spare_wheel}")
+  _ = owner.post("/tower/trial", `{"mounts":[]}`)
   Customer { people: [owner], leavers: [(spare, spare.new_request("POST", "/logout", ""))] }
 }
 
@@ -48,7 +52,11 @@ test "each route keeps restorers apart" with scenarios {
   set_time_limit(5m)
 
   // Any restorer may look at a town's standings, and join it.
-  access_test.run(with_server, set_up_customer, [:shared("GET /towns"), :shared("/towns/:id/*")])
+  access_test.run(with_server, set_up_customer, [
+    :shared("GET /towns"),
+    :shared("/towns/:id/*"),
+    :shared("GET /spots"),
+  ])
 }
 
 // This sends thousands of generated requests, and fails if one breaks a rule in state.stet, causes

@@ -1,0 +1,59 @@
+// Free help with planning: where a shaft could go, and how any wheels would run in your tower.
+import error
+import json { Json }
+import server/http { Request, SignedIn }
+import server/verbs { Verbs }
+import ./frame { Gear, Layer, Mount, Pitch, Point, X, Y }
+import ./rate { Teeth }
+import ./readings { Reading, Spin }
+import ./sky { Dial }
+import ./state { database, max_wheels }
+import ./works { Arbors }
+
+pub fn add_routes(edit router: http.Router<Text>) {
+  router.read("GET /spots", spots)
+  router.read("POST /tower/trial", trial)
+}
+
+type Distance = Int where 1 <= it <= frame.width
+data TwoShafts is http.Query { x1: X, y1: Y, r1: Distance, x2: X, y2: Y, r2: Distance }
+data Spots is Json { spots: List<Point> }
+
+// The points that are at meshing distances r1 and r2 from two shafts.
+fn spots(_: SignedIn<Text>, given: TwoShafts) -> Spots {
+  first = Point { x: given.x1, y: given.y1 }
+  second = Point { x: given.x2, y: given.y2 }
+  Spots { spots: first.ring(given.r1).filter(point => point.is_spaced(second, given.r2)) }
+}
+
+data Sketched is Json { teeth: Teeth, pitch: Pitch, x: X, y: Y, layer: Layer }
+type Sketches = List<Sketched> where it.size <= max_wheels
+data Sketch is Json { mounts: Sketches }
+
+// `mounts` is in the sketch's order.
+data Outcome is Json { jam: List<Point>?, dials: List<Reading>, mounts: List<Spin> }
+
+fn trial(caller: SignedIn<Text>, request: Request, sketch: Sketch) -> Outcome {
+  mounts = sketch.mounts.map(each => Mount {
+    gear: Gear { teeth: each.teeth, pitch: each.pitch },
+    at: Point { x: each.x, y: each.y },
+    layer: each.layer,
+  })
+
+  database.read(request, state => {
+    home = state.home(caller.id)
+    check_fit(home.tower.arbors, mounts)
+    clock = works.run(home.tower.arbors, mounts)
+    Outcome {
+      jam: readings.jam(clock),
+      dials: Dial.all.map(dial => readings.of_dial(home, clock, dial)),
+      mounts: mounts.map(mount => readings.spin(clock.rate_at(mount.at))),
+    }
+  })
+}
+
+pub fn check_fit(arbors: Arbors, mounts: [Mount]) {
+  if arbors.find_fault(mounts) is some(fault) {
+    fail error.new(422, fault.describe(), code: "does_not_fit")
+  }
+}
