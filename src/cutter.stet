@@ -59,14 +59,17 @@ fn order(caller: SignedIn<Text>, request: Request, wanted: Order) -> Response {
     state.wheels.insert((town_id, number), wheel)
     state.towers.put(tx.user_id, home.tower)
     state.towns.put(town_id, home.town)
-    Created(views.wheel(number, wheel)).respond()
+    Created(views.loose_wheel(number, wheel)).respond()
   })
 }
 
 fn scrap(caller: SignedIn<Text>, request: Request, number: Int) -> Response {
   database.write(request, caller, (state, tx) => {
     var home = state.home_to_change(tx)
-    _ = state.wheel_in_hand(home, number)
+    if state.wheel_in_hand(home, number).seat is not none {
+      fail error.conflict("Take wheel {number} out of the frame first.", code: "mounted")
+    }
+
     state.wheels.remove((home.tower.town, number))
     home.tower.coins += scrap_price
     state.towers.put(tx.user_id, home.tower)

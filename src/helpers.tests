@@ -37,7 +37,9 @@ pub fn cut(client: TestClient, teeth: Int) -> Reply {
   client.post("/tower/wheels", json.object().put("teeth", teeth).put("pitch", "fine").finish())
 }
 
-fn point_at(reply: Reply, path: Str) -> Point { json.decode<Point>(reply.json_at(path)) }
+fn point_at(reply: Reply, path: Str) -> Point {
+  Point { x: reply.int_at("{path}.x"), y: reply.int_at("{path}.y") }
+}
 
 fn fine(teeth: Teeth, at: Point) -> Mount {
   Mount { gear: Gear { teeth, pitch: :fine }, at, layer: 1 }
@@ -52,4 +54,30 @@ pub fn hour_train(client: TestClient) -> List<Mount> {
     "/spots?x1={drive.x}&y1={drive.y}&r1=136&x2={dial.x}&y2={dial.y}&r2={120 + 2 * teeth}"
   )
   [fine(8, drive), fine(60, point_at(spots, "spots.0")), fine(teeth, dial)]
+}
+
+// Orders a wheel for each mount and waits for them all. Returns each mount with its wheel's number.
+pub fn get_cut(client: TestClient, plan: [Mount]) -> List<(Int, Mount)> {
+  var numbered = List<(Int, Mount)>(), ready_on = 0
+  for mount in plan {
+    ordered = cut(client, mount.gear.teeth)
+    numbered.push((ordered.int_at("wheel"), mount))
+    ready_on = ordered.int_at("ready_on")
+  }
+
+  pass_days(ready_on - client.get("/tower").int_at("day"))
+  numbered
+}
+
+data Placed is json.Json { wheel: Int, x: Int, y: Int, layer: Int }
+
+pub fn put_works(client: TestClient, layout: [(Int, Mount)]) -> Reply {
+  mounts = layout.map(((wheel, mount)) => Placed {
+    wheel,
+    x: mount.at.x,
+    y: mount.at.y,
+    layer: mount.layer,
+  })
+
+  client.put("/tower/works", json.object().put("mounts", mounts).finish())
 }

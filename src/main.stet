@@ -13,6 +13,7 @@ import ./accounts
 import ./cutter
 import ./dawn
 import ./drawing_board
+import ./mounting
 import ./state { database, max_day_seconds }
 import ./towns
 
@@ -21,6 +22,7 @@ fn add_routes(edit router: http.Router<Text>) {
   towns.add_routes(edit router)
   cutter.add_routes(edit router)
   drawing_board.add_routes(edit router)
+  mounting.add_routes(edit router)
   dawn.add_job(edit router)
   router.health("/healthz", () => true)
 }

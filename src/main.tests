@@ -3,7 +3,7 @@ import tasks
 import server/access_test { Customer }
 import server/request_search
 import server/scenarios { Reply, TestClient, day, kill, start, wait }
-import ./helpers { cut, found, log_in, pass_days, sign_up, with_server }
+import ./helpers { cut, found, get_cut, hour_train, log_in, put_works, sign_up, with_server }
 
 test "a town is founded once for each idempotency key, even after a crash" with scenarios {
   with_server(() => {
@@ -41,8 +41,7 @@ fn set_up_customer(name: Str) -> Customer {
   (owner, spare) = (sign_up(name), log_in(name))
   _ = found(owner, name)
   spare_wheel = cut(owner, 8).int_at("wheel")
-  _ = cut(owner, 8)
-  pass_days(2)
+  _ = put_works(owner, get_cut(owner, hour_train(owner)))
   _ = owner.delete("/tower/wheels/{spare_wheel}")
   _ = owner.post("/tower/trial", `{"mounts":[]}`)
   Customer { people: [owner], leavers: [(spare, spare.new_request("POST", "/logout", ""))] }
@@ -56,12 +55,17 @@ test "each route keeps restorers apart" with scenarios {
     :shared("GET /towns"),
     :shared("/towns/:id/*"),
     :shared("GET /spots"),
+
+    // These are places in the caller's own frame, which the test would take for ids.
+    :shared_input("PUT /tower/works", "x"),
+    :shared_input("PUT /tower/works", "y"),
   ])
 }
 
 // This sends thousands of generated requests, and fails if one breaks a rule in state.stet, causes
 // a panic or gets a 500.
 test "no sequence of requests breaks a rule" (seed: request_search.Seed) with scenarios {
+  set_time_limit(5m)
   request_search.run(with_server, seed, set_up_customer)
 }
 

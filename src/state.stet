@@ -2,9 +2,9 @@
 import error
 import server/saved_state { Tx }
 import server/store
-import ./frame { Gear }
+import ./frame { Gear, Layer, Mount, Point }
 import ./sky { Sky }
-import ./works { Arbors }
+import ./works { Arbors, Works }
 
 pub type Name = Text
   where not it.is_blank()
@@ -39,9 +39,12 @@ pub TownIndexes is store.Indexes<Text, Town> {
   fn add_keys(edit self, _id: Text, town: Town) { @dawn.add(town.next_dawn) }
 }
 
-// Each wheel is one row, so it has one owner at most. One that has none is in the yard. `ready_on`
-// is the day that it reached the yard, or leaves the cutter.
-pub data Wheel { gear: Gear, owner: Text?, ready_on: Size }
+pub data Seat { at: Point, layer: Layer }
+
+// Each wheel is one row, so it has at most one owner and one seat. One with no owner is in the
+// yard. `ready_on` is the day that it reached the yard, or leaves the cutter.
+pub data Wheel { gear: Gear, owner: Text?, ready_on: Size, seat: Seat? = none }
+  where owner is not none or seat is none
 
 pub data Tower {
   town: Text,
@@ -110,6 +113,17 @@ pub fn State.wheels_of(self, town_id: Str, owner: Str?) -> List<(Int, Wheel)> {
   found
 }
 
+pub fn State.mounts(self, town_id: Str, restorer: Str) -> List<Mount> {
+  @wheels_of(town_id, restorer).filter_map(((_, wheel)) => {
+    seat = try wheel.seat
+    Mount { gear: wheel.gear, at: seat.at, layer: seat.layer }
+  })
+}
+
+pub fn State.clock(self, home: Home) -> Works {
+  works.run(home.tower.arbors, @mounts(home.tower.town, home.restorer))
+}
+
 pub State is saved_state.Stored {
   keeps_members = true
 
@@ -154,6 +168,16 @@ pub State is saved_state.Stored {
     })
 
     tx.guard_rule("only its owner orders, changes or scraps a wheel", own_wheels)
+
+    frames_fit = wheels.all_changes(before.wheels, ((town_id, _), was, now) => {
+      wheel = now else return true
+      if wheel.seat is none or wheel.seat == was?.seat { return true }
+      wheel.owner is some(owner)
+        and towers.get(owner) is some(tower)
+        and tower.arbors.find_fault(after.mounts(town_id, owner)) is none
+    })
+
+    tx.guard_rule("mounted wheels fit in their frame", frames_fit)
 
     own_tower = towers.all_changes(before.towers, (restorer, _, _) => restorer == tx.user_id)
     tx.guard_rule("only its restorer changes a tower", own_tower)

@@ -94,3 +94,10 @@ test "no move is taken while dawn is due" {
     ..,
   }
 }
+
+test "mounted wheels fit in their frame" {
+  middle = Seat { at: Point { x: 500, y: 400 }, layer: 1 }
+  edge = Seat { at: Point { x: 10, y: 400 }, layer: 1 }
+  expect is_allowed("ann", state => state.edit_wheel(2, wheel => wheel.seat = middle))
+  expect not is_allowed("ann", state => state.edit_wheel(2, wheel => wheel.seat = edge))
+}

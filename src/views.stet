@@ -2,8 +2,10 @@
 import error
 import json { Json }
 import ./frame { Pitch, Point }
+import ./readings { Reading, Spin }
 import ./sky { Dial, Direction }
 import ./state { max_towers, State, Town, Wheel }
+import ./works { Works }
 import ./yard
 
 pub data TownSummary is Json { id: Text, name: Text, free_towers: Int }
@@ -68,19 +70,41 @@ fn cycle_view(in_town: Town, dial: Dial) -> CycleView {
   }
 }
 
-pub data DriveView is Json { at: Point, turns_per_day: Int }
-pub data DialView is Json { dial: Dial, at: Point }
-pub data WheelView is Json { wheel: Int, teeth: Int, pitch: Pitch, radius: Int, ready_on: Int }
+pub data Mounted is Json { x: Int, y: Int, layer: Int, spin: Spin }
 
-pub fn wheel(number: Int, owned: Wheel) -> WheelView {
+pub data WheelView is Json {
+  wheel: Int,
+  teeth: Int,
+  pitch: Pitch,
+  radius: Int,
+  ready_on: Int,
+  mounted: Mounted? = none,
+}
+
+pub fn loose_wheel(number: Int, wheel: Wheel) -> WheelView {
   WheelView {
     wheel: number,
-    teeth: owned.gear.teeth,
-    pitch: owned.gear.pitch,
-    radius: owned.gear.radius(),
-    ready_on: owned.ready_on,
+    teeth: wheel.gear.teeth,
+    pitch: wheel.gear.pitch,
+    radius: wheel.gear.radius(),
+    ready_on: wheel.ready_on,
   }
 }
+
+fn wheel_view(number: Int, wheel: Wheel, clock: Works) -> WheelView {
+  mounted = wheel.seat.map(seat => {
+    Mounted {
+      x: seat.at.x,
+      y: seat.at.y,
+      layer: seat.layer,
+      spin: readings.spin(clock.rate_at(seat.at)),
+    }
+  })
+
+  WheelView { ..loose_wheel(number, wheel), mounted }
+}
+
+pub data DriveView is Json { at: Point, turns_per_day: Int }
 
 pub data TowerView is Json {
   town: Text,
@@ -88,21 +112,23 @@ pub data TowerView is Json {
   day: Int,
   coins: Int,
   drive: DriveView,
-  dials: List<DialView>,
+  jam: List<Point>?,
+  dials: List<Reading>,
   wheels: List<WheelView>,
 }
 
 pub fn tower(state: State, restorer: Str) -> TowerView {
   home = state.home(restorer)
-  arbors = home.tower.arbors
+  clock = state.clock(home)
   TowerView {
     town: home.tower.town,
     name: home.tower.name,
     day: home.town.day,
     coins: home.tower.coins,
-    drive: DriveView { at: arbors.drive, turns_per_day: arbors.drive_turns },
-    dials: Dial.all.map(dial => DialView { dial, at: arbors.of_dial(dial) }),
+    drive: DriveView { at: home.tower.arbors.drive, turns_per_day: home.tower.arbors.drive_turns },
+    jam: readings.jam(clock),
+    dials: Dial.all.map(dial => readings.of_dial(home, clock, dial)),
     wheels: state.wheels_of(home.tower.town, restorer)
-      .map(((number, owned)) => wheel(number, owned)),
+      .map(((number, wheel)) => wheel_view(number, wheel, clock)),
   }
 }
