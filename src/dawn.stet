@@ -3,8 +3,11 @@ import random { Rng }
 import server/http
 import server/jobs
 import server/saved_state { Tx }
-import ./state { database, State }
+import ./state { database, DiaryEntry, State }
+import ./wages
 import ./yard
+
+const diary_days = 14
 
 pub fn add_job(edit router: http.Router<Text>) {
   router.background(() => jobs.when_due(database, s => s.towns.times(it => it.dawn), on_dawn))
@@ -19,10 +22,23 @@ pub fn end_day(edit state: State, town_id: Str, now: Moment, edit rng: Rng) {
   var town = state.towns.get(town_id) else panic("a town whose dawn is due is there")
   if now < town.next_dawn { panic("dawn only comes when it's due") }
 
+  for restorer in town.queue { pay(edit state, restorer) }
+
   // Counting from the last dawn, and not from now, makes up the days that an outage missed.
   town.day += 1
   town.next_dawn += Duration.from_seconds(town.day_seconds)
   yard.melt_unwanted(edit state, town_id, town.day)
   yard.deliver(edit state, town_id, edit town, yard.daily_count(town), edit rng)
   state.towns.put(town_id, town)
+}
+
+fn pay(edit state: State, restorer: Str) {
+  var home = state.home(restorer)
+  due = wages.for_today(home, state.clock(home))
+  total = due.hours + due.moon + due.seasons
+  home.tower.coins += total
+  home.tower.earned += total
+  home.tower.diary.insert(0, DiaryEntry { day: home.town.day, wages: due })
+  home.tower.diary.truncate(diary_days)
+  state.towers.put(restorer, home.tower)
 }

@@ -11,6 +11,25 @@ pub table Dial | slack: u8 | base_wage: u8 {
   seasons      | 60        | 5
 }
 
+// A count of days or coins for each dial.
+pub data PerDial is Json { hours: Size = 0, moon: Size = 0, seasons: Size = 0 }
+
+pub fn PerDial.of(self, dial: Dial) -> Size {
+  match dial {
+    :hours => @hours
+    :moon => @moon
+    :seasons => @seasons
+  }
+}
+
+pub fn PerDial.set(edit self, dial: Dial, count: Size) {
+  match dial {
+    :hours => @hours = count
+    :moon => @moon = count
+    :seasons => @seasons = count
+  }
+}
+
 pub type Direction = clockwise | anticlockwise
 pub Dial is Json
 pub Direction is Json

@@ -3,7 +3,7 @@ import error
 import server/saved_state { Tx }
 import server/store
 import ./frame { Gear, Layer, Mount, Point }
-import ./sky { Sky }
+import ./sky { PerDial, Sky }
 import ./works { Arbors, Works }
 
 pub type Name = Text
@@ -46,12 +46,18 @@ pub data Seat { at: Point, layer: Layer }
 pub data Wheel { gear: Gear, owner: Text?, ready_on: Size, seat: Seat? = none }
   where owner is not none or seat is none
 
+// What a tower got when a day ended.
+pub data DiaryEntry { day: Size, wages: PerDial }
+
 pub data Tower {
   town: Text,
   name: Name,
   arbors: Arbors,
   coins: Size = 100,
+  earned: Size = 0,  // All its wages so far, which are its score.
   cutter_free_on: Size = 0,
+  set_on: PerDial = PerDial {},  // The day whose end each dial was last set to.
+  diary: List<DiaryEntry> = [],  // The latest day is first.
 }
 
 pub type State {
@@ -179,7 +185,35 @@ pub State is saved_state.Stored {
 
     tx.guard_rule("mounted wheels fit in their frame", frames_fit)
 
-    own_tower = towers.all_changes(before.towers, (restorer, _, _) => restorer == tx.user_id)
-    tx.guard_rule("only its restorer changes a tower", own_tower)
+    own_tower = towers.all_changes(before.towers, (restorer, was, now) => {
+      if restorer == tx.user_id { return true }
+      old_tower = was else return false
+      tower = now else return false
+      is_dawn(before, after, tower.town) and is_only_paid(old_tower, tower)
+    })
+
+    tx.guard_rule("only its restorer changes a tower, apart from what dawn pays", own_tower)
+
+    paid_daily = towers.all_changes(before.towers, (_, was, now) => {
+      tower = now else return true
+      wages = tower.earned - (was?.earned else 0)
+      wages == 0 or (0 < wages <= max_daily_wages and is_dawn(before, after, tower.town))
+    })
+
+    tx.guard_rule("a tower earns only at dawn, and one day's wages at most", paid_daily)
   }
+}
+
+const max_daily_wages = 40
+
+// Whether this change ends the town's day.
+fn is_dawn(before: State, after: State, town_id: Str) -> Bool {
+  before.towns.get(town_id) is some(was)
+    and after.towns.get(town_id) is some(now)
+    and now.day > was.day
+}
+
+fn is_only_paid(was: Tower, now: Tower) -> Bool {
+  now.coins - was.coins == now.earned - was.earned
+    and now == Tower { ..was, coins: now.coins, earned: now.earned, diary: now.diary }
 }

@@ -69,10 +69,18 @@ test "a town's sky never changes" {
   expect not is_allowed("ann", state => state.edit_town(town => town.sky.moon.millidays += 1))
 }
 
-test "only its restorer changes a tower" {
+test "only its restorer changes a tower, apart from what dawn pays" {
   expect is_allowed("ann", state => state.towers.remove("ann"))
   expect not is_allowed(each("bo", ""), state => state.towers.remove("ann"))
   expect not is_allowed(each("bo", ""), state => state.edit_ann(tower => tower.name = "Mine"))
+  expect not is_allowed("", state => {
+    state.pass_days(1)
+    state.edit_ann(tower => if each(true, false) {
+      tower.coins -= 1
+    } else {
+      tower.set_on.moon = 9
+    })
+  })
 }
 
 test "a wheel never passes from its owner" {
@@ -100,4 +108,20 @@ test "mounted wheels fit in their frame" {
   edge = Seat { at: Point { x: 10, y: 400 }, layer: 1 }
   expect is_allowed("ann", state => state.edit_wheel(2, wheel => wheel.seat = middle))
   expect not is_allowed("ann", state => state.edit_wheel(2, wheel => wheel.seat = edge))
+}
+
+fn State.pay_ann(edit self, wages: Size) {
+  @edit_ann(tower => {
+    tower.coins += wages
+    tower.earned += wages
+  })
+}
+
+test "a tower earns only at dawn, and one day's wages at most" {
+  expect not is_allowed(each("ann", ""), state => state.pay_ann(1))
+  wages = each(40, 41)
+  expect (wages == 40) == is_allowed("", state => {
+    state.pass_days(1)
+    state.pay_ann(wages)
+  })
 }

@@ -4,7 +4,7 @@ import json { Json }
 import settings
 import server/http { Created, Reply, Request, Response, SignedIn }
 import server/verbs { Verbs }
-import ./sky
+import ./sky { PerDial }
 import ./state { database, DaySeconds, max_towers, Name, State, Tower, Town }
 import ./views { TowerView, TownSummary, TownView }
 import ./works
@@ -75,7 +75,14 @@ fn settle(edit state: State, restorer: Str, town_id: Str, name: Name) {
   }
 
   var rng = fresh_rng()
-  state.towers.insert(restorer, Tower { town: town_id, name, arbors: works.invent(edit rng) })
+  set_on = PerDial { hours: town.day, moon: town.day, seasons: town.day }
+  state.towers.insert(restorer, Tower {
+    town: town_id,
+    name,
+    arbors: works.invent(edit rng),
+    set_on,
+  })
+
   town.queue.push(restorer)
   state.towns.put(town_id, town)
 }

@@ -1,10 +1,12 @@
 // What the routes send. A town's view is for every restorer, and a tower's is only for its own.
 import error
+import format
 import json { Json }
 import ./frame { Pitch, Point }
 import ./readings { Reading, Spin }
-import ./sky { Dial, Direction }
-import ./state { max_towers, State, Town, Wheel }
+import ./sky { Dial, Direction, PerDial }
+import ./state { Home, max_towers, State, Town, Wheel }
+import ./wages
 import ./works { Works }
 import ./yard
 
@@ -22,7 +24,7 @@ pub data CycleView is Json {
   base_wage: Int,
 }
 
-pub data Standing is Json { tower: Text, draft_place: Int }
+pub data Standing is Json { tower: Text, earned: Int, last_wages: PerDial?, draft_place: Int }
 pub data Salvage is Json { wheel: Int, teeth: Int, pitch: Pitch, radius: Int, last_day: Int }
 
 pub data TownView is Json {
@@ -39,9 +41,17 @@ pub fn town(state: State, id: Str) -> TownView {
   found = error.found(state.towns.get(id))
   var standings = List<Standing>()
   for place, restorer in found.queue {
-    standings.push(Standing { tower: state.home(restorer).tower.name, draft_place: place + 1 })
+    rival = state.home(restorer).tower
+    last_wages = rival.diary.first()?.wages
+    standings.push(Standing {
+      tower: rival.name,
+      earned: rival.earned,
+      last_wages,
+      draft_place: place + 1,
+    })
   }
 
+  standings.sort_by(standing => -standing.earned)
   TownView {
     id,
     name: found.name,
@@ -104,6 +114,26 @@ fn wheel_view(number: Int, wheel: Wheel, clock: Works) -> WheelView {
   WheelView { ..loose_wheel(number, wheel), mounted }
 }
 
+// `days_run` and `minutes_ahead` are as they will be at the next dawn, when `next_wage` is paid.
+pub data DialView is Json {
+  reading: format.Flat<Reading>,
+  days_run: Int,
+  minutes_ahead: F64,
+  next_wage: Int,
+}
+
+fn dial_view(home: Home, clock: Works, dial: Dial) -> DialView {
+  days_run = wages.days_run(home, dial)
+  rate = clock.rate_at(home.tower.arbors.of_dial(dial))
+  DialView {
+    reading: format.Flat(readings.of_dial(home, clock, dial)),
+    days_run,
+    minutes_ahead: sky.minutes_ahead(home.town.sky.cycle(dial), rate, days_run),
+    next_wage: wages.for_dial(home, clock, dial),
+  }
+}
+
+pub data DayView is Json { day: Int, wages: PerDial }
 pub data DriveView is Json { at: Point, turns_per_day: Int }
 
 pub data TowerView is Json {
@@ -111,10 +141,12 @@ pub data TowerView is Json {
   name: Text,
   day: Int,
   coins: Int,
+  earned: Int,
   drive: DriveView,
   jam: List<Point>?,
-  dials: List<Reading>,
+  dials: List<DialView>,
   wheels: List<WheelView>,
+  diary: List<DayView>,
 }
 
 pub fn tower(state: State, restorer: Str) -> TowerView {
@@ -125,10 +157,12 @@ pub fn tower(state: State, restorer: Str) -> TowerView {
     name: home.tower.name,
     day: home.town.day,
     coins: home.tower.coins,
+    earned: home.tower.earned,
     drive: DriveView { at: home.tower.arbors.drive, turns_per_day: home.tower.arbors.drive_turns },
     jam: readings.jam(clock),
-    dials: Dial.all.map(dial => readings.of_dial(home, clock, dial)),
+    dials: Dial.all.map(dial => dial_view(home, clock, dial)),
     wheels: state.wheels_of(home.tower.town, restorer)
       .map(((number, wheel)) => wheel_view(number, wheel, clock)),
+    diary: home.tower.diary.map(entry => DayView { day: entry.day, wages: entry.wages }),
   }
 }
