@@ -3,6 +3,7 @@ import random { Rng }
 import server/http
 import server/jobs
 import server/saved_state { Tx }
+import ./draft
 import ./state { database, DiaryEntry, State }
 import ./wages
 import ./yard
@@ -22,7 +23,8 @@ pub fn end_day(edit state: State, town_id: Str, now: Moment, edit rng: Rng) {
   var town = state.towns.get(town_id) else panic("a town whose dawn is due is there")
   if now < town.next_dawn { panic("dawn only comes when it's due") }
 
-  for restorer in town.queue { pay(edit state, restorer) }
+  drafted = draft.hold(edit state, town_id, edit town)
+  for restorer in town.queue { close_books(edit state, restorer, drafted.get(restorer)) }
 
   // Counting from the last dawn, and not from now, makes up the days that an outage missed.
   town.day += 1
@@ -32,13 +34,14 @@ pub fn end_day(edit state: State, town_id: Str, now: Moment, edit rng: Rng) {
   state.towns.put(town_id, town)
 }
 
-fn pay(edit state: State, restorer: Str) {
+// Pays a tower, and writes up its diary.
+fn close_books(edit state: State, restorer: Str, drafted: Int?) {
   var home = state.home(restorer)
   due = wages.for_today(home, state.clock(home))
   total = due.hours + due.moon + due.seasons
   home.tower.coins += total
   home.tower.earned += total
-  home.tower.diary.insert(0, DiaryEntry { day: home.town.day, wages: due })
+  home.tower.diary.insert(0, DiaryEntry { day: home.town.day, wages: due, drafted })
   home.tower.diary.truncate(diary_days)
   state.towers.put(restorer, home.tower)
 }

@@ -81,3 +81,7 @@ pub fn put_works(client: TestClient, layout: [(Int, Mount)]) -> Reply {
 
   client.put("/tower/works", json.object().put("mounts", mounts).finish())
 }
+
+pub fn wish_for(client: TestClient, wheels: List<Int>) -> Reply {
+  client.put("/tower/wishes", json.object().put("wheels", wheels).finish())
+}

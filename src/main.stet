@@ -12,6 +12,7 @@ import server/saved_state
 import ./accounts
 import ./cutter
 import ./dawn
+import ./draft
 import ./drawing_board
 import ./mounting
 import ./state { database, max_day_seconds }
@@ -21,6 +22,7 @@ fn add_routes(edit router: http.Router<Text>) {
   accounts.add_routes(edit router)
   towns.add_routes(edit router)
   cutter.add_routes(edit router)
+  draft.add_routes(edit router)
   drawing_board.add_routes(edit router)
   mounting.add_routes(edit router)
   dawn.add_job(edit router)

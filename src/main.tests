@@ -2,8 +2,11 @@
 import tasks
 import server/access_test { Customer }
 import server/request_search
-import server/scenarios { Reply, TestClient, day, kill, start, wait }
-import ./helpers { cut, found, get_cut, hour_train, log_in, put_works, sign_up, with_server }
+import server/scenarios { Reply, TestClient, anonymous, day, kill, start, wait }
+import server/two_worlds
+import ./helpers {
+  cut, found, get_cut, hour_train, join, wish_for, log_in, put_works, sign_up, with_server,
+}
 
 test "a town is founded once for each idempotency key, even after a crash" with scenarios {
   with_server(() => {
@@ -39,11 +42,12 @@ test "whatever fails, an acknowledged order is kept, and a retry isn't charged t
 
 fn set_up_customer(name: Str) -> Customer {
   (owner, spare) = (sign_up(name), log_in(name))
-  _ = found(owner, name)
+  town = found(owner, name)
   spare_wheel = cut(owner, 8).int_at("wheel")
   _ = put_works(owner, get_cut(owner, hour_train(owner)))
   _ = owner.delete("/tower/wheels/{spare_wheel}")
   _ = owner.post("/tower/trial", `{"mounts":[]}`)
+  _ = wish_for(owner, [owner.get(town).int_at("yard.0.wheel")])
   Customer { people: [owner], leavers: [(spare, spare.new_request("POST", "/logout", ""))] }
 }
 
@@ -67,6 +71,23 @@ test "each route keeps restorers apart" with scenarios {
 test "no sequence of requests breaks a rule" (seed: request_search.Seed) with scenarios {
   set_time_limit(5m)
   request_search.run(with_server, seed, set_up_customer)
+}
+
+// This runs in two worlds, and Ann makes her wishes in only one. Then Bo and a guest try every
+// route, and the test fails if they're sent anything different.
+test "nobody else can tell what Ann has wished for" with scenarios {
+  two_worlds.run(
+    scene => scenarios.run(main, scene),
+    worlds => {
+      (ann, bo) = (sign_up("ann"), sign_up("bo"))
+      _ = join(bo, found(ann, "Orlo"), "Zyt")
+      _ = worlds.secretly(owner: ann, outsiders: [bo, anonymous()], () => wish_for(ann, [2, 1]))
+      _ = wish_for(bo, [2])
+      _ = bo.delete("/tower/wheels/2")
+      _ = bo.put("/tower/works", `{"mounts":[{"wheel":2,"x":500,"y":400,"layer":1}]}`)
+      _ = bo.post("/tower/trial", `{"mounts":[]}`)
+    },
+  )
 }
 
 test "an old session needs the password to delete the account" with scenarios {

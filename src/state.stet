@@ -47,7 +47,7 @@ pub data Wheel { gear: Gear, owner: Text?, ready_on: Size, seat: Seat? = none }
   where owner is not none or seat is none
 
 // What a tower got when a day ended.
-pub data DiaryEntry { day: Size, wages: PerDial }
+pub data DiaryEntry { day: Size, wages: PerDial, drafted: Int? }
 
 pub data Tower {
   town: Text,
@@ -56,6 +56,7 @@ pub data Tower {
   coins: Size = 100,
   earned: Size = 0,  // All its wages so far, which are its score.
   cutter_free_on: Size = 0,
+  wishes: List<Int> = [],        // Wheels that it wants from the yard, with the best first.
   set_on: PerDial = PerDial {},  // The day whose end each dial was last set to.
   diary: List<DiaryEntry> = [],  // The latest day is first.
 }
@@ -119,6 +120,10 @@ pub fn State.wheels_of(self, town_id: Str, owner: Str?) -> List<(Int, Wheel)> {
   found
 }
 
+pub fn State.yard_numbers(self, town_id: Str) -> List<Int> {
+  @wheels_of(town_id, none).map(((number, _)) => number)
+}
+
 pub fn State.mounts(self, town_id: Str, restorer: Str) -> List<Mount> {
   @wheels_of(town_id, restorer).filter_map(((_, wheel)) => {
     seat = try wheel.seat
@@ -169,11 +174,17 @@ pub State is saved_state.Stored {
     tx.guard_rule("a wheel never passes from its owner", one_owner)
 
     own_wheels = wheels.all_changes(before.wheels, (_, was, now) => {
-      owner = was?.owner else now?.owner
+      owner = if was is some(wheel) { wheel.owner } else { now?.owner }
       owner is none or owner == tx.user_id
     })
 
     tx.guard_rule("only its owner orders, changes or scraps a wheel", own_wheels)
+
+    only_drafted = wheels.all_changes(before.wheels, ((town_id, _), was, now) => {
+      was is none or was?.owner is not none or now?.owner is none or is_dawn(before, after, town_id)
+    })
+
+    tx.guard_rule("nobody takes a wheel from the yard before dawn", only_drafted)
 
     frames_fit = wheels.all_changes(before.wheels, ((town_id, _), was, now) => {
       wheel = now else return true

@@ -125,3 +125,11 @@ test "a tower earns only at dawn, and one day's wages at most" {
     state.pay_ann(wages)
   })
 }
+
+test "nobody takes a wheel from the yard before dawn" {
+  expect not is_allowed(each("ann", ""), state => state.edit_wheel(1, wheel => wheel.owner = "ann"))
+  expect is_allowed("", state => {
+    state.pass_days(1)
+    state.edit_wheel(1, wheel => wheel.owner = "ann")
+  })
+}

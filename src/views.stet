@@ -133,7 +133,7 @@ fn dial_view(home: Home, clock: Works, dial: Dial) -> DialView {
   }
 }
 
-pub data DayView is Json { day: Int, wages: PerDial }
+pub data DayView is Json { day: Int, wages: PerDial, drafted: Int? }
 pub data DriveView is Json { at: Point, turns_per_day: Int }
 
 pub data TowerView is Json {
@@ -146,12 +146,14 @@ pub data TowerView is Json {
   jam: List<Point>?,
   dials: List<DialView>,
   wheels: List<WheelView>,
+  wishes: List<Int>,
   diary: List<DayView>,
 }
 
 pub fn tower(state: State, restorer: Str) -> TowerView {
   home = state.home(restorer)
   clock = state.clock(home)
+  in_yard = state.yard_numbers(home.tower.town)
   TowerView {
     town: home.tower.town,
     name: home.tower.name,
@@ -163,6 +165,11 @@ pub fn tower(state: State, restorer: Str) -> TowerView {
     dials: Dial.all.map(dial => dial_view(home, clock, dial)),
     wheels: state.wheels_of(home.tower.town, restorer)
       .map(((number, wheel)) => wheel_view(number, wheel, clock)),
-    diary: home.tower.diary.map(entry => DayView { day: entry.day, wages: entry.wages }),
+    wishes: home.tower.wishes.filter(number => in_yard.has(number)),
+    diary: home.tower.diary.map(entry => DayView {
+      day: entry.day,
+      wages: entry.wages,
+      drafted: entry.drafted,
+    }),
   }
 }

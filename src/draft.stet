@@ -1,0 +1,95 @@
+// The draft. Restorers rank the yard's wheels in secret, and at dawn each in turn gets the best
+// that's left. So it doesn't matter who is awake first.
+import error
+import json { Json }
+import server/http { Request, Response, SignedIn }
+import server/verbs { Verbs }
+import ./state { database, max_wheels, State, Town, Wheel }
+import ./views
+
+pub fn add_routes(edit router: http.Router<Text>) { router.write("PUT /tower/wishes", wish) }
+
+type Numbers = List<Int> where it.size <= max_wheels
+data Wishes is Json { wheels: Numbers }
+
+fn wish(caller: SignedIn<Text>, request: Request, wishes: Wishes) -> Response {
+  database.write(request, caller, (state, tx) => {
+    var home = state.home_to_change(tx)
+    in_yard = state.yard_numbers(home.tower.town)
+    home.tower.wishes.clear()
+    for number in wishes.wheels {
+      if not in_yard.has(number) {
+        fail error.conflict("Wheel {number} isn't in the yard.", code: "not_in_yard")
+      }
+
+      home.tower.wishes.push_unique(number)
+    }
+
+    state.towers.put(tx.user_id, home.tower)
+    http.json_of(200, views.tower(state, tx.user_id))
+  })
+}
+
+// Given each restorer's wishes in the order of the queue, returns the wheel that each gets.
+fn choose(wishes: [List<Int>], in_yard: [Int]) -> List<Int?> {
+  claim result.size == wishes.size
+
+  // A wheel goes to one restorer only, who asked for it.
+  claim every i in 0..wishes.size {
+    if result[i] is some(wheel) {
+      in_yard.has(wheel) and wishes[i].has(wheel) and not result[..i].has(result[i])
+    }
+  }
+
+  // If you'd have liked another wheel in the yard better, someone ahead of you got it.
+  claim every i in 0..wishes.size { has_no_grievance(wishes[i], in_yard, result[..i], result[i]) }
+
+  var picks = List<Int?>()
+  for list in wishes {
+    pick: Int? = list.first_where(wheel => in_yard.has(wheel) and not picks.has(wheel))
+    picks.push(pick)
+  }
+
+  picks
+}
+
+spec fn has_no_grievance(wishes: [Int], in_yard: [Int], ahead: [Int?], got: Int?) -> Bool {
+  every rank in 0..wishes.size {
+    not in_yard.has(wishes[rank])
+      or ahead.has(some(wishes[rank]))
+      or (got is some(wheel) and wishes[..rank + 1].has(wheel))
+  }
+}
+
+// Those who got a wheel go to the back, with the first to choose last of all.
+fn next_queue(queue: [Text], picks: [Int?]) -> List<Text> {
+  require picks.size == queue.size
+
+  var waiting = List<Text>(), served = List<Text>()
+  for place, restorer in queue {
+    if picks[place] is none { waiting.push(restorer) } else { served.push(restorer) }
+  }
+
+  waiting + served.reversed()
+}
+
+// Hands out the wheels. Returns what each restorer got, by their id.
+pub fn hold(edit state: State, town_id: Str, edit town: Town) -> Map<Text, Int> {
+  wishes = town.queue.map(restorer => {
+    has_room = state.wheels_of(town_id, restorer).size < max_wheels
+    if has_room { state.home(restorer).tower.wishes } else { List<Int>() }
+  })
+
+  picks = choose(wishes, state.yard_numbers(town_id))
+  var drafted = Map<Text, Int>()
+  for place, restorer in town.queue {
+    number = picks[place] else continue
+    wheel = state.wheels.get((town_id, number)) else panic("a pick is from the yard")
+    if wheel.owner is not none { panic("a wheel is only picked once") }
+    state.wheels.put((town_id, number), Wheel { ..wheel, owner: restorer })
+    drafted[restorer] = number
+  }
+
+  town.queue = next_queue(town.queue, picks)
+  drafted
+}

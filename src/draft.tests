@@ -1,0 +1,52 @@
+import tasks
+import server/scenarios { TestClient }
+import ./helpers { cut, found, join, pass_days, sign_up, wish_for, with_server }
+
+expect choose([[3, 1], [3, 9, 2, 1], [2, 3], []], [1, 2, 3]) == [3, 2, none, none]
+expect next_queue(["a", "b", "c", "d"], [1, none, 2, none]) == ["b", "d", "c", "a"]
+
+fn owned(client: TestClient) -> List<Int> {
+  tower = client.get("/tower")
+  List.filled_by(tower.int_at("wheels.size"), i => tower.int_at("wheels.{i}.wheel"))
+}
+
+test "rivals who want the same wheels take turns" with scenarios {
+  with_server(() => {
+    (ann, bo) = (sign_up("ann"), sign_up("bo"))
+    town = found(ann, "Orlo")
+    _ = join(bo, town, "Zyt")
+    rivals = [bo, ann]
+    statuses = simulate(only: [], () => {
+      tasks.map_index(2, i => wish_for(rivals[i], [1, 2, 3, 4, 5, 5]).status())
+    })
+
+    expect statuses == [200, 200] and owned(ann).is_empty()
+    pass_days(1)
+    expect owned(ann) == [1] and owned(bo) == [2]
+    expect bo.get("/tower").json_at("wishes") == "[3,4,5]"
+    expect bo.get("/tower").int_at("diary.0.drafted") == 2
+    expect wish_for(bo, [3, 1]).text_at("error") == "not_in_yard"
+    pass_days(1)
+    expect owned(ann) == [1, 4] and owned(bo) == [2, 3]
+
+    // Wheel 5 can still be drafted at the dawn that would have melted it.
+    pass_days(1)
+    expect owned(ann) == [1, 4, 5] and owned(bo) == [2, 3]
+    expect bo.get(town).text_at("standings.0.tower") == "Zyt"
+    expect bo.get(town).int_at("standings.0.draft_place") == 1
+  })
+}
+
+test "a full rack takes no more wheels, from the yard or the cutter" with scenarios {
+  with_server(() => {
+    ann = sign_up("ann")
+    town = found(ann, "Orlo")
+    for _ in 0..10 { expect cut(ann, 8).status() == 201 }
+    for _ in 0..32 {
+      _ = wish_for(ann, [ann.get(town).int_at("yard.0.wheel")])
+      pass_days(1)
+    }
+
+    expect owned(ann).size == 40 and cut(ann, 8).text_at("error") == "rack_full"
+  })
+}
