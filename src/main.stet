@@ -15,6 +15,7 @@ import ./dawn
 import ./draft
 import ./drawing_board
 import ./mounting
+import ./picture
 import ./state { database, max_day_seconds }
 import ./towns
 
@@ -25,6 +26,7 @@ fn add_routes(edit router: http.Router<Text>) {
   draft.add_routes(edit router)
   drawing_board.add_routes(edit router)
   mounting.add_routes(edit router)
+  picture.add_routes(edit router)
   dawn.add_job(edit router)
   router.health("/healthz", () => true)
 }
