@@ -47,13 +47,16 @@ fn draw(home: Home, mounts: [Mount], clock: Works) -> Html {
 fn wheel(mount: Mount, rate: Rate) -> Html {
   metal = metals[mount.layer - 1]
   rim = mount.gear.radius() - mount.gear.pitch.height
+
+  // A pinion has no room for its count, which goes above it.
+  count_y = if rim < 40 { -mount.gear.outer_radius() - 4 } else { 18 - rim }
   spokes = "M{-rim} 0H{rim}M0 {-rim}V{rim}"
   """
     <g transform="translate({mount.at.x} {mount.at.y})" stroke="{metal}" fill="{metal}">
     <polygon points="{outline(mount.gear)}" fill-opacity="0.2" stroke-width="1.5"/>
     <path d="{spokes}" stroke-width="3" stroke-opacity="0.4"/>
     <circle r="{frame.shaft_radius}"/>
-    <text y="{18 - rim}" font-size="16" stroke="none">{mount.gear.teeth}{arrow(rate)}</text></g>
+    <text y="{count_y}" font-size="16" stroke="none">{mount.gear.teeth}{arrow(rate)}</text></g>
     """
 }
 
