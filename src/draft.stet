@@ -64,6 +64,7 @@ spec fn has_no_grievance(wishes: [Int], in_yard: [Int], ahead: [Int?], got: Int?
 // Those who got a wheel go to the back, with the first to choose last of all.
 fn next_queue(queue: [Text], picks: [Int?]) -> List<Text> {
   require picks.size == queue.size
+  claim is_permutation(result, queue)  // Nobody loses their place, or gains a second.
 
   var waiting = List<Text>(), served = List<Text>()
   for place, restorer in queue {

@@ -124,6 +124,16 @@ pub fn find_fault(fixed: [Point], mounts: [Mount]) -> Fault? {
   none
 }
 
+// Whatever the rules above allow, no wheel's body is ever inside another's.
+pub proof fn nothing_overlaps(fixed: [Point], mounts: [Mount], i: Size, j: Size) {
+  require i < j < mounts.size, find_fault(fixed, mounts) is none
+
+  spec a = mounts[i]
+  spec b = mounts[j]
+  spec bodies = a.gear.radius() + b.gear.radius() - 1
+  claim if a.layer == b.layer { a.at.squared_distance(b.at) > bodies * bodies }
+}
+
 fn Point.describe(self) -> Sentence { "({@x}, {@y})" }
 
 fn Mount.describe(self) -> Sentence {

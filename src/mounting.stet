@@ -6,7 +6,7 @@ import server/verbs { Verbs }
 import ./drawing_board { check_fit }
 import ./frame { Layer, Point, X, Y }
 import ./sky { Dial }
-import ./state { database, Home, max_wheels, Seat, State, Wheel }
+import ./state { database, Home, max_wheels, Seat, State }
 import ./views
 import ./wages
 
@@ -28,7 +28,7 @@ fn mount(caller: SignedIn<Text>, request: Request, layout: Layout) -> Response {
     for (number, wheel) in state.wheels_of(home.tower.town, tx.user_id) {
       seat = seats.get(number)
       if seat != wheel.seat {
-        state.wheels.put((home.tower.town, number), Wheel { ..wheel, seat })
+        _ = state.wheels.update((home.tower.town, number), moved => { moved.seat = seat })
       }
     }
 

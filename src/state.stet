@@ -112,6 +112,10 @@ fn not_yours(number: Int) -> error.Error {
 
 // A restorer's wheels with their numbers, or for none, those in the yard.
 pub fn State.wheels_of(self, town_id: Str, owner: Str?) -> List<(Int, Wheel)> {
+  claim every pair in result {
+    pair.1.owner == owner and @wheels.row((town_id, pair.0)) == some(pair.1)
+  }
+
   var found = List<(Int, Wheel)>()
   for row in @wheels.all().under(town_id) {
     if row.value().owner == owner { found.push((row.key().1, row.value())) }
@@ -148,7 +152,8 @@ pub State is saved_state.Stored {
       was is none or now is none or was?.sky == now?.sky
     })
 
-    tx.guard_rule("a town's sky never changes", sky_is_fixed)
+    kept_sky_is_fixed = tx.keeps_rule("a town's sky never changes", sky_is_fixed)
+    proved require kept_sky_is_fixed
 
     days_in_order = towns.all_changes(before.towns, (_, was, now) => {
       some(old_town) = was else return true
@@ -159,32 +164,39 @@ pub State is saved_state.Stored {
         and old_town.next_dawn < town.next_dawn
     })
 
-    tx.guard_rule("a town's days pass one at a time, and never early", days_in_order)
+    kept_days_in_order =
+      tx.keeps_rule("a town's days pass one at a time, and never early", days_in_order)
+    proved require kept_days_in_order
 
     wheel_is_fixed = wheels.all_changes(before.wheels, (_, was, now) => {
       was is none or now is none or (was?.gear == now?.gear and was?.ready_on == now?.ready_on)
     })
 
-    tx.guard_rule("a wheel keeps its teeth and its date", wheel_is_fixed)
+    kept_wheel_is_fixed = tx.keeps_rule("a wheel keeps its teeth and its date", wheel_is_fixed)
+    proved require kept_wheel_is_fixed
 
     one_owner = wheels.all_changes(before.wheels, (_, was, now) => {
       was?.owner is none or now is none or was?.owner == now?.owner
     })
 
-    tx.guard_rule("a wheel never passes from its owner", one_owner)
+    kept_one_owner = tx.keeps_rule("a wheel never passes from its owner", one_owner)
+    proved require kept_one_owner
 
     own_wheels = wheels.all_changes(before.wheels, (_, was, now) => {
       owner = if was is some(wheel) { wheel.owner } else { now?.owner }
       owner is none or owner == tx.user_id
     })
 
-    tx.guard_rule("only its owner orders, changes or scraps a wheel", own_wheels)
+    kept_own_wheels = tx.keeps_rule("only its owner orders, changes or scraps a wheel", own_wheels)
+    proved require kept_own_wheels
 
     only_drafted = wheels.all_changes(before.wheels, ((town_id, _), was, now) => {
       was is none or was?.owner is not none or now?.owner is none or is_dawn(before, after, town_id)
     })
 
-    tx.guard_rule("nobody takes a wheel from the yard before dawn", only_drafted)
+    kept_only_drafted =
+      tx.keeps_rule("nobody takes a wheel from the yard before dawn", only_drafted)
+    proved require kept_only_drafted
 
     frames_fit = wheels.all_changes(before.wheels, ((town_id, _), was, now) => {
       wheel = now else return true
@@ -203,7 +215,9 @@ pub State is saved_state.Stored {
       is_dawn(before, after, tower.town) and is_only_paid(old_tower, tower)
     })
 
-    tx.guard_rule("only its restorer changes a tower, apart from what dawn pays", own_tower)
+    kept_own_tower =
+      tx.keeps_rule("only its restorer changes a tower, apart from what dawn pays", own_tower)
+    proved require kept_own_tower
 
     paid_daily = towers.all_changes(before.towers, (_, was, now) => {
       tower = now else return true
@@ -211,7 +225,9 @@ pub State is saved_state.Stored {
       wages == 0 or (0 < wages <= max_daily_wages and is_dawn(before, after, tower.town))
     })
 
-    tx.guard_rule("a tower earns only at dawn, and one day's wages at most", paid_daily)
+    kept_paid_daily =
+      tx.keeps_rule("a tower earns only at dawn, and one day's wages at most", paid_daily)
+    proved require kept_paid_daily
   }
 }
 
