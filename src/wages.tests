@@ -1,5 +1,5 @@
 import server/scenarios { TestClient, becomes_true, kill, start, wait }
-import ./frame { Mount }
+import ./frame { Gear, Mount, Point }
 import ./helpers {
   found, get_cut, hour_train, join, pass_days, put_works, short_day, sign_up, with_server,
 }
@@ -79,4 +79,71 @@ test "whatever fails at dawn, each day is paid once" with scenarios {
     days = tower.int_at("day") - mounted_on - 1
     expect tower.int_at("earned") == 2 * (days + max(days - 6, 0) + max(days - 29, 0))
   })
+}
+
+// A whole clock from a real game, as (teeth, x, y, layer). Python's fractions gave its rates.
+const whole_clock: List<(Int, Int, Int, Int)> = [
+  (8, 363, 539, 3),
+  (38, 440, 488, 3),
+  (13, 494, 402, 3),
+  (13, 494, 402, 2),
+  (43, 502, 290, 2),
+  (40, 341, 248, 2),
+  (9, 341, 248, 1),
+  (37, 341, 156, 1),
+  (41, 492, 195, 1),
+  (43, 642, 119, 1),
+  (9, 642, 119, 3),
+  (57, 652, 251, 3),
+  (18, 652, 251, 1),
+  (44, 776, 248, 1),
+  (40, 704, 400, 1),
+  (10, 704, 400, 2),
+  (45, 779, 480, 2),
+  (31, 629, 505, 2),
+]
+
+test "each dial of a whole clock is paid until it drifts, and again once it's set" {
+  arbors = works.Arbors {
+    drive_turns: 5,
+    drive: Point { x: 363, y: 539 },
+    hours: Point { x: 341, y: 248 },
+    moon: Point { x: 652, y: 251 },
+    seasons: Point { x: 629, y: 505 },
+  }
+
+  mounts = whole_clock.map(((teeth, x, y, layer)) => {
+    Mount { gear: Gear { teeth, pitch: :fine }, at: Point { x, y }, layer }
+  })
+
+  expect arbors.find_fault(mounts) is none
+  clock = works.run(arbors, mounts)
+  expect Dial.all.map(dial => clock.rate_at(arbors.of_dial(dial)).fraction())
+    == ["1/1", "27/817", "243/50654"]
+
+  above = sky.Sky {
+    moon: sky.Cycle { millidays: 30_256, direction: :clockwise },
+    seasons: sky.Cycle { millidays: 208_365, direction: :clockwise },
+  }
+
+  var home = Home {
+    restorer: "ann",
+    tower: state.Tower { town: "t", name: "Old Tom", arbors },
+    town: state.Town { name: "Orlo", sky: above, day_seconds: 1, next_dawn: Moment.epoch() },
+  }
+
+  // The moon loses 0.1551 minutes a day, and the seasons 0.6057.
+  for (day, hours, moon, seasons) in [
+    (1, 2, 3, 5),
+    (99, 6, 9, 15),
+    (100, 8, 12, 0),
+    (193, 8, 12, 0),
+    (194, 8, 0, 0),
+  ] {
+    home.town.day = day
+    expect for_today(home, clock) == PerDial { hours, moon, seasons }
+  }
+
+  home.tower.set_on.moon = 193
+  expect for_today(home, clock) == PerDial { hours: 8, moon: 3, seasons: 0 }
 }
