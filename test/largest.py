@@ -1,0 +1,104 @@
+#!/usr/bin/env python3
+"""Runs the built server at its limits: the longest train, the most meshes, and a full town."""
+import json
+import os
+import subprocess
+import time
+import urllib.error
+import urllib.request
+from concurrent.futures import ThreadPoolExecutor
+from fractions import Fraction
+
+MAX_WHEELS = 40
+MAX_TOWERS = 6
+
+
+def call(token, method, path, body=None):
+    headers = {"content-type": "application/json"}
+    if token:
+        headers["authorization"] = f"Bearer {token}"
+    data = None if body is None else json.dumps(body).encode()
+    request = urllib.request.Request(os.environ["URL"] + path, data, headers, method=method)
+    try:
+        return json.load(urllib.request.urlopen(request, timeout=30))
+    except urllib.error.HTTPError as refusal:
+        return json.load(refusal)
+
+
+def fine(teeth, x, y, layer):
+    return {"teeth": teeth, "pitch": "fine", "x": x, "y": y, "layer": layer}
+
+
+def trial_rates(token, mounts):
+    assert len(mounts) == MAX_WHEELS
+    outcome = call(token, "POST", "/tower/trial", {"mounts": mounts})
+    assert "mounts" in outcome, outcome
+    return [Fraction(mount["turns_per_day"]) for mount in outcome["mounts"]]
+
+
+def longest_train(token, x, y, turns):
+    """Twenty stages of 9 teeth to 8, which run down from the drive and then right."""
+    shafts = [(x + 34 * max(i - 6, 0), y + 34 * min(i, 6)) for i in range(21)]
+    mounts = []
+    for i in range(20):
+        mounts += [fine(9, *shafts[i], 1 + i % 3), fine(8, *shafts[i + 1], 1 + i % 3)]
+    assert trial_rates(token, mounts)[-1] == turns * Fraction(-9, 8) ** 20
+    assert call(token, "POST", "/tower/trial", {"mounts": mounts + mounts[:1]})["field"] == "mounts"
+
+
+def most_meshes(token, x, y, turns):
+    """A grid in which each wheel meshes with its four neighbors, listed from the far corner."""
+    cells = [(column, row) for column in range(8) for row in range(5)][::-1]
+    mounts = [fine(8, x - 32 * column, y + 32 * row, 1) for column, row in cells]
+    assert trial_rates(token, mounts) == [turns * (-1) ** (column + row) for column, row in cells]
+
+
+def full_town(tokens, town):
+    """Everyone wishes for the whole yard at once, until each has had three wheels."""
+
+    def wish(token):
+        yard = [salvage["wheel"] for salvage in call(token, "GET", town)["yard"]]
+        reply = call(token, "PUT", "/tower/wishes", {"wheels": yard})
+        # A dawn may come between the two calls.
+        assert reply.get("error") in (None, "dawn", "not_in_yard"), reply
+        return [wheel["wheel"] for wheel in call(token, "GET", "/tower")["wheels"]]
+
+    deadline = time.monotonic() + 60
+    with ThreadPoolExecutor(len(tokens)) as pool:
+        while True:
+            racks = list(pool.map(wish, tokens))
+            owned = [wheel for rack in racks for wheel in rack]
+            assert len(owned) == len(set(owned)), racks
+            if all(len(rack) >= 3 for rack in racks):
+                return
+            assert time.monotonic() < deadline, racks
+            time.sleep(0.1)
+
+
+def play():
+    logins = [{"name": f"restorer{i}", "password": "a long password"} for i in range(MAX_TOWERS)]
+    tokens = [call(None, "POST", "/join", login)["token"] for login in logins]
+    tower = call(tokens[0], "POST", "/towns", {"town": "🕰" * 40, "tower": "Old Tom"})
+    town = f"/towns/{tower['town']}"
+    for token in tokens[1:]:
+        assert call(token, "POST", f"{town}/towers", {"tower": "Rival"})["coins"] == 100
+
+    drive = tower["drive"]
+    for check in (longest_train, most_meshes):
+        check(tokens[0], drive["at"]["x"], drive["at"]["y"], drive["turns_per_day"])
+
+    spots = call(tokens[0], "GET", "/spots?x1=500&y1=400&r1=500&x2=500&y2=400&r2=500")["spots"]
+    ring = sum(499**2 < x * x + y * y < 501**2 for x in range(-500, 501) for y in range(-400, 401))
+    assert len(spots) == ring
+    full_town(tokens, town)
+
+
+server = subprocess.Popen(
+    [os.environ["PROGRAM"]], env={**os.environ, "DAY_SECONDS": "1"}, stdout=subprocess.PIPE
+)
+try:
+    assert server.stdout.readline(), "the server didn't start"
+    play()
+finally:
+    server.terminate()
+    server.wait()
