@@ -16,3 +16,23 @@
 6. I never spend coins that I don't have, and nobody else can spend mine.
 7. The draft is fair: nobody sees my wishes, and nobody behind me in the queue gets a wheel that I
    wanted more than the one I got.
+
+## Other rules
+- A restorer has one tower at a time. Giving it up, or deleting the account, destroys its wheels,
+  coins and score. A town goes with its last tower.
+- Any restorer can see any town, and join one that has room, at the back of its queue. Rivals see a
+  tower's name, earnings, last wages and place in the queue, and never its wheels.
+- A name is 1 to 40 printable characters, and needn't be unique.
+- A town's first day begins when it's founded, with six wheels in the yard. It keeps the length of
+  day that it was founded with.
+- Clocks run through an outage: each missed dawn is held when the server is back. While a town's dawn
+  is due, orders, scrapping, wishes, mounting and setting get 409 `dawn`, and can be tried again.
+- Wishes stand until they're replaced, and skip wheels that have left the yard. A wheel can be drafted
+  at the dawn that ends its `last_day`.
+- Wheels at the cutter count toward the 40. A restorer with 40 is passed over in the draft, and keeps
+  their place.
+- An order can't be canceled, and a mounted wheel can't be scrapped. A price's fraction of a coin is
+  dropped.
+- A new layout only restarts the dials whose rates it changes.
+- A dial's error counts whole turns, so one that laps the sky isn't close to it.
+- The diary keeps the last 14 days.

@@ -1,4 +1,113 @@
 # Wheels for the Tower Clock
 
-A slow workshop game, as an HTTP service. Restorers compete for salvaged wheels, and combine them to
-drive dials for the hours, the moon and the seasons.
+A slow workshop game, as an HTTP service. Up to six restorers share a town and its invented sky.
+Each has a tower with a drive and three empty dials, for the hours, the moon and the seasons. Draft
+salvaged wheels or have new ones cut, fit them into your frame, and be paid for each day that a dial
+keeps up with the sky. A whole clock takes about 16 wheels and three or four weeks.
+
+## Running it
+
+    stet build
+    DAY_SECONDS=60 tmp/main
+
+It listens on `HOST`:`PORT` (127.0.0.1:8080), and keeps its data in `DATA` (data/). `DAY_SECONDS` is
+the length of a day in new towns, from a second to a week. It's 24 hours if it isn't set.
+
+Sign up, and put the `token` that comes back in `TOKEN`:
+
+    curl 127.0.0.1:8080/join --json '{"name": "ann", "password": "a long password"}'
+    clock() { url=127.0.0.1:8080$1; shift; curl "$url" -H "Authorization: Bearer $TOKEN" "$@"; }
+
+    clock /towns --json '{"town": "Orlo", "tower": "Old Tom"}'
+    clock /tower/wishes -X PUT --json '{"wheels": [3, 1]}'
+    clock /tower/wheels --json '{"teeth": 8, "pitch": "fine"}'
+    clock '/spots?x1=360&y1=530&r1=136&x2=360&y2=270&r2=216'
+    clock /tower/trial --json '{"mounts": [{"teeth": 8, "pitch": "fine", "x": 90, "y": 90, "layer": 1}]}'
+
+After the next dawn you own wheels 3 and 7. Put the pinion in the frame, and have a look. It will
+turn once you move it to your `drive.at`.
+
+    clock /tower/works -X PUT --json '{"mounts": [{"wheel": 7, "x": 90, "y": 90, "layer": 1}]}'
+    clock /tower/picture -o tower.html
+
+## The game
+
+**Wheels** have 8 to 120 teeth. A `fine` wheel's radius is 2 mm for each tooth, and its teeth stand
+4 mm beyond that. A `coarse` one's are 3 mm and 6 mm. You can own 40.
+
+- **Salvage** is free. Three to five wheels reach the town's yard each dawn, and stay for three days.
+  Rank the ones you want, in secret. At dawn each restorer in the queue gets their best wish that's
+  left. Those who got one go to the back, in reverse order.
+- **The cutter** makes any wheel for 4 coins and one more for every 4 teeth. It does one at a time,
+  and takes a day for each 40 teeth or part of that. You start with 100 coins, and scrap fetches 2.
+
+**The frame** is 1000 by 800 mm, with three layers. Wheels at the same point share a shaft and turn
+together. The drive and the dials have fixed shafts, and you can put others anywhere.
+
+- Two wheels **mesh** if they have the same layer and pitch, and their spacing is less than 1 mm from
+  the sum of their radii. They turn in opposite directions, at rates in inverse ratio to their teeth.
+- Any other two in a layer have to stay clear of each other's teeth. Shafts are 5 mm in radius and
+  run through every layer, so a wheel has to clear all but its own. A layout that doesn't fit is refused.
+- A loop with conflicting ratios can be mounted, but it **jams** the whole clock.
+
+For a first train, put 8 teeth on the drive and 8 times its `turns_per_day` on the hour dial, and ask
+`/spots` where an idler of 60 teeth would mesh with both.
+
+**Wages** are paid at dawn. A dial is set to the sky at the first dawn after its rate changes, and
+from then on its error adds up. It's paid for each whole day that it stays within its slack:
+
+| Dial | One turn takes | Slack | Days 1 to 6 | From day 7 | From day 30 | From day 100 |
+|-|-|-|-|-|-|-|
+| hours | 1 day, clockwise | 10 minutes | 2 | 4 | 6 | 8 |
+| moon | 17 to 37 days, either way | 30 minutes | 3 | 6 | 9 | 12 |
+| seasons | 150 to 400 days, either way | 60 minutes | 5 | 10 | 15 | 20 |
+
+You can set a dial that has drifted. That day isn't paid, and its run starts over.
+
+## Routes
+
+All but joining, logging in and `GET /healthz` need a token. A refusal is `{"error", "message"}`. A
+write that repeats an `idempotency-key` header is only done once.
+
+| Route | Input | What it does |
+|-|-|-|
+| `POST /join`, `POST /login` | `name`, `password` | Returns a token |
+| `POST /logout`, `DELETE /me` | | Ends the session, or the account (with `password`, ten minutes after login) |
+| `GET /towns` | `?from=&limit=` | Lists towns, a page at a time |
+| `POST /towns` | `town`, `tower` | Founds a town, with your tower in it |
+| `GET /towns/:id` | | Its sky, yard, standings and next dawn |
+| `POST /towns/:id/towers` | `tower` | Takes a tower there |
+| `GET /tower` | | Your coins, wheels, wishes, diary, and each dial's exact rate and drift |
+| `GET /tower/picture` | | Your frame, as a web page |
+| `DELETE /tower` | | Gives up your tower |
+| `PUT /tower/wishes` | `wheels` | Ranks the yard's wheels, best first |
+| `POST /tower/wheels` | `teeth`, `pitch` | Orders a wheel |
+| `DELETE /tower/wheels/:number` | | Scraps one |
+| `PUT /tower/works` | `mounts`: `wheel`, `x`, `y`, `layer` | Replaces your whole layout |
+| `POST /tower/trial` | `mounts`: `teeth`, `pitch`, `x`, `y`, `layer` | Tries any wheels, for free |
+| `POST /tower/dials/:dial/set` | | Sets a dial at the next dawn |
+| `GET /spots` | `?x1=&y1=&r1=&x2=&y2=&r2=` | Points at meshing distances from two shafts |
+
+## What's proved
+
+- **Meshes.** Two wheels mesh exactly when their layer, pitch and spacing agree. No mesh is missed or
+  made up. In a layout that passes the check for fit, no two wheels' bodies overlap by a millimeter.
+- **Rates.** In a running clock the drive keeps its rate, and every two wheels in mesh turn in the
+  exact ratio of their teeth, in opposite directions. Given the meshes, no shaft turns unless the drive
+  forces it to, and a clock is jammed exactly when no rates at all would satisfy them.
+- **Wages.** Given a dial's rate and the day it was set, it earns something exactly when it has run a
+  whole day and is within its slack, and then it was at every earlier dawn too. A jammed, still or
+  backward dial earns nothing. A tower's earnings rise only when its town's day ends, by 40 at most,
+  and days pass one at a time and never early.
+- **Owners.** No route or job passes a wheel from its owner, changes its teeth, or takes it from the
+  yard before dawn. Only its owner can move or scrap it, and nobody else can spend a tower's coins.
+- **Orders.** Booking the cutter takes exactly the price, and fails exactly when the coins are short.
+- **The draft.** Given the wishes and the queue, no wheel is picked twice, and any wheel that you'd have
+  liked better went to someone ahead of you. The new queue has the same restorers as the old.
+
+**Checked on every change:** mounted wheels pass the check for fit.
+
+**Only tested:** the clearances for teeth, shafts and the frame's edge; reading a clock's wheels and a
+draft's wishes from the store, and saving the results; that a new layout sets the dials it changed; the
+amounts of wages and prices; the queue's order; that wishes stay secret; what replies show, including
+fractions in lowest terms; and that crashes, races and retries lose nothing and pay nothing twice.
