@@ -88,7 +88,6 @@ proof fn force_crosses(mesh: Mesh, a: Rate, b: Rate, shafts: Size, meshes: [Mesh
     }
   } by {
     if is_possible(rates, shafts, meshes, drive) {
-      prove obeys(rates, mesh)
       if same(rates[mesh.a], a) {
         one_settles_other(a, b, rates[mesh.a], rates[mesh.b], mesh.a_teeth, mesh.b_teeth)
       }
@@ -105,7 +104,6 @@ proof fn conflict_jams(mesh: Mesh, a: Rate, b: Rate, shafts: Size, meshes: [Mesh
   require is_forced(mesh.a, a, shafts, meshes, drive), is_forced(mesh.b, b, shafts, meshes, drive)
   claim every rates: List<Rate> { not is_possible(rates, shafts, meshes, drive) } by {
     if is_possible(rates, shafts, meshes, drive) {
-      prove obeys(rates, mesh) and same(rates[mesh.a], a) and same(rates[mesh.b], b)
       one_settles_other(rates[mesh.a], rates[mesh.b], a, b, mesh.a_teeth, mesh.b_teeth)
     }
   }
