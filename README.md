@@ -91,7 +91,8 @@ write that repeats an `idempotency-key` header is only done once.
 ## What's proved
 
 - **Meshes.** Two wheels mesh exactly when their layer, pitch and spacing agree. No mesh is missed or
-  made up. In a layout that passes the check for fit, no two wheels' bodies overlap by a millimeter.
+  made up. In a layout that passes the check for fit, no two wheels in a layer have radii that
+  overlap by a millimeter.
 - **Rates.** In a running clock the drive keeps its rate, and every two wheels in mesh turn in the
   exact ratio of their teeth, in opposite directions. Given the meshes, no shaft turns unless the drive
   forces it to, and a clock is jammed exactly when no rates at all would satisfy them.
@@ -109,5 +110,5 @@ write that repeats an `idempotency-key` header is only done once.
 
 **Only tested:** the clearances for teeth, shafts and the frame's edge; reading a clock's wheels and a
 draft's wishes from the store, and saving the results; that a new layout sets the dials it changed; the
-amounts of wages and prices; the queue's order; that wishes stay secret; what replies show, including
+amounts of wages, slacks and prices; the queue's order; that wishes stay secret; what replies show, including
 fractions in lowest terms; and that crashes, races and retries lose nothing and pay nothing twice.
