@@ -37,11 +37,15 @@ pub fn cut(client: TestClient, teeth: Int) -> Reply {
   client.post("/tower/wheels", json.object().put("teeth", teeth).put("pitch", "fine").finish())
 }
 
-fn point_at(reply: Reply, path: Str) -> Point {
+pub fn number_at(reply: Reply, path: Str) -> F64 {
+  reply.json_at(path).to_float() else panic("{path} isn't a number")
+}
+
+pub fn point_at(reply: Reply, path: Str) -> Point {
   Point { x: reply.int_at("{path}.x"), y: reply.int_at("{path}.y") }
 }
 
-fn fine(teeth: Teeth, at: Point) -> Mount {
+pub fn fine(teeth: Teeth, at: Point) -> Mount {
   Mount { gear: Gear { teeth, pitch: :fine }, at, layer: 1 }
 }
 

@@ -1,8 +1,10 @@
 import server/scenarios { TestClient, becomes_true, kill, start, wait }
 import ./frame { Gear, Mount, Point }
 import ./helpers {
-  found, get_cut, hour_train, join, pass_days, put_works, short_day, sign_up, with_server,
+  found, get_cut, hour_train, join, number_at, pass_days, put_works, short_day, sign_up,
+  with_server,
 }
+import ./planner
 
 fn earned(client: TestClient) -> Int { client.get("/tower").int_at("earned") }
 
@@ -78,6 +80,81 @@ test "whatever fails at dawn, each day is paid once" with scenarios {
     tower = ann.get("/tower")
     days = tower.int_at("day") - mounted_on - 1
     expect tower.int_at("earned") == 2 * (days + max(days - 6, 0) + max(days - 29, 0))
+  })
+}
+
+// Founds towns until one's moon and seasons are said to turn in these directions.
+fn found_under(client: TestClient, moon: Str, seasons: Str) -> Text {
+  for _ in 0..60 {
+    town = found(client, "Orlo")
+    seen = client.get(town)
+    if seen.text_at("sky.1.direction") == moon and seen.text_at("sky.2.direction") == seasons {
+      return town
+    }
+
+    expect client.delete("/tower").status() == 204
+  }
+
+  panic("no sky turns those ways")
+}
+
+// README.md's table of wages, with a row for each dial.
+const slack_minutes = [10.0, 30.0, 60.0]
+const wage_table = [[2, 4, 6, 8], [3, 6, 9, 12], [5, 10, 15, 20]]
+
+fn wage_by_the_book(dial: Int, days_run: Int, minutes_ahead: F64) -> Int {
+  if days_run == 0 or minutes_ahead.abs() > slack_minutes[dial] { return 0 }
+  wage_table[dial][[7, 30, 100].count(first_day => days_run >= first_day)]
+}
+
+test "a clock that's built to the town's view is paid for all three dials" with scenarios {
+  set_time_limit(120s)
+  (moon, seasons) = each(("clockwise", "anticlockwise"), ("anticlockwise", "clockwise"))
+  with_server(() => {
+    ann = sign_up("ann")
+    town = found_under(ann, moon, seasons)
+    plan = planner.whole_clock(ann, town)
+    gains = List.filled_by(3, dial => {
+      (plan.turns_per_day[dial] / planner.wanted_turns(ann, town, dial) - 1.0) * 1_440.0
+    })
+
+    // The hours pay for the rest, and keep their run when it's mounted.
+    hours = get_cut(ann, plan.mounts[..3])
+    _ = put_works(ann, hours)
+    pass_days(30)
+    layout = hours + get_cut(ann, plan.mounts[3..])
+    var days_run = [ann.get("/tower").int_at("dials.0.days_run"), 0, 0]
+    var tower = put_works(ann, layout), paid_days = [0, 0, 0]
+
+    // Each dial is set once while all three are earning, and then left to drift.
+    for day in 0..50 {
+      if day is 2..=4 {
+        tower = ann.post("/tower/dials/{Dial.all[day - 2].name}/set", "")
+        days_run[day - 2] = 0
+      }
+
+      pass_days(1)
+      morning = ann.get("/tower")
+      var total = 0
+      for i, dial in Dial.all {
+        ahead = gains[i] * F64(days_run[i])
+        wage = wage_by_the_book(i, days_run[i], ahead)
+        expect tower.int_at("dials.{i}.days_run") == days_run[i]
+        expect (number_at(tower, "dials.{i}.minutes_gained_per_day") - gains[i]).abs() < 1e-6
+        expect (number_at(tower, "dials.{i}.minutes_ahead") - ahead).abs() < 1e-6
+        expect tower.int_at("dials.{i}.next_wage") == wage
+        expect morning.int_at("diary.0.wages.{dial.name}") == wage
+        if wage > 0 { paid_days[i] += 1 }
+        total += wage
+        days_run[i] += 1
+      }
+
+      expect morning.int_at("coins") == tower.int_at("coins") + total
+      expect morning.int_at("earned") == tower.int_at("earned") + total
+      tower = morning
+    }
+
+    expect paid_days[0] == 49 and 8 <= paid_days[1] < 48 and 8 <= paid_days[2] < 48
   })
 }
 

@@ -1,0 +1,103 @@
+// Plans a whole clock as a player might, from nothing but what the server shows.
+import math { tau }
+import random { Rng }
+import server/scenarios { TestClient }
+import ./frame { Mount, Point, X, Y }
+import ./helpers { fine, hour_train, number_at, point_at }
+import ./rate { Teeth }
+import ./works { Arbors }
+
+// The turns that each dial makes in a day are worked out from the tooth counts, in floats.
+pub data Plan { mounts: List<Mount>, turns_per_day: List<F64> }
+
+// The turns a day that the town's view asks of this dial. Clockwise is positive.
+pub fn wanted_turns(client: TestClient, town: Str, dial: Int) -> F64 {
+  seen = client.get(town)
+  sign = if seen.text_at("sky.{dial}.direction") == "clockwise" { 1.0 } else { -1.0 }
+  sign / number_at(seen, "sky.{dial}.days_per_turn")
+}
+
+// The hours are exact, and drive the moon, which drives the seasons.
+pub fn whole_clock(client: TestClient, town: Str) -> Plan {
+  tower = client.get("/tower")
+  shafts = List.filled_by(3, dial => point_at(tower, "dials.{dial}.at"))
+  arbors = Arbors {
+    drive_turns: tower.int_at("drive.turns_per_day"),
+    drive: point_at(tower, "drive.at"),
+    hours: shafts[0],
+    moon: shafts[1],
+    seasons: shafts[2],
+  }
+
+  var plan = Plan { mounts: hour_train(client), turns_per_day: [1.0] }, rng = random.new(1)
+  for dial in 1..3 {
+    ratio = wanted_turns(client, town, dial) / plan.turns_per_day[dial - 1]
+    plan.extend(arbors, shafts[dial - 1], shafts[dial], ratio, edit rng)
+  }
+
+  plan
+}
+
+// Adds two reductions and some idlers. Their ratio is 0.1% to 0.3% off, so the dial soon drifts.
+fn Plan.extend(edit self, arbors: Arbors, from: Point, to: Point, ratio: F64, edit rng: Rng) {
+  for _ in 0..5_000_000 {
+    (first, middle, second) = (rng.between(8, 20), rng.between(20, 60), rng.between(8, 20))
+    last = (F64(first * second) / F64(middle) / ratio.abs()).round().to_int_clamped(8, 60)
+    reduction = F64(first * second) / F64(middle * last)
+    if not (0.001 < (reduction / ratio.abs() - 1.0).abs() < 0.003) { continue }
+
+    idlers = List.filled_by(if ratio > 0.0 { 2 } else { 1 }, _ => rng.between(10, 70))
+    early = rng.between(0, idlers.size)
+    runs = [[first] + idlers[..early] + [middle], [second] + idlers[early..] + [last]]
+    mounts = @mounts + (lay_out(runs, from, to, edit rng) else continue)
+    if arbors.find_fault(mounts) is not none or works.run(arbors, mounts) is :jammed(_, _) {
+      continue
+    }
+
+    @mounts = mounts
+    driver = @turns_per_day.last() else panic("the hours come first")
+    @turns_per_day.push(driver * if ratio > 0.0 { reduction } else { -reduction })
+    return
+  }
+
+  panic("no train was found")
+}
+
+// A run's wheels mesh one after another in a random layer, and its last shaft starts the next run.
+fn lay_out(runs: [List<Int>], from: Point, to: Point, edit rng: Rng) -> List<Mount>? {
+  spacings = runs.flat_map(run => List.filled_by(run.size - 1, i => 2 * (run[i] + run[i + 1])))
+  var shafts: List<Point> = [from]
+  for i, spacing in spacings[..spacings.size - 2] {
+    shafts.push(try step_from(shafts[i], F64(spacing), tau * rng.float()))
+  }
+
+  // The law of cosines places the last free shaft, which has to suit both of its neighbors.
+  corner = shafts[shafts.size - 1]
+  (near, far) = (F64(spacings[spacings.size - 2]), F64(spacings[spacings.size - 1]))
+  (dx, dy) = (F64(to.x - corner.x), F64(to.y - corner.y))
+  gap = (dx * dx + dy * dy).sqrt()
+  if not ((near - far).abs() < gap < near + far) { return none }
+  turn = ((near * near + gap * gap - far * far) / (2.0 * near * gap)).acos()
+  shafts += [
+    try step_from(corner, near, dy.atan2(dx) + if rng.chance(0.5) { turn } else { -turn }),
+    to,
+  ]
+
+  var mounts = List<Mount>(), start = 0
+  for run in runs {
+    layer = rng.between(1, 3)
+    for i, teeth in run {
+      mounts.push(Mount { ..fine(Teeth(teeth), shafts[start + i]), layer })
+    }
+
+    start += run.size - 1
+  }
+
+  mounts
+}
+
+fn step_from(start: Point, distance: F64, angle: F64) -> Point? {
+  x = start.x + try (distance * angle.cos()).round().to_int()
+  y = start.y + try (distance * angle.sin()).round().to_int()
+  Point { x: try X.of(x), y: try Y.of(y) }
+}
