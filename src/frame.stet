@@ -81,15 +81,21 @@ pub proof fn only_one_size_meshes(a: Mount, b: Mount, teeth: Teeth) {
 }
 
 fn Mount.is_inside(self) -> Bool {
+  claim result == is_in_frame(self)
+
   reach = @gear.outer_radius()
   reach <= @at.x <= width - reach and reach <= @at.y <= height - reach
 }
 
 fn Mount.clears_shaft(self, shaft: Point) -> Bool {
+  claim result == is_clear_of(self, shaft)
+
   @at == shaft or @at.is_at_least(shaft, @gear.outer_radius() + shaft_radius)
 }
 
 fn Mount.fits_beside(self, other: Mount) -> Bool {
+  claim result == can_be_neighbors(self, other)
+
   @layer != other.layer
     or @meshes(other)
     or @at.is_at_least(other.at, @gear.outer_radius() + other.gear.outer_radius())
@@ -97,14 +103,41 @@ fn Mount.fits_beside(self, other: Mount) -> Bool {
 
 pub type Fault = sticks_out(Mount) | covers_shaft(Mount, Point) | clashes(Mount, Mount)
 
+// README.md's rules for a layout. These spell out their own numbers, so that a slip in one of the
+// constants above can't change the rules along with the code.
+pub spec fn fits(fixed: [Point], mounts: [Mount]) -> Bool {
+  every i in 0..mounts.size {
+    is_in_frame(mounts[i])
+      and every shaft in fixed { is_clear_of(mounts[i], shaft) }
+      and every other in mounts { is_clear_of(mounts[i], other.at) }
+      and every other in mounts[..i] { can_be_neighbors(other, mounts[i]) }
+  }
+}
+
+spec fn tip_radius(mount: Mount) -> Int {
+  if mount.gear.pitch is :fine { 2 * mount.gear.teeth + 4 } else { 3 * mount.gear.teeth + 6 }
+}
+
+spec fn are_apart(a: Point, b: Point, distance: Int) -> Bool {
+  (a.x - b.x) * (a.x - b.x) + (a.y - b.y) * (a.y - b.y) >= distance * distance
+}
+
+spec fn is_in_frame(mount: Mount) -> Bool {
+  tips = tip_radius(mount)
+  tips <= mount.at.x <= 1_000 - tips and tips <= mount.at.y <= 800 - tips
+}
+
+spec fn is_clear_of(mount: Mount, shaft: Point) -> Bool {
+  mount.at == shaft or are_apart(mount.at, shaft, tip_radius(mount) + 5)
+}
+
+spec fn can_be_neighbors(a: Mount, b: Mount) -> Bool {
+  a.layer != b.layer or a.meshes(b) or are_apart(a.at, b.at, tip_radius(a) + tip_radius(b))
+}
+
 // Returns the first reason that these wheels can't be mounted among the frame's fixed shafts.
 pub fn find_fault(fixed: [Point], mounts: [Mount]) -> Fault? {
-  claim (result is none) == every i in 0..mounts.size {
-    mounts[i].is_inside()
-      and every shaft in fixed { mounts[i].clears_shaft(shaft) }
-      and every other in mounts { mounts[i].clears_shaft(other.at) }
-      and every other in mounts[..i] { other.fits_beside(mounts[i]) }
-  }
+  claim (result is none) == fits(fixed, mounts)
 
   for i, mount in mounts {
     if not mount.is_inside() { return :sticks_out(mount) }

@@ -42,6 +42,15 @@ test "a wheel's teeth have to stay inside the frame" {
   expect find_fault([], [fine(50, x, y)]) is some(:sticks_out(_))
 }
 
+test "a coarse wheel's teeth stand 6 mm beyond its radius" {
+  wheel = coarse(20, 66, 300)
+  expect find_fault([Point { x: 137, y: 300 }], [wheel]) is none
+  expect find_fault([Point { x: 136, y: 300 }], [wheel]) is some(:covers_shaft(_, _))
+  expect find_fault([], [coarse(20, 65, 300)]) is some(:sticks_out(_))
+  expect find_fault([], [wheel, coarse(20, 198, 300)]) is none
+  expect find_fault([], [wheel, coarse(20, 197, 300)]) is some(:clashes(_, _))
+}
+
 test "a clash says how to mend it" {
   fault = find_fault([], [fine(20, 300, 300), fine(30, 403, 300)]) else panic("they clash")
   expect "{fault.describe()}"
