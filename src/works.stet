@@ -3,7 +3,7 @@ import random { Rng }
 import ./frame { Fault, Mount, Point }
 import ./rate { Rate, roll_together, same }
 import ./sky { Dial }
-import ./train { Mesh }
+import ./train { Mesh, is_possible }
 
 pub type DriveTurns = Int where 4 <= it <= 9
 
@@ -42,21 +42,47 @@ pub data Shafts { points: List<Point>, rates: List<Rate> } where points.size == 
 // A jam names two neighboring shafts on a loop whose ratios conflict.
 pub type Works = running(Shafts) | jammed(Point, Point)
 
+// Whether the wheels could turn like this: the drive keeps its rate, and all wheels in mesh roll
+// together.
+pub spec fn could_turn(motion: Works, arbors: Arbors, mounts: [Mount]) -> Bool {
+  drive = motion.rate_at(arbors.drive)
+  drive.turns.value() == arbors.drive_turns * drive.days.value() and every a in mounts {
+    every b in mounts {
+      if a.meshes(b) {
+        roll_together(motion.rate_at(a.at), a.gear.teeth, motion.rate_at(b.at), b.gear.teeth)
+      }
+    }
+  }
+}
+
 pub fn run(arbors: Arbors, mounts: [Mount]) -> Works {
-  // Unless the clock is jammed, its drive keeps its rate, and all wheels in mesh roll together.
-  claim if result is :running(_) {
-    same(result.rate_at(arbors.drive), Rate(arbors.drive_turns, 1)) and every a in mounts {
-      every b in mounts {
-        if a.meshes(b) {
-          roll_together(result.rate_at(a.at), a.gear.teeth, result.rate_at(b.at), b.gear.teeth)
-        }
+  claim if result is :running(_) { could_turn(result, arbors, mounts) }
+
+  // A clock is only jammed if there's no way at all for its wheels to turn.
+  claim if result is :jammed(_, _) {
+    every other: Works { not could_turn(other, arbors, mounts) }
+  }
+
+  // A shaft only turns if the drive leaves it no choice.
+  claim every other: Works {
+    if could_turn(other, arbors, mounts) {
+      every point: Point {
+        result.rate_at(point).is_still() or same(other.rate_at(point), result.rate_at(point))
       }
     }
   }
 
   // A shaft's number is the first place that its point has in this list.
   points = arbors.points() + mounts.map(mount => mount.at)
-  match train.solve(points.size, find_meshes(points, mounts), Rate(arbors.drive_turns, 1)) {
+  meshes = find_meshes(points, mounts)
+  drive = Rate(arbors.drive_turns, 1)
+  prove every other: Works {
+    if could_turn(other, arbors, mounts) {
+      is_possible(points.map(point => other.rate_at(point)), points.size, meshes, drive)
+    }
+  }
+
+  match train.solve(points.size, meshes, drive) {
     :running(rates) => :running(Shafts { points, rates })
     :jammed(mesh) => :jammed(points[mesh.a], points[mesh.b])
   }

@@ -49,8 +49,9 @@ fn model(mounts: [Mount]) -> List<F64>? {
     for i, a in mounts {
       for j, b in mounts {
         (dx, dy) = (F64(a.at.x - b.at.x), F64(a.at.y - b.at.y))
-        gap = (dx * dx + dy * dy).sqrt() - F64(2 * (a.gear.teeth + b.gear.teeth))
-        in_mesh = a.layer == b.layer and gap.abs() < 1.0
+        step = if a.gear.pitch is :fine { 2 } else { 3 }
+        gap = (dx * dx + dy * dy).sqrt() - F64(step * (a.gear.teeth + b.gear.teeth))
+        in_mesh = a.layer == b.layer and a.gear.pitch == b.gear.pitch and gap.abs() < 1.0
         if speeds[i] == 0.0 or not (in_mesh or a.at == b.at) { continue }
         speed = if in_mesh { -speeds[i] * F64(a.gear.teeth) / F64(b.gear.teeth) } else { speeds[i] }
         if speeds[j] != 0.0 and (speeds[j] / speed - 1.0).abs() > 1e-9 { return none }
@@ -62,21 +63,28 @@ fn model(mounts: [Mount]) -> List<F64>? {
   speeds
 }
 
-// Wheels on a grid of 60 mm around the drive, with sizes that often mesh there.
-fn scatter(edit rng: Rng) -> List<Mount> {
+// Wheels on a grid of 60 mm around the drive, with sizes that often mesh there. A fine 15 and
+// a coarse 10 have the same radius.
+fn scatter(edit rng: Rng, coarse_share: F64) -> List<Mount> {
   var mounts = List<Mount>()
   for _ in 0..rng.between(0, 40) {
     (x, y) = (240 + 60 * rng.below(3), 440 + 60 * rng.below(3))
-    mounts.push(fine(10 + 5 * rng.below(3), x, y, rng.between(1, 3)))
+    var mount = fine(10 + 5 * rng.below(3), x, y, rng.between(1, 3))
+    if rng.chance(coarse_share) {
+      mount.gear = Gear { teeth: 8 + 2 * rng.below(3), pitch: :coarse }
+    }
+
+    mounts.push(mount)
   }
 
   mounts
 }
 
 test "the works agree with a plain model" {
+  coarse_share = each(0.0, 0.5, 1.0)
   var rng = random.new(1), jams = 0, long_trains = 0
   for _ in 0..400 {
-    mounts = scatter(edit rng)
+    mounts = scatter(edit rng, coarse_share)
     works = run(arbors, mounts)
     speeds = model(mounts) else {
       expect works is :jammed(_, _)
