@@ -90,7 +90,13 @@ pub spec fn keeps_time(dial: Dial, cycle: Cycle, rate: Rate, days: Int) -> Bool 
   scale = 1_000 * rate.days.value()
   shown = days * turns * cycle.millidays * 1_440
   truth = days * 1_440 * scale
-  truth - dial.slack * scale <= shown <= truth + dial.slack * scale
+  slack = match dial {
+    :hours => 10
+    :moon => 30
+    :seasons => 60
+  }
+
+  truth - slack * scale <= shown <= truth + slack * scale
 }
 
 pub fn is_close(dial: Dial, cycle: Cycle, rate: Rate, days: Size) -> Bool {
@@ -109,10 +115,21 @@ table multiplier(days: Size) -> u8 {
   else    => 4
 }
 
+// README.md's table of wages, for a dial that's close on this day of its run.
+pub spec fn listed_wage(dial: Dial, day: Int) -> Int {
+  (first, from_7, from_30, from_100) = match dial {
+    :hours => (2, 4, 6, 8)
+    :moon => (3, 6, 9, 12)
+    :seasons => (5, 10, 15, 20)
+  }
+
+  if day < 7 { first } else if day < 30 { from_7 } else if day < 100 { from_30 } else { from_100 }
+}
+
 // What a dial earns for the last of the `days` whole days that it has run since it was set.
 pub fn wage(dial: Dial, cycle: Cycle, rate: Rate, days: Size) -> Size {
   claim (result > 0) == (days > 0 and keeps_time(dial, cycle, rate, days))
-  claim result == 0 or dial.base_wage <= result <= 4 * dial.base_wage
+  claim result == 0 or result == listed_wage(dial, days)
 
   // A dial that stands still or runs backward is never paid, however often it's right by chance.
   claim if result > 0 {

@@ -16,6 +16,8 @@ test "a dial that gains or loses a minute a day is paid until its slack is used 
 test "a moon of 29 and a half days is paid for 19 days" {
   rate = Rate(-2, 59)
   expect minutes_ahead(month, rate, 1).to_fixed(3) == "1.513"
+  expect [0, 19, 20].map(days => minutes_ahead(month, rate, days).to_fixed(1))
+    == ["0.0", "28.8", "30.3"]
   expect wage(:moon, month, rate, 19) == 6 and wage(:moon, month, rate, 20) == 0
 }
 

@@ -1,7 +1,7 @@
 // What a tower's dials earn. A dial is set to the sky at a dawn, and then runs at one rate. When
 // its rate changes it's set again at the next dawn, so it's only paid for days that it ran in full.
 import ./rate { same }
-import ./sky { Dial, PerDial, keeps_time }
+import ./sky { Dial, PerDial, keeps_time, listed_wage }
 import ./state { Home }
 import ./works { Works }
 
@@ -13,7 +13,7 @@ pub fn for_dial(home: Home, clock: Works, dial: Dial) -> Size {
   spec days = home.town.day - home.tower.set_on.of(dial)
   claim (result > 0) == (days > 0 and keeps_time(dial, home.town.sky.cycle(dial), rate, days))
   claim if clock is :jammed(_, _) { result == 0 }
-  claim result <= 4 * dial.base_wage
+  claim result == 0 or result == listed_wage(dial, days)
 
   at = home.tower.arbors.of_dial(dial)
   sky.wage(dial, home.town.sky.cycle(dial), clock.rate_at(at), days_run(home, dial))
