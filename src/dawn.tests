@@ -1,5 +1,5 @@
-import server/scenarios { becomes_true, day, kill, start, stored_rows, wait }
-import ./helpers { found, pass_days, short_day, sign_up, with_server }
+import server/scenarios { Reply, becomes_true, day, kill, start, stored_rows, wait }
+import ./helpers { found, join, pass_days, short_day, sign_up, with_server }
 import ./main
 
 test "salvage arrives each dawn, and is melted after three days" with scenarios {
@@ -14,6 +14,24 @@ test "salvage arrives each dawn, and is melted after three days" with scenarios 
     }
 
     expect ann.delete("/tower").status() == 204 and stored_rows("wheels").is_empty()
+  })
+}
+
+fn newest_wheel(town: Reply) -> Int { town.int_at("yard.{town.int_at("yard.size") - 1}.wheel") }
+
+test "a town with more towers gets more salvage" with scenarios {
+  with_server(() => {
+    ann = sign_up("ann")
+    town = found(ann, "Orlo")
+    for towers, count in [3, 3, 4, 4, 5, 5] {
+      if towers > 0 {
+        expect join(sign_up("rival{towers}"), town, "Rival").status() == 201
+      }
+
+      made = newest_wheel(ann.get(town))
+      pass_days(1)
+      expect newest_wheel(ann.get(town)) == made + count
+    }
   })
 }
 

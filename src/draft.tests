@@ -37,6 +37,20 @@ test "rivals who want the same wheels take turns" with scenarios {
   })
 }
 
+test "new wishes replace the old ones, unless they're refused" with scenarios {
+  with_server(() => {
+    ann = sign_up("ann")
+    _ = found(ann, "Orlo")
+    _ = wish_for(ann, [1, 2])
+    expect wish_for(ann, [4, 3, 2]).json_at("wishes") == "[4,3,2]"
+    expect wish_for(ann, [5, 99]).status() == 409
+    pass_days(1)
+    expect owned(ann) == [4] and wish_for(ann, []).json_at("wishes") == "[]"
+    pass_days(1)
+    expect owned(ann) == [4]
+  })
+}
+
 test "a full rack takes no more wheels, from the yard or the cutter" with scenarios {
   with_server(() => {
     ann = sign_up("ann")
@@ -48,5 +62,28 @@ test "a full rack takes no more wheels, from the yard or the cutter" with scenar
     }
 
     expect owned(ann).size == 40 and cut(ann, 8).text_at("error") == "rack_full"
+  })
+}
+
+test "a restorer with a full rack is passed over, and keeps their place" with scenarios {
+  with_server(() => {
+    (ann, bo) = (sign_up("ann"), sign_up("bo"))
+    town = found(ann, "Orlo")
+    for _ in 0..16 { expect cut(ann, 8).status() == 201 }
+    for _ in 0..24 {
+      _ = wish_for(ann, [ann.get(town).int_at("yard.0.wheel")])
+      pass_days(1)
+    }
+
+    _ = join(bo, town, "Zyt")
+    yard = ann.get(town)
+    first = yard.int_at("yard.{yard.int_at("yard.size") - 1}.wheel")
+    second = first - 1
+    for client in [ann, bo] { _ = wish_for(client, [first, second]) }
+    pass_days(1)
+    expect owned(ann).size == 40 and owned(bo) == [first]
+    expect ann.delete("/tower/wheels/{owned(ann)[0]}").status() == 204
+    pass_days(1)
+    expect owned(ann).has(second) and owned(bo) == [first]
   })
 }
