@@ -1,0 +1,108 @@
+// The rules that every change to the stored data has to follow.
+part of state
+
+pub State is saved_state.Stored {
+  keeps_members = true
+
+  // This runs after every change, whichever route or job made it. If a rule is broken, nothing is
+  // saved.
+  fn rules(before: State, after: State, edit tx: Tx) {
+    // A new table won't compile until it's listed here.
+    State { towns, towers, wheels } = after
+
+    sky_is_fixed = towns.all_changes(before.towns, (_, was, now) => {
+      was is none or now is none or was?.sky == now?.sky
+    })
+
+    kept_sky_is_fixed = tx.keeps_rule("a town's sky never changes", sky_is_fixed)
+    proved require kept_sky_is_fixed
+
+    days_in_order = towns.all_changes(before.towns, (_, was, now) => {
+      some(old_town) = was else return true
+      some(town) = now else return true
+      if town.day == old_town.day { return town.next_dawn == old_town.next_dawn }
+      town.day == old_town.day + 1
+        and old_town.next_dawn <= tx.now
+        and old_town.next_dawn < town.next_dawn
+    })
+
+    kept_days_in_order =
+      tx.keeps_rule("a town's days pass one at a time, and never early", days_in_order)
+    proved require kept_days_in_order
+
+    wheel_is_fixed = wheels.all_changes(before.wheels, (_, was, now) => {
+      was is none or now is none or (was?.gear == now?.gear and was?.ready_on == now?.ready_on)
+    })
+
+    kept_wheel_is_fixed = tx.keeps_rule("a wheel keeps its teeth and its date", wheel_is_fixed)
+    proved require kept_wheel_is_fixed
+
+    one_owner = wheels.all_changes(before.wheels, (_, was, now) => {
+      was?.owner is none or now is none or was?.owner == now?.owner
+    })
+
+    kept_one_owner = tx.keeps_rule("a wheel never passes from its owner", one_owner)
+    proved require kept_one_owner
+
+    own_wheels = wheels.all_changes(before.wheels, (_, was, now) => {
+      owner = if was is some(wheel) { wheel.owner } else { now?.owner }
+      owner is none or owner == tx.user_id
+    })
+
+    kept_own_wheels = tx.keeps_rule("only its owner orders, changes or scraps a wheel", own_wheels)
+    proved require kept_own_wheels
+
+    only_drafted = wheels.all_changes(before.wheels, ((town_id, _), was, now) => {
+      was is none or was?.owner is not none or now?.owner is none or is_dawn(before, after, town_id)
+    })
+
+    kept_only_drafted =
+      tx.keeps_rule("nobody takes a wheel from the yard before dawn", only_drafted)
+    proved require kept_only_drafted
+
+    frames_fit = wheels.all_changes(before.wheels, ((town_id, _), was, now) => {
+      wheel = now else return true
+      if wheel.seat is none or wheel.seat == was?.seat { return true }
+      wheel.owner is some(owner)
+        and towers.get(owner) is some(tower)
+        and tower.arbors.find_fault(after.mounts(town_id, owner)) is none
+    })
+
+    tx.guard_rule("mounted wheels fit in their frame", frames_fit)
+
+    own_tower = towers.all_changes(before.towers, (restorer, was, now) => {
+      if restorer == tx.user_id { return true }
+      old_tower = was else return false
+      tower = now else return false
+      is_dawn(before, after, tower.town) and is_only_paid(old_tower, tower)
+    })
+
+    kept_own_tower =
+      tx.keeps_rule("only its restorer changes a tower, apart from what dawn pays", own_tower)
+    proved require kept_own_tower
+
+    paid_daily = towers.all_changes(before.towers, (_, was, now) => {
+      tower = now else return true
+      wages = tower.earned - (was?.earned else 0)
+      wages == 0 or (0 < wages <= max_daily_wages and is_dawn(before, after, tower.town))
+    })
+
+    kept_paid_daily =
+      tx.keeps_rule("a tower earns only at dawn, and one day's wages at most", paid_daily)
+    proved require kept_paid_daily
+  }
+}
+
+const max_daily_wages = 40
+
+// Whether this change ends the town's day.
+fn is_dawn(before: State, after: State, town_id: Str) -> Bool {
+  before.towns.get(town_id) is some(was)
+    and after.towns.get(town_id) is some(now)
+    and now.day > was.day
+}
+
+fn is_only_paid(was: Tower, now: Tower) -> Bool {
+  now.coins - was.coins == now.earned - was.earned
+    and now == Tower { ..was, coins: now.coins, earned: now.earned, diary: now.diary }
+}
