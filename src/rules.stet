@@ -20,10 +20,11 @@ pub State is saved_state.Stored {
     days_in_order = towns.all_changes(before.towns, (_, was, now) => {
       some(old_town) = was else return true
       some(town) = now else return true
+      if town.day_seconds != old_town.day_seconds { return false }
       if town.day == old_town.day { return town.next_dawn == old_town.next_dawn }
       town.day == old_town.day + 1
         and old_town.next_dawn <= tx.now
-        and old_town.next_dawn < town.next_dawn
+        and town.next_dawn == old_town.next_dawn + Duration.from_seconds(town.day_seconds)
     })
 
     kept_days_in_order =
@@ -90,6 +91,46 @@ pub State is saved_state.Stored {
     kept_paid_daily =
       tx.keeps_rule("a tower earns only at dawn, and one day's wages at most", paid_daily)
     proved require kept_paid_daily
+
+    tower_is_fixed = towers.all_changes(before.towers, (_, was, now) => {
+      was is none or now is none or (was?.town == now?.town and was?.arbors == now?.arbors)
+    })
+
+    kept_tower_is_fixed = tx.keeps_rule("a tower keeps its town and its shafts", tower_is_fixed)
+    proved require kept_tower_is_fixed
+
+    starts_fresh = towers.all_changes(before.towers, (_, was, now) => {
+      (none, some(tower)) = (was, now) else return true
+      today = towns.get(tower.town)?.day else return false
+      tower.coins == 100 and tower.set_on == PerDial { hours: today, moon: today, seasons: today }
+    })
+
+    kept_starts_fresh = tx.keeps_rule("a new tower has 100 coins, and no run", starts_fresh)
+    proved require kept_starts_fresh
+
+    set_today = towers.all_changes(before.towers, (_, was, now) => {
+      (some(old_tower), some(tower)) = (was, now) else return true
+      Dial.all.all(dial => {
+        day = tower.set_on.of(dial)
+        day == old_tower.set_on.of(dial) or day == towns.get(tower.town)?.day
+      })
+    })
+
+    kept_set_today = tx.keeps_rule("a dial's run only ever starts over from today", set_today)
+    proved require kept_set_today
+
+    towers_in_time = towers.all_changes(before.towers, (_, was, now) => {
+      (some(_), some(tower)) = (was, now) else return true
+      not is_overdue(before, after, tower.town, tx.now)
+    })
+
+    wheels_in_time = wheels.all_changes(before.wheels, ((town_id, _), _, now) => {
+      now?.owner is none or not is_overdue(before, after, town_id, tx.now)
+    })
+
+    kept_in_time =
+      tx.keeps_rule("no move counts toward a day that's over", towers_in_time and wheels_in_time)
+    proved require kept_in_time
   }
 }
 
@@ -100,6 +141,13 @@ fn is_dawn(before: State, after: State, town_id: Str) -> Bool {
   before.towns.get(town_id) is some(was)
     and after.towns.get(town_id) is some(now)
     and now.day > was.day
+}
+
+// Whether the town's dawn is due, and this change isn't it.
+fn is_overdue(before: State, after: State, town_id: Str, now: Moment) -> Bool {
+  before.towns.get(town_id) is some(town)
+    and town.next_dawn <= now
+    and not is_dawn(before, after, town_id)
 }
 
 fn is_only_paid(was: Tower, now: Tower) -> Bool {

@@ -5,7 +5,7 @@ import error
 import server/saved_state { Tx }
 import server/store
 import ./frame { Gear, Layer, Mount, Point }
-import ./sky { PerDial, Sky }
+import ./sky { Dial, PerDial, Sky }
 import ./works { Arbors, Works }
 
 pub type Name = Text

@@ -1,10 +1,12 @@
 // These tests break each rule in `State.rules` on purpose. The routes never do, so nothing else
-// would notice if a rule were weakened or removed.
+// would notice if a rule were weakened or removed. Each test names the rule that has to refuse, or
+// another rule could cover for it.
 import random
 import ./sky
 import ./works
 
 const dawn = Moment.epoch() + 60s
+const midday = dawn - 30s
 
 fn wheel_of(owner: Str?) -> Wheel {
   Wheel { gear: Gear { teeth: 20, pitch: :fine }, owner, ready_on: 1 }
@@ -30,13 +32,25 @@ fn two_towers() -> State {
   state
 }
 
-// Returns whether the rules let `user_id` make this edit.
-fn is_allowed(user_id: Str, make_edit: fn(edit State), now: Moment = dawn) -> Bool {
-  before = two_towers()
+// Returns the first rule that `user_id` would break by this edit.
+fn broken_by(
+  user_id: Str,
+  make_edit: fn(edit State),
+  now: Moment = midday,
+  before: State = two_towers(),
+) -> Text? {
   var after = copy before, tx = saved_state.fake_tx(user_id, now)
   make_edit(edit after)
   saved_state.run_rules(before, after, edit tx)
-  tx.broken_rule is none
+  tx.broken_rule.map(rule => "{rule}")
+}
+
+// The same, for an edit in the change that ends the day.
+fn broken_at_dawn(make_edit: fn(edit State), before: State = two_towers()) -> Text? {
+  broken_by("", state => {
+    state.pass_days(1)
+    make_edit(edit state)
+  }, dawn, before)
 }
 
 fn State.edit_town(edit self, change: fn(edit Town)) { expect @towns.update("t", change) }
@@ -53,46 +67,60 @@ fn State.pass_days(edit self, days: Size) {
   })
 }
 
+fn State.scrap(edit self, number: Int, coins: Size = 2) {
+  @wheels.remove(("t", number))
+  @edit_ann(tower => tower.coins += coins)
+}
+
+fn State.leave(edit self, restorer: Str) {
+  @towers.remove(restorer)
+  @edit_town(town => town.queue.retain(id => id != restorer))
+  for (number, _) in @wheels_of("t", restorer) { @wheels.remove(("t", number)) }
+}
+
 test "a town's days pass one at a time, and never early" {
-  expect is_allowed("", state => state.pass_days(1))
-  expect not is_allowed("", state => state.pass_days(1), now: dawn - 1ms)
-  expect not is_allowed("", state => state.pass_days(each(0, 2)))
-  expect not is_allowed("", state => state.edit_town(town => town.day += 1))
+  rule = "a town's days pass one at a time, and never early"
+  expect broken_by("", state => state.pass_days(1), dawn) is none
+  expect broken_by("", state => state.pass_days(1), dawn - 1ms) == rule
+  expect broken_by("", state => state.pass_days(each(0, 2)), dawn) == rule
+  expect broken_by("", state => state.edit_town(town => town.day += 1), dawn) == rule
+  expect broken_at_dawn(state => state.edit_town(town => town.next_dawn += each(-1s, 1s))) == rule
+  expect broken_by("ann", state => state.edit_town(town => town.day_seconds = 1)) == rule
 }
 
 test "a wheel keeps its teeth and its date" {
-  expect not is_allowed("ann", state => state.edit_wheel(1, wheel => wheel.gear.teeth = 21))
-  expect not is_allowed("ann", state => state.edit_wheel(1, wheel => wheel.ready_on = 0))
+  rule = "a wheel keeps its teeth and its date"
+  expect broken_by("ann", state => state.edit_wheel(1, wheel => wheel.gear.teeth = 21)) == rule
+  expect broken_by("ann", state => state.edit_wheel(1, wheel => wheel.ready_on = 0)) == rule
 }
 
 test "a town's sky never changes" {
-  expect not is_allowed("ann", state => state.edit_town(town => town.sky.moon.millidays += 1))
+  rule = "a town's sky never changes"
+  expect broken_by("ann", state => state.edit_town(town => town.sky.moon.millidays += 1)) == rule
 }
 
 test "only its restorer changes a tower, apart from what dawn pays" {
-  expect is_allowed("ann", state => state.towers.remove("ann"))
-  expect not is_allowed(each("bo", ""), state => state.towers.remove("ann"))
-  expect not is_allowed(each("bo", ""), state => state.edit_ann(tower => tower.name = "Mine"))
-  expect not is_allowed("", state => {
-    state.pass_days(1)
-    state.edit_ann(tower => if each(true, false) {
-      tower.coins -= 1
-    } else {
-      tower.set_on.moon = 9
-    })
-  })
+  rule = "only its restorer changes a tower, apart from what dawn pays"
+  other = each("bo", "")
+  expect broken_by("ann", state => state.leave("ann")) is none
+  expect broken_by(other, state => state.towers.remove("ann")) == rule
+  expect broken_by(other, state => state.edit_ann(tower => tower.name = "Mine")) == rule
+  expect broken_at_dawn(state => state.edit_ann(tower => tower.coins -= 1)) == rule
+  expect broken_at_dawn(state => state.edit_ann(tower => tower.set_on.moon = 9)) == rule
 }
 
 test "a wheel never passes from its owner" {
+  rule = "a wheel never passes from its owner"
   user = each("ann", "bo", "")
-  expect not is_allowed(user, state => state.edit_wheel(2, wheel => wheel.owner = "bo"))
-  expect not is_allowed(user, state => state.edit_wheel(2, wheel => wheel.owner = none))
+  expect broken_by(user, state => state.edit_wheel(2, wheel => wheel.owner = "bo")) == rule
+  expect broken_by(user, state => state.edit_wheel(2, wheel => wheel.owner = none)) == rule
 }
 
 test "only its owner orders, changes or scraps a wheel" {
-  expect is_allowed("ann", state => state.wheels.remove(("t", 2)))
-  expect not is_allowed(each("bo", ""), state => state.wheels.remove(("t", 2)))
-  expect not is_allowed("bo", state => state.wheels.put(("t", 3), wheel_of("ann")))
+  rule = "only its owner orders, changes or scraps a wheel"
+  expect broken_by("ann", state => state.scrap(2)) is none
+  expect broken_by(each("bo", ""), state => state.wheels.remove(("t", 2))) == rule
+  expect broken_by("bo", state => state.wheels.put(("t", 3), wheel_of("ann"))) == rule
 }
 
 test "no move is taken while dawn is due" {
@@ -103,11 +131,13 @@ test "no move is taken while dawn is due" {
   }
 }
 
+const middle = Seat { at: Point { x: 500, y: 400 }, layer: 1 }
+
 test "mounted wheels fit in their frame" {
-  middle = Seat { at: Point { x: 500, y: 400 }, layer: 1 }
+  rule = "mounted wheels fit in their frame"
   edge = Seat { at: Point { x: 10, y: 400 }, layer: 1 }
-  expect is_allowed("ann", state => state.edit_wheel(2, wheel => wheel.seat = middle))
-  expect not is_allowed("ann", state => state.edit_wheel(2, wheel => wheel.seat = edge))
+  expect broken_by("ann", state => state.edit_wheel(2, wheel => wheel.seat = middle)) is none
+  expect broken_by("ann", state => state.edit_wheel(2, wheel => wheel.seat = edge)) == rule
 }
 
 fn State.pay_ann(edit self, wages: Size) {
@@ -118,18 +148,55 @@ fn State.pay_ann(edit self, wages: Size) {
 }
 
 test "a tower earns only at dawn, and one day's wages at most" {
-  expect not is_allowed(each("ann", ""), state => state.pay_ann(1))
-  wages = each(40, 41)
-  expect (wages == 40) == is_allowed("", state => {
-    state.pass_days(1)
-    state.pay_ann(wages)
-  })
+  rule = "a tower earns only at dawn, and one day's wages at most"
+  expect broken_by("ann", state => state.pay_ann(1)) == rule
+  expect broken_by("", state => state.pay_ann(1)) is not none
+  expect broken_at_dawn(state => state.pay_ann(40)) is none
+  expect broken_at_dawn(state => state.pay_ann(41)) == rule
 }
 
 test "nobody takes a wheel from the yard before dawn" {
-  expect not is_allowed(each("ann", ""), state => state.edit_wheel(1, wheel => wheel.owner = "ann"))
-  expect is_allowed("", state => {
-    state.pass_days(1)
-    state.edit_wheel(1, wheel => wheel.owner = "ann")
-  })
+  rule = "nobody takes a wheel from the yard before dawn"
+  expect broken_by("ann", state => state.edit_wheel(1, wheel => wheel.owner = "ann")) is not none
+  expect broken_by("", state => state.edit_wheel(1, wheel => wheel.owner = "ann")) == rule
+  expect broken_at_dawn(state => state.edit_wheel(1, wheel => wheel.owner = "ann")) is none
+}
+
+test "a tower keeps its town and its shafts" {
+  rule = "a tower keeps its town and its shafts"
+  expect broken_by("ann", state => state.edit_ann(tower => tower.town = "u")) == rule
+  expect broken_by("ann", state => state.edit_ann(tower => tower.arbors.moon.x += 1)) == rule
+}
+
+fn State.settle_cy(edit self, change: fn(edit Tower)) {
+  var tower = Tower { ..@home("ann").tower, set_on: PerDial { hours: 1, moon: 1, seasons: 1 } }
+  change(edit tower)
+  @towers.put("cy", tower)
+  @edit_town(town => town.queue.push("cy"))
+}
+
+test "a new tower has 100 coins, and no run" {
+  rule = "a new tower has 100 coins, and no run"
+  expect broken_by("cy", state => state.settle_cy(_ => {})) is none
+  expect broken_by("cy", state => state.settle_cy(tower => tower.coins = 101)) == rule
+  expect broken_by("cy", state => state.settle_cy(tower => tower.set_on.seasons = 0)) == rule
+}
+
+test "a dial's run only ever starts over from today" {
+  rule = "a dial's run only ever starts over from today"
+  var later = two_towers()
+  later.edit_town(town => town.day = 9)
+  later.edit_ann(tower => tower.set_on = PerDial { hours: 5, moon: 5, seasons: 5 })
+  (dial, day) = (each(Dial.all), each(4, 8, 9, 10))
+  broken =
+    broken_by("ann", state => state.edit_ann(tower => tower.set_on.set(dial, day)), before: later)
+  expect if day == 9 { broken is none } else { broken == rule }
+}
+
+test "no move counts toward a day that's over" {
+  rule = "no move counts toward a day that's over"
+  expect broken_by("ann", state => state.edit_ann(tower => tower.wishes = [1]), dawn - 1ms) is none
+  expect broken_by("ann", state => state.edit_ann(tower => tower.wishes = [1]), dawn) == rule
+  expect broken_by("ann", state => state.edit_wheel(2, wheel => wheel.seat = middle), dawn) == rule
+  expect broken_by("ann", state => state.leave("ann"), dawn) is none
 }
