@@ -48,7 +48,7 @@ fn order(caller: SignedIn<Text>, request: Request, wanted: Order) -> Response {
   database.write(request, caller, (state, tx) => {
     var home = state.home_to_change(tx)
     town_id = home.tower.town
-    if state.wheels_of(town_id, tx.user_id).size >= max_wheels {
+    if state.rack_size(tx.user_id) >= max_wheels {
       fail error.conflict("Your rack is full. Scrap a wheel first.", code: "rack_full")
     }
 

@@ -3,7 +3,7 @@ import server/http
 import server/jobs
 import server/saved_state { Tx }
 import ./draft
-import ./state { database, DiaryEntry, Home, State, Tower }
+import ./state { database, DiaryEntry, Home, is_only_paid, State, Tower }
 import ./wages
 import ./works { Works }
 import ./yard
@@ -15,17 +15,24 @@ pub fn add_job(edit router: http.Router<Text>) {
 }
 
 fn end_day(edit state: State, edit tx: Tx, town_id: Str) {
+  claim every restorer: Text {
+    had = (old state).count_owned(restorer)
+    state.count_owned(restorer) == had or (state.count_owned(restorer) == had + 1 and had < 40)
+  }
+
+  claim every key: (Text, Int) {
+    (was, now) = ((old state).wheels.row(key), state.wheels.row(key))
+    now == was
+      or (was?.owner is none and (now?.owner is none or (key.0 == town_id and was is not none)))
+  }
+
   var town = state.towns.get(town_id) else panic("a town whose dawn is due is there")
   if tx.now < town.next_dawn { panic("dawn only comes when it's due") }
 
   // Wages are worked out from the town as the day left it.
   evening = copy state
   drafted = draft.hold(edit state, town_id, edit town)
-  for restorer in town.queue {
-    home = evening.home(restorer)
-    if home.tower.town != town_id { panic("a town's queue has only its own restorers") }
-    state.towers.put(restorer, close_books(home, evening.clock(home), drafted.get(restorer)))
-  }
+  pay_towers(edit state, evening, town_id, town.queue, drafted)
 
   // Counting from the last dawn, and not from now, makes up the days that an outage missed.
   town.day += 1
@@ -34,6 +41,28 @@ fn end_day(edit state: State, edit tx: Tx, town_id: Str) {
   yard.deliver(edit state, town_id, edit town, yard.daily_count(town), edit rng)
   yard.melt_unwanted(edit state, town_id, town.day)
   state.towns.put(town_id, town)
+}
+
+fn pay_towers(
+  edit state: State,
+  evening: State,
+  town_id: Str,
+  queue: [Text],
+  drafted: Map<Text, Int>,
+) {
+  claim every restorer: Text {
+    state.towers.row(restorer) == (old state).towers.row(restorer)
+      or (evening.towers.row(restorer) is some(was)
+        and state.towers.row(restorer) is some(now)
+        and was.town == town_id
+        and is_only_paid(was, now))
+  }
+
+  for restorer in queue {
+    home = evening.home(restorer)
+    if home.tower.town != town_id { panic("a town's queue has only its own restorers") }
+    state.towers.put(restorer, close_books(home, evening.clock(home), drafted.get(restorer)))
+  }
 }
 
 // Returns the tower with its wages paid, and its diary written up.

@@ -4,7 +4,7 @@ import error
 import json { Json }
 import server/http { Request, Response, SignedIn }
 import server/verbs { Verbs }
-import ./state { database, max_wheels, State, Town, Wheel }
+import ./state { database, has_no_repeats, max_wheels, State, Town, Wheel }
 import ./views
 
 pub fn add_routes(edit router: http.Router<Text>) { router.write("PUT /tower/wishes", wish) }
@@ -74,16 +74,55 @@ fn next_queue(queue: [Text], picks: [Int?]) -> List<Text> {
   waiting + served.reversed()
 }
 
+// A restorer whose rack is full is passed over.
+pub spec fn wishes_that_count(state: State, restorer: Text) -> [Int] {
+  if state.towers.row(restorer) is some(tower) and state.count_owned(restorer) < 40 {
+    tower.wishes
+  } else {
+    []
+  }
+}
+
+fn standing_wishes(state: State, restorer: Str) -> List<Int> {
+  claim result == wishes_that_count(state, restorer)
+
+  tower = state.towers.get(restorer) else panic("a restorer in a queue has a tower")
+  if state.rack_size(restorer) < max_wheels { tower.wishes } else { [] }
+}
+
 // Hands out the wheels. Returns what each restorer got, by their id.
 pub fn hold(edit state: State, town_id: Str, edit town: Town) -> Map<Text, Int> {
-  wishes = town.queue.map(restorer => {
-    has_room = state.wheels_of(town_id, restorer).size < max_wheels
-    if has_room { state.home(restorer).tower.wishes } else { List<Int>() }
-  })
+  require has_no_repeats(town.queue)
+  claim every restorer: Text {
+    had = (old state).count_owned(restorer)
+    state.count_owned(restorer) == had
+      or (state.count_owned(restorer) == had + 1 and had < max_wheels)
+  }
+
+  claim every key: (Text, Int) {
+    (was, now) = ((old state).wheels.row(key), state.wheels.row(key))
+    now == was
+      or (key.0 == town_id
+        and was is some(wheel)
+        and wheel.owner is none
+        and now is some(drafted)
+        and drafted == Wheel { ..wheel, owner: drafted.owner })
+  }
+
+  wishes = town.queue.map(restorer => standing_wishes(state, restorer))
+  prove every place in 0..wishes.size {
+    wishes[place] == wishes_that_count(state, town.queue[place])
+  }
 
   picks = choose(wishes, state.yard_numbers(town_id))
   var drafted = Map<Text, Int>()
   for place, restorer in town.queue {
+    invariant every id: Text {
+      had = (old state).count_owned(id)
+      state.count_owned(id) == had
+        or (state.count_owned(id) == had + 1 and had < max_wheels and town.queue[..place].has(id))
+    }
+
     number = picks[place] else continue
     wheel = state.wheels.get((town_id, number)) else panic("a pick is from the yard")
     if wheel.owner is not none { panic("a wheel is only picked once") }

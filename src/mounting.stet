@@ -6,7 +6,7 @@ import server/verbs { Verbs }
 import ./drawing_board { check_fit }
 import ./frame { Layer, Point, X, Y }
 import ./sky { Dial }
-import ./state { database, Home, max_wheels, Seat, State }
+import ./state { database, Home, max_wheels, Seat, State, Wheel }
 import ./views
 import ./wages
 
@@ -25,13 +25,7 @@ fn mount(caller: SignedIn<Text>, request: Request, layout: Layout) -> Response {
     var home = state.home_to_change(tx)
     old_clock = state.clock(home)
     seats = seats_for(state, home, layout)
-    for (number, wheel) in state.wheels_of(home.tower.town, tx.user_id) {
-      seat = seats.get(number)
-      if seat != wheel.seat {
-        _ = state.wheels.update((home.tower.town, number), moved => { moved.seat = seat })
-      }
-    }
-
+    move_wheels(edit state, home.tower.town, tx.user_id, seats)
     check_fit(home.tower.arbors, state.mounts(home.tower.town, tx.user_id))
     new_clock = state.clock(home)
     wages.restart_changed_dials(edit home, old_clock, new_clock)
@@ -41,6 +35,12 @@ fn mount(caller: SignedIn<Text>, request: Request, layout: Layout) -> Response {
 }
 
 fn seats_for(state: State, home: Home, layout: Layout) -> Map<Int, Seat> {
+  claim if succeeds {
+    every number, _ in result {
+      state.wheels.row((home.tower.town, number)) is some(wheel) and wheel.ready_on <= home.town.day
+    }
+  }
+
   var seats = Map<Int, Seat>()
   for placed in layout.mounts {
     _ = state.wheel_in_hand(home, placed.wheel)
@@ -52,6 +52,30 @@ fn seats_for(state: State, home: Home, layout: Layout) -> Map<Int, Seat> {
   }
 
   seats
+}
+
+fn move_wheels(edit state: State, town_id: Str, restorer: Str, seats: Map<Int, Seat>) {
+  claim every key: (Text, Int) {
+    state.wheels.row(key) == (old state).wheels.row(key).map(wheel => {
+      if key.0 == town_id and wheel.owner == restorer {
+        Wheel { ..wheel, seat: seats.get(key.1) }
+      } else {
+        wheel
+      }
+    })
+  }
+
+  rack = state.wheels_of(town_id, restorer)
+  for done, (number, wheel) in rack {
+    invariant every key: (Text, Int) {
+      is_moved = key.0 == town_id and rack[..done].any(pair => pair.0 == key.1)
+      state.wheels.row(key) == (old state).wheels.row(key)
+        .map(was => if is_moved { Wheel { ..was, seat: seats.get(key.1) } } else { was })
+    }
+
+    seat = seats.get(number)
+    if seat != wheel.seat { state.wheels.put((town_id, number), Wheel { ..wheel, seat }) }
+  }
 }
 
 // Sets a dial that has drifted right again at the next dawn, which starts its run over.

@@ -72,10 +72,12 @@ pub State is saved_state.Stored {
     tx.guard_rule("mounted wheels fit in their frame", frames_fit)
 
     own_tower = towers.all_changes(before.towers, (restorer, was, now) => {
-      if restorer == tx.user_id { return true }
-      old_tower = was else return false
-      tower = now else return false
-      is_dawn(before, after, tower.town) and is_only_paid(old_tower, tower)
+      (some(old_tower), some(tower)) = (was, now) else return restorer == tx.user_id
+      if is_dawn(before, after, tower.town) {
+        is_only_paid(old_tower, tower)
+      } else {
+        restorer == tx.user_id
+      }
     })
 
     kept_own_tower =
@@ -131,6 +133,44 @@ pub State is saved_state.Stored {
     kept_in_time =
       tx.keeps_rule("no move counts toward a day that's over", towers_in_time and wheels_in_time)
     proved require kept_in_time
+
+    cut_first = wheels.all_changes(before.wheels, ((town_id, _), was, now) => {
+      today = towns.get(town_id)?.day else return true
+      if was is none and now is some(new) and new.owner is not none and new.ready_on <= today {
+        return false
+      }
+
+      now?.seat is none
+        or now?.seat == was?.seat
+        or (now is some(wheel) and wheel.ready_on <= today)
+    })
+
+    kept_cut_first = tx.keeps_rule("a new wheel has to be cut before it's used", cut_first)
+    proved require kept_cut_first
+
+    scrap_is_loose = wheels.all_changes(before.wheels, ((town_id, _), was, now) => {
+      (some(wheel), none) = (was, now) else return true
+      owner = wheel.owner else return true
+      not towers.has(owner)
+        or (wheel.seat is none and towns.get(town_id) is some(town) and wheel.ready_on <= town.day)
+    })
+
+    kept_scrap_is_loose = tx.keeps_rule("only a wheel on the rack is scrapped", scrap_is_loose)
+    proved require kept_scrap_is_loose
+
+    kept_coins_add_up = tx.keeps_rule(
+      "coins only go to the cutter, and come from wages or scrap",
+      coins_add_up(before, after, tx.user_id),
+    )
+    proved require kept_coins_add_up
+
+    rack_has_room = wheels.all_changes(before.wheels, (_, was, now) => {
+      owner = now?.owner else return true
+      was?.owner == owner or after.rack_size(owner) <= max(40, before.rack_size(owner))
+    })
+
+    kept_rack_has_room = tx.keeps_rule("a restorer has 40 wheels at most", rack_has_room)
+    proved require kept_rack_has_room
   }
 }
 
@@ -150,7 +190,30 @@ fn is_overdue(before: State, after: State, town_id: Str, now: Moment) -> Bool {
     and not is_dawn(before, after, town_id)
 }
 
-fn is_only_paid(was: Tower, now: Tower) -> Bool {
+pub fn is_only_paid(was: Tower, now: Tower) -> Bool {
   now.coins - was.coins == now.earned - was.earned
     and now == Tower { ..was, coins: now.coins, earned: now.earned, diary: now.diary }
+}
+
+// Between dawns, a restorer only trades coins and wheels of equal worth. Nobody else's can change
+// then, and at dawn `is_only_paid` takes over.
+fn coins_add_up(before: State, after: State, restorer: Str) -> Bool {
+  if restorer == "" { return true }  // A job has no coins.
+  was = before.towers.get(restorer) else return true
+  now = after.towers.get(restorer) else return true
+  if is_dawn(before, after, was.town) { return true }
+  today = before.towns.get(was.town)?.day else return true
+  after.wheels.total_change(before.wheels, wheel => worth(wheel, restorer, today))
+    == was.coins - now.coins
+}
+
+// A wheel is worth its price while it's at the cutter, and its scrap from then on.
+fn worth(wheel: Wheel, restorer: Str, today: Size) -> Int {
+  if wheel.owner != restorer {
+    0
+  } else if wheel.ready_on > today {
+    4 + wheel.gear.teeth / 4
+  } else {
+    2
+  }
 }

@@ -35,6 +35,13 @@ pub fn Town.new_wheel_number(edit self) -> Int {
   @wheels_made
 }
 
+// Whether nobody has two places in the queue.
+pub fn has_no_repeats(queue: [Text]) -> Bool {
+  every late in 0..queue.size {
+    every early in 0..late { queue[early] != queue[late] }
+  }
+}
+
 pub data TownIndexes { dawn: store.Due }
 
 pub TownIndexes is store.Indexes<Text, Town> {
@@ -47,6 +54,14 @@ pub data Seat { at: Point, layer: Layer }
 // yard. `ready_on` is the day that it reached the yard, or leaves the cutter.
 pub data Wheel { gear: Gear, owner: Text?, ready_on: Size, seat: Seat? = none }
   where owner is not none or seat is none
+
+pub data WheelIndexes { owner: store.Index<Text> }
+
+pub WheelIndexes is store.Indexes<(Text, Int), Wheel> {
+  fn add_keys(edit self, _key: (Text, Int), wheel: Wheel) {
+    if wheel.owner is some(owner) { @owner.add(owner) }
+  }
+}
 
 // What a tower got when a day ended.
 pub data DiaryEntry { day: Size, wages: PerDial, drafted: Int? }
@@ -65,8 +80,9 @@ pub data Tower {
 
 pub type State {
   pub towns: store.Table<Text, Town, store.InMemory, TownIndexes> = store.Table(),
-  pub towers: store.Table<Text, Tower> = store.Table(),         // by the id of its restorer
-  pub wheels: store.Table<(Text, Int), Wheel> = store.Table(),  // by town and number
+  pub towers: store.Table<Text, Tower> = store.Table(),  // by the id of its restorer
+  // By town and number.
+  pub wheels: store.Table<(Text, Int), Wheel, store.InMemory, WheelIndexes> = store.Table(),
 }
 
 pub State is store.Tables
@@ -118,15 +134,44 @@ pub fn State.wheels_of(self, town_id: Str, owner: Str?) -> List<(Int, Wheel)> {
     pair.1.owner == owner and @wheels.row((town_id, pair.0)) == some(pair.1)
   }
 
+  claim every number: Int {
+    if @wheels.row((town_id, number)) is some(wheel) and wheel.owner == owner {
+      result.has((number, wheel))
+    }
+  }
+
   var found = List<(Int, Wheel)>()
   for row in @wheels.all().under(town_id) {
+    invariant every number: Int {
+      if @wheels.row((town_id, number)) is some(wheel) and wheel.owner == owner {
+        found.has((number, wheel)) or _rest.rows_left().has((town_id, number))
+      }
+    }
+
     if row.value().owner == owner { found.push((row.key().1, row.value())) }
   }
 
   found
 }
 
+// How many wheels a restorer has, including any at the cutter.
+pub fn State.rack_size(self, restorer: Str) -> Int {
+  claim result == min(@count_owned(restorer), 1 << 50)
+
+  @wheels.count_by(it => it.owner, restorer)
+}
+
+pub spec fn State.count_owned(self, restorer: Text) -> Int {
+  @wheels.rows_with(it => it.owner, restorer).size()
+}
+
+pub fn State.is_in_yard(self, town_id: Str, number: Int) -> Bool {
+  @wheels.get((town_id, number)) is some(wheel) and wheel.owner is none
+}
+
 pub fn State.yard_numbers(self, town_id: Str) -> List<Int> {
+  claim every number: Int { result.has(number) == @is_in_yard(town_id, number) }
+
   @wheels_of(town_id, none).map(((number, _)) => number)
 }
 

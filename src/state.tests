@@ -200,3 +200,70 @@ test "no move counts toward a day that's over" {
   expect broken_by("ann", state => state.edit_wheel(2, wheel => wheel.seat = middle), dawn) == rule
   expect broken_by("ann", state => state.leave("ann"), dawn) is none
 }
+
+// Ann orders wheel 3, whose price is 9 coins.
+fn State.order(edit self, coins: Size = 9, ready_on: Size = 2, seat: Seat? = none) {
+  @wheels.put(("t", 3), Wheel { ..wheel_of("ann"), ready_on, seat })
+  @edit_ann(tower => tower.coins -= coins)
+}
+
+fn edited(change: fn(edit State)) -> State {
+  var state = two_towers()
+  change(edit state)
+  state
+}
+
+test "a new wheel has to be cut before it's used" {
+  rule = "a new wheel has to be cut before it's used"
+  expect broken_by("ann", state => state.order()) is none
+  expect broken_by("ann", state => state.order(ready_on: 1)) == rule
+  expect broken_by("ann", state => state.order(seat: middle)) == rule
+  ordered = edited(state => state.order())
+  expect broken_by(
+    "ann",
+    state => state.edit_wheel(3, wheel => wheel.seat = middle),
+    before: ordered,
+  ) == rule
+}
+
+test "only a wheel on the rack is scrapped" {
+  rule = "only a wheel on the rack is scrapped"
+  busy = edited(state => {
+    state.order()
+    state.edit_wheel(2, wheel => wheel.seat = middle)
+  })
+
+  expect broken_by("ann", state => state.scrap(each(2, 3)), before: busy) == rule
+  expect broken_by("ann", state => state.leave("ann"), before: busy) is none
+}
+
+test "coins only go to the cutter, and come from wages or scrap" {
+  rule = "coins only go to the cutter, and come from wages or scrap"
+  for coins in [99, 101] {
+    expect broken_by("ann", state => state.edit_ann(tower => tower.coins = coins)) == rule
+  }
+
+  for coins in [0, 8, 10] { expect broken_by("ann", state => state.order(coins)) == rule }
+  for coins in [0, 1, 3] {
+    expect broken_by("ann", state => state.scrap(2, coins)) == rule
+  }
+
+  expect broken_by("ann", state => {
+    state.scrap(2)
+    state.order()
+  }) is none
+
+  // Ending the day is no way around it.
+  expect broken_by("ann", state => {
+    state.pass_days(1)
+    state.edit_ann(tower => tower.coins += 1)
+  }, dawn) is not none
+}
+
+test "a restorer has 40 wheels at most" {
+  owned = each(39, 40)
+  stocked = edited(state => for i in 1..owned { state.wheels.put(("t", 100 + i), wheel_of("ann")) })
+  rule: Text? = if owned == 40 { "a restorer has 40 wheels at most" } else { none }
+  expect broken_by("ann", state => state.order(), before: stocked) == rule
+  expect broken_at_dawn(state => state.edit_wheel(1, wheel => wheel.owner = "ann"), stocked) == rule
+}

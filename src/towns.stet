@@ -96,6 +96,11 @@ fn leave(caller: SignedIn<Text>, request: Request) -> Response {
 
 // Removes all that a restorer has. A town goes with its last tower.
 pub fn abandon(edit state: State, restorer: Str) {
+  claim every key: (Text, Int) {
+    (was, now) = ((old state).wheels.row(key), state.wheels.row(key))
+    now == was or (now is none and (was?.owner is none or was?.owner == restorer))
+  }
+
   home = state.home(restorer)
   state.towers.remove(restorer)
   for (number, _) in state.wheels_of(home.tower.town, restorer) {
