@@ -3,7 +3,7 @@ import server/http
 import server/jobs
 import server/saved_state { Tx }
 import ./draft
-import ./state { database, DiaryEntry, Home, is_only_paid, State, Tower }
+import ./state { database, DiaryEntry, Home, is_fair_draft, is_only_paid, State, Tower }
 import ./wages
 import ./works { Works }
 import ./yard
@@ -23,7 +23,16 @@ fn end_day(edit state: State, edit tx: Tx, town_id: Str) {
   claim every key: (Text, Int) {
     (was, now) = ((old state).wheels.row(key), state.wheels.row(key))
     now == was
-      or (was?.owner is none and (now?.owner is none or (key.0 == town_id and was is not none)))
+      or (was?.owner is none
+        and (now?.owner is none
+          or (key.0 == town_id
+            and was is not none
+            and now?.owner is some(owner)
+            and draft.wishes_that_count(old state, owner).has(key.1))))
+  }
+
+  claim if (old state).towns.row(town_id) is some(town) {
+    is_fair_draft(old state, state, town_id, town.queue)
   }
 
   var town = state.towns.get(town_id) else panic("a town whose dawn is due is there")

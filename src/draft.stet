@@ -4,7 +4,9 @@ import error
 import json { Json }
 import server/http { Request, Response, SignedIn }
 import server/verbs { Verbs }
-import ./state { database, has_no_repeats, max_wheels, State, Town, Wheel }
+import ./state {
+  database, has_no_repeats, is_fair_draft, was_drafted, max_wheels, State, Town, Wheel,
+}
 import ./views
 
 pub fn add_routes(edit router: http.Router<Text>) { router.write("PUT /tower/wishes", wish) }
@@ -106,8 +108,12 @@ pub fn hold(edit state: State, town_id: Str, edit town: Town) -> Map<Text, Int> 
         and was is some(wheel)
         and wheel.owner is none
         and now is some(drafted)
-        and drafted == Wheel { ..wheel, owner: drafted.owner })
+        and drafted.owner is some(owner)
+        and drafted == Wheel { ..wheel, owner }
+        and wishes_that_count(old state, owner).has(key.1))
   }
+
+  claim is_fair_draft(old state, state, town_id, old town.queue)
 
   wishes = town.queue.map(restorer => standing_wishes(state, restorer))
   prove every place in 0..wishes.size {
@@ -121,6 +127,24 @@ pub fn hold(edit state: State, town_id: Str, edit town: Town) -> Map<Text, Int> 
       had = (old state).count_owned(id)
       state.count_owned(id) == had
         or (state.count_owned(id) == had + 1 and had < max_wheels and town.queue[..place].has(id))
+    }
+
+    invariant every key: (Text, Int) {
+      (was, now) = ((old state).wheels.row(key), state.wheels.row(key))
+      now == was
+        or (key.0 == town_id
+          and was is some(wheel)
+          and wheel.owner is none
+          and now is some(taken)
+          and taken.owner is some(owner)
+          and taken == Wheel { ..wheel, owner }
+          and wishes_that_count(old state, owner).has(key.1))
+    }
+
+    invariant every done in 0..place {
+      if picks[done] is some(pick) {
+        was_drafted(old state, state, town_id, pick, town.queue[done])
+      }
     }
 
     number = picks[place] else continue

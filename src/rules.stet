@@ -171,6 +171,28 @@ pub State is saved_state.Stored {
 
     kept_rack_has_room = tx.keeps_rule("a restorer has 40 wheels at most", rack_has_room)
     proved require kept_rack_has_room
+
+    one_wish_each = wheels.all_changes(before.wheels, ((town_id, number), was, now) => {
+      owner = now?.owner else return true
+      if was?.owner == owner or not is_dawn(before, after, town_id) { return true }
+      before.is_in_yard(town_id, number)
+        and before.towers.get(owner) is some(tower)
+        and tower.wishes.has(number)
+        and after.rack_size(owner) <= before.rack_size(owner) + 1
+    })
+
+    kept_one_wish_each =
+      tx.keeps_rule("dawn gives a restorer one wheel at most, which they wished for", one_wish_each)
+    proved require kept_one_wish_each
+
+    fair_draft = towns.all_changes(before.towns, (town_id, was, _) => {
+      town = was else return true
+      not is_dawn(before, after, town_id) or is_fair_draft(before, after, town_id, town.queue)
+    })
+
+    kept_fair_draft =
+      tx.keeps_rule("a wheel that you'd have liked better went to someone ahead of you", fair_draft)
+    proved require kept_fair_draft
   }
 }
 
@@ -216,4 +238,26 @@ fn worth(wheel: Wheel, restorer: Str, today: Size) -> Int {
   } else {
     2
   }
+}
+
+// Each wheel in the yard that a restorer wished for went to someone ahead of them, unless they got
+// one that they liked at least as much, or their rack was full.
+pub fn is_fair_draft(before: State, after: State, town_id: Str, queue: [Text]) -> Bool {
+  every place in 0..queue.size {
+    before.rack_size(queue[place]) >= 40
+      or is_content(before, after, town_id, queue[..place], queue[place])
+  }
+}
+
+fn is_content(before: State, after: State, town_id: Str, ahead: [Text], restorer: Str) -> Bool {
+  wishes = before.towers.get(restorer)?.wishes else return true
+  every rank in 0..wishes.size {
+    not before.is_in_yard(town_id, wishes[rank])
+      or ahead.any(rival => was_drafted(before, after, town_id, wishes[rank], rival))
+      or wishes[..rank + 1].any(liked => was_drafted(before, after, town_id, liked, restorer))
+  }
+}
+
+pub fn was_drafted(before: State, after: State, town_id: Str, number: Int, by: Str) -> Bool {
+  before.is_in_yard(town_id, number) and after.wheels.get((town_id, number))?.owner == by
 }

@@ -159,7 +159,7 @@ test "nobody takes a wheel from the yard before dawn" {
   rule = "nobody takes a wheel from the yard before dawn"
   expect broken_by("ann", state => state.edit_wheel(1, wheel => wheel.owner = "ann")) is not none
   expect broken_by("", state => state.edit_wheel(1, wheel => wheel.owner = "ann")) == rule
-  expect broken_at_dawn(state => state.edit_wheel(1, wheel => wheel.owner = "ann")) is none
+  expect broken_by_draft([1], [], [(1, "ann")]) is none
 }
 
 test "a tower keeps its town and its shafts" {
@@ -262,8 +262,54 @@ test "coins only go to the cutter, and come from wages or scrap" {
 
 test "a restorer has 40 wheels at most" {
   owned = each(39, 40)
-  stocked = edited(state => for i in 1..owned { state.wheels.put(("t", 100 + i), wheel_of("ann")) })
+  var stocked =
+    edited(state => for i in 1..owned { state.wheels.put(("t", 100 + i), wheel_of("ann")) })
+  stocked.edit_ann(tower => tower.wishes = [1])
   rule: Text? = if owned == 40 { "a restorer has 40 wheels at most" } else { none }
   expect broken_by("ann", state => state.order(), before: stocked) == rule
   expect broken_at_dawn(state => state.edit_wheel(1, wheel => wheel.owner = "ann"), stocked) == rule
+
+  // Only a full rack is passed over.
+  expect (broken_at_dawn(_ => {}, stocked) is none) == (owned == 40)
+}
+
+// Wheels 1, 4 and 5 are in the yard, and Ann is ahead of Bo.
+fn broken_by_draft(anns_wishes: List<Int>, bos_wishes: List<Int>, given: [(Int, Str)]) -> Text? {
+  evening = edited(state => {
+    for number in [4, 5] { state.wheels.put(("t", number), wheel_of(none)) }
+    state.edit_ann(tower => tower.wishes = anns_wishes)
+    expect state.towers.update("bo", tower => tower.wishes = bos_wishes)
+  })
+
+  broken_at_dawn(
+    state => for (number, owner) in given { state.wheels.put(("t", number), wheel_of(owner)) },
+    evening,
+  )
+}
+
+test "dawn gives a restorer one wheel at most, which they wished for" {
+  rule = "dawn gives a restorer one wheel at most, which they wished for"
+  expect broken_by_draft([1], [], [(1, "ann"), (4, "bo")]) == rule
+  expect broken_by_draft([1, 4], [], [(1, "ann"), (4, "ann")]) == rule
+  expect broken_by(
+    "ann",
+    state => {
+      state.pass_days(1)
+      state.wheels.put(("t", 3), Wheel { ..wheel_of("ann"), ready_on: 9 })
+    },
+    dawn,
+    edited(state => state.edit_ann(tower => tower.wishes = [3])),
+  ) == rule
+}
+
+test "a wheel that you'd have liked better went to someone ahead of you" {
+  rule = "a wheel that you'd have liked better went to someone ahead of you"
+  expect broken_by_draft([1, 4], [2, 1, 5, 4], [(1, "ann"), (5, "bo")]) is none
+  expect broken_by_draft([1], [1], [(1, "ann")]) is none
+  expect broken_by_draft([1, 4], [1, 4], [(4, "ann"), (1, "bo")]) == rule
+  expect broken_by_draft([1, 4], [], [(4, "ann")]) == rule
+  expect broken_by_draft([1], [1, 4], [(1, "ann")]) == rule
+
+  // A wheel that she already had doesn't count as what she got.
+  expect broken_by_draft([2, 1], [], []) == rule
 }
