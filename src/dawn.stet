@@ -3,7 +3,9 @@ import server/http
 import server/jobs
 import server/saved_state { Tx }
 import ./draft
-import ./state { database, DiaryEntry, Home, is_fair_draft, is_only_paid, State, Tower }
+import ./state {
+  database, DiaryEntry, earned_by_dawn, Home, is_fair_draft, is_only_paid, State, Tower,
+}
 import ./wages
 import ./works { Works }
 import ./yard
@@ -35,13 +37,20 @@ fn end_day(edit state: State, edit tx: Tx, town_id: Str) {
     is_fair_draft(old state, state, town_id, town.queue)
   }
 
+  claim if succeeds and (old state).towns.row(town_id) is some(town) {
+    every restorer in town.queue {
+      state.towers.row(restorer)?.earned == earned_by_dawn(old state, restorer)
+    }
+  }
+
   var town = state.towns.get(town_id) else panic("a town whose dawn is due is there")
   if tx.now < town.next_dawn { panic("dawn only comes when it's due") }
 
   // Wages are worked out from the town as the day left it.
   evening = copy state
+  restorers = copy town.queue
   drafted = draft.hold(edit state, town_id, edit town)
-  pay_towers(edit state, evening, town_id, town.queue, drafted)
+  pay_towers(edit state, evening, town_id, restorers, drafted)
 
   // Counting from the last dawn, and not from now, makes up the days that an outage missed.
   town.day += 1
@@ -67,7 +76,17 @@ fn pay_towers(
         and is_only_paid(was, now))
   }
 
-  for restorer in queue {
+  claim if succeeds {
+    every restorer in queue {
+      state.towers.row(restorer)?.earned == earned_by_dawn(evening, restorer)
+    }
+  }
+
+  for place, restorer in queue {
+    invariant every paid in queue[..place] {
+      state.towers.row(paid)?.earned == earned_by_dawn(evening, paid)
+    }
+
     home = evening.home(restorer)
     if home.tower.town != town_id { panic("a town's queue has only its own restorers") }
     state.towers.put(restorer, close_books(home, evening.clock(home), drafted.get(restorer)))

@@ -193,6 +193,18 @@ pub State is saved_state.Stored {
     kept_fair_draft =
       tx.keeps_rule("a wheel that you'd have liked better went to someone ahead of you", fair_draft)
     proved require kept_fair_draft
+
+    paid_in_full = towns.all_changes(before.towns, (town_id, was, _) => {
+      town = was else return true
+      not is_dawn(before, after, town_id)
+        or town.queue.all(
+          restorer => towers.get(restorer)?.earned == earned_by_dawn(before, restorer)
+        )
+    })
+
+    kept_paid_in_full =
+      tx.keeps_rule("dawn pays each tower just what its dials earned", paid_in_full)
+    proved require kept_paid_in_full
   }
 }
 
@@ -260,4 +272,12 @@ fn is_content(before: State, after: State, town_id: Str, ahead: [Text], restorer
 
 pub fn was_drafted(before: State, after: State, town_id: Str, number: Int, by: Str) -> Bool {
   before.is_in_yard(town_id, number) and after.wheels.get((town_id, number))?.owner == by
+}
+
+// What a tower will have earned in all, once the day ends with its wheels as they are.
+pub fn earned_by_dawn(evening: State, restorer: Str) -> Int? {
+  tower = try evening.towers.get(restorer)
+  home = Home { restorer, tower, town: try evening.towns.get(tower.town) }
+  due = wages.for_today(home, evening.clock(home))
+  tower.earned + due.hours + due.moon + due.seasons
 }

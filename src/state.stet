@@ -6,6 +6,7 @@ import server/saved_state { Tx }
 import server/store
 import ./frame { Gear, Layer, Mount, Point }
 import ./sky { Dial, PerDial, Sky }
+import ./wages
 import ./works { Arbors, Works }
 
 pub type Name = Text
@@ -176,6 +177,16 @@ pub fn State.yard_numbers(self, town_id: Str) -> List<Int> {
 }
 
 pub fn State.mounts(self, town_id: Str, restorer: Str) -> List<Mount> {
+  // A clock is made of just the wheels that its restorer has mounted.
+  claim every mount: Mount {
+    result.has(mount) == any number: Int {
+      @wheels.row((town_id, number)) is some(wheel)
+        and wheel.owner == restorer
+        and wheel.gear == mount.gear
+        and wheel.seat == Seat { at: mount.at, layer: mount.layer }
+    }
+  }
+
   @wheels_of(town_id, restorer).filter_map(((_, wheel)) => {
     seat = try wheel.seat
     Mount { gear: wheel.gear, at: seat.at, layer: seat.layer }

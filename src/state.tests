@@ -140,6 +140,8 @@ test "mounted wheels fit in their frame" {
   expect broken_by("ann", state => state.edit_wheel(2, wheel => wheel.seat = edge)) == rule
 }
 
+const paid_in_full = "dawn pays each tower just what its dials earned"
+
 fn State.pay_ann(edit self, wages: Size) {
   @edit_ann(tower => {
     tower.coins += wages
@@ -151,7 +153,7 @@ test "a tower earns only at dawn, and one day's wages at most" {
   rule = "a tower earns only at dawn, and one day's wages at most"
   expect broken_by("ann", state => state.pay_ann(1)) == rule
   expect broken_by("", state => state.pay_ann(1)) is not none
-  expect broken_at_dawn(state => state.pay_ann(40)) is none
+  expect broken_at_dawn(state => state.pay_ann(40)) == paid_in_full
   expect broken_at_dawn(state => state.pay_ann(41)) == rule
 }
 
@@ -312,4 +314,29 @@ test "a wheel that you'd have liked better went to someone ahead of you" {
 
   // A wheel that she already had doesn't count as what she got.
   expect broken_by_draft([2, 1], [], []) == rule
+}
+
+// Wheels 11 to 13 have driven Ann's hour dial exactly since yesterday ended.
+fn with_hour_train() -> State {
+  edited(state => {
+    state.edit_ann(tower => {
+      tower.arbors.drive_turns = 6
+      tower.arbors.drive = Point { x: 300, y: 500 }
+      tower.arbors.hours = Point { x: 300, y: 260 }
+    })
+
+    for (number, teeth, y) in [(11, 10, 500), (12, 25, 430), (13, 60, 260)] {
+      seat = Seat { at: Point { x: 300, y }, layer: 1 }
+      state.wheels.put(("t", number), Wheel {
+        ..wheel_of("ann"),
+        gear: Gear { teeth, pitch: :fine },
+        seat,
+      })
+    }
+  })
+}
+
+test "dawn pays each tower just what its dials earned" {
+  expect broken_at_dawn(state => state.pay_ann(2), with_hour_train()) is none
+  expect broken_at_dawn(state => state.pay_ann(each(0, 1, 4)), with_hour_train()) == paid_in_full
 }
