@@ -26,6 +26,7 @@ fn end_day(edit state: State, edit tx: Tx, town_id: Str) {
     (was, now) = ((old state).wheels.row(key), state.wheels.row(key))
     now == was
       or (was?.owner is none
+        and now?.seat is none
         and (now?.owner is none
           or (key.0 == town_id
             and was is not none

@@ -61,15 +61,30 @@ pub State is saved_state.Stored {
       tx.keeps_rule("nobody takes a wheel from the yard before dawn", only_drafted)
     proved require kept_only_drafted
 
-    frames_fit = wheels.all_changes(before.wheels, ((town_id, _), was, now) => {
-      wheel = now else return true
-      if wheel.seat is none or wheel.seat == was?.seat { return true }
-      wheel.owner is some(owner)
-        and towers.get(owner) is some(tower)
-        and tower.arbors.find_fault(after.mounts(town_id, owner)) is none
+    own_frame = wheels.all_changes(before.wheels, ((town_id, _), was, now) => {
+      now is none
+        or now?.seat == was?.seat
+        or (was?.owner == tx.user_id and towers.get(tx.user_id)?.town == town_id)
     })
 
-    tx.guard_rule("mounted wheels fit in their frame", frames_fit)
+    kept_own_frame =
+      tx.keeps_rule("a wheel is only mounted by its owner, in their own tower", own_frame)
+    proved require kept_own_frame
+
+    // So only the caller's clock can have changed.
+    nothing_moved =
+      wheels.all_changes(before.wheels, (_, was, now) => now is none or now?.seat == was?.seat)
+    kept_frames_fit = tx.keeps_rule(
+      "mounted wheels fit in their frame",
+      nothing_moved or frame_fits(after, tx.user_id),
+    )
+    proved require kept_frames_fit
+
+    kept_restarts = tx.keeps_rule(
+      "a new layout restarts just the dials whose rates it changes",
+      nothing_moved or restarts_changed_dials(before, after, tx.user_id),
+    )
+    proved require kept_restarts
 
     own_tower = towers.all_changes(before.towers, (restorer, was, now) => {
       (some(old_tower), some(tower)) = (was, now) else return restorer == tx.user_id
@@ -280,4 +295,22 @@ pub fn earned_by_dawn(evening: State, restorer: Str) -> Int? {
   home = Home { restorer, tower, town: try evening.towns.get(tower.town) }
   due = wages.for_today(home, evening.clock(home))
   tower.earned + due.hours + due.moon + due.seasons
+}
+
+fn frame_fits(state: State, restorer: Str) -> Bool {
+  tower = state.towers.get(restorer) else return false
+  tower.arbors.find_fault(state.mounts(tower.town, restorer)) is none
+}
+
+fn restarts_changed_dials(before: State, after: State, restorer: Str) -> Bool {
+  was = before.towers.get(restorer) else return false
+  now = after.towers.get(restorer) else return false
+  today = after.towns.get(now.town)?.day else return false
+  old_clock = works.run(was.arbors, before.mounts(was.town, restorer))
+  new_clock = works.run(now.arbors, after.mounts(now.town, restorer))
+  Dial.all.all(dial => {
+    at = now.arbors.of_dial(dial)
+    is_unchanged = new_clock.rate_at(at).equals(old_clock.rate_at(at))
+    now.set_on.of(dial) == if is_unchanged { was.set_on.of(dial) } else { today }
+  })
 }

@@ -219,7 +219,6 @@ test "a new wheel has to be cut before it's used" {
   rule = "a new wheel has to be cut before it's used"
   expect broken_by("ann", state => state.order()) is none
   expect broken_by("ann", state => state.order(ready_on: 1)) == rule
-  expect broken_by("ann", state => state.order(seat: middle)) == rule
   ordered = edited(state => state.order())
   expect broken_by(
     "ann",
@@ -339,4 +338,24 @@ fn with_hour_train() -> State {
 test "dawn pays each tower just what its dials earned" {
   expect broken_at_dawn(state => state.pay_ann(2), with_hour_train()) is none
   expect broken_at_dawn(state => state.pay_ann(each(0, 1, 4)), with_hour_train()) == paid_in_full
+}
+
+test "a wheel is only mounted by its owner, in their own tower" {
+  rule = "a wheel is only mounted by its owner, in their own tower"
+  mounted = Wheel { ..wheel_of("ann"), seat: middle }
+  expect broken_by("ann", state => state.order(seat: middle)) == rule
+  expect broken_at_dawn(state => state.wheels.put(("t", 1), mounted)) == rule
+  abroad = edited(state => state.wheels.put(("u", 1), wheel_of("ann")))
+  expect broken_by("ann", state => state.wheels.put(("u", 1), mounted), before: abroad) == rule
+}
+
+test "a new layout restarts just the dials whose rates it changes" {
+  rule = "a new layout restarts just the dials whose rates it changes"
+  set_on = each(PerDial { hours: 1 }, PerDial {}, PerDial { hours: 1, seasons: 1 })
+  broken = broken_by("ann", state => {
+    state.edit_wheel(12, wheel => wheel.seat = none)
+    state.edit_ann(tower => tower.set_on = set_on)
+  }, before: with_hour_train())
+
+  expect if set_on == PerDial { hours: 1 } { broken is none } else { broken == rule }
 }
