@@ -31,6 +31,8 @@ fn end_day(edit state: State, edit tx: Tx, town_id: Str) {
           or (key.0 == town_id
             and was is not none
             and now?.owner is some(owner)
+            and (old state).towns.row(town_id) is some(town)
+            and town.queue.has(owner)
             and draft.wishes_that_count(old state, owner).has(key.1))))
   }
 

@@ -110,6 +110,7 @@ pub fn hold(edit state: State, town_id: Str, edit town: Town) -> Map<Text, Int> 
         and now is some(drafted)
         and drafted.owner is some(owner)
         and drafted == Wheel { ..wheel, owner }
+        and (old town.queue).has(owner)
         and wishes_that_count(old state, owner).has(key.1))
   }
 
@@ -138,6 +139,7 @@ pub fn hold(edit state: State, town_id: Str, edit town: Town) -> Map<Text, Int> 
           and now is some(taken)
           and taken.owner is some(owner)
           and taken == Wheel { ..wheel, owner }
+          and town.queue.has(owner)
           and wishes_that_count(old state, owner).has(key.1))
     }
 

@@ -220,7 +220,42 @@ pub State is saved_state.Stored {
     kept_paid_in_full =
       tx.keeps_rule("dawn pays each tower just what its dials earned", paid_in_full)
     proved require kept_paid_in_full
+
+    // These two are only proved, and never run. package.stet keeps routes from skipping them.
+    if not tx.skips_proof {
+      proved require if queues_match_towers(before) { queues_match_towers(after) }
+      proved require if queues_match_towers(before) and owners_have_towers(before) {
+        owners_have_towers(after)
+      }
+    }
   }
+}
+
+// A town has one to six towers, and each has one place in its queue. So dawn misses none.
+pub spec fn queues_match_towers(state: State) -> Bool {
+  every town_id: Text {
+    if state.towns.row(town_id) is some(town) {
+      1 <= town.queue.size <= 6 and every restorer in town.queue {
+        state.towers.row(restorer)?.town == town_id and town.queue.count_of(restorer) == 1
+      }
+    }
+  }
+    and every restorer: Text {
+      if state.towers.row(restorer) is some(tower) {
+        state.towns.row(tower.town) is some(town) and town.queue.has(restorer)
+      }
+    }
+}
+
+// A wheel's owner has a tower in its town, so no wheel outlasts its tower.
+pub spec fn owners_have_towers(state: State) -> Bool {
+  every key: (Text, Int) {
+    if state.wheels.row(key)?.owner is some(owner) { state.towers.row(owner)?.town == key.0 }
+  }
+}
+
+pub proof fn new_state_is_valid() {
+  claim queues_match_towers(State {}) and owners_have_towers(State {})
 }
 
 const max_daily_wages = 40
