@@ -4,7 +4,7 @@ import server/jobs
 import server/saved_state { Tx }
 import ./draft
 import ./state {
-  database, DiaryEntry, earned_by_dawn, Home, is_fair_draft, is_only_paid, State, Tower,
+  database, DiaryEntry, earned_by_dawn, Home, is_fair_draft, is_only_paid, State, Tower, Town,
 }
 import ./wages
 import ./works { Works }
@@ -17,33 +17,32 @@ pub fn add_job(edit router: http.Router<Text>) {
 }
 
 fn end_day(edit state: State, edit tx: Tx, town_id: Str) {
-  claim every restorer: Text {
-    had = (old state).count_owned(restorer)
-    state.count_owned(restorer) == had or (state.count_owned(restorer) == had + 1 and had < 40)
+  // The rules in rules.stet are proved from these claims, so they cover every table.
+  spec evening_town = (old state).towns.row(town_id)
+  spec queue = evening_town?.queue else []
+  claim if succeeds {
+    state.towns.differs_only_at((old state).towns, town_id)
+      and evening_town is some(was)
+      and state.towns.row(town_id) is some(now)
+      and was.next_dawn <= old tx.now
+      and is_next_day(was, now)
   }
 
+  claim only_pays(old state, state, town_id)
+  claim if succeeds {
+    every restorer in queue {
+      state.towers.row(restorer)?.earned == earned_by_dawn(old state, restorer)
+    }
+  }
+
+  claim draft.gains_one_at_most(old state, state, queue)
+  claim if evening_town is some(was) { is_fair_draft(old state, state, town_id, was.queue) }
   claim every key: (Text, Int) {
     (was, now) = ((old state).wheels.row(key), state.wheels.row(key))
     now == was
-      or (was?.owner is none
-        and now?.seat is none
-        and (now?.owner is none
-          or (key.0 == town_id
-            and was is not none
-            and now?.owner is some(owner)
-            and (old state).towns.row(town_id) is some(town)
-            and town.queue.has(owner)
-            and draft.wishes_that_count(old state, owner).has(key.1))))
-  }
-
-  claim if (old state).towns.row(town_id) is some(town) {
-    is_fair_draft(old state, state, town_id, town.queue)
-  }
-
-  claim if succeeds and (old state).towns.row(town_id) is some(town) {
-    every restorer in town.queue {
-      state.towers.row(restorer)?.earned == earned_by_dawn(old state, restorer)
-    }
+      or yard.is_delivered(was, now)
+      or yard.is_melted(was, now)
+      or draft.grants_wish(old state, town_id, queue, key, now)
   }
 
   var town = state.towns.get(town_id) else panic("a town whose dawn is due is there")
@@ -53,6 +52,7 @@ fn end_day(edit state: State, edit tx: Tx, town_id: Str) {
   evening = copy state
   restorers = copy town.queue
   drafted = draft.hold(edit state, town_id, edit town)
+  spec after_draft = state
   pay_towers(edit state, evening, town_id, restorers, drafted)
 
   // Counting from the last dawn, and not from now, makes up the days that an outage missed.
@@ -62,6 +62,35 @@ fn end_day(edit state: State, edit tx: Tx, town_id: Str) {
   yard.deliver(edit state, town_id, edit town, yard.daily_count(town), edit rng)
   yard.melt_unwanted(edit state, town_id, town.day)
   state.towns.put(town_id, town)
+
+  // Nothing since the draft has changed who owns what.
+  proof stays_fair(evening, after_draft, state, town_id, restorers)
+}
+
+proof fn stays_fair(evening: State, early: State, late: State, town_id: Text, queue: [Text]) {
+  require every key: (Text, Int) { late.wheels.row(key)?.owner == early.wheels.row(key)?.owner }
+  claim if is_fair_draft(evening, early, town_id, queue) {
+    is_fair_draft(evening, late, town_id, queue)
+  }
+}
+
+spec fn is_next_day(was: Town, now: Town) -> Bool {
+  now.day == was.day + 1
+    and now.next_dawn == was.next_dawn + Duration.from_seconds(was.day_seconds)
+    and now.day_seconds == was.day_seconds
+    and now.sky == was.sky
+    and is_permutation(now.queue, was.queue)
+}
+
+spec fn only_pays(evening: State, state: State, town_id: Text) -> Bool {
+  every restorer: Text {
+    state.towers.row(restorer) == evening.towers.row(restorer)
+      or (evening.towers.row(restorer) is some(was)
+        and state.towers.row(restorer) is some(now)
+        and was.town == town_id
+        and is_only_paid(was, now)
+        and 0 <= now.earned - was.earned <= 40)
+  }
 }
 
 fn pay_towers(
@@ -71,14 +100,7 @@ fn pay_towers(
   queue: [Text],
   drafted: Map<Text, Int>,
 ) {
-  claim every restorer: Text {
-    state.towers.row(restorer) == (old state).towers.row(restorer)
-      or (evening.towers.row(restorer) is some(was)
-        and state.towers.row(restorer) is some(now)
-        and was.town == town_id
-        and is_only_paid(was, now))
-  }
-
+  claim if only_pays(evening, old state, town_id) { only_pays(evening, state, town_id) }
   claim if succeeds {
     every restorer in queue {
       state.towers.row(restorer)?.earned == earned_by_dawn(evening, restorer)

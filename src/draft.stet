@@ -92,26 +92,38 @@ fn standing_wishes(state: State, restorer: Str) -> List<Int> {
   if state.rack_size(restorer) < max_wheels { tower.wishes } else { [] }
 }
 
+// Whether this wheel has gone from the yard to someone in the queue who wished for it.
+pub spec fn grants_wish(
+  evening: State,
+  town_id: Text,
+  queue: [Text],
+  key: (Text, Int),
+  now: Wheel?,
+) -> Bool {
+  key.0 == town_id
+    and evening.wheels.row(key) is some(wheel)
+    and wheel.owner is none
+    and now?.owner is some(owner)
+    and now == Wheel { ..wheel, owner }
+    and queue.has(owner)
+    and wishes_that_count(evening, owner).has(key.1)
+}
+
+pub spec fn gains_one_at_most(before: State, after: State, restorers: [Text]) -> Bool {
+  every id: Text {
+    (had, has) = (before.count_owned(id), after.count_owned(id))
+    has == had or (has == had + 1 and had < max_wheels and restorers.has(id))
+  }
+}
+
 // Hands out the wheels. Returns what each restorer got, by their id.
 pub fn hold(edit state: State, town_id: Str, edit town: Town) -> Map<Text, Int> {
   require has_no_repeats(town.queue)
-  claim every restorer: Text {
-    had = (old state).count_owned(restorer)
-    state.count_owned(restorer) == had
-      or (state.count_owned(restorer) == had + 1 and had < max_wheels)
-  }
-
+  claim is_permutation(town.queue, old town.queue)
+  claim gains_one_at_most(old state, state, old town.queue)
   claim every key: (Text, Int) {
-    (was, now) = ((old state).wheels.row(key), state.wheels.row(key))
-    now == was
-      or (key.0 == town_id
-        and was is some(wheel)
-        and wheel.owner is none
-        and now is some(drafted)
-        and drafted.owner is some(owner)
-        and drafted == Wheel { ..wheel, owner }
-        and (old town.queue).has(owner)
-        and wishes_that_count(old state, owner).has(key.1))
+    now = state.wheels.row(key)
+    now == (old state).wheels.row(key) or grants_wish(old state, town_id, old town.queue, key, now)
   }
 
   claim is_fair_draft(old state, state, town_id, old town.queue)
@@ -124,23 +136,10 @@ pub fn hold(edit state: State, town_id: Str, edit town: Town) -> Map<Text, Int> 
   picks = choose(wishes, state.yard_numbers(town_id))
   var drafted = Map<Text, Int>()
   for place, restorer in town.queue {
-    invariant every id: Text {
-      had = (old state).count_owned(id)
-      state.count_owned(id) == had
-        or (state.count_owned(id) == had + 1 and had < max_wheels and town.queue[..place].has(id))
-    }
-
+    invariant gains_one_at_most(old state, state, town.queue[..place])
     invariant every key: (Text, Int) {
-      (was, now) = ((old state).wheels.row(key), state.wheels.row(key))
-      now == was
-        or (key.0 == town_id
-          and was is some(wheel)
-          and wheel.owner is none
-          and now is some(taken)
-          and taken.owner is some(owner)
-          and taken == Wheel { ..wheel, owner }
-          and town.queue.has(owner)
-          and wishes_that_count(old state, owner).has(key.1))
+      now = state.wheels.row(key)
+      now == (old state).wheels.row(key) or grants_wish(old state, town_id, town.queue, key, now)
     }
 
     invariant every done in 0..place {

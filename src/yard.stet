@@ -21,19 +21,32 @@ fn salvage(edit rng: Rng) -> Gear {
   Gear { teeth, pitch: if is_coarse { :coarse } else { :fine } }
 }
 
-// No restorer has gained or lost a wheel.
-pub spec fn only_yard_changed(before: State, after: State) -> Bool {
-  every key: (Text, Int) {
+pub spec fn is_delivered(was: Wheel?, now: Wheel?) -> Bool { was is none and now?.owner is none }
+pub spec fn is_melted(was: Wheel?, now: Wheel?) -> Bool { now is none and was?.owner is none }
+
+spec fn only_delivers(before: State, after: State) -> Bool {
+  keeps_racks(before, after) and every key: (Text, Int) {
     (was, now) = (before.wheels.row(key), after.wheels.row(key))
-    was == now or (was?.owner is none and now?.owner is none)
-  } and every restorer: Text { after.count_owned(restorer) == before.count_owned(restorer) }
+    now == was or is_delivered(was, now)
+  }
+}
+
+spec fn only_melts(before: State, after: State) -> Bool {
+  keeps_racks(before, after) and every key: (Text, Int) {
+    (was, now) = (before.wheels.row(key), after.wheels.row(key))
+    now == was or is_melted(was, now)
+  }
+}
+
+spec fn keeps_racks(before: State, after: State) -> Bool {
+  every restorer: Text { after.count_owned(restorer) == before.count_owned(restorer) }
 }
 
 pub fn deliver(edit state: State, town_id: Str, edit town: Town, count: Size, edit rng: Rng) {
-  claim only_yard_changed(old state, state)
+  claim only_delivers(old state, state)
 
   for _ in 0..count {
-    invariant only_yard_changed(old state, state)
+    invariant only_delivers(old state, state)
 
     wheel = Wheel { gear: salvage(edit rng), owner: none, ready_on: town.day }
     state.wheels.insert((town_id, town.new_wheel_number()), wheel)
@@ -44,20 +57,20 @@ pub fn deliver(edit state: State, town_id: Str, edit town: Town, count: Size, ed
 pub fn last_day(wheel: Wheel) -> Int { wheel.ready_on + days_in_yard - 1 }
 
 pub fn melt_unwanted(edit state: State, town_id: Str, today: Size) {
-  claim only_yard_changed(old state, state)
+  claim only_melts(old state, state)
 
   for (number, wheel) in state.wheels_of(town_id, none) {
-    invariant only_yard_changed(old state, state)
+    invariant only_melts(old state, state)
 
     if last_day(wheel) < today { state.wheels.remove((town_id, number)) }
   }
 }
 
 pub fn clear(edit state: State, town_id: Str) {
-  claim only_yard_changed(old state, state)
+  claim only_melts(old state, state)
 
   for (number, _) in state.wheels_of(town_id, none) {
-    invariant only_yard_changed(old state, state)
+    invariant only_melts(old state, state)
 
     state.wheels.remove((town_id, number))
   }
