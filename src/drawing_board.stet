@@ -7,7 +7,7 @@ import ./frame { Gear, Layer, Mount, Pitch, Point, X, Y }
 import ./rate { Teeth }
 import ./readings { Reading, Spin }
 import ./sky { Dial }
-import ./state { database, max_wheels }
+import ./state { database, max_wheels, State }
 import ./works { Arbors }
 
 pub fn add_routes(edit router: http.Router<Text>) {
@@ -31,7 +31,7 @@ type Sketches = List<Sketched> where it.size <= max_wheels
 data Sketch is Json { mounts: Sketches }
 
 // `mounts` is in the sketch's order.
-data Outcome is Json { jam: List<Point>?, dials: List<Reading>, mounts: List<Spin> }
+pub data Outcome is Json { jam: List<Point>?, dials: List<Reading>, mounts: List<Spin> }
 
 fn trial(caller: SignedIn<Text>, request: Request, sketch: Sketch) -> Outcome {
   mounts = sketch.mounts.map(each => Mount {
@@ -40,16 +40,18 @@ fn trial(caller: SignedIn<Text>, request: Request, sketch: Sketch) -> Outcome {
     layer: each.layer,
   })
 
-  database.read(request, state => {
-    home = state.home(caller.id)
-    check_fit(home.tower.arbors, mounts)
-    clock = works.run(home.tower.arbors, mounts)
-    Outcome {
-      jam: readings.jam(clock),
-      dials: Dial.all.map(dial => readings.of_dial(home, clock, dial)),
-      mounts: mounts.map(mount => readings.spin(clock.rate_at(mount.at))),
-    }
-  })
+  database.read(request, state => run_trial(state, caller.id, mounts))
+}
+
+pub fn run_trial(state: State, restorer: Str, mounts: [Mount]) -> Outcome {
+  home = state.home(restorer)
+  check_fit(home.tower.arbors, mounts)
+  clock = works.run(home.tower.arbors, mounts)
+  Outcome {
+    jam: readings.jam(clock),
+    dials: Dial.all.map(dial => readings.of_dial(home, clock, dial)),
+    mounts: mounts.map(mount => readings.spin(clock.rate_at(mount.at))),
+  }
 }
 
 pub fn check_fit(arbors: Arbors, mounts: [Mount]) {

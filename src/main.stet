@@ -16,6 +16,7 @@ import ./draft
 import ./drawing_board
 import ./mounting
 import ./picture
+import ./privacy
 import ./state { database, max_day_seconds }
 import ./towns
 

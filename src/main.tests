@@ -90,6 +90,28 @@ test "nobody else can tell what Ann has wished for" with scenarios {
   )
 }
 
+// A town's wheels are numbered in one series, so Bo can tell that an order was made.
+test "nobody else can tell which wheel Ann ordered, or what she has mounted" with scenarios {
+  set_time_limit(120s)
+  is_order = each(true, false)
+  two_worlds.run(with_server, worlds => {
+    (ann, bo) = (sign_up("ann"), sign_up("bo"))
+    _ = join(bo, found(ann, "Orlo"), "Zyt")
+    train = get_cut(ann, hour_train(ann))
+    outsiders = [bo, anonymous()]
+    if is_order {
+      _ = worlds.secretly_either(ann, outsiders, () => cut(ann, 8), () => cut(ann, 120))
+    } else {
+      // This stops short of the dial, since wages are public.
+      _ = worlds.secretly(ann, outsiders, () => put_works(ann, train[..2]))
+    }
+
+    _ = put_works(bo, train)
+    for number in 7..=10 { _ = bo.delete("/tower/wheels/{number}") }
+    _ = cut(bo, 8)
+  })
+}
+
 test "an old session needs the password to delete the account" with scenarios {
   with_server(() => {
     ann = sign_up("ann")

@@ -7,16 +7,18 @@ import server/verbs { Verbs }
 import ./frame { Gear, Mount, Point }
 import ./rate { Rate }
 import ./sky { Dial }
-import ./state { database, Home }
+import ./state { database, Home, State }
 import ./works { Works }
 
 pub fn add_routes(edit router: http.Router<Text>) { router.read("GET /tower/picture", show) }
 
 fn show(caller: SignedIn<Text>, request: Request) -> Response {
-  database.read(request, state => {
-    home = state.home(caller.id)
-    page.html(200, draw(home, state.mounts(home.tower.town, caller.id), state.clock(home)))
-  })
+  database.read(request, state => page_for(state, caller.id))
+}
+
+pub fn page_for(state: State, restorer: Str) -> Response {
+  home = state.home(restorer)
+  page.html(200, draw(home, state.mounts(home.tower.town, restorer), state.clock(home)))
 }
 
 // Brass, copper and steel, for the three layers from back to front.

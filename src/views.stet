@@ -39,19 +39,7 @@ pub data TownView is Json {
 
 pub fn town(state: State, id: Str) -> TownView {
   found = error.found(state.towns.get(id))
-  var standings = List<Standing>()
-  for place, restorer in found.queue {
-    rival = state.home(restorer).tower
-    last_wages = rival.diary.first()?.wages
-    standings.push(Standing {
-      tower: rival.name,
-      earned: rival.earned,
-      last_wages,
-      draft_place: place + 1,
-    })
-  }
-
-  standings.sort_by(standing => -standing.earned)
+  standings = rank(found.queue.map(restorer => public_part(state, restorer)))
   TownView {
     id,
     name: found.name,
@@ -67,6 +55,29 @@ pub fn town(state: State, id: Str) -> TownView {
     }),
     standings,
   }
+}
+
+// All that a tower's rivals may know of it.
+data PublicPart { name: Text, earned: Int, last_wages: PerDial? }
+
+fn public_part(state: State, restorer: Str) -> PublicPart {
+  rival = state.towers.get(restorer) else panic("a restorer in a queue has a tower")
+  PublicPart { name: rival.name, earned: rival.earned, last_wages: rival.diary.first()?.wages }
+}
+
+fn rank(queue: [PublicPart]) -> List<Standing> {
+  var standings = List<Standing>()
+  for place, rival in queue {
+    standings.push(Standing {
+      tower: rival.name,
+      earned: rival.earned,
+      last_wages: rival.last_wages,
+      draft_place: place + 1,
+    })
+  }
+
+  standings.sort_by(standing => -standing.earned)
+  standings
 }
 
 fn cycle_view(in_town: Town, dial: Dial) -> CycleView {
