@@ -1,5 +1,5 @@
 import server/scenarios { Reply, becomes_true, day, kill, start, stored_rows, wait }
-import ./helpers { found, join, pass_days, short_day, sign_up, with_server }
+import ./helpers { found, join, pass_days, short_day, sign_up, wish_for, with_server }
 import ./main
 
 test "salvage arrives each dawn, and is melted after three days" with scenarios {
@@ -43,6 +43,23 @@ test "the days that an outage missed are made up" with scenarios {
     wait(short_day * 10)
     start([])
     expect becomes_true(10s, () => ann.get(town).int_at("day") == 11)
+  })
+}
+
+test "each town keeps its own dawn, and the length of day that it was founded with" with scenarios {
+  with_server(() => {
+    (ann, bo) = (sign_up("ann"), sign_up("bo"))
+    early = found(ann, "Orlo")
+    _ = wish_for(ann, [1])
+    kill()
+    start(["DAY_SECONDS=50"])
+    late = found(bo, "Zyt")
+    _ = wish_for(bo, [1])
+    pass_days(2)
+    expect ann.get(early).int_at("day") == 3 and ann.get("/tower").int_at("wheels.size") == 1
+    expect bo.get(late).int_at("day") == 1 and bo.get(late).int_at("yard.size") == 6
+    pass_days(1)
+    expect bo.get(late).int_at("day") == 2 and bo.get("/tower").int_at("wheels.0.wheel") == 1
   })
 }
 

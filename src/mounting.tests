@@ -1,7 +1,9 @@
 import tasks
 import server/scenarios { TestClient }
 import ./frame { Gear, Mount }
-import ./helpers { cut, found, get_cut, hour_train, join, put_works, sign_up, with_server }
+import ./helpers {
+  cut, found, get_cut, hour_train, join, point_at, put_works, sign_up, with_server,
+}
 
 fn hour_rate(client: TestClient) -> Text {
   client.get("/tower").text_at("dials.0.spin.turns_per_day")
@@ -57,6 +59,8 @@ test "a conflicting loop can be mounted, and jams the clock" with scenarios {
 
     jammed = put_works(ann, get_cut(ann, plan + second_path))
     expect jammed.int_at("jam.size") == 2 and hour_rate(ann) == "0/1"
+    expect Set.of([point_at(jammed, "jam.0"), point_at(jammed, "jam.1")])
+      == Set.of([plan[0].at, plan[1].at])
   })
 }
 

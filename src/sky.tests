@@ -29,4 +29,5 @@ test "a sky can be invented from any seed" (seed: Int) {
   var rng = random.new(seed)
   sky = invent(edit rng)
   expect sky.cycle(:hours) == day and sky.moon.millidays * 4 < sky.seasons.millidays
+  expect 17_000 <= sky.moon.millidays <= 37_000 and 150_000 <= sky.seasons.millidays <= 400_000
 }
