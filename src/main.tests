@@ -109,6 +109,7 @@ test "nobody else can tell which wheel Ann ordered, or what she has mounted" wit
     _ = put_works(bo, train)
     for number in 7..=10 { _ = bo.delete("/tower/wheels/{number}") }
     _ = cut(bo, 8)
+    _ = bo.post("/tower/trial", `{"mounts":[]}`)
   })
 }
 
