@@ -35,7 +35,11 @@ fn near(edit rng: Rng, x: Int, y: Int) -> Point {
   Point { x: rng.between(x - 25, x + 25), y: rng.between(y - 25, y + 25) }
 }
 
-pub fn Arbors.find_fault(self, mounts: [Mount]) -> Fault? { frame.find_fault(@points(), mounts) }
+pub fn Arbors.find_fault(self, mounts: [Mount]) -> Fault? {
+  claim (result is none) == frame.fits([@drive, @hours, @moon, @seasons], mounts)
+
+  frame.find_fault(@points(), mounts)
+}
 
 pub data Shafts { points: List<Point>, rates: List<Rate> } where points.size == rates.size
 
