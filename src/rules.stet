@@ -209,6 +209,17 @@ pub State is saved_state.Stored {
       tx.keeps_rule("a wheel that you'd have liked better went to someone ahead of you", fair_draft)
     proved require kept_fair_draft
 
+    queue_in_order = towns.all_changes(before.towns, (town_id, was, now) => {
+      (some(old_town), some(town)) = (was, now) else return true
+      is_dawn(before, after, town_id)
+        or town.queue == old_town.queue
+        or town.queue == old_town.queue + [tx.user_id]
+        or town.queue == old_town.queue.filter(id => id != tx.user_id)
+    })
+
+    kept_queue_in_order = tx.keeps_rule("nobody jumps the queue between dawns", queue_in_order)
+    proved require kept_queue_in_order
+
     paid_in_full = towns.all_changes(before.towns, (town_id, was, _) => {
       town = was else return true
       not is_dawn(before, after, town_id)

@@ -359,3 +359,11 @@ test "a new layout restarts just the dials whose rates it changes" {
 
   expect if set_on == PerDial { hours: 1 } { broken is none } else { broken == rule }
 }
+
+test "nobody jumps the queue between dawns" {
+  rule = "nobody jumps the queue between dawns"
+  expect broken_at_dawn(state => state.edit_town(town => town.queue.reverse())) is none
+  expect broken_by("bo", state => state.edit_town(town => town.queue.reverse())) == rule
+  expect broken_by("bo", state => state.edit_town(town => town.queue = ["bo"])) == rule
+  expect broken_by("cy", state => state.edit_town(town => town.queue.insert(0, "cy"))) == rule
+}
