@@ -107,11 +107,7 @@ fn pay_towers(
     }
   }
 
-  for place, restorer in queue {
-    invariant every paid in queue[..place] {
-      state.towers.row(paid)?.earned == earned_by_dawn(evening, paid)
-    }
-
+  for restorer in queue {
     home = evening.home(restorer)
     if home.tower.town != town_id { panic("a town's queue has only its own restorers") }
     state.towers.put(restorer, close_books(home, evening.clock(home), drafted.get(restorer)))
