@@ -13,15 +13,18 @@
 3. A loop with conflicting ratios jams my clock, and nothing else does.
 4. A wheel has only one owner. Nobody else can draft, mount or take a wheel of mine.
 5. I'm paid once for each whole day that a dial stays close to the sky, and for no other day.
-6. I never spend coins that I don't have, and nobody else can spend mine.
+6. I never spend coins that I don't have, and nobody else can spend mine. They only go to the cutter,
+   and only come from wages and scrap.
 7. The draft is fair: nobody sees my wishes, and nobody behind me in the queue gets a wheel that I
-   wanted more than the one I got.
+   wanted more than the one I got. Nobody gets two at one dawn, or jumps the queue.
+8. Nobody has more than 40 wheels, moves their tower's fixed shafts, or backdates a dial's run.
 
 ## Other rules
 - A restorer has one tower at a time. Giving it up, or deleting the account, destroys its wheels,
   coins and score. A town goes with its last tower.
 - Any restorer can see any town, and join one that has room, at the back of its queue. Rivals see a
-  tower's name, earnings, last wages and place in the queue, and never its wheels.
+  tower's name, earnings, last wages and place in the queue, and never its wheels. A town's wheels
+  are numbered in one series, so they can tell that somebody has ordered one.
 - A name is 1 to 40 printable characters, and needn't be unique.
 - A town's first day begins when it's founded, with six wheels in the yard. It keeps the length of
   day that it was founded with.

@@ -90,25 +90,54 @@ write that repeats an `idempotency-key` header is only done once.
 
 ## What's proved
 
-- **Meshes.** Two wheels mesh exactly when their layer, pitch and spacing agree. No mesh is missed or
-  made up. In a layout that passes the check for fit, no two wheels in a layer have radii that
-  overlap by a millimeter.
-- **Rates.** In a running clock the drive keeps its rate, and every two wheels in mesh turn in the
-  exact ratio of their teeth, in opposite directions. Given the meshes, no shaft turns unless the drive
-  forces it to, and a clock is jammed exactly when no rates at all would satisfy them.
-- **Wages.** Given a dial's rate and the day it was set, it earns something exactly when it has run a
-  whole day and is within its slack, and then it was at every earlier dawn too. A jammed, still or
-  backward dial earns nothing. A tower's earnings rise only when its town's day ends, by 40 at most,
-  and days pass one at a time and never early.
-- **Owners.** No route or job passes a wheel from its owner, changes its teeth, or takes it from the
-  yard before dawn. Only its owner can move or scrap it, and nobody else can spend a tower's coins.
-- **Orders.** Booking the cutter takes exactly the price, and fails exactly when the coins are short.
-- **The draft.** Given the wishes and the queue, no wheel is picked twice, and any wheel that you'd have
-  liked better went to someone ahead of you. The new queue has the same restorers as the old.
+These hold for any wheels, and for any dial:
 
-**Checked on every change:** mounted wheels pass the check for fit.
+- **Meshes and fit.** Two wheels mesh exactly when their layer, pitch and spacing agree. A layout passes
+  the check for fit exactly when its teeth keep the distances above from each other, from every shaft
+  and from the frame's edge.
+- **Rates.** In a running clock the drive keeps its rate, every two wheels in mesh turn in the exact
+  ratio of their teeth and in opposite directions, and no shaft turns unless the drive forces it to. A
+  clock is jammed exactly when no rates at all would satisfy its wheels.
+- **Wages.** A dial earns the table's wage exactly when it has run a whole day and is within its slack,
+  and then it was at every earlier dawn too. A jammed, still or backward dial earns nothing.
 
-**Only tested:** the clearances for teeth, shafts and the frame's edge; reading a clock's wheels and a
-draft's wishes from the store, and saving the results; that a new layout sets the dials it changed; the
-amounts of wages, slacks and prices; the queue's order; that wishes stay secret; what replies show, including
-fractions in lowest terms; and that crashes, races and retries lose nothing and pay nothing twice.
+These hold of what every route and job saves. They're in src/rules.stet, which also checks all but
+the last of them at run time.
+
+- **Days** pass one at a time and never early, and a town keeps its sky and its length of day. While
+  dawn is due, no tower is edited, and no wheel is ordered or mounted.
+- **Dawn** pays every tower just what its stored wheels earned that day. Nothing else adds to its earnings.
+- **Layouts** fit their frame. One that moves a wheel restarts exactly the dials whose rates it changes.
+  A dial's run only ever starts over from today, and a tower keeps its town and its fixed shafts.
+- **Coins** start at 100, and never go below 0. They only go to the cutter, at its price, and only come
+  from wages and scrap. Nobody else can spend them.
+- **Wheels** keep their teeth, and never pass from their owner, who alone can mount or scrap them. A new
+  one waits until at least the next day for either, and a mounted one isn't scrapped. A rack holds 40.
+- **The draft** is the only way to own a wheel from the yard. It gives you one at most, which you wished
+  for. Unless your rack is full, any wheel in the yard that you'd have liked better went to someone
+  ahead of you. Between dawns, a queue only changes as restorers join at the back or leave.
+- **A town** has one to six towers, each with one place in its queue, and no wheel outlasts its tower.
+
+**Secrets.** Your wishes and coins make no difference to a town's view, or to a rival's tower, picture
+or trial, and that includes refusals (src/privacy.stet).
+
+**Where the proofs stop.** They say what may be saved, and not that a request is accepted, that it
+saves what was asked for, or that dawn comes. They leave out calls that panic, which save nothing, and
+they trust the store. Each dawn checks at run time that its queue has no repeats and only its own
+towers, and that each pick is still in the yard. The proof of secrecy trusts each handler to pass the
+real caller, and says nothing of timing.
+
+**Only tested:**
+
+- That valid moves are accepted and do what was asked, such as replacing wishes or setting just one
+  dial. A long random game is compared with a plain model of the rules (src/model.tests).
+- That each dial is paired with its own shaft and its own part of the sky. A whole clock is built to a
+  town's view, and followed to its wages.
+- What replies show, including drift, the sky's directions and fractions in lowest terms.
+- The queue's order after a draft, how much salvage arrives and how long it stays, the cutter's days,
+  and the ranges of an invented sky.
+- That no other reply gives away your wishes, and that none shows a rival what you ordered or mounted.
+- That crashes, races and retries lose nothing and pay nothing twice.
+
+Nothing shows that every invented tower has room for a whole clock, and the odds of each kind of
+salvage aren't checked.
