@@ -1,6 +1,6 @@
 import tasks
-import server/scenarios { becomes_true }
-import ./helpers { sign_up, with_server }
+import server/scenarios { becomes_true, move_clock }
+import ./helpers { short_day, sign_up, wish_for, with_server }
 
 test "restorers share a town, each with one tower" with scenarios {
   with_server(() => {
@@ -32,6 +32,24 @@ test "when two restorers want the last tower, only one gets it" with scenarios {
       () => tasks.map_index(2, i => helpers.join(late[i], town, "Late").status()),
     )
     expect statuses.sorted() == [201, 409]
+  })
+}
+
+test "a newcomer waits for a dawn that's due, and joins behind those who drafted at it"
+    with scenarios {
+  with_server(() => {
+    (ann, bo) = (sign_up("ann"), sign_up("bo"))
+    town = helpers.found(ann, "Orlo")
+    _ = wish_for(ann, [1])
+    move_clock(short_day)
+    too_soon = helpers.join(bo, town, "Late")
+    expect becomes_true(5s, () => ann.get(town).int_at("day") == 2)
+    retried = helpers.join(bo, town, "Late")
+
+    expect ann.get(town).text_at("standings.1.tower") == "Late"
+    expect ann.get(town).int_at("standings.1.draft_place") == 2
+    expect too_soon.status() == 409 and too_soon.text_at("error") == "dawn"
+    expect retried.status() == 201 and retried.int_at("diary.size") == 0
   })
 }
 
