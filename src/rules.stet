@@ -136,8 +136,9 @@ pub State is saved_state.Stored {
     kept_set_today = tx.keeps_rule("a dial's run only ever starts over from today", set_today)
     proved require kept_set_today
 
-    towers_in_time = towers.all_changes(before.towers, (_, was, now) => {
-      (some(_), some(tower)) = (was, now) else return true
+    // A tower can be given up at any time, since deleting an account mustn't wait.
+    towers_in_time = towers.all_changes(before.towers, (_, _, now) => {
+      tower = now else return true
       not is_overdue(before, after, tower.town, tx.now)
     })
 

@@ -200,6 +200,8 @@ test "no move counts toward a day that's over" {
   expect broken_by("ann", state => state.edit_ann(tower => tower.wishes = [1]), dawn - 1ms) is none
   expect broken_by("ann", state => state.edit_ann(tower => tower.wishes = [1]), dawn) == rule
   expect broken_by("ann", state => state.edit_wheel(2, wheel => wheel.seat = middle), dawn) == rule
+  expect broken_by("cy", state => state.settle_cy(_ => {}), dawn - 1ms) is none
+  expect broken_by("cy", state => state.settle_cy(_ => {}), dawn) == rule
   expect broken_by("ann", state => state.leave("ann"), dawn) is none
 }
 
