@@ -29,7 +29,8 @@
 - A town's first day begins when it's founded, with six wheels in the yard. It keeps the length of
   day that it was founded with.
 - Clocks run through an outage: each missed dawn is held when the server is back. While a town's dawn
-  is due, orders, scrapping, wishes, mounting and setting get 409 `dawn`, and can be tried again.
+  is due, joining it, orders, scrapping, wishes, mounting and setting get 409 `dawn`, and can be tried
+  again. A tower can still be given up, and then takes no part in that dawn.
 - Wishes stand until they're replaced, and skip wheels that have left the yard. A wheel can be drafted
   at the dawn that ends its `last_day`.
 - Wheels at the cutter count toward the 40. A restorer with 40 is passed over in the draft, and keeps

@@ -105,7 +105,7 @@ These hold of what every route and job saves. They're in src/rules.stet, which a
 the last of them at run time.
 
 - **Days** pass one at a time and never early, and a town keeps its sky and its length of day. While
-  dawn is due, no tower is edited, and no wheel is ordered or mounted.
+  dawn is due, no tower is taken or edited, and no wheel is ordered or mounted.
 - **Dawn** pays every tower just what its stored wheels earned that day. Nothing else adds to its earnings.
 - **Layouts** fit their frame. One that moves a wheel restarts exactly the dials whose rates it changes.
   A dial's run only ever starts over from today, and a tower keeps its town and its fixed shafts.

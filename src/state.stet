@@ -99,14 +99,18 @@ pub fn State.home(self, restorer: Str) -> Home {
   Home { restorer, tower, town }
 }
 
-// The caller's home, for a move in the game. Once dawn is due, as after an outage, moves wait until
-// it has passed. Otherwise they would count toward days that are already over.
-pub fn State.home_to_change(self, tx: Tx) -> Home {
-  found = @home(tx.user_id)
-  if found.town.next_dawn <= tx.now {
+// Once dawn is due, as after an outage, moves wait until it has passed. Otherwise they would count
+// toward days that are already over.
+pub fn Town.check_before_dawn(self, now: Moment) {
+  if @next_dawn <= now {
     fail error.conflict("Dawn is breaking. Try again in a moment.", code: "dawn")
   }
+}
 
+// The caller's home, for a move in the game.
+pub fn State.home_to_change(self, tx: Tx) -> Home {
+  found = @home(tx.user_id)
+  found.town.check_before_dawn(tx.now)
   found
 }
 

@@ -3,6 +3,7 @@ import error
 import json { Json }
 import settings
 import server/http { Created, Reply, Request, Response, SignedIn }
+import server/saved_state { Tx }
 import server/verbs { Verbs }
 import ./sky { PerDial }
 import ./state { database, DaySeconds, max_towers, Name, State, Tower, Town }
@@ -52,7 +53,7 @@ fn found(caller: SignedIn<Text>, request: Request, new: NewTown) -> Response {
     var town = Town { name: new.town, sky: sky.invent(edit rng), day_seconds, next_dawn }
     yard.deliver(edit state, id, edit town, yard.opening_count, edit rng)
     state.towns.insert(id, town)
-    settle(edit state, tx.user_id, id, new.tower)
+    settle(edit state, tx, id, new.tower)
     Created(views.tower(state, tx.user_id)).respond()
   })
 }
@@ -61,18 +62,21 @@ data NewTower is Json { tower: Name }
 
 fn join(caller: SignedIn<Text>, request: Request, id: Str, new: NewTower) -> Response {
   database.write(request, caller, (state, tx) => {
-    settle(edit state, tx.user_id, id, new.tower)
+    settle(edit state, tx, id, new.tower)
     Created(views.tower(state, tx.user_id)).respond()
   })
 }
 
-// Gives the restorer a tower in this town, and the last place in its queue.
-fn settle(edit state: State, restorer: Str, town_id: Str, name: Name) {
+// Gives the caller a tower in this town, and the last place in its queue.
+fn settle(edit state: State, tx: Tx, town_id: Str, name: Name) {
+  restorer = tx.user_id
   var town = error.found(state.towns.get(town_id))
   if state.towers.has(restorer) { fail error.conflict("You have a tower.", code: "has_tower") }
   if town.queue.size >= max_towers {
     fail error.conflict("Every tower in this town is taken.", code: "town_full")
   }
+
+  town.check_before_dawn(tx.now)
 
   var rng = fresh_rng()
   set_on = PerDial { hours: town.day, moon: town.day, seasons: town.day }

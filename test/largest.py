@@ -29,6 +29,16 @@ def fine(teeth, x, y, layer):
     return {"teeth": teeth, "pitch": "fine", "x": x, "y": y, "layer": layer}
 
 
+def join(token, town):
+    """A day lasts a second here, so a newcomer may be told to wait for dawn."""
+    for _ in range(100):
+        reply = call(token, "POST", f"{town}/towers", {"tower": "Rival"})
+        if reply.get("error") != "dawn":
+            break
+        time.sleep(0.1)
+    return reply
+
+
 def trial_rates(token, mounts):
     assert len(mounts) == MAX_WHEELS
     outcome = call(token, "POST", "/tower/trial", {"mounts": mounts})
@@ -81,7 +91,7 @@ def play():
     tower = call(tokens[0], "POST", "/towns", {"town": "🕰" * 40, "tower": "Old Tom"})
     town = f"/towns/{tower['town']}"
     for token in tokens[1:]:
-        assert call(token, "POST", f"{town}/towers", {"tower": "Rival"})["coins"] == 100
+        assert join(token, town)["coins"] == 100
 
     drive = tower["drive"]
     for check in (longest_train, most_meshes):
