@@ -56,3 +56,11 @@ test "a clash says how to mend it" {
   expect "{fault.describe()}"
     == "The fine 20 at (300, 300) in layer 1 hits the fine 30 at (403, 300) in layer 1. They're 103 mm apart, mesh at 100 mm, and clear each other at 108 mm."
 }
+
+test "wheels that only just clash aren't said to be far enough apart" {
+  // They're 87.97 mm apart.
+  fault = find_fault([], [fine(20, 100, 100), fine(20, 187, 113)]) else panic("they clash")
+  expect "{fault.describe()}".ends_with(
+    "They're 87.9 mm apart, mesh at 80 mm, and clear each other at 88 mm."
+  )
+}
