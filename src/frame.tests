@@ -64,3 +64,25 @@ test "wheels that only just clash aren't said to be far enough apart" {
     "They're 87.9 mm apart, mesh at 80 mm, and clear each other at 88 mm."
   )
 }
+
+fn number_after(message: Str, words: Str) -> F64? {
+  rest = try message.cut_text(words).1
+  rest.cut(' ').0.to_float()
+}
+
+test "a clash's own numbers show that the wheels neither mesh nor clear each other" {
+  pivot = each(fine(8, 400, 400), fine(20, 400, 400), coarse(12, 400, 400))
+  gear = Gear { teeth: each(8, 21), pitch: each(Pitch.all) }
+  for x in 400..520 {
+    for y in 400..520 {
+      other = Mount { gear, at: Point { x, y }, layer: 1 }
+      if pivot.fits_beside(other) { continue }
+
+      message = "{Fault.clashes(pivot, other).describe()}"
+      apart = number_after(message, "They're ") else panic("it gives their spacing")
+      expect (apart - F64(pivot.at.squared_distance(other.at)).sqrt()).abs() < 0.1
+      expect number_after(message, "each other at ") is some(clear) and apart < clear
+      if number_after(message, "mesh at ") is some(mesh) { expect (apart - mesh).abs() >= 1.0 }
+    }
+  }
+}
