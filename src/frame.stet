@@ -184,7 +184,8 @@ pub fn Fault.describe(self) -> Sentence {
       "The {mount.describe()} hits the shaft at {shaft.describe()}. It needs {room} mm."
     }
     :clashes(a, b) => {
-      apart = (F64(a.at.squared_distance(b.at)).sqrt() * 10.0).round() / 10.0
+      // Rounding up could reach the distance at which they clear each other.
+      apart = (F64(a.at.squared_distance(b.at)).sqrt() * 10.0).floor() / 10.0
       clear = a.gear.outer_radius() + b.gear.outer_radius()
       mesh: Sentence = if a.gear.pitch == b.gear.pitch {
         "mesh at {a.gear.radius() + b.gear.radius()} mm"
