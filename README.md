@@ -138,6 +138,6 @@ real caller, and says nothing of timing.
   and the ranges of an invented sky.
 - That no other reply gives away your wishes, and that none shows a rival what you ordered or mounted.
 - That crashes, races and retries lose nothing and pay nothing twice.
+- That a tower has room for a whole clock. One is planned for each of the 256 most lopsided towers.
 
-Nothing shows that every invented tower has room for a whole clock, and the odds of each kind of
-salvage aren't checked.
+The odds of each kind of salvage aren't checked.

@@ -29,24 +29,43 @@ pub fn whole_clock(client: TestClient, town: Str) -> Plan {
     seasons: shafts[2],
   }
 
-  var plan = Plan { mounts: hour_train(client), turns_per_day: [1.0] }, rng = random.new(1)
-  for dial in 1..3 {
-    ratio = wanted_turns(client, town, dial) / plan.turns_per_day[dial - 1]
-    plan.extend(arbors, shafts[dial - 1], shafts[dial], ratio, edit rng)
+  wanted = List.filled_by(3, dial => wanted_turns(client, town, dial))
+  complete(hour_train(client), arbors, wanted)
+}
+
+// The moon's train may leave no room for the seasons', and then it's planned again.
+fn complete(hours: [Mount], arbors: Arbors, wanted: [F64]) -> Plan {
+  var rng = random.new(1)
+  for _ in 0..200 {
+    var plan = Plan { mounts: hours, turns_per_day: [1.0] }
+    if plan.extend(arbors, arbors.hours, arbors.moon, wanted[1], edit rng)
+        and plan.extend(arbors, arbors.moon, arbors.seasons, wanted[2], edit rng) {
+      return plan
+    }
   }
 
-  plan
+  panic("no clock was found")
 }
 
 // Adds two reductions and some idlers. Their ratio is 0.1% to 0.3% off, so the dial soon drifts.
-fn Plan.extend(edit self, arbors: Arbors, from: Point, to: Point, ratio: F64, edit rng: Rng) {
-  for _ in 0..5_000_000 {
+// Returns false if it finds no room for them.
+fn Plan.extend(
+  edit self,
+  arbors: Arbors,
+  from: Point,
+  to: Point,
+  wanted: F64,
+  edit rng: Rng,
+) -> Bool {
+  driver = @turns_per_day.last() else panic("the hours come first")
+  ratio = wanted / driver
+  for _ in 0..200_000 {
     (first, middle, second) = (rng.between(8, 20), rng.between(20, 60), rng.between(8, 20))
     last = (F64(first * second) / F64(middle) / ratio.abs()).round().to_int_clamped(8, 60)
     reduction = F64(first * second) / F64(middle * last)
     if not (0.001 < (reduction / ratio.abs() - 1.0).abs() < 0.003) { continue }
 
-    idlers = List.filled_by(if ratio > 0.0 { 2 } else { 1 }, _ => rng.between(10, 70))
+    idlers = List.filled_by(if ratio > 0.0 { 2 } else { 1 }, _ => rng.between(10, 90))
     early = rng.between(0, idlers.size)
     runs = [[first] + idlers[..early] + [middle], [second] + idlers[early..] + [last]]
     mounts = @mounts + (lay_out(runs, from, to, edit rng) else continue)
@@ -55,12 +74,11 @@ fn Plan.extend(edit self, arbors: Arbors, from: Point, to: Point, ratio: F64, ed
     }
 
     @mounts = mounts
-    driver = @turns_per_day.last() else panic("the hours come first")
     @turns_per_day.push(driver * if ratio > 0.0 { reduction } else { -reduction })
-    return
+    return true
   }
 
-  panic("no train was found")
+  false
 }
 
 // A run's wheels mesh one after another in a random layer, and its last shaft starts the next run.
@@ -100,4 +118,41 @@ fn step_from(start: Point, distance: F64, angle: F64) -> Point? {
   x = start.x + try (distance * angle.cos()).round().to_int()
   y = start.y + try (distance * angle.sin()).round().to_int()
   Point { x: try X.of(x), y: try Y.of(y) }
+}
+
+// `works.invent` moves each of a tower's eight coordinates by up to 25 mm either way.
+test "the most lopsided towers have room for a whole clock, under the most extreme skies" {
+  set_time_limit(120s)
+  var rng = random.new(1)
+  for corner in 0..256 {
+    shift = List.filled_by(8, bit => if (corner >> bit) & 1 == 1 { 25 } else { -25 })
+    arbors = Arbors {
+      drive_turns: if rng.chance(0.5) { 4 } else { 9 },
+      drive: Point { x: 360 + shift[0], y: 530 + shift[1] },
+      hours: Point { x: 360 + shift[2], y: 270 + shift[3] },
+      moon: Point { x: 640 + shift[4], y: 270 + shift[5] },
+      seasons: Point { x: 640 + shift[6], y: 530 + shift[7] },
+    }
+
+    // This is README.md's first train.
+    teeth = 8 * arbors.drive_turns
+    idler = arbors.drive.ring(136).first_where(at => at.is_spaced(arbors.hours, 120 + 2 * teeth))
+      else panic("the idler has no spot")
+    hours = [fine(8, arbors.drive), fine(60, idler), fine(teeth, arbors.hours)]
+
+    wanted = [1.0, extreme_turns(17.0, 37.0, edit rng), extreme_turns(150.0, 400.0, edit rng)]
+    mounts = complete(hours, arbors, wanted).mounts
+    expect arbors.find_fault(mounts) is none
+    clock = works.run(arbors, mounts)
+    for i, at in [arbors.hours, arbors.moon, arbors.seasons] {
+      rate = clock.rate_at(at)
+      expect rate.turns.divide_to_float(rate.days) is some(turns)
+        and (turns / wanted[i] - 1.0).abs() < 0.003
+    }
+  }
+}
+
+fn extreme_turns(shortest: F64, longest: F64, edit rng: Rng) -> F64 {
+  days = if rng.chance(0.5) { shortest } else { longest }
+  if rng.chance(0.5) { 1.0 / days } else { -1.0 / days }
 }
