@@ -134,10 +134,8 @@ real caller, and says nothing of timing.
 - That each dial is paired with its own shaft and its own part of the sky. A whole clock is built to a
   town's view, and followed to its wages.
 - What replies show, including drift, the sky's directions and fractions in lowest terms.
-- The queue's order after a draft, how much salvage arrives and how long it stays, the cutter's days,
-  and the ranges of an invented sky.
+- The queue's order after a draft, what salvage arrives and how long it stays, the cutter's days, and
+  the ranges of an invented sky.
 - That no other reply gives away your wishes, and that none shows a rival what you ordered or mounted.
 - That crashes, races and retries lose nothing and pay nothing twice.
 - That a tower has room for a whole clock. One is planned for each of the 256 most lopsided towers.
-
-The odds of each kind of salvage aren't checked.

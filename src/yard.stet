@@ -12,7 +12,7 @@ pub fn fresh_rng() -> Rng { random.new(Random.below(Int.max_value())) }
 pub fn daily_count(town: Town) -> Size { 2 + town.queue.size.ceil_div(2) }
 
 // A slow train needs as many pinions as large wheels. The coarse ones are kept small enough to fit
-// on a dial's shaft.
+// somewhere in nearly every tower.
 fn salvage(edit rng: Rng) -> Gear {
   is_coarse = rng.below(4) == 0
   is_pinion = rng.below(5) < 2
