@@ -4,13 +4,23 @@
 - **Does a conflicting loop jam the clock if nothing drives it?** Here it doesn't, as in a real
   clock. It jams once the drive reaches it.
 - **Does the game end?** The spec names no end, so a town runs for as long as it has a tower, and
-  its towers are ranked by what they have earned.
+  its towers are ranked by what they have earned. An abandoned town still holds every dawn.
+- **Should the cutter refuse a wheel that fits nowhere in your tower?** Here it takes up to 34 coins
+  for one, and only a trial would have warned you. Coarse wheels of about 90 teeth or more fit in no
+  tower, and a fine 120 has no place in about one tower in eleven.
+- **May rivals work out what you drafted, and when you ordered?** Here they can, since they see a wheel
+  leave the yard, the queue move, and a gap in the town's wheel numbers. Numbering orders by tower
+  would hide the orders.
+- **Should giving up a tower wait for a dawn that's due?** Here it doesn't, so the wheel that it would
+  have drafted can go to a rival, and the days that an outage missed may bring less salvage.
+- **Should an account have a quota?** Here it has only the server library's 100,000 idempotency keys a
+  day. Their replies can hold over 150 MB, which on a small server gets others a 507 for a new town.
 
 ## Rules that must always hold
 1. My dials turn at exactly the rate, and in the direction, that my wheels' tooth counts give.
 2. Two wheels drive each other only when their sizes and the spacing of their shafts agree, and
    nothing in my frame overlaps or sticks out.
-3. A loop with conflicting ratios jams my clock, and nothing else does.
+3. A loop with conflicting ratios jams my clock once the drive reaches it, and nothing else does.
 4. A wheel has only one owner. Nobody else can draft, mount or take a wheel of mine.
 5. I'm paid once for each whole day that a dial stays close to the sky, and for no other day.
 6. I never spend coins that I don't have, and nobody else can spend mine. They only go to the cutter,
@@ -23,9 +33,9 @@
 - A restorer has one tower at a time. Giving it up, or deleting the account, destroys its wheels,
   coins and score. A town goes with its last tower.
 - Any restorer can see any town, and join one that has room, at the back of its queue. Rivals see a
-  tower's name, earnings, last wages and place in the queue, and never its wheels. A town's wheels
-  are numbered in one series, so they can tell that somebody has ordered one.
-- A name is 1 to 40 printable characters, and needn't be unique.
+  tower's name, earnings, last wages and place in the queue, and aren't shown its wheels.
+- A name is 1 to 40 printable characters, and needn't be unique. Invisible ones, such as a soft
+  hyphen, count as printable.
 - A town's first day begins when it's founded, with six wheels in the yard. It keeps the length of
   day that it was founded with.
 - Clocks run through an outage: each missed dawn is held when the server is back. While a town's dawn

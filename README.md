@@ -48,7 +48,8 @@ together. The drive and the dials have fixed shafts, and you can put others anyw
   the sum of their radii. They turn in opposite directions, at rates in inverse ratio to their teeth.
 - Any other two in a layer have to stay clear of each other's teeth. Shafts are 5 mm in radius and
   run through every layer, so a wheel has to clear all but its own. A layout that doesn't fit is refused.
-- A loop with conflicting ratios can be mounted, but it **jams** the whole clock.
+- A loop with conflicting ratios can be mounted, but once the drive reaches it, it **jams** the whole
+  clock.
 
 For a first train, put 8 teeth on the drive and 8 times its `turns_per_day` on the hour dial, and ask
 `/spots` where an idler of 60 teeth would mesh with both.
@@ -66,8 +67,8 @@ You can set a dial that has drifted. That day isn't paid, and its run starts ove
 
 ## Routes
 
-All but joining, logging in and `GET /healthz` need a token. A refusal is `{"error", "message"}`. A
-write that repeats an `idempotency-key` header is only done once.
+All but joining, logging in and `GET /healthz` need a token, which lasts 30 days. A refusal is
+`{"error", "message"}`. A write that repeats an `idempotency-key` header within 24 hours is only done once.
 
 | Route | Input | What it does |
 |-|-|-|
@@ -119,7 +120,8 @@ the last of them at run time.
 - **A town** has one to six towers, each with one place in its queue, and no wheel outlasts its tower.
 
 **Secrets.** Your wishes and coins make no difference to a town's view, or to a rival's tower, picture
-or trial, and that includes refusals (src/privacy.stet).
+or trial, and that includes refusals (src/privacy.stet). What comes of them can still show, as when
+the wheel that you wished for leaves the yard at dawn.
 
 **Where the proofs stop.** They say what may be saved, and not that a request is accepted, that it
 saves what was asked for, or that dawn comes. They leave out calls that panic, which save nothing, and
