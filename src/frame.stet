@@ -167,6 +167,53 @@ pub proof fn nothing_overlaps(fixed: [Point], mounts: [Mount], i: Size, j: Size)
   claim if a.layer == b.layer { a.at.squared_distance(b.at) > bodies * bodies }
 }
 
+// A wheel has a place among the fixed shafts if it fits there alone, at some point.
+pub spec fn has_place(fixed: [Point], gear: Gear) -> Bool {
+  any at: Point { fits(fixed, [Mount { gear, at, layer: 1 }]) }
+}
+
+fn is_place(fixed: [Point], gear: Gear, at: Point) -> Bool {
+  claim every layer: Layer { result == fits(fixed, [Mount { gear, at, layer }]) }
+
+  mount = Mount { gear, at, layer: 1 }
+  mount.is_inside() and fixed.all(shaft => mount.clears_shaft(shaft))
+}
+
+// The fixed shafts are tried first, since they're the roomiest places in a tower.
+pub fn find_place(fixed: [Point], gear: Gear) -> Point? {
+  claim (result is not none) == has_place(fixed, gear)
+
+  if fixed.first_where(shaft => is_place(fixed, gear, shaft)) is some(shaft) { return shaft }
+
+  reach = gear.outer_radius()
+  for x in reach..width - reach + 1 {
+    invariant every at: Point {
+      if at.x < x { not is_place(fixed, gear, at) }
+    }
+
+    for y in reach..height - reach + 1 {
+      invariant every at: Point {
+        if at.x == x and at.y < y { not is_place(fixed, gear, at) }
+      }
+
+      if is_place(fixed, gear, Point { x, y }) { return Point { x, y } }
+    }
+  }
+
+  none
+}
+
+// The most teeth that a wheel of this pitch can have, and still have a place.
+pub fn most_teeth(fixed: [Point], pitch: Pitch) -> Int {
+  claim every teeth: Teeth { has_place(fixed, Gear { teeth, pitch }) == (teeth <= result) }
+
+  for teeth in 8..=120 {
+    if find_place(fixed, Gear { teeth, pitch }) is none { return teeth - 1 }
+  }
+
+  120
+}
+
 fn Point.describe(self) -> Sentence { "({@x}, {@y})" }
 
 fn Mount.describe(self) -> Sentence {

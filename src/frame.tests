@@ -86,3 +86,21 @@ test "a clash's own numbers show that the wheels neither mesh nor clear each oth
     }
   }
 }
+
+test "a wheel that fits on no fixed shaft can still have a place" {
+  gear = Gear { teeth: 120, pitch: :coarse }  // It reaches 366 mm, and needs 371 to a shaft.
+  expect find_place([], gear) == Point { x: 366, y: 366 }
+
+  // Each pair leaves it just one corner of the points that keep it inside the frame.
+  ((x, side_x), (y, side_y)) = (each((366, 737), (634, 263)), each((366, 737), (434, 63)))
+  expect find_place([Point { x: side_x, y }, Point { x, y: side_y }], gear) == Point { x, y }
+  expect find_place([Point { x: 500, y: 400 }, Point { x: 510, y: 400 }], gear) is none
+}
+
+test "the most teeth are the most that fit anywhere, on a fixed shaft or not" {
+  expect most_teeth([], each(Pitch.all)) == 120
+
+  // The best place is a corner. At (264, 264), a coarse 86 is 272 mm from a shaft, and needs 269.
+  crowded = [Point { x: 500, y: 400 }, Point { x: 510, y: 400 }]
+  expect most_teeth(crowded, :coarse) == 86 and most_teeth(crowded, :fine) == 120
+}
