@@ -38,8 +38,14 @@ turn once you move it to your `drive.at`.
 - **Salvage** is free. Three to five wheels reach the town's yard each dawn, and stay for three days.
   Rank the ones you want, in secret. At dawn each restorer in the queue gets their best wish that's
   left. Those who got one go to the back, in reverse order.
-- **The cutter** makes any wheel for 4 coins and one more for every 4 teeth. It does one at a time,
+- **The cutter** makes a wheel for 4 coins and one more for every 4 teeth. It does one at a time,
   and takes a day for each 40 teeth or part of that. You start with 100 coins, and scrap fetches 2.
+
+The cutter only makes a wheel that **has a place** in your tower, which means that a trial of it alone
+would be accepted at some point of the frame, on a fixed shaft or not. What you have mounted doesn't
+count. Any other order gets 422 `no_place` and costs nothing, and the message gives the most teeth that
+your tower can take at that pitch. Every tower can take up to 100 fine teeth, or 66 coarse ones.
+Salvage isn't checked, so try a larger wheel before you wish for it.
 
 **The frame** is 1000 by 800 mm, with three layers. Wheels at the same point share a shaft and turn
 together. The drive and the dials have fixed shafts, and you can put others anywhere.
@@ -82,7 +88,7 @@ All but joining, logging in and `GET /healthz` need a token, which lasts 30 days
 | `GET /tower/picture` | | Your frame, as a web page |
 | `DELETE /tower` | | Gives up your tower |
 | `PUT /tower/wishes` | `wheels` | Ranks the yard's wheels, best first |
-| `POST /tower/wheels` | `teeth`, `pitch` | Orders a wheel |
+| `POST /tower/wheels` | `teeth`, `pitch` | Orders a wheel that has a place in your tower |
 | `DELETE /tower/wheels/:number` | | Scraps one |
 | `PUT /tower/works` | `mounts`: `wheel`, `x`, `y`, `layer` | Replaces your whole layout |
 | `POST /tower/trial` | `mounts`: `teeth`, `pitch`, `x`, `y`, `layer` | Tries any wheels, for free |

@@ -2,11 +2,13 @@
 import error
 import json { Json }
 import server/http { Created, Reply, Request, Response, SignedIn }
+import server/saved_state { Tx }
 import server/verbs { Verbs }
 import ./frame { Gear, Pitch }
 import ./rate { Teeth }
-import ./state { database, max_wheels, Tower, Wheel }
-import ./views
+import ./state { database, max_wheels, State, Tower, Wheel }
+import ./views { WheelView }
+import ./works { Arbors }
 
 pub fn add_routes(edit router: http.Router<Text>) {
   router.write("POST /tower/wheels", order)
@@ -42,25 +44,45 @@ fn book(edit tower: Tower, teeth: Teeth, today: Size) -> Size {
   tower.cutter_free_on
 }
 
+fn check_place(arbors: Arbors, gear: Gear) {
+  if arbors.has_place(gear) { return }
+
+  most = frame.most_teeth(arbors.points(), gear.pitch)
+  fail error.new(
+    422,
+    "That wheel has no place in your tower, where a {gear.pitch} one can have {most} teeth at most.",
+    code: "no_place",
+  )
+}
+
+fn take_order(edit state: State, tx: Tx, gear: Gear) -> WheelView {
+  var home = state.home_to_change(tx)
+  town_id = home.tower.town
+
+  // This comes first, so that nobody scraps a wheel or saves up for an order that can't succeed.
+  check_place(home.tower.arbors, gear)
+  if state.rack_size(tx.user_id) >= max_wheels {
+    fail error.conflict("Your rack is full. Scrap a wheel first.", code: "rack_full")
+  }
+
+  ready_on = book(edit home.tower, gear.teeth, home.town.day)
+  wheel = Wheel { gear, owner: tx.user_id, ready_on }
+  number = home.town.new_wheel_number()
+  state.wheels.insert((town_id, number), wheel)
+  state.towers.put(tx.user_id, home.tower)
+  state.towns.put(town_id, home.town)
+  views.loose_wheel(number, wheel)
+}
+
 data Order is Json { teeth: Teeth, pitch: Pitch }
 
 fn order(caller: SignedIn<Text>, request: Request, wanted: Order) -> Response {
-  database.write(request, caller, (state, tx) => {
-    var home = state.home_to_change(tx)
-    town_id = home.tower.town
-    if state.rack_size(tx.user_id) >= max_wheels {
-      fail error.conflict("Your rack is full. Scrap a wheel first.", code: "rack_full")
-    }
-
-    ready_on = book(edit home.tower, wanted.teeth, home.town.day)
-    gear = Gear { teeth: wanted.teeth, pitch: wanted.pitch }
-    wheel = Wheel { gear, owner: tx.user_id, ready_on }
-    number = home.town.new_wheel_number()
-    state.wheels.insert((town_id, number), wheel)
-    state.towers.put(tx.user_id, home.tower)
-    state.towns.put(town_id, home.town)
-    Created(views.loose_wheel(number, wheel)).respond()
-  })
+  gear = Gear { teeth: wanted.teeth, pitch: wanted.pitch }
+  database.write(
+    request,
+    caller,
+    (state, tx) => Created(take_order(edit state, tx, gear)).respond(),
+  )
 }
 
 fn scrap(caller: SignedIn<Text>, request: Request, number: Int) -> Response {

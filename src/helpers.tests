@@ -33,8 +33,8 @@ pub fn join(client: TestClient, town: Str, name: Str) -> Reply {
   client.post("{town}/towers", json.object().put("tower", name).finish())
 }
 
-pub fn cut(client: TestClient, teeth: Int) -> Reply {
-  client.post("/tower/wheels", json.object().put("teeth", teeth).put("pitch", "fine").finish())
+pub fn cut(client: TestClient, teeth: Int, pitch: Str = "fine") -> Reply {
+  client.post("/tower/wheels", json.object().put("teeth", teeth).put("pitch", pitch).finish())
 }
 
 pub fn number_at(reply: Reply, path: Str) -> F64 {

@@ -100,7 +100,7 @@ test "nobody else can tell which wheel Ann ordered, or what she has mounted" wit
     train = get_cut(ann, hour_train(ann))
     outsiders = [bo, anonymous()]
     if is_order {
-      _ = worlds.secretly_either(ann, outsiders, () => cut(ann, 8), () => cut(ann, 120))
+      _ = worlds.secretly_either(ann, outsiders, () => cut(ann, 8), () => cut(ann, 100))
     } else {
       // This stops short of the dial, since wages are public.
       _ = worlds.secretly(ann, outsiders, () => put_works(ann, train[..2]))

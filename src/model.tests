@@ -16,7 +16,27 @@ fn Wheel.reach(self) -> Int {
   @radius() + if @pitch == "fine" { 4 } else { 6 }
 }
 
+// Whether the wheel could stand here alone, in a frame with these fixed shafts.
+fn Wheel.fits_at(self, x: Int, y: Int, shafts: [PointSeen]) -> Bool {
+  reach = @reach()
+  reach <= min(min(x, 1_000 - x), min(y, 800 - y)) and shafts.all(shaft => {
+    squared = (x - shaft.x) * (x - shaft.x) + (y - shaft.y) * (y - shaft.y)
+    squared == 0 or squared >= (reach + 5) * (reach + 5)
+  })
+}
+
+fn Wheel.has_place(self, shafts: [PointSeen]) -> Bool {
+  for x in 0..=1_000 {
+    for y in 0..=800 {
+      if @fits_at(x, y, shafts) { return true }
+    }
+  }
+
+  false
+}
+
 data Tower {
+  shafts: List<PointSeen>,
   set_on: List<Int>,
   coins: Int = 100,
   cutter_free_on: Int = 0,
@@ -36,11 +56,14 @@ data Town {
 fn Town.rack(self, owner: Int?) -> List<Wheel> { @wheels.filter(wheel => wheel.owner == owner) }
 fn Town.is_in_yard(self, number: Int) -> Bool { @rack(none).any(wheel => wheel.number == number) }
 
-fn Town.join(edit self, who: Int) -> Text {
+// A tower's fixed shafts are random, so the model takes the server's word for them.
+fn Town.join(edit self, who: Int, client: TestClient) -> Text {
   if @queue.has(who) { return "has_tower" }
   if @queue.size == 6 { return "town_full" }
   @queue.push(who)
-  @towers[who] = Tower { set_on: [@day, @day, @day] }
+  seen = json.decode<ShaftsSeen>(client.get("/tower").body)
+  shafts = [seen.drive.at] + seen.dials.map(dial => dial.at)
+  @towers[who] = Tower { shafts, set_on: [@day, @day, @day] }
   "ok"
 }
 
@@ -62,6 +85,8 @@ fn Town.wish(edit self, who: Int, numbers: [Int]) -> Text {
 fn Town.order(edit self, who: Int, teeth: Int, pitch: Str) -> Text {
   is_full = @rack(who).size == 40
   edit tower = @towers.get(who) else return "no_tower"
+  wanted = Wheel { number: 0, teeth, pitch, ready_on: 0, owner: who }
+  if not wanted.has_place(tower.shafts) { return "no_place" }
   if is_full { return "rack_full" }
   if tower.coins < 4 + teeth / 4 { return "too_few_coins" }
   tower.coins -= 4 + teeth / 4
@@ -227,6 +252,9 @@ fn Town.some_number(self, likely: [Wheel], edit rng: Rng) -> Int {
   wheel.number
 }
 
+data PointSeen { x: Int, y: Int }
+data ShaftSeen { at: PointSeen }
+data ShaftsSeen is Json { drive: ShaftSeen, dials: List<ShaftSeen> }
 data Calendar is Json { next_dawn: Moment }
 data Placed is Json { wheel: Int, x: Int, y: Int, layer: Int }
 
@@ -234,7 +262,10 @@ data Placed is Json { wheel: Int, x: Int, y: Int, layer: Int }
 fn Town.play(edit self, who: Int, client: TestClient, path: Str, edit rng: Rng) -> (Text, Reply) {
   match rng.below(20) {
     0 if who != 0 => (@leave(who), client.delete("/tower"))  // The founder keeps the town alive.
-    0..=2 => (@join(who), join(client, path, "tower{who}"))
+    0..=2 => {
+      reply = join(client, path, "tower{who}")
+      (@join(who, client), reply)
+    }
     3..=8 => {
       numbers = List.filled_by(rng.below(5), _ => @some_number(@rack(none), edit rng))
       (@wish(who, numbers), wish_for(client, numbers))
@@ -278,7 +309,7 @@ test "a long game agrees with a plain model" with scenarios {
     clients = List.filled_by(7, who => sign_up("restorer{who}"))
     path = found(clients[0], "tower0")
     var town = Town {}, rng = random.new(1), outcomes = Set<Text>()
-    _ = town.join(0)
+    _ = town.join(0, clients[0])
     town.deliver(6, json.decode<TownSeen>(clients[0].get(path).body))
     for move in 1..=1_500 {
       if move % 15 == 0 {
@@ -301,6 +332,6 @@ test "a long game agrees with a plain model" with scenarios {
     }
 
     // It met every refusal but `rack_full`, which is in draft.tests.
-    expect outcomes.size == 11
+    expect outcomes.size == 12
   })
 }

@@ -1,6 +1,6 @@
 // A tower's clockwork: its fixed shafts, and how the mounted wheels turn them.
 import random { Rng }
-import ./frame { Fault, Mount, Point }
+import ./frame { Fault, Gear, Mount, Point }
 import ./rate { Rate, roll_together, same }
 import ./sky { Dial }
 import ./train { Mesh, is_possible }
@@ -39,6 +39,13 @@ pub fn Arbors.find_fault(self, mounts: [Mount]) -> Fault? {
   claim (result is none) == frame.fits([@drive, @hours, @moon, @seasons], mounts)
 
   frame.find_fault(@points(), mounts)
+}
+
+// Whether a trial of this wheel alone would be accepted at some point of the frame.
+pub fn Arbors.has_place(self, gear: Gear) -> Bool {
+  claim result == frame.has_place([@drive, @hours, @moon, @seasons], gear)
+
+  frame.find_place(@points(), gear) is not none
 }
 
 pub data Shafts { points: List<Point>, rates: List<Rate> } where points.size == rates.size
