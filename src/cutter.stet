@@ -56,6 +56,15 @@ fn check_place(arbors: Arbors, gear: Gear) {
 }
 
 fn take_order(edit state: State, tx: Tx, gear: Gear) -> WheelView {
+  claim if fails { identical(state, old state) }  // A refused order costs nothing.
+
+  // Whatever the restorer's wheels and coins, it's `no_place` exactly when the wheel has none.
+  claim (fails error.Error { code: "no_place", .. })
+    == ((old state).towers.row(tx.user_id) is some(tower)
+      and (old state).towns.row(tower.town) is some(town)
+      and tx.now < town.next_dawn
+      and not tower.arbors.has_place(gear))
+
   var home = state.home_to_change(tx)
   town_id = home.tower.town
 

@@ -164,6 +164,16 @@ pub State is saved_state.Stored {
     kept_cut_first = tx.keeps_rule("a new wheel has to be cut before it's used", cut_first)
     proved require kept_cut_first
 
+    order_has_place = wheels.all_changes(before.wheels, (_, was, now) => {
+      (none, some(wheel)) = (was, now) else return true
+      owner = wheel.owner else return true
+      towers.get(owner) is some(tower) and tower.arbors.has_place(wheel.gear)
+    })
+
+    kept_order_has_place =
+      tx.keeps_rule("an ordered wheel has a place in its owner's tower", order_has_place)
+    proved require kept_order_has_place
+
     scrap_is_loose = wheels.all_changes(before.wheels, ((town_id, _), was, now) => {
       (some(wheel), none) = (was, now) else return true
       owner = wheel.owner else return true

@@ -229,6 +229,28 @@ test "a new wheel has to be cut before it's used" {
   ) == rule
 }
 
+test "an ordered wheel has a place in its owner's tower" {
+  rule = "an ordered wheel has a place in its owner's tower"
+  huge = Wheel { gear: Gear { teeth: 120, pitch: :coarse }, owner: "ann", ready_on: 2 }
+  expect broken_by("ann", state => {
+    state.wheels.put(("t", 3), huge)
+    state.edit_ann(tower => tower.coins -= 34)
+  }) == rule
+
+  // Salvage needs no place.
+  stocked = edited(state => {
+    state.wheels.put(("t", 3), Wheel { ..huge, owner: none })
+    state.edit_ann(tower => tower.wishes = [3])
+  })
+
+  expect broken_at_dawn(state => state.wheels.put(("t", 3), huge), stocked) is none
+
+  // Nor does a wheel that was ordered before there was this rule.
+  ordered = edited(state => state.wheels.put(("t", 3), huge))
+  expect broken_at_dawn(_ => {}, ordered) is none
+  expect broken_by("ann", state => state.scrap(2), before: ordered) is none
+}
+
 test "only a wheel on the rack is scrapped" {
   rule = "only a wheel on the rack is scrapped"
   busy = edited(state => {
