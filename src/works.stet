@@ -22,13 +22,28 @@ pub fn Arbors.points(self) -> List<Point> { [@drive, @hours, @moon, @seasons] }
 
 // The shafts stand roughly in a ring, in the order that a train would visit them.
 pub fn invent(edit rng: Rng) -> Arbors {
-  Arbors {
+  // README.md promises that every tower can take these.
+  claim every gear: Gear {
+    if gear.teeth <= if gear.pitch is :fine { 100 } else { 66 } { result.has_place(gear) }
+  }
+
+  arbors = Arbors {
     drive_turns: rng.between(4, 9),
     drive: near(edit rng, 360, 530),
     hours: near(edit rng, 360, 270),
     moon: near(edit rng, 640, 270),
     seasons: near(edit rng, 640, 530),
   }
+
+  // They fit on the drive, since no other shaft is within 210 mm of it.
+  spec fixed = [arbors.drive, arbors.hours, arbors.moon, arbors.seasons]
+  prove every gear: Gear {
+    if gear.outer_radius() <= 205 {
+      frame.fits(fixed, [Mount { gear, at: arbors.drive, layer: 1 }])
+    }
+  }
+
+  arbors
 }
 
 fn near(edit rng: Rng, x: Int, y: Int) -> Point {

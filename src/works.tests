@@ -109,3 +109,15 @@ test "an invented tower has room for its own shafts" (seed: Int) {
   invented = invent(edit rng)
   expect invented.find_fault(invented.points().map(at => fine(50, at.x, at.y))) is none
 }
+
+// So an order that's accepted never waits for a search of the whole frame.
+test "the largest wheel that an invented tower can take fits on a fixed shaft" {
+  var rng = random.new(1)
+  for _ in 0..200 {
+    shafts = invent(edit rng).points()
+    for pitch in frame.Pitch.all {
+      gear = Gear { teeth: frame.most_teeth(shafts, pitch), pitch }
+      expect frame.find_place(shafts, gear) is some(place) and shafts.has(place)
+    }
+  }
+}
