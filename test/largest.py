@@ -1,7 +1,10 @@
 #!/usr/bin/env python3
-"""Runs the built server at its limits: the longest train, the most meshes, and a full town."""
+"""Runs the built server at its limits: the longest train, the most meshes, the largest wheel and
+a full town.
+"""
 import json
 import os
+import re
 import subprocess
 import time
 import urllib.error
@@ -29,10 +32,10 @@ def fine(teeth, x, y, layer):
     return {"teeth": teeth, "pitch": "fine", "x": x, "y": y, "layer": layer}
 
 
-def join(token, town):
-    """A day lasts a second here, so a newcomer may be told to wait for dawn."""
+def move(token, path, body):
+    """A day lasts a second here, so a move may be told to wait for dawn."""
     for _ in range(100):
-        reply = call(token, "POST", f"{town}/towers", {"tower": "Rival"})
+        reply = call(token, "POST", path, body)
         if reply.get("error") != "dawn":
             break
         time.sleep(0.1)
@@ -63,6 +66,25 @@ def most_meshes(token, x, y, turns):
     assert trial_rates(token, mounts) == [turns * (-1) ** (column + row) for column, row in cells]
 
 
+def largest_wheel(token):
+    """The cutter's limit is where a trial on each fixed shaft stops being accepted."""
+
+    def order(teeth):
+        return move(token, "/tower/wheels", {"teeth": teeth, "pitch": "coarse"})
+
+    def fits(teeth, at):
+        mount = {"teeth": teeth, "pitch": "coarse", "layer": 1, **at}
+        return "mounts" in call(token, "POST", "/tower/trial", {"mounts": [mount]})
+
+    tower = call(token, "GET", "/tower")
+    shafts = [part["at"] for part in [tower["drive"], *tower["dials"]]]
+    most = int(re.search(r"(\d+) teeth", order(120)["message"])[1])
+    assert any(fits(most, at) for at in shafts) and not any(fits(most + 1, at) for at in shafts)
+    assert all(order(teeth)["error"] == "no_place" for teeth in range(most + 1, 121))
+    assert call(token, "GET", "/tower")["coins"] == 100
+    assert order(most)["teeth"] == most
+
+
 def full_town(tokens, town):
     """Everyone wishes for the whole yard at once, until each has had three wheels."""
 
@@ -91,7 +113,7 @@ def play():
     tower = call(tokens[0], "POST", "/towns", {"town": "🕰" * 40, "tower": "Old Tom"})
     town = f"/towns/{tower['town']}"
     for token in tokens[1:]:
-        assert join(token, town)["coins"] == 100
+        assert move(token, f"{town}/towers", {"tower": "Rival"})["coins"] == 100
 
     drive = tower["drive"]
     for check in (longest_train, most_meshes):
@@ -101,6 +123,8 @@ def play():
     ring = sum(499**2 < x * x + y * y < 501**2 for x in range(-500, 501) for y in range(-400, 401))
     assert len(spots) == ring
     full_town(tokens, town)
+    for token in tokens:
+        largest_wheel(token)
 
 
 server = subprocess.Popen(
