@@ -13,6 +13,12 @@ keeps up with the sky. A whole clock takes about 16 wheels and three or four wee
 It listens on `HOST`:`PORT` (127.0.0.1:8080), and keeps its data in `DATA` (data/). `DAY_SECONDS` is
 the length of a day in new towns, from a second to a week. It's 24 hours if it isn't set.
 
+**Allow for the memory that idempotency keys take.** Accounts have no quota of their own. Each may use
+100,000 keys a day, and each key's reply stays in memory for 24 hours. That's about 1 KB for a new
+tower, and 8 KB for one with 40 mounted wheels, so a single account can take 800 MB or so, and anyone
+can sign up for more. Once three quarters of the memory limit (`STET_MEMORY`) is in use, writes that
+add data, such as founding a town, get 507 for everyone until keys expire.
+
 Sign up, and put the `token` that comes back in `TOKEN`:
 
     curl 127.0.0.1:8080/join --json '{"name": "ann", "password": "a long password"}'
@@ -102,6 +108,11 @@ These hold for any wheels, and for any dial:
 - **Meshes and fit.** Two wheels mesh exactly when their layer, pitch and spacing agree. A layout passes
   the check for fit exactly when its teeth keep the distances above from each other, from every shaft
   and from the frame's edge.
+- **A place.** The search for a wheel's place finds one exactly when the wheel alone would fit at some
+  point of the frame, and the most teeth that it works out are exact. Every set of shafts that's invented
+  for a tower has a place for up to 100 fine teeth, or 66 coarse ones.
+- **Orders.** If you have a tower and its dawn isn't due, the cutter says `no_place` exactly when the
+  wheel has none there, whatever your wheels and coins. An order that it refuses changes nothing.
 - **Rates.** In a running clock the drive keeps its rate, every two wheels in mesh turn in the exact
   ratio of their teeth and in opposite directions, and no shaft turns unless the drive forces it to. A
   clock is jammed exactly when no rates at all would satisfy its wheels.
@@ -120,6 +131,7 @@ the last of them at run time.
   from wages and scrap. Nobody else can spend them.
 - **Wheels** keep their teeth, and never pass from their owner, who alone can mount or scrap them. A new
   one waits until at least the next day for either, and a mounted one isn't scrapped. A rack holds 40.
+  A wheel is only ordered if it has a place in its owner's tower.
 - **The draft** is the only way to own a wheel from the yard. It gives you one at most, which you wished
   for. Unless your rack is full, any wheel in the yard that you'd have liked better went to someone
   ahead of you. Between dawns, a queue only changes as restorers join at the back or leave.
@@ -141,7 +153,9 @@ real caller, and says nothing of timing.
   dial. A long random game is compared with a plain model of the rules (src/model.tests).
 - That each dial is paired with its own shaft and its own part of the sky. A whole clock is built to a
   town's view, and followed to its wages.
-- What replies show, including drift, the sky's directions and fractions in lowest terms.
+- What replies show, including drift, the sky's directions, fractions in lowest terms and the teeth in
+  a `no_place` message.
+- That a tower's largest wheel fits on a fixed shaft, so that only `no_place` needs a search of the frame.
 - The queue's order after a draft, what salvage arrives and how long it stays, the cutter's days, and
   the ranges of an invented sky.
 - That no other reply gives away your wishes, and that none shows a rival what you ordered or mounted.
