@@ -6,19 +6,24 @@
    nothing in my frame overlaps or sticks out.
 3. A loop with conflicting ratios jams my clock once the drive reaches it, and nothing else does.
 4. A wheel has only one owner. Nobody else can draft, mount or take a wheel of mine.
-5. I'm paid once for each whole day that a dial stays close to the sky, and for no other day.
+5. I'm paid wages once for each whole day that a dial stays close to the sky, and for no other day.
 6. I never spend coins that I don't have, and nobody else can spend mine. They only go to the cutter,
-   and only come from wages and scrap.
+   and only come from wages, prizes and scrap.
 7. The draft is fair: nobody sees my wishes, and nobody behind me in the queue gets a wheel that I
    wanted more than the one I got. Nobody gets two at one dawn, or jumps the queue.
 8. Nobody has more than 40 wheels, moves their tower's fixed shafts, or backdates a dial's run.
 9. The cutter never takes an order for a wheel that has no place in my tower, and never says
    `no_place` of a wheel that has one.
 10. A refused order costs me nothing: no coins, no time at the cutter and no room in my rack.
+11. A commission pays one prize at most, once, and only to its best entry. I only lose entered wheels
+    by winning or giving up my tower.
+12. A wheel is never in my tower and my entry at once, and an entry never has two cut wheels.
+13. Until it's judged, my entry makes no difference to anything that a rival is shown.
+14. A wheel is salvaged just if it was drafted from the yard, and that never changes.
 
 ## Other rules
 - A restorer has one tower at a time. Giving it up, or deleting the account, destroys its wheels,
-  coins and score.
+  entry, coins and score. A result that it won stays in the town's view, under the tower's name.
 - A town has no last day. It runs for as long as it has a tower, even if nobody plays, and goes with
   its last one.
 - Any restorer can see any town, and join one that has room, at the back of its queue. Rivals see a
@@ -31,18 +36,28 @@
 - A town's first day begins when it's founded, with six wheels in the yard. It keeps the length of
   day that it was founded with.
 - Clocks run through an outage: each missed dawn is held when the server is back. While a town's dawn
-  is due, joining it, orders, scrapping, wishes, mounting and setting get 409 `dawn`, and can be tried
-  again.
+  is due, joining it, orders, scrapping, wishes, mounting, setting, entering and withdrawing get 409
+  `dawn`, and can be tried again. Each commission is judged at its own missed dawn.
 - A tower can be given up while dawn is due. It takes no part in that dawn, so the wheel that it would
-  have drafted can go to a rival.
+  have drafted, or the prize that it would have won, can go to a rival.
 - Wishes stand until they're replaced, and skip wheels that have left the yard. A wheel can be drafted
   at the dawn that ends its `last_day`.
 - Wheels at the cutter count toward the 40. A restorer with 40 is passed over in the draft, and keeps
-  their place.
+  their place. Entered wheels count too, even at the dawn that they win, since judging follows
+  the draft.
 - An order's refusals come in this order: bad input, `no_tower`, `dawn`, `no_place`, `rack_full` and
   `too_few_coins`. A refused order takes no wheel number.
 - Only orders need a place. Any wheel in the yard can be wished for and drafted, and a wheel with no
   place that's already owned or at the cutter stays, with no refund.
+- An entry's refusals come in this order: bad input, `no_tower`, `dawn` and `no_commission`; then for
+  each wheel in turn `no_wheel`, `not_ready`, `mounted` and `mounted_twice`; then `too_many_cut`,
+  `does_not_fit` and `too_far`. A withdrawal can only meet the first four.
+- In a tower's layout, `entered` comes where `mounted` does in an entry: for each wheel in turn, after
+  `not_ready`.
+- Every wheel of an entry counts as one of its wheels, even one that meshes with nothing. That goes for
+  the limit on cut wheels, for a tie, and for what a winner gives up.
+- An entry is for one commission. A losing one isn't carried over to the next.
+- Wheels that were owned before there were commissions count as cut, even if they were drafted.
 - An order can't be canceled, and a mounted wheel can't be scrapped. A price's fraction of a coin is
   dropped.
 - A conflicting loop that nothing drives doesn't jam.
