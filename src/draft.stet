@@ -104,7 +104,7 @@ pub spec fn grants_wish(
     and evening.wheels.row(key) is some(wheel)
     and wheel.owner is none
     and now?.owner is some(owner)
-    and now == Wheel { ..wheel, owner }
+    and now == Wheel { ..wheel, owner, salvaged: true }
     and queue.has(owner)
     and wishes_that_count(evening, owner).has(key.1)
 }
@@ -151,7 +151,7 @@ pub fn hold(edit state: State, town_id: Str, edit town: Town) -> Map<Text, Int> 
     number = picks[place] else continue
     wheel = state.wheels.get((town_id, number)) else panic("a pick is from the yard")
     if wheel.owner is not none { panic("a wheel is only picked once") }
-    state.wheels.put((town_id, number), Wheel { ..wheel, owner: restorer })
+    state.wheels.put((town_id, number), Wheel { ..wheel, owner: restorer, salvaged: true })
     drafted[restorer] = number
   }
 

@@ -6,7 +6,15 @@ import random { Rng }
 import server/scenarios { Reply, TestClient, kill, start, wait }
 import ./helpers { found, join, sign_up, wish_for, with_server }
 
-data Wheel { number: Int, teeth: Int, pitch: Text, ready_on: Int, owner: Int?, x: Int? = none }
+data Wheel {
+  number: Int,
+  teeth: Int,
+  pitch: Text,
+  ready_on: Int,
+  owner: Int?,
+  salvaged: Bool = false,
+  x: Int? = none,
+}
 
 fn Wheel.radius(self) -> Int {
   @teeth * if @pitch == "fine" { 2 } else { 3 }
@@ -153,7 +161,10 @@ fn Town.end_day(edit self, seen: TownSeen) {
     has_room = @rack(who).size < 40
     drafted: Int? = tower.wishes.first_where(number => has_room and @is_in_yard(number))
     for edit wheel in @wheels {
-      if wheel.number == drafted { wheel.owner = who }
+      if wheel.number == drafted {
+        wheel.owner = who
+        wheel.salvaged = true
+      }
     }
 
     if drafted is none { waiting.push(who) } else { served.insert(0, who) }
@@ -195,6 +206,7 @@ data WheelSeen {
   pitch: Text,
   radius: Int,
   ready_on: Int,
+  salvaged: Bool,
   mounted: SeatSeen?,
 }
 
@@ -239,6 +251,7 @@ fn Town.tower_view(self, who: Int) -> TowerSeen {
       pitch: wheel.pitch,
       radius: wheel.radius(),
       ready_on: wheel.ready_on,
+      salvaged: wheel.salvaged,
       mounted: wheel.x.map(x => SeatSeen { x, y: row_y, layer: 2 }),
     }),
     wishes: tower.wishes.filter(number => @is_in_yard(number)),

@@ -243,6 +243,17 @@ pub State is saved_state.Stored {
       tx.keeps_rule("dawn pays each tower just what its dials earned", paid_in_full)
     proved require kept_paid_in_full
 
+    salvage_is_drafted = wheels.all_changes(before.wheels, (_, was, now) => {
+      wheel = now else return true
+      old_wheel = was else return not wheel.salvaged
+      wheel.salvaged
+        == (old_wheel.salvaged or (old_wheel.owner is none and wheel.owner is not none))
+    })
+
+    kept_salvage_is_drafted =
+      tx.keeps_rule("a wheel is salvaged just if it was drafted", salvage_is_drafted)
+    proved require kept_salvage_is_drafted
+
     // These two are only proved, and never run. package.stet keeps routes from skipping them.
     if not tx.skips_proof {
       proved require if queues_match_towers(before) { queues_match_towers(after) }

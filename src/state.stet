@@ -53,8 +53,13 @@ pub data Seat { at: Point, layer: Layer }
 
 // Each wheel is one row, so it has at most one owner and one seat. One with no owner is in the
 // yard. `ready_on` is the day that it reached the yard, or leaves the cutter.
-pub data Wheel { gear: Gear, owner: Text?, ready_on: Size, seat: Seat? = none }
-  where owner is not none or seat is none
+pub data Wheel {
+  gear: Gear,
+  owner: Text?,
+  ready_on: Size,
+  seat: Seat? = none,
+  salvaged: Bool = false,  // Whether it has been drafted from the yard.
+} where owner is not none or seat is none
 
 pub data WheelIndexes { owner: store.Index<Text> }
 

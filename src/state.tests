@@ -67,6 +67,13 @@ fn State.pass_days(edit self, days: Size) {
   })
 }
 
+fn State.draft(edit self, number: Int, restorer: Str) {
+  @edit_wheel(number, wheel => {
+    wheel.owner = restorer
+    wheel.salvaged = true
+  })
+}
+
 fn State.scrap(edit self, number: Int, coins: Size = 2) {
   @wheels.remove(("t", number))
   @edit_ann(tower => tower.coins += coins)
@@ -243,7 +250,7 @@ test "an ordered wheel has a place in its owner's tower" {
     state.edit_ann(tower => tower.wishes = [3])
   })
 
-  expect broken_at_dawn(state => state.wheels.put(("t", 3), huge), stocked) is none
+  expect broken_at_dawn(state => state.draft(3, "ann"), stocked) is none
 
   // Nor does a wheel that was ordered before there was this rule.
   ordered = edited(state => state.wheels.put(("t", 3), huge))
@@ -292,7 +299,7 @@ test "a restorer has 40 wheels at most" {
   stocked.edit_ann(tower => tower.wishes = [1])
   rule: Text? = if owned == 40 { "a restorer has 40 wheels at most" } else { none }
   expect broken_by("ann", state => state.order(), before: stocked) == rule
-  expect broken_at_dawn(state => state.edit_wheel(1, wheel => wheel.owner = "ann"), stocked) == rule
+  expect broken_at_dawn(state => state.draft(1, "ann"), stocked) == rule
 
   // Only a full rack is passed over.
   expect (broken_at_dawn(_ => {}, stocked) is none) == (owned == 40)
@@ -306,10 +313,7 @@ fn broken_by_draft(anns_wishes: List<Int>, bos_wishes: List<Int>, given: [(Int, 
     expect state.towers.update("bo", tower => tower.wishes = bos_wishes)
   })
 
-  broken_at_dawn(
-    state => for (number, owner) in given { state.wheels.put(("t", number), wheel_of(owner)) },
-    evening,
-  )
+  broken_at_dawn(state => for (number, owner) in given { state.draft(number, owner) }, evening)
 }
 
 test "dawn gives a restorer one wheel at most, which they wished for" {
@@ -390,4 +394,24 @@ test "nobody jumps the queue between dawns" {
   expect broken_by("bo", state => state.edit_town(town => town.queue.reverse())) == rule
   expect broken_by("bo", state => state.edit_town(town => town.queue = ["bo"])) == rule
   expect broken_by("cy", state => state.edit_town(town => town.queue.insert(0, "cy"))) == rule
+}
+
+test "a wheel is salvaged just if it was drafted" {
+  rule = "a wheel is salvaged just if it was drafted"
+  wished = edited(state => state.edit_ann(tower => tower.wishes = [1]))
+  expect broken_at_dawn(state => state.draft(1, "ann"), wished) is none
+  expect broken_at_dawn(state => state.edit_wheel(1, wheel => wheel.owner = "ann"), wished) == rule
+  expect broken_by("ann", state => state.edit_wheel(each(1, 2), wheel => wheel.salvaged = true))
+    == rule
+  expect broken_by("ann", state => {
+    state.order()
+    state.edit_wheel(3, wheel => wheel.salvaged = true)
+  }) == rule
+
+  drafted = edited(state => state.draft(1, "ann"))
+  expect broken_by(
+    "ann",
+    state => state.edit_wheel(1, wheel => wheel.salvaged = false),
+    before: drafted,
+  ) == rule
 }

@@ -99,6 +99,7 @@ pub data WheelView is Json {
   pitch: Pitch,
   radius: Int,
   ready_on: Int,
+  salvaged: Bool,
   mounted: Mounted? = none,
 }
 
@@ -109,6 +110,7 @@ pub fn loose_wheel(number: Int, wheel: Wheel) -> WheelView {
     pitch: wheel.gear.pitch,
     radius: wheel.gear.radius(),
     ready_on: wheel.ready_on,
+    salvaged: wheel.salvaged,
   }
 }
 
