@@ -3,6 +3,7 @@ import server/http
 import server/jobs
 import server/saved_state { Tx }
 import ./draft
+import ./judging
 import ./state {
   database, DiaryEntry, earned_by_dawn, Home, is_fair_draft, is_only_paid, State, Tower, Town,
 }
@@ -54,11 +55,12 @@ fn end_day(edit state: State, edit tx: Tx, town_id: Str) {
   drafted = draft.hold(edit state, town_id, edit town)
   spec after_draft = state
   pay_towers(edit state, evening, town_id, restorers, drafted)
+  var rng = yard.fresh_rng()
+  judging.renew(edit town, edit rng)
 
   // Counting from the last dawn, and not from now, makes up the days that an outage missed.
   town.day += 1
   town.next_dawn += Duration.from_seconds(town.day_seconds)
-  var rng = yard.fresh_rng()
   yard.deliver(edit state, town_id, edit town, yard.daily_count(town), edit rng)
   yard.melt_unwanted(edit state, town_id, town.day)
   state.towns.put(town_id, town)

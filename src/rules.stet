@@ -254,6 +254,18 @@ pub State is saved_state.Stored {
       tx.keeps_rule("a wheel is salvaged just if it was drafted", salvage_is_drafted)
     proved require kept_salvage_is_drafted
 
+    commissions_in_turn = towns.all_changes(before.towns, (_, was, now) => {
+      town = now else return true
+      old_town = was else return town.commission is none and town.last_commission is none
+      keeps_commissions_in_turn(old_town, town)
+    })
+
+    kept_commissions_in_turn = tx.keeps_rule(
+      "commissions follow one another, and each is open for ten days",
+      commissions_in_turn,
+    )
+    proved require kept_commissions_in_turn
+
     // These two are only proved, and never run. package.stet keeps routes from skipping them.
     if not tx.skips_proof {
       proved require if queues_match_towers(before) { queues_match_towers(after) }
@@ -305,6 +317,18 @@ fn is_overdue(before: State, after: State, town_id: Str, now: Moment) -> Bool {
   before.towns.get(town_id) is some(town)
     and town.next_dawn <= now
     and not is_dawn(before, after, town_id)
+}
+
+// A commission stays as it is until its last day has ended. A dawn never leaves a town without one.
+pub fn keeps_commissions_in_turn(was: Town, now: Town) -> Bool {
+  if now.day == was.day or (was.commission is some(open) and now.day <= open.last_day) {
+    return now.commission == was.commission and now.last_commission == was.last_commission
+  }
+
+  next = now.commission else return false
+  next.last_day - now.day == 9
+    and 2_000 <= next.cycle.millidays <= 20_000
+    and (was.commission is none or now.last_commission?.commission == was.commission)
 }
 
 pub fn is_only_paid(was: Tower, now: Tower) -> Bool {

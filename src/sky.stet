@@ -60,7 +60,7 @@ pub fn invent(edit rng: Rng) -> Sky {
   Sky { moon, seasons }
 }
 
-fn any_direction(edit rng: Rng) -> Direction {
+pub fn any_direction(edit rng: Rng) -> Direction {
   if rng.below(2) == 0 { :clockwise } else { :anticlockwise }
 }
 

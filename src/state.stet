@@ -4,6 +4,7 @@ part rules
 import error
 import server/saved_state { Tx }
 import server/store
+import ./commissions { Commission, Verdict }
 import ./frame { Gear, Layer, Mount, Point }
 import ./sky { Dial, PerDial, Sky }
 import ./wages
@@ -29,7 +30,12 @@ pub data Town {
   day: Size = 1,
   wheels_made: Size = 0,
   queue: List<Text> = [],  // The ids of its restorers, in the order that they'll draft.
+  commission: Commission? = none,
+  last_commission: Verdict? = none,
 }
+
+// Whether the dawn that ends today will judge a commission.
+pub fn Town.is_judging_day(self) -> Bool { @commission is some(open) and open.last_day <= @day }
 
 pub fn Town.new_wheel_number(edit self) -> Int {
   @wheels_made += 1

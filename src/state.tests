@@ -12,6 +12,10 @@ fn wheel_of(owner: Str?) -> Wheel {
   Wheel { gear: Gear { teeth: 20, pitch: :fine }, owner, ready_on: 1 }
 }
 
+fn ending_on(last_day: Size, millidays: sky.Period = 7_250) -> Commission {
+  Commission { cycle: sky.Cycle { millidays, direction: :clockwise }, last_day }
+}
+
 // Ann and Bo share the town "t". Wheel 1 is in the yard, and Ann has wheel 2.
 fn two_towers() -> State {
   var state = State {}, rng = random.new(1)
@@ -21,6 +25,7 @@ fn two_towers() -> State {
     day_seconds: 60,
     next_dawn: dawn,
     queue: ["ann", "bo"],
+    commission: ending_on(10),
   })
 
   state.wheels.put(("t", 1), wheel_of(none))
@@ -414,4 +419,37 @@ test "a wheel is salvaged just if it was drafted" {
     state => state.edit_wheel(1, wheel => wheel.salvaged = false),
     before: drafted,
   ) == rule
+}
+
+const in_turn = "commissions follow one another, and each is open for ten days"
+
+test "an open commission doesn't change" {
+  other: Commission? = each(none, ending_on(11), ending_on(10, 7_251))
+  expect broken_by("ann", state => state.edit_town(town => town.commission = other)) == in_turn
+  expect broken_at_dawn(state => state.edit_town(town => town.commission = other)) == in_turn
+  early = Verdict { commission: ending_on(10) }
+  expect broken_at_dawn(state => state.edit_town(town => town.last_commission = early)) == in_turn
+  expect broken_by("", state => state.towns.put("u", state.home("ann").town)) == in_turn
+}
+
+// Puts the commission that ends with day 1 on record, and opens the next.
+fn State.renew(edit self, next: Commission? = ending_on(11)) {
+  @edit_town(town => {
+    town.last_commission = town.commission.map(commission => Verdict { commission })
+    town.commission = next
+  })
+}
+
+test "dawn opens a commission for ten days, if the last has ended or there was none" {
+  ended: Commission? = each(none, ending_on(1))
+  evening = edited(state => state.edit_town(town => town.commission = ended))
+  expect broken_at_dawn(state => state.renew(), evening) is none
+  expect broken_by("ann", state => state.renew(), before: evening) == in_turn
+  wrong: Commission? =
+    each(ended, none, ending_on(10), ending_on(12), ending_on(11, 1_999), ending_on(11, 20_001))
+  expect broken_at_dawn(state => state.renew(wrong), evening) == in_turn
+
+  unrecorded =
+    broken_at_dawn(state => state.edit_town(town => town.commission = ending_on(11)), evening)
+  expect if ended is none { unrecorded is none } else { unrecorded == in_turn }
 }

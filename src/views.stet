@@ -2,9 +2,10 @@
 import error
 import format
 import json { Json }
+import ./commissions { Commission, Verdict }
 import ./frame { Pitch, Point }
 import ./readings { Reading, Spin }
-import ./sky { Dial, Direction, PerDial }
+import ./sky { Cycle, Dial, Direction, PerDial }
 import ./state { Home, max_towers, State, Town, Wheel }
 import ./wages
 import ./works { Works }
@@ -35,6 +36,8 @@ pub data TownView is Json {
   sky: List<CycleView>,
   yard: List<Salvage>,
   standings: List<Standing>,
+  commission: CommissionView?,
+  last_commission: VerdictView?,
 }
 
 pub fn town(state: State, id: Str) -> TownView {
@@ -54,6 +57,8 @@ pub fn town(state: State, id: Str) -> TownView {
       last_day: yard.last_day(wheel),
     }),
     standings,
+    commission: found.commission.map(open => commission_view(open)),
+    last_commission: found.last_commission.map(verdict => verdict_view(verdict)),
   }
 }
 
@@ -85,10 +90,45 @@ fn cycle_view(in_town: Town, dial: Dial) -> CycleView {
   CycleView {
     dial,
     direction: cycle.direction,
-    days_per_turn: F64(cycle.millidays) / 1_000.0,
+    days_per_turn: days_per_turn(cycle),
     slack_minutes: dial.slack,
     base_wage: dial.base_wage,
   }
+}
+
+fn days_per_turn(cycle: Cycle) -> F64 { F64(cycle.millidays) / 1_000.0 }
+
+pub data Terms is Json { days_per_turn: F64, direction: Direction, last_day: Int }
+pub data ShaftView is Json { at: Point }
+
+pub data CommissionView is Json {
+  terms: format.Flat<Terms>,
+  prize: Int,
+  drive: DriveView,
+  dial: ShaftView,
+}
+
+pub data VerdictView is Json { terms: format.Flat<Terms> }
+
+fn terms(commission: Commission) -> Terms {
+  Terms {
+    days_per_turn: days_per_turn(commission.cycle),
+    direction: commission.cycle.direction,
+    last_day: commission.last_day,
+  }
+}
+
+fn commission_view(commission: Commission) -> CommissionView {
+  CommissionView {
+    terms: format.Flat(terms(commission)),
+    prize: commissions.prize,
+    drive: DriveView { at: commissions.drive, turns_per_day: commissions.drive_turns },
+    dial: ShaftView { at: commissions.dial },
+  }
+}
+
+fn verdict_view(verdict: Verdict) -> VerdictView {
+  VerdictView { terms: format.Flat(terms(verdict.commission)) }
 }
 
 pub data Mounted is Json { x: Int, y: Int, layer: Int, spin: Spin }
