@@ -17,7 +17,7 @@ pub fn add_job(edit router: http.Router<Text>) {
   router.background(() => jobs.when_due(database, s => s.towns.times(it => it.dawn), end_day))
 }
 
-fn end_day(edit state: State, edit tx: Tx, town_id: Str) {
+pub fn end_day(edit state: State, edit tx: Tx, town_id: Str) {
   // The rules in rules.stet are proved from these claims, so they cover every table.
   spec evening_town = (old state).towns.row(town_id)
   spec queue = evening_town?.queue else []

@@ -1,18 +1,21 @@
-// Free help with planning: where a shaft could go, and how any wheels would run in your tower.
+// Free help with planning: where a shaft could go, and how any wheels would run in your tower or
+// in a commission's frame.
 import error
 import json { Json }
 import server/http { Request, SignedIn }
 import server/verbs { Verbs }
-import ./frame { Gear, Layer, Mount, Pitch, Point, X, Y }
+import ./commissions
+import ./frame { Fault, Gear, Layer, Mount, Pitch, Point, X, Y }
 import ./rate { Teeth }
-import ./readings { Reading, Spin }
+import ./readings { Reading, Spin, TableReading }
 import ./sky { Dial }
 import ./state { database, max_wheels, State }
-import ./works { Arbors }
+import ./works
 
 pub fn add_routes(edit router: http.Router<Text>) {
   router.read("GET /spots", spots)
   router.read("POST /tower/trial", trial)
+  router.read("POST /tower/entry/trial", entry_trial)
 }
 
 type Distance = Int where 1 <= it <= frame.width
@@ -30,22 +33,24 @@ data Sketched is Json { teeth: Teeth, pitch: Pitch, x: X, y: Y, layer: Layer }
 type Sketches = List<Sketched> where it.size <= max_wheels
 data Sketch is Json { mounts: Sketches }
 
-// `mounts` is in the sketch's order.
-pub data Outcome is Json { jam: List<Point>?, dials: List<Reading>, mounts: List<Spin> }
-
-fn trial(caller: SignedIn<Text>, request: Request, sketch: Sketch) -> Outcome {
-  mounts = sketch.mounts.map(each => Mount {
+fn Sketch.to_mounts(self) -> List<Mount> {
+  @mounts.map(each => Mount {
     gear: Gear { teeth: each.teeth, pitch: each.pitch },
     at: Point { x: each.x, y: each.y },
     layer: each.layer,
   })
+}
 
-  database.read(request, state => run_trial(state, caller.id, mounts))
+// `mounts` is in the sketch's order.
+pub data Outcome is Json { jam: List<Point>?, dials: List<Reading>, mounts: List<Spin> }
+
+fn trial(caller: SignedIn<Text>, request: Request, sketch: Sketch) -> Outcome {
+  database.read(request, state => run_trial(state, caller.id, sketch.to_mounts()))
 }
 
 pub fn run_trial(state: State, restorer: Str, mounts: [Mount]) -> Outcome {
   home = state.home(restorer)
-  check_fit(home.tower.arbors, mounts)
+  check_fit(home.tower.arbors.find_fault(mounts))
   clock = works.run(home.tower.arbors, mounts)
   Outcome {
     jam: readings.jam(clock),
@@ -54,8 +59,23 @@ pub fn run_trial(state: State, restorer: Str, mounts: [Mount]) -> Outcome {
   }
 }
 
-pub fn check_fit(arbors: Arbors, mounts: [Mount]) {
-  if arbors.find_fault(mounts) is some(fault) {
-    fail error.new(422, fault.describe(), code: "does_not_fit")
+pub data EntryOutcome is Json { jam: List<Point>?, dial: TableReading, mounts: List<Spin> }
+
+fn entry_trial(caller: SignedIn<Text>, request: Request, sketch: Sketch) -> EntryOutcome {
+  database.read(request, state => run_entry_trial(state, caller.id, sketch.to_mounts()))
+}
+
+pub fn run_entry_trial(state: State, restorer: Str, mounts: [Mount]) -> EntryOutcome {
+  commission = state.home(restorer).town.open_commission()
+  check_fit(commissions.find_fault(mounts))
+  clock = commissions.drive.run(mounts)
+  EntryOutcome {
+    jam: readings.jam(clock),
+    dial: readings.of_table_clock(commission, clock),
+    mounts: mounts.map(mount => readings.spin(clock.rate_at(mount.at))),
   }
+}
+
+pub fn check_fit(found: Fault?) {
+  if found is some(fault) { fail error.new(422, fault.describe(), code: "does_not_fit") }
 }

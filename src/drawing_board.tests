@@ -1,7 +1,9 @@
-import server/scenarios { Reply, TestClient }
-import ./helpers { found, hour_train, sign_up, with_server }
+import server/scenarios { Reply, TestClient, move_clock }
+import ./helpers { found, hour_train, number_at, point_at, short_day, sign_up, with_server }
+import ./sky { Direction }
+import ./staging { conflicting_pair, fine_at, open_commission, train_p, train_q }
 
-fn try_out(client: TestClient, mounts: [Mount]) -> Reply {
+fn try_out(client: TestClient, mounts: [Mount], path: Str = "/tower/trial") -> Reply {
   sketched = mounts.map(each => {
     Sketched {
       teeth: each.gear.teeth,
@@ -12,7 +14,7 @@ fn try_out(client: TestClient, mounts: [Mount]) -> Reply {
     }
   })
 
-  client.post("/tower/trial", json.object().put("mounts", sketched).finish())
+  client.post(path, json.object().put("mounts", sketched).finish())
 }
 
 test "the spots for a shaft are where two circles cross" with scenarios {
@@ -54,5 +56,75 @@ test "a trial says what doesn't fit" with scenarios {
     expect tried.status() == 422
     expect tried.text_at("message")
       == "The fine 8 at (5, 5) in layer 1 reaches 20 mm, and sticks out of the frame."
+  })
+}
+
+fn try_entry(client: TestClient, mounts: [Mount]) -> Reply {
+  try_out(client, mounts, "/tower/entry/trial")
+}
+
+test "an entry's trial says what the dial gains on the commission, however much" with scenarios {
+  (millidays, direction, gained) = each(
+    (7_250, Direction.clockwise, "10"),
+    (7_150, Direction.clockwise, "-10"),
+    (7_251, Direction.clockwise, "10.2"),
+    (7_149, Direction.clockwise, "-10.2"),
+    (7_250, Direction.anticlockwise, "-2890"),
+  )
+
+  with_server(() => {
+    ann = sign_up("ann")
+    town = found(ann, "Orlo")
+    open_commission(ann, millidays, direction)
+    expect number_at(ann.get(town), "commission.days_per_turn") == F64(millidays) / 1_000.0
+    expect ann.get(town).text_at("commission.direction") == direction.name
+
+    before = ann.get("/tower").body
+    tried = try_entry(ann, train_p())
+    expect tried.json_at("dial.minutes_gained_per_day") == gained and not tried.contains("jam")
+    expect tried.text_at("dial.spin.turns_per_day") == "5/36"
+    expect List.filled_by(4, i => tried.text_at("mounts.{i}.turns_per_day"))
+      == ["1/1", "-1/3", "-1/3", "5/36"]
+    expect ann.get("/tower").body == before
+  })
+}
+
+test "an entry's trial shows a true dial, a still one and a jam" with scenarios {
+  with_server(() => {
+    ann = sign_up("ann")
+    _ = found(ann, "Orlo")
+    open_commission(ann)
+    expect try_entry(ann, train_q()).json_at("dial")
+      == `{"spin":{"turns_per_day":"4/29","direction":"clockwise","days_per_turn":7.25},"minutes_gained_per_day":0}`
+    for still in [train_p()[..3], []] {
+      expect try_entry(ann, still).json_at("dial.minutes_gained_per_day") == "-1440"
+    }
+
+    jammed = try_entry(ann, train_p() + conflicting_pair())
+    expect Set.of([point_at(jammed, "jam.0"), point_at(jammed, "jam.1")])
+      == Set.of(conflicting_pair().map(mount => mount.at))
+    expect jammed.text_at("dial.spin.turns_per_day") == "0/1"
+  })
+}
+
+test "an entry's trial needs a tower, a commission and a fit, but doesn't wait for dawn"
+    with scenarios {
+  with_server(() => {
+    ann = sign_up("ann")
+    outside = [fine_at(8, 5, 5, 1)]
+    expect try_entry(ann, List.filled(41, outside[0])).status() == 400
+    expect try_entry(ann, outside).text_at("error") == "no_tower"
+    _ = found(ann, "Orlo")
+    early = try_entry(ann, outside)
+    expect early.status() == 409 and early.text_at("error") == "no_commission"
+    open_commission(ann)
+    for misfit in [outside[0], fine_at(8, 350, 424, 3), fine_at(8, 650, 424, 3)] {
+      expect try_entry(ann, [misfit]).text_at("error") == "does_not_fit"
+    }
+
+    // The tower's own shafts aren't in this frame.
+    shaft = point_at(ann.get("/tower"), "drive.at")
+    move_clock(short_day)
+    expect try_entry(ann, [fine_at(8, shaft.x + 1, shaft.y, 1)]).status() == 200
   })
 }

@@ -47,6 +47,7 @@ fn set_up_customer(name: Str) -> Customer {
   _ = put_works(owner, get_cut(owner, hour_train(owner)))
   _ = owner.delete("/tower/wheels/{spare_wheel}")
   _ = owner.post("/tower/trial", `{"mounts":[]}`)
+  _ = owner.post("/tower/entry/trial", `{"mounts":[]}`)
   _ = wish_for(owner, [owner.get(town).int_at("yard.0.wheel")])
   Customer { people: [owner], leavers: [(spare, spare.new_request("POST", "/logout", ""))] }
 }

@@ -26,7 +26,7 @@ fn mount(caller: SignedIn<Text>, request: Request, layout: Layout) -> Response {
     old_clock = state.clock(home)
     seats = seats_for(state, home, layout)
     move_wheels(edit state, home.tower.town, tx.user_id, seats)
-    check_fit(home.tower.arbors, state.mounts(home.tower.town, tx.user_id))
+    check_fit(home.tower.arbors.find_fault(state.mounts(home.tower.town, tx.user_id)))
     new_clock = state.clock(home)
     wages.restart_changed_dials(edit home, old_clock, new_clock)
     state.towers.put(tx.user_id, home.tower)

@@ -1,5 +1,6 @@
 // How a clock's motion is shown. A fraction is exact, and a decimal is rounded from it.
 import json { Json }
+import ./commissions { Commission }
 import ./frame { Point }
 import ./rate { Rate }
 import ./sky { Dial, Direction }
@@ -27,6 +28,17 @@ pub fn of_dial(home: Home, clock: Works, dial: Dial) -> Reading {
   rate = clock.rate_at(at)
   gained = sky.minutes_ahead(home.town.sky.cycle(dial), rate, 1)
   Reading { dial, at, spin: spin(rate), minutes_gained_per_day: gained }
+}
+
+// The one dial of a table clock.
+pub data TableReading is Json { spin: Spin, minutes_gained_per_day: F64 }
+
+pub fn of_table_clock(commission: Commission, clock: Works) -> TableReading {
+  rate = clock.rate_at(commissions.dial)
+  TableReading {
+    spin: spin(rate),
+    minutes_gained_per_day: sky.minutes_ahead(commission.cycle, rate, 1),
+  }
 }
 
 pub fn jam(clock: Works) -> List<Point>? {

@@ -118,6 +118,11 @@ pub fn Town.check_before_dawn(self, now: Moment) {
   }
 }
 
+pub fn Town.open_commission(self) -> Commission {
+  @commission
+    else fail error.conflict("Your town has no commission until dawn.", code: "no_commission")
+}
+
 // The caller's home, for a move in the game.
 pub fn State.home_to_change(self, tx: Tx) -> Home {
   found = @home(tx.user_id)

@@ -122,7 +122,7 @@ fn commission_view(commission: Commission) -> CommissionView {
   CommissionView {
     terms: format.Flat(terms(commission)),
     prize: commissions.prize,
-    drive: DriveView { at: commissions.drive, turns_per_day: commissions.drive_turns },
+    drive: DriveView { at: commissions.drive.at, turns_per_day: commissions.drive.turns_per_day },
     dial: ShaftView { at: commissions.dial },
   }
 }

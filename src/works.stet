@@ -1,4 +1,4 @@
-// A tower's clockwork: its fixed shafts, and how the mounted wheels turn them.
+// A tower's fixed shafts, and how the wheels in a frame turn.
 import random { Rng }
 import ./frame { Fault, Gear, Mount, Point }
 import ./rate { Rate, roll_together, same }
@@ -17,6 +17,9 @@ pub fn Arbors.of_dial(self, dial: Dial) -> Point {
     :seasons => @seasons
   }
 }
+
+// The shaft that moves a clock. It turns clockwise, so many times a day.
+pub data Drive { at: Point, turns_per_day: Int } where turns_per_day > 0
 
 pub fn Arbors.points(self) -> List<Point> { [@drive, @hours, @moon, @seasons] }
 
@@ -70,9 +73,9 @@ pub type Works = running(Shafts) | jammed(Point, Point)
 
 // Whether the wheels could turn like this: the drive keeps its rate, and all wheels in mesh roll
 // together.
-pub spec fn could_turn(motion: Works, arbors: Arbors, mounts: [Mount]) -> Bool {
-  drive = motion.rate_at(arbors.drive)
-  drive.turns.value() == arbors.drive_turns * drive.days.value() and every a in mounts {
+pub spec fn could_turn(motion: Works, drive: Drive, mounts: [Mount]) -> Bool {
+  rate = motion.rate_at(drive.at)
+  rate.turns.value() == drive.turns_per_day * rate.days.value() and every a in mounts {
     every b in mounts {
       if a.meshes(b) {
         roll_together(motion.rate_at(a.at), a.gear.teeth, motion.rate_at(b.at), b.gear.teeth)
@@ -82,16 +85,24 @@ pub spec fn could_turn(motion: Works, arbors: Arbors, mounts: [Mount]) -> Bool {
 }
 
 pub fn run(arbors: Arbors, mounts: [Mount]) -> Works {
-  claim if result is :running(_) { could_turn(result, arbors, mounts) }
+  claim if result is :running(_) {
+    could_turn(result, Drive { at: arbors.drive, turns_per_day: arbors.drive_turns }, mounts)
+  }
+
+  Drive { at: arbors.drive, turns_per_day: arbors.drive_turns }.run(mounts)
+}
+
+pub fn Drive.run(self, mounts: [Mount]) -> Works {
+  claim if result is :running(_) { could_turn(result, self, mounts) }
 
   // A clock is only jammed if there's no way at all for its wheels to turn.
   claim if result is :jammed(_, _) {
-    every other: Works { not could_turn(other, arbors, mounts) }
+    every other: Works { not could_turn(other, self, mounts) }
   }
 
   // A shaft only turns if the drive leaves it no choice.
   claim every other: Works {
-    if could_turn(other, arbors, mounts) {
+    if could_turn(other, self, mounts) {
       every point: Point {
         result.rate_at(point).is_still() or same(other.rate_at(point), result.rate_at(point))
       }
@@ -99,11 +110,11 @@ pub fn run(arbors: Arbors, mounts: [Mount]) -> Works {
   }
 
   // A shaft's number is the first place that its point has in this list.
-  points = arbors.points() + mounts.map(mount => mount.at)
+  points = [@at] + mounts.map(mount => mount.at)
   meshes = find_meshes(points, mounts)
-  drive = Rate(arbors.drive_turns, 1)
+  drive = Rate(@turns_per_day, 1)
   prove every other: Works {
-    if could_turn(other, arbors, mounts) {
+    if could_turn(other, self, mounts) {
       is_possible(points.map(point => other.rate_at(point)), points.size, meshes, drive)
     }
   }

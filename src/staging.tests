@@ -1,0 +1,71 @@
+// The server's commissions are random. These steps set up particular ones, by changing its data
+// while it's stopped. The changes still have to pass its rules.
+import json { Json }
+import server/rules
+import server/saved_state
+import server/scenarios { TestClient, kill, start, wait }
+import ./dawn
+import ./frame { Gear, Layer, Mount, Point, X, Y }
+import ./rate { Teeth }
+import ./sky { Cycle, Direction, Period }
+import ./state { database, State }
+
+fn restart_after(change: saved_state.Edit<State>) {
+  with saved_state.Store = database.open_in("data") {
+    database.change(rules.no_caller(), change)
+    database.close()
+  }
+
+  start([])
+}
+
+data Calendar is Json { id: Text, next_dawn: Moment }
+
+fn calendar(client: TestClient) -> Calendar {
+  json.decode<Calendar>(client.get("/towns/{client.get("/tower").text_at("town")}").body)
+}
+
+// Holds the next dawn in the client's town, and chooses what the commission that it opens asks for.
+pub fn open_commission(
+  client: TestClient,
+  millidays: Period = 7_250,
+  direction: Direction = :clockwise,
+) {
+  today = calendar(client)
+  kill()
+  wait(today.next_dawn - Clock.now() + 100ms)
+  restart_after((state, tx) => {
+    dawn.end_day(edit state, edit tx, today.id)
+    _ = state.towns.update(today.id, town => {
+      edit commission = town.commission else panic("dawn leaves a commission open")
+      commission.cycle = Cycle { millidays, direction }
+    })
+  })
+}
+
+pub fn fine_at(teeth: Teeth, x: X, y: Y, layer: Layer) -> Mount {
+  Mount { gear: Gear { teeth, pitch: :fine }, at: Point { x, y }, layer }
+}
+
+// In a commission's frame, this turns the dial clockwise 5/36 times a day.
+pub fn train_p() -> List<Mount> {
+  [
+    fine_at(20, 350, 400, 1),
+    fine_at(60, 494, 331, 1),
+    fine_at(25, 494, 331, 2),
+    fine_at(60, 650, 400, 2),
+  ]
+}
+
+// And this 4/29 times, which is once in 7.25 days.
+pub fn train_q() -> List<Mount> {
+  [
+    fine_at(20, 350, 400, 1),
+    fine_at(58, 494, 339, 1),
+    fine_at(24, 494, 339, 2),
+    fine_at(60, 650, 400, 2),
+  ]
+}
+
+// These two give P a second path to its middle shaft, at another ratio.
+pub fn conflicting_pair() -> List<Mount> { [fine_at(40, 350, 400, 3), fine_at(40, 494, 331, 3)] }
