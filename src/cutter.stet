@@ -101,6 +101,7 @@ fn scrap(caller: SignedIn<Text>, request: Request, number: Int) -> Response {
       fail error.conflict("Take wheel {number} out of the frame first.", code: "mounted")
     }
 
+    home.tower.check_not_entered(number)
     state.wheels.remove((home.tower.town, number))
     home.tower.coins += scrap_price
     state.towers.put(tx.user_id, home.tower)

@@ -116,7 +116,7 @@ fn pay_towers(
   }
 }
 
-// Returns the tower with its wages paid, and its diary written up.
+// Returns the tower with its wages paid, its diary written up, and any entry ended if it's due.
 fn close_books(home: Home, clock: Works, drafted: Int?) -> Tower {
   spec owed = wages.for_dial(home, clock, :hours)
     + wages.for_dial(home, clock, :moon)
@@ -130,5 +130,6 @@ fn close_books(home: Home, clock: Works, drafted: Int?) -> Tower {
   tower.earned += total
   tower.diary.insert(0, DiaryEntry { day: home.town.day, wages: due, drafted })
   tower.diary.truncate(diary_days)
+  if home.town.is_judging_day() { tower.entry.clear() }
   tower
 }

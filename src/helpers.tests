@@ -76,6 +76,14 @@ pub fn get_cut(client: TestClient, plan: [Mount]) -> List<(Int, Mount)> {
 data Placed is json.Json { wheel: Int, x: Int, y: Int, layer: Int }
 
 pub fn put_works(client: TestClient, layout: [(Int, Mount)]) -> Reply {
+  client.put("/tower/works", layout_json(layout))
+}
+
+pub fn put_entry(client: TestClient, layout: [(Int, Mount)]) -> Reply {
+  client.put("/tower/entry", layout_json(layout))
+}
+
+fn layout_json(layout: [(Int, Mount)]) -> Text {
   mounts = layout.map(((wheel, mount)) => Placed {
     wheel,
     x: mount.at.x,
@@ -83,7 +91,7 @@ pub fn put_works(client: TestClient, layout: [(Int, Mount)]) -> Reply {
     layer: mount.layer,
   })
 
-  client.put("/tower/works", json.object().put("mounts", mounts).finish())
+  json.object().put("mounts", mounts).finish()
 }
 
 pub fn wish_for(client: TestClient, wheels: List<Int>) -> Reply {

@@ -14,6 +14,7 @@ import ./cutter
 import ./dawn
 import ./draft
 import ./drawing_board
+import ./entering
 import ./mounting
 import ./picture
 import ./privacy
@@ -26,6 +27,7 @@ fn add_routes(edit router: http.Router<Text>) {
   cutter.add_routes(edit router)
   draft.add_routes(edit router)
   drawing_board.add_routes(edit router)
+  entering.add_routes(edit router)
   mounting.add_routes(edit router)
   picture.add_routes(edit router)
   dawn.add_job(edit router)

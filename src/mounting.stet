@@ -15,9 +15,9 @@ pub fn add_routes(edit router: http.Router<Text>) {
   router.write("POST /tower/dials/:dial/set", set_dial)
 }
 
-data Placed is Json { wheel: Int, x: X, y: Y, layer: Layer }
-type Placements = List<Placed> where it.size <= max_wheels
-data Layout is Json { mounts: Placements }
+pub data Placed is Json { wheel: Int, x: X, y: Y, layer: Layer }
+pub type Placements = List<Placed> where it.size <= max_wheels
+pub data Layout is Json { mounts: Placements }
 
 // The layout replaces the whole of the last one, and the wheels that it leaves out go on the rack.
 fn mount(caller: SignedIn<Text>, request: Request, layout: Layout) -> Response {
@@ -44,14 +44,16 @@ fn seats_for(state: State, home: Home, layout: Layout) -> Map<Int, Seat> {
   var seats = Map<Int, Seat>()
   for placed in layout.mounts {
     _ = state.wheel_in_hand(home, placed.wheel)
-    if seats.has(placed.wheel) {
-      fail error.new(422, "Wheel {placed.wheel} can't be in two places.", code: "mounted_twice")
-    }
-
+    home.tower.check_not_entered(placed.wheel)
+    if seats.has(placed.wheel) { fail mounted_twice(placed.wheel) }
     seats[placed.wheel] = Seat { at: Point { x: placed.x, y: placed.y }, layer: placed.layer }
   }
 
   seats
+}
+
+pub fn mounted_twice(number: Int) -> error.Error {
+  error.new(422, "Wheel {number} can't be in two places.", code: "mounted_twice")
 }
 
 fn move_wheels(edit state: State, town_id: Str, restorer: Str, seats: Map<Int, Seat>) {

@@ -333,7 +333,8 @@ pub fn keeps_commissions_in_turn(was: Town, now: Town) -> Bool {
 
 pub fn is_only_paid(was: Tower, now: Tower) -> Bool {
   now.coins - was.coins == now.earned - was.earned
-    and now == Tower { ..was, coins: now.coins, earned: now.earned, diary: now.diary }
+    and now
+      == Tower { ..was, coins: now.coins, earned: now.earned, diary: now.diary, entry: now.entry }
 }
 
 // Between dawns, a restorer only trades coins and wheels of equal worth. Nobody else's can change

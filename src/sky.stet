@@ -102,8 +102,12 @@ pub spec fn keeps_time(dial: Dial, cycle: Cycle, rate: Rate, days: Int) -> Bool 
 pub fn is_close(dial: Dial, cycle: Cycle, rate: Rate, days: Size) -> Bool {
   claim result == keeps_time(dial, cycle, rate, days)
 
+  is_within(dial.slack, cycle, rate, days)
+}
+
+pub fn is_within(minutes: Int, cycle: Cycle, rate: Rate, days: Size) -> Bool {
   daily = gain(cycle, rate)
-  daily.minutes.mul_int(days).abs().compare(daily.days.mul_int(dial.slack)) <= 0
+  daily.minutes.mul_int(days).abs().compare(daily.days.mul_int(minutes)) <= 0
 }
 
 // A long run pays more, so a true train beats a rough one that's set again every few days.

@@ -1,14 +1,15 @@
-// The server's commissions are random. These steps set up particular ones, by changing its data
-// while it's stopped. The changes still have to pass its rules.
+// The server's commissions and salvage are random. These steps set up particular ones, by changing
+// its data while it's stopped. The changes still have to pass its rules.
 import json { Json }
 import server/rules
 import server/saved_state
 import server/scenarios { TestClient, kill, start, wait }
 import ./dawn
 import ./frame { Gear, Layer, Mount, Point, X, Y }
+import ./helpers { pass_days, wish_for }
 import ./rate { Teeth }
 import ./sky { Cycle, Direction, Period }
-import ./state { database, State }
+import ./state { database, State, Wheel }
 
 fn restart_after(change: saved_state.Edit<State>) {
   with saved_state.Store = database.open_in("data") {
@@ -43,6 +44,34 @@ pub fn open_commission(
   })
 }
 
+// Puts a wheel for each mount in the yard, and has the client wish for them all, so that one is
+// drafted each dawn. Returns each mount with its wheel's number.
+pub fn wish_for_salvage(client: TestClient, plan: [Mount]) -> List<(Int, Mount)> {
+  id = calendar(client).id
+  kill()
+  restart_after((state, _) => {
+    var town = state.towns.get(id) else panic("the client has a tower there")
+    for i, mount in plan {
+      wheel = Wheel { gear: mount.gear, owner: none, ready_on: town.day + i }
+      state.wheels.insert((id, town.new_wheel_number()), wheel)
+    }
+
+    state.towns.put(id, town)
+  })
+
+  seen = client.get("/towns/{id}")
+  first = seen.int_at("yard.{seen.int_at("yard.size") - plan.size}.wheel")
+  numbered = List.filled_by(plan.size, i => (first + i, plan[i]))
+  expect wish_for(client, numbered.map(((number, _)) => number)).status() == 200
+  numbered
+}
+
+pub fn get_salvage(client: TestClient, plan: [Mount]) -> List<(Int, Mount)> {
+  numbered = wish_for_salvage(client, plan)
+  pass_days(plan.size)
+  numbered
+}
+
 pub fn fine_at(teeth: Teeth, x: X, y: Y, layer: Layer) -> Mount {
   Mount { gear: Gear { teeth, pitch: :fine }, at: Point { x, y }, layer }
 }
@@ -69,3 +98,6 @@ pub fn train_q() -> List<Mount> {
 
 // These two give P a second path to its middle shaft, at another ratio.
 pub fn conflicting_pair() -> List<Mount> { [fine_at(40, 350, 400, 3), fine_at(40, 494, 331, 3)] }
+
+// This meshes with nothing in P or Q.
+pub fn idle_pinion() -> Mount { fine_at(8, 100, 100, 1) }

@@ -78,6 +78,10 @@ pub WheelIndexes is store.Indexes<(Text, Int), Wheel> {
 // What a tower got when a day ended.
 pub data DiaryEntry { day: Size, wages: PerDial, drafted: Int? }
 
+// A wheel in a commission's frame. Its own row doesn't change when it's entered, so nothing that
+// reads a town's wheels can give an entry away.
+pub data Entered { wheel: Int, mount: Mount }
+
 pub data Tower {
   town: Text,
   name: Name,
@@ -88,6 +92,16 @@ pub data Tower {
   wishes: List<Int> = [],        // Wheels that it wants from the yard, with the best first.
   set_on: PerDial = PerDial {},  // The day whose end each dial was last set to.
   diary: List<DiaryEntry> = [],  // The latest day is first.
+  entry: List<Entered> = [],     // Its table clock for the open commission, if it has entered one.
+}
+
+pub fn Tower.has_entered(self, number: Int) -> Bool { @entry.any(each => each.wheel == number) }
+pub fn Tower.entry_mounts(self) -> List<Mount> { @entry.map(each => each.mount) }
+
+pub fn Tower.check_not_entered(self, number: Int) {
+  if @has_entered(number) {
+    fail error.conflict("Take wheel {number} out of your entry first.", code: "entered")
+  }
 }
 
 pub type State {
@@ -184,6 +198,11 @@ pub fn State.rack_size(self, restorer: Str) -> Int {
 
 pub spec fn State.count_owned(self, restorer: Text) -> Int {
   @wheels.rows_with(it => it.owner, restorer).size()
+}
+
+// How many wheels of the tower's entry aren't salvaged.
+pub fn State.count_cut(self, tower: Tower) -> Int {
+  tower.entry.count(each => @wheels.get((tower.town, each.wheel))?.salvaged != true)
 }
 
 pub fn State.is_in_yard(self, town_id: Str, number: Int) -> Bool {

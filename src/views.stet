@@ -3,8 +3,8 @@ import error
 import format
 import json { Json }
 import ./commissions { Commission, Verdict }
-import ./frame { Pitch, Point }
-import ./readings { Reading, Spin }
+import ./frame { Layer, Mount, Pitch, Point }
+import ./readings { Reading, Spin, TableReading }
 import ./sky { Cycle, Dial, Direction, PerDial }
 import ./state { Home, max_towers, State, Town, Wheel }
 import ./wages
@@ -141,6 +141,7 @@ pub data WheelView is Json {
   ready_on: Int,
   salvaged: Bool,
   mounted: Mounted? = none,
+  entered: Mounted? = none,  // Its place in the commission's frame.
 }
 
 pub fn loose_wheel(number: Int, wheel: Wheel) -> WheelView {
@@ -154,17 +155,29 @@ pub fn loose_wheel(number: Int, wheel: Wheel) -> WheelView {
   }
 }
 
-fn wheel_view(number: Int, wheel: Wheel, clock: Works) -> WheelView {
-  mounted = wheel.seat.map(seat => {
-    Mounted {
-      x: seat.at.x,
-      y: seat.at.y,
-      layer: seat.layer,
-      spin: readings.spin(clock.rate_at(seat.at)),
-    }
-  })
+fn place_view(at: Point, layer: Layer, clock: Works) -> Mounted {
+  Mounted { x: at.x, y: at.y, layer, spin: readings.spin(clock.rate_at(at)) }
+}
 
-  WheelView { ..loose_wheel(number, wheel), mounted }
+fn wheel_view(
+  home: Home,
+  number: Int,
+  wheel: Wheel,
+  clock: Works,
+  table_clock: Works,
+) -> WheelView {
+  in_entry: Mount? = home.tower.entry.first_where(each => each.wheel == number)?.mount
+  WheelView {
+    ..loose_wheel(number, wheel),
+    mounted: wheel.seat.map(seat => place_view(seat.at, seat.layer, clock)),
+    entered: in_entry.map(mount => place_view(mount.at, mount.layer, table_clock)),
+  }
+}
+
+fn entry_view(home: Home, table_clock: Works) -> TableReading? {
+  if home.tower.entry.is_empty() { return none }
+  commission = home.town.commission else panic("an entry is for an open commission")
+  readings.of_table_clock(commission, table_clock)
 }
 
 // `days_run` and `minutes_ahead` are as they will be at the next dawn, when `next_wage` is paid.
@@ -198,6 +211,7 @@ pub data TowerView is Json {
   drive: DriveView,
   jam: List<Point>?,
   dials: List<DialView>,
+  entry: TableReading?,
   wheels: List<WheelView>,
   wishes: List<Int>,
   diary: List<DayView>,
@@ -206,6 +220,7 @@ pub data TowerView is Json {
 pub fn tower(state: State, restorer: Str) -> TowerView {
   home = state.home(restorer)
   clock = state.clock(home)
+  table_clock = commissions.drive.run(home.tower.entry_mounts())
   in_yard = state.yard_numbers(home.tower.town)
   TowerView {
     town: home.tower.town,
@@ -216,8 +231,9 @@ pub fn tower(state: State, restorer: Str) -> TowerView {
     drive: DriveView { at: home.tower.arbors.drive, turns_per_day: home.tower.arbors.drive_turns },
     jam: readings.jam(clock),
     dials: Dial.all.map(dial => dial_view(home, clock, dial)),
+    entry: entry_view(home, table_clock),
     wheels: state.wheels_of(home.tower.town, restorer)
-      .map(((number, wheel)) => wheel_view(number, wheel, clock)),
+      .map(((number, wheel)) => wheel_view(home, number, wheel, clock, table_clock)),
     wishes: home.tower.wishes.filter(number => in_yard.has(number)),
     diary: home.tower.diary.map(entry => DayView {
       day: entry.day,
