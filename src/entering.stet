@@ -27,7 +27,8 @@ fn take_entry(edit state: State, tx: Tx, layout: Layout) {
   var home = state.home_to_change(tx)
   commission = home.town.open_commission()
   home.tower.entry = entry_for(state, home, layout)
-  if state.count_cut(home.tower) > 1 {
+  town_id = home.tower.town
+  if home.tower.entry.count(each => state.wheels.get((town_id, each.wheel))?.salvaged != true) > 1 {
     fail error.new(
       422,
       "All but one of an entry's wheels have to be salvaged.",

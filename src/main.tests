@@ -5,8 +5,10 @@ import server/request_search
 import server/scenarios { Reply, TestClient, anonymous, day, kill, start, wait }
 import server/two_worlds
 import ./helpers {
-  cut, found, get_cut, hour_train, join, wish_for, log_in, put_works, sign_up, with_server,
+  cut, found, get_cut, hour_train, join, wish_for, log_in, put_entry, put_works, sign_up,
+  with_server,
 }
+import ./staging { open_commission, train_q, wish_for_salvage }
 
 test "a town is founded once for each idempotency key, even after a crash" with scenarios {
   with_server(() => {
@@ -43,11 +45,15 @@ test "whatever fails, an acknowledged order is kept, and a retry isn't charged t
 fn set_up_customer(name: Str) -> Customer {
   (owner, spare) = (sign_up(name), log_in(name))
   town = found(owner, name)
+  open_commission(owner)
+  table_clock = wish_for_salvage(owner, train_q())
   spare_wheel = cut(owner, 8).int_at("wheel")
+  _ = cut(owner, 8)  // This one stays on the rack.
   _ = put_works(owner, get_cut(owner, hour_train(owner)))
   _ = owner.delete("/tower/wheels/{spare_wheel}")
   _ = owner.post("/tower/trial", `{"mounts":[]}`)
   _ = owner.post("/tower/entry/trial", `{"mounts":[]}`)
+  expect put_entry(owner, table_clock).status() == 200
   _ = wish_for(owner, [owner.get(town).int_at("yard.0.wheel")])
   Customer { people: [owner], leavers: [(spare, spare.new_request("POST", "/logout", ""))] }
 }
@@ -64,6 +70,8 @@ test "each route keeps restorers apart" with scenarios {
     // These are places in the caller's own frame, which the test would take for ids.
     :shared_input("PUT /tower/works", "x"),
     :shared_input("PUT /tower/works", "y"),
+    :shared_input("PUT /tower/entry", "x"),
+    :shared_input("PUT /tower/entry", "y"),
   ])
 }
 

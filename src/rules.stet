@@ -266,6 +266,50 @@ pub State is saved_state.Stored {
     )
     proved require kept_commissions_in_turn
 
+    entry_is_own = towers.all_changes(before.towers, (restorer, was, now) => {
+      tower = now else return true
+      was?.entry == tower.entry or has_loose_entry(after, restorer)
+    })
+
+    kept_entry_is_own =
+      tx.keeps_rule("an entry is made of its restorer's own loose wheels", entry_is_own)
+    proved require kept_entry_is_own
+
+    entry_qualifies = towers.all_changes(before.towers, (_, was, now) => {
+      tower = now else return true
+      was?.entry == tower.entry or tower.entry.is_empty() or qualifies(after, tower)
+    })
+
+    kept_entry_qualifies =
+      tx.keeps_rule("an entry fits, keeps time and has one cut wheel at most", entry_qualifies)
+    proved require kept_entry_qualifies
+
+    entered_stays = wheels.all_changes(before.wheels, ((_, number), was, now) => {
+      owner = was?.owner else return true
+      tower = towers.get(owner) else return true
+      if now is some(wheel) { return wheel.seat is none or not tower.has_entered(number) }
+      before.towers.get(owner) is some(old_tower) and not old_tower.has_entered(number)
+    })
+
+    kept_entered_stays = tx.keeps_rule("an entered wheel isn't mounted or lost", entered_stays)
+    proved require kept_entered_stays
+
+    entries_last = towns.all_changes(before.towns, (town_id, was, _) => {
+      town = was else return true
+      not is_dawn(before, after, town_id) or town.queue.all(restorer => {
+        entry = towers.get(restorer)?.entry else return false
+        if town.is_judging_day() {
+          entry.is_empty()
+        } else {
+          before.towers.get(restorer)?.entry == entry
+        }
+      })
+    })
+
+    kept_entries_last =
+      tx.keeps_rule("dawn ends an entry just when it ends its commission", entries_last)
+    proved require kept_entries_last
+
     // These two are only proved, and never run. package.stet keeps routes from skipping them.
     if not tx.skips_proof {
       proved require if queues_match_towers(before) { queues_match_towers(after) }
@@ -329,6 +373,28 @@ pub fn keeps_commissions_in_turn(was: Town, now: Town) -> Bool {
   next.last_day - now.day == 9
     and 2_000 <= next.cycle.millidays <= 20_000
     and (was.commission is none or now.last_commission?.commission == was.commission)
+}
+
+// Whether the restorer has each wheel of their entry, with those teeth, and it's nowhere else.
+pub fn has_loose_entry(state: State, restorer: Str) -> Bool {
+  tower = state.towers.get(restorer) else return false
+  today = state.towns.get(tower.town)?.day else return false
+  every i in 0..tower.entry.size {
+    state.wheels.get((tower.town, tower.entry[i].wheel)) is some(wheel)
+      and wheel.owner == restorer
+      and wheel.gear == tower.entry[i].mount.gear
+      and wheel.ready_on <= today
+      and wheel.seat is none
+      and every earlier in 0..i { tower.entry[earlier].wheel != tower.entry[i].wheel }
+  }
+}
+
+fn qualifies(state: State, tower: Tower) -> Bool {
+  commission = state.towns.get(tower.town)?.commission else return false
+  cut = tower.entry.count(each => state.wheels.get((tower.town, each.wheel))?.salvaged != true)
+  cut <= 1
+    and commissions.find_fault(tower.entry_mounts()) is none
+    and commission.accepts(commissions.drive.run(tower.entry_mounts()))
 }
 
 pub fn is_only_paid(was: Tower, now: Tower) -> Bool {

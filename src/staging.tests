@@ -11,19 +11,23 @@ import ./rate { Teeth }
 import ./sky { Cycle, Direction, Period }
 import ./state { database, State, Wheel }
 
-fn restart_after(change: saved_state.Edit<State>) {
+fn change_data(change: saved_state.Edit<State>) {
   with saved_state.Store = database.open_in("data") {
     database.change(rules.no_caller(), change)
     database.close()
   }
+}
 
+fn restart_after(change: saved_state.Edit<State>) {
+  change_data(change) catch e { panic("the data couldn't be staged: {e}") }
   start([])
 }
 
 data Calendar is Json { id: Text, next_dawn: Moment }
 
 fn calendar(client: TestClient) -> Calendar {
-  json.decode<Calendar>(client.get("/towns/{client.get("/tower").text_at("town")}").body)
+  town = client.get("/towns/{client.get("/tower").text_at("town")}")
+  json.try_decode<Calendar>(town.body) else panic("a town shows its next dawn")
 }
 
 // Holds the next dawn in the client's town, and chooses what the commission that it opens asks for.

@@ -200,11 +200,6 @@ pub spec fn State.count_owned(self, restorer: Text) -> Int {
   @wheels.rows_with(it => it.owner, restorer).size()
 }
 
-// How many wheels of the tower's entry aren't salvaged.
-pub fn State.count_cut(self, tower: Tower) -> Int {
-  tower.entry.count(each => @wheels.get((tower.town, each.wheel))?.salvaged != true)
-}
-
 pub fn State.is_in_yard(self, town_id: Str, number: Int) -> Bool {
   @wheels.get((town_id, number)) is some(wheel) and wheel.owner is none
 }

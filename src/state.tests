@@ -3,6 +3,7 @@
 // another rule could cover for it.
 import random
 import ./sky
+import ./staging { fine_at, train_p, train_q }
 import ./works
 
 const dawn = Moment.epoch() + 60s
@@ -452,4 +453,86 @@ test "dawn opens a commission for ten days, if the last has ended or there was n
   unrecorded =
     broken_at_dawn(state => state.edit_town(town => town.commission = ending_on(11)), evening)
   expect if ended is none { unrecorded is none } else { unrecorded == in_turn }
+}
+
+// Gives the restorer a salvaged wheel for each mount, numbered from `first`. Returns them as an
+// entry.
+fn State.stock(edit self, restorer: Str, first: Int, plan: [Mount]) -> List<Entered> {
+  for i, mount in plan {
+    @wheels.put(("t", first + i), Wheel { ..wheel_of(restorer), gear: mount.gear, salvaged: true })
+  }
+
+  List.filled_by(plan.size, i => Entered { wheel: first + i, mount: plan[i] })
+}
+
+// Ann enters this plan as wheels 11 and up, once `prepare` has changed the state or the entry.
+fn broken_by_entry(
+  prepare: fn(edit State, edit List<Entered>),
+  plan: [Mount] = train_p(),
+) -> Text? {
+  var stocked = two_towers()
+  var entry = stocked.stock("ann", 11, plan)
+  prepare(edit stocked, edit entry)
+  broken_by("ann", state => state.edit_ann(tower => tower.entry = entry), before: stocked)
+}
+
+test "an entry is made of its restorer's own loose wheels" {
+  rule = "an entry is made of its restorer's own loose wheels"
+  expect broken_by_entry((_, _) => {}) is none
+  expect broken_by_entry((state, _) => state.wheels.remove(("t", 14))) == rule
+  expect broken_by_entry((state, _) => state.edit_wheel(14, wheel => wheel.owner = "bo")) == rule
+  expect broken_by_entry((state, _) => state.edit_wheel(14, wheel => wheel.gear.teeth = 8)) == rule
+  expect broken_by_entry((state, _) => state.edit_wheel(14, wheel => wheel.ready_on = 2)) == rule
+  expect broken_by_entry((state, _) => state.edit_wheel(14, wheel => wheel.seat = middle)) == rule
+  expect broken_by_entry((_, entry) => entry[3].wheel = 12) == rule
+}
+
+test "an entry fits, keeps time and has one cut wheel at most" {
+  rule = "an entry fits, keeps time and has one cut wheel at most"
+  cut = each(1, 2)
+  broken = broken_by_entry((state, _) => {
+    for i in 0..cut { state.edit_wheel(11 + i, wheel => wheel.salvaged = false) }
+  })
+
+  expect if cut == 1 { broken is none } else { broken == rule }
+  expect broken_by_entry((_, _) => {}, train_p() + [fine_at(8, 5, 5, 1)]) == rule
+  other: Commission? = each(none, ending_on(10, 7_251), ending_on(10, 7_149))
+  expect broken_by_entry((state, _) => state.edit_town(town => town.commission = other)) == rule
+}
+
+// Ann has entered P as wheels 11 to 14, and Bo has entered Q as 21 to 24.
+fn two_entries(last_day: Size) -> State {
+  edited(state => {
+    state.edit_town(town => town.commission = ending_on(last_day))
+    (p, q) = (state.stock("ann", 11, train_p()), state.stock("bo", 21, train_q()))
+    state.edit_ann(tower => tower.entry = p)
+    expect state.towers.update("bo", tower => tower.entry = q)
+  })
+}
+
+test "an entered wheel isn't mounted or lost" {
+  rule = "an entered wheel isn't mounted or lost"
+  entered = two_entries(10)
+  expect broken_by("ann", state => state.scrap(11), before: entered) == rule
+  expect broken_by(
+    "ann",
+    state => state.edit_wheel(11, wheel => wheel.seat = middle),
+    before: entered,
+  ) == rule
+  expect broken_by("ann", state => state.scrap(2), before: entered) is none
+  expect broken_by("ann", state => state.leave("ann"), before: entered) is none
+}
+
+fn State.end_entry(edit self, restorer: Str) {
+  expect @towers.update(restorer, tower => tower.entry.clear())
+}
+
+test "dawn ends an entry just when it ends its commission" {
+  rule = "dawn ends an entry just when it ends its commission"
+  expect broken_at_dawn(_ => {}, two_entries(2)) is none
+  expect broken_at_dawn(state => state.end_entry("ann"), two_entries(2)) == rule
+  expect broken_at_dawn(state => {
+    state.renew()
+    state.end_entry("bo")
+  }, two_entries(1)) == rule
 }
