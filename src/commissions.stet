@@ -1,7 +1,8 @@
 // A commission asks a town for a table clock, which has a drive and one dial.
 import random { Rng }
 import ./frame { Fault, Mount, Point }
-import ./sky { Cycle, keeps_time }
+import ./rate { Rate }
+import ./sky { Cycle, keeps_time, strays_less }
 import ./works { Drive, Works }
 
 pub const prize = 200
@@ -37,4 +38,53 @@ pub fn invent(edit rng: Rng, first_day: Size) -> Commission {
 
   cycle = Cycle { millidays: rng.between(2_000, 20_000), direction: sky.any_direction(edit rng) }
   Commission { cycle, last_day: first_day + days_open - 1 }
+}
+
+// What an entry is judged by: the rate of its dial, and how many wheels it has.
+pub data Merit { rate: Rate, wheels: Size }
+
+pub fn merit_of(mounts: [Mount]) -> Merit? {
+  if mounts.is_empty() { return none }
+  Merit { rate: drive.run(mounts).rate_at(dial), wheels: mounts.size }
+}
+
+// The entry that gains or loses less is better, and then the one with fewer wheels.
+pub spec fn is_better(cycle: Cycle, a: Merit, b: Merit) -> Bool {
+  strays_less(cycle, a.rate, b.rate)
+    or (not strays_less(cycle, b.rate, a.rate) and a.wheels < b.wheels)
+}
+
+// Given each restorer's entry, if any, in the order of the queue, returns the winner's place.
+pub fn find_best(cycle: Cycle, entries: [Merit?]) -> Size? {
+  claim (result is none) == every entry in entries { entry is none }
+
+  // No entry is better than the winner's, and all that are ahead of it are worse.
+  claim if result is some(place) {
+    place < entries.size and entries[place] is some(won) and every other in 0..entries.size {
+      if entries[other] is some(rival) {
+        not is_better(cycle, rival, won) and (other >= place or is_better(cycle, won, rival))
+      }
+    }
+  }
+
+  var best: Size? = none
+  for place, entry in entries {
+    merit = entry else continue
+    if best is some(so_far)
+        and entries[so_far] is some(leader)
+        and not beats(cycle, merit, leader) {
+      continue
+    }
+
+    best = place
+  }
+
+  best
+}
+
+fn beats(cycle: Cycle, a: Merit, b: Merit) -> Bool {
+  claim result == is_better(cycle, a, b)
+
+  if sky.is_truer(cycle, b.rate, a.rate) { return false }
+  sky.is_truer(cycle, a.rate, b.rate) or a.wheels < b.wheels
 }

@@ -110,6 +110,24 @@ pub fn is_within(minutes: Int, cycle: Cycle, rate: Rate, days: Size) -> Bool {
   daily.minutes.mul_int(days).abs().compare(daily.days.mul_int(minutes)) <= 0
 }
 
+// How far a dial strays in a day, as a share of that day, times 1,000 and the rate's `days`.
+spec fn stray(cycle: Cycle, rate: Rate) -> Int {
+  turns = if cycle.direction is :clockwise { rate.turns.value() } else { -rate.turns.value() }
+  (turns * cycle.millidays - 1_000 * rate.days.value()).abs()
+}
+
+// Whether a dial gains or loses less at the first rate than at the second.
+pub spec fn strays_less(cycle: Cycle, a: Rate, b: Rate) -> Bool {
+  stray(cycle, a) * b.days.value() < stray(cycle, b) * a.days.value()
+}
+
+pub fn is_truer(cycle: Cycle, a: Rate, b: Rate) -> Bool {
+  claim result == strays_less(cycle, a, b)
+
+  (first, second) = (gain(cycle, a), gain(cycle, b))
+  first.minutes.abs().mul(second.days).compare(second.minutes.abs().mul(first.days)) < 0
+}
+
 // A long run pays more, so a true train beats a rough one that's set again every few days.
 table multiplier(days: Size) -> u8 {
   0       => 0
