@@ -31,7 +31,9 @@ pub fn Commission.accepts(self, clock: Works) -> Bool {
   sky.is_within(max_gain, @cycle, clock.rate_at(dial), 1)
 }
 
-pub data Verdict { commission: Commission }
+// The winner's tower may be given up later, so this keeps its name and a drawing of its clock.
+pub data Winner { tower: Text, mounts: List<Mount> }
+pub data Verdict { commission: Commission, winner: Winner? = none }
 
 pub fn invent(edit rng: Rng, first_day: Size) -> Commission {
   claim result.last_day == first_day + 9 and 2_000 <= result.cycle.millidays <= 20_000

@@ -2,6 +2,7 @@
 import server/http
 import server/jobs
 import server/saved_state { Tx }
+import ./commissions { prize }
 import ./draft
 import ./judging
 import ./state {
@@ -21,6 +22,7 @@ pub fn end_day(edit state: State, edit tx: Tx, town_id: Str) {
   // The rules in rules.stet are proved from these claims, so they cover every table.
   spec evening_town = (old state).towns.row(town_id)
   spec queue = evening_town?.queue else []
+  spec best = if evening_town is some(was) { judging.find_winner(old state, was) } else { none }
   claim if succeeds {
     state.towns.differs_only_at((old state).towns, town_id)
       and evening_town is some(was)
@@ -32,7 +34,7 @@ pub fn end_day(edit state: State, edit tx: Tx, town_id: Str) {
   claim only_pays(old state, state, town_id)
   claim if succeeds {
     every restorer in queue {
-      state.towers.row(restorer)?.earned == earned_by_dawn(old state, restorer)
+      state.towers.row(restorer)?.earned == earned_by_dawn(old state, restorer, best)
     }
   }
 
@@ -49,14 +51,18 @@ pub fn end_day(edit state: State, edit tx: Tx, town_id: Str) {
   var town = state.towns.get(town_id) else panic("a town whose dawn is due is there")
   if tx.now < town.next_dawn { panic("dawn only comes when it's due") }
 
-  // Wages are worked out from the town as the day left it.
+  // Wages and the winner are worked out from the town as the day left it.
   evening = copy state
   restorers = copy town.queue
+  winner = judging.find_winner(evening, town)
   drafted = draft.hold(edit state, town_id, edit town)
   spec after_draft = state
-  pay_towers(edit state, evening, town_id, restorers, drafted)
+  pay_towers(edit state, evening, town_id, restorers, drafted, winner)
+
+  // The winning wheels go after the draft, so they count toward a full rack in it.
+  won = winner.map(restorer => judging.collect(edit state, evening, restorer))
   var rng = yard.fresh_rng()
-  judging.renew(edit town, edit rng)
+  judging.renew(edit town, won, edit rng)
 
   // Counting from the last dawn, and not from now, makes up the days that an outage missed.
   town.day += 1
@@ -101,34 +107,39 @@ fn pay_towers(
   town_id: Str,
   queue: [Text],
   drafted: Map<Text, Int>,
+  winner: Text?,
 ) {
   claim if only_pays(evening, old state, town_id) { only_pays(evening, state, town_id) }
   claim if succeeds {
     every restorer in queue {
-      state.towers.row(restorer)?.earned == earned_by_dawn(evening, restorer)
+      state.towers.row(restorer)?.earned == earned_by_dawn(evening, restorer, winner)
     }
   }
 
   for restorer in queue {
     home = evening.home(restorer)
     if home.tower.town != town_id { panic("a town's queue has only its own restorers") }
-    state.towers.put(restorer, close_books(home, evening.clock(home), drafted.get(restorer)))
+    tower = close_books(home, evening.clock(home), drafted.get(restorer), winner == restorer)
+    state.towers.put(restorer, tower)
   }
 }
 
-// Returns the tower with its wages paid, its diary written up, and any entry ended if it's due.
-fn close_books(home: Home, clock: Works, drafted: Int?) -> Tower {
+// Returns the tower with its wages and any prize paid, its diary written up, and a judged entry
+// cleared.
+fn close_books(home: Home, clock: Works, drafted: Int?, has_won: Bool) -> Tower {
   spec owed = wages.for_dial(home, clock, :hours)
     + wages.for_dial(home, clock, :moon)
     + wages.for_dial(home, clock, :seasons)
+    + if has_won { 200 } else { 0 }
   claim result.coins == home.tower.coins + owed and result.earned == home.tower.earned + owed
 
   due = wages.for_today(home, clock)
-  total = due.hours + due.moon + due.seasons
+  award: Size? = if has_won { prize } else { none }
+  total = due.hours + due.moon + due.seasons + (award else 0)
   var tower = copy home.tower
   tower.coins += total
   tower.earned += total
-  tower.diary.insert(0, DiaryEntry { day: home.town.day, wages: due, drafted })
+  tower.diary.insert(0, DiaryEntry { day: home.town.day, wages: due, drafted, prize: award })
   tower.diary.truncate(diary_days)
   if home.town.is_judging_day() { tower.entry.clear() }
   tower

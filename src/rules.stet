@@ -45,9 +45,9 @@ pub State is saved_state.Stored {
     kept_one_owner = tx.keeps_rule("a wheel never passes from its owner", one_owner)
     proved require kept_one_owner
 
-    own_wheels = wheels.all_changes(before.wheels, (_, was, now) => {
+    own_wheels = wheels.all_changes(before.wheels, (key, was, now) => {
       owner = if was is some(wheel) { wheel.owner } else { now?.owner }
-      owner is none or owner == tx.user_id
+      owner is none or owner == tx.user_id or is_collected(before, after, key)
     })
 
     kept_own_wheels = tx.keeps_rule("only its owner orders, changes or scraps a wheel", own_wheels)
@@ -99,9 +99,10 @@ pub State is saved_state.Stored {
       tx.keeps_rule("only its restorer changes a tower, apart from what dawn pays", own_tower)
     proved require kept_own_tower
 
-    paid_daily = towers.all_changes(before.towers, (_, was, now) => {
+    paid_daily = towers.all_changes(before.towers, (restorer, was, now) => {
       tower = now else return true
-      wages = tower.earned - (was?.earned else 0)
+      prize = if has_won(before, after, restorer) { 200 } else { 0 }
+      wages = tower.earned - (was?.earned else 0) - prize
       wages == 0 or (0 < wages <= max_daily_wages and is_dawn(before, after, tower.town))
     })
 
@@ -192,7 +193,8 @@ pub State is saved_state.Stored {
 
     rack_has_room = wheels.all_changes(before.wheels, (_, was, now) => {
       owner = now?.owner else return true
-      was?.owner == owner or after.rack_size(owner) <= max(40, before.rack_size(owner))
+      was?.owner == owner
+        or size_before_judging(before, after, owner) <= max(40, before.rack_size(owner))
     })
 
     kept_rack_has_room = tx.keeps_rule("a restorer has 40 wheels at most", rack_has_room)
@@ -204,7 +206,7 @@ pub State is saved_state.Stored {
       before.is_in_yard(town_id, number)
         and before.towers.get(owner) is some(tower)
         and tower.wishes.has(number)
-        and after.rack_size(owner) <= before.rack_size(owner) + 1
+        and size_before_judging(before, after, owner) <= before.rack_size(owner) + 1
     })
 
     kept_one_wish_each =
@@ -233,14 +235,15 @@ pub State is saved_state.Stored {
 
     paid_in_full = towns.all_changes(before.towns, (town_id, was, _) => {
       town = was else return true
-      not is_dawn(before, after, town_id)
-        or town.queue.all(
-          restorer => towers.get(restorer)?.earned == earned_by_dawn(before, restorer)
-        )
+      if not is_dawn(before, after, town_id) { return true }
+      winner = judging.find_winner(before, town)
+      town.queue.all(
+        restorer => towers.get(restorer)?.earned == earned_by_dawn(before, restorer, winner)
+      )
     })
 
     kept_paid_in_full =
-      tx.keeps_rule("dawn pays each tower just what its dials earned", paid_in_full)
+      tx.keeps_rule("dawn pays each tower just what it earned or won", paid_in_full)
     proved require kept_paid_in_full
 
     salvage_is_drafted = wheels.all_changes(before.wheels, (_, was, now) => {
@@ -284,14 +287,16 @@ pub State is saved_state.Stored {
       tx.keeps_rule("an entry fits, keeps time and has one cut wheel at most", entry_qualifies)
     proved require kept_entry_qualifies
 
-    entered_stays = wheels.all_changes(before.wheels, ((_, number), was, now) => {
+    entered_stays = wheels.all_changes(before.wheels, ((town_id, number), was, now) => {
       owner = was?.owner else return true
       tower = towers.get(owner) else return true
       if now is some(wheel) { return wheel.seat is none or not tower.has_entered(number) }
-      before.towers.get(owner) is some(old_tower) and not old_tower.has_entered(number)
+      (before.towers.get(owner) is some(old_tower) and not old_tower.has_entered(number))
+        or is_collected(before, after, (town_id, number))
     })
 
-    kept_entered_stays = tx.keeps_rule("an entered wheel isn't mounted or lost", entered_stays)
+    kept_entered_stays =
+      tx.keeps_rule("an entered wheel isn't mounted, and is only lost by winning", entered_stays)
     proved require kept_entered_stays
 
     entries_last = towns.all_changes(before.towns, (town_id, was, _) => {
@@ -309,6 +314,17 @@ pub State is saved_state.Stored {
     kept_entries_last =
       tx.keeps_rule("dawn ends an entry just when it ends its commission", entries_last)
     proved require kept_entries_last
+
+    winner_is_collected = towns.all_changes(before.towns, (town_id, was, now) => {
+      (some(old_town), some(town)) = (was, now) else return true
+      not is_dawn(before, after, town_id)
+        or not old_town.is_judging_day()
+        or shows_winner(before, after, town, judging.find_winner(before, old_town))
+    })
+
+    kept_winner_is_collected =
+      tx.keeps_rule("the winning clock leaves the game, and goes on record", winner_is_collected)
+    proved require kept_winner_is_collected
 
     // These two are only proved, and never run. package.stet keeps routes from skipping them.
     if not tx.skips_proof {
@@ -397,6 +413,42 @@ fn qualifies(state: State, tower: Tower) -> Bool {
     and commission.accepts(commissions.drive.run(tower.entry_mounts()))
 }
 
+// Whether this change judges the restorer's entry, and pays them a prize. It's `paid_in_full` that
+// says who may be paid one, so that the rules on each wheel needn't judge the entries again.
+pub fn has_won(before: State, after: State, restorer: Str) -> Bool {
+  before.towers.get(restorer) is some(was)
+    and after.towers.get(restorer) is some(now)
+    and before.towns.get(was.town) is some(town)
+    and town.is_judging_day()
+    and is_dawn(before, after, was.town)
+    and now.earned - was.earned >= 200
+}
+
+// Whether this wheel has left the game with a winning entry.
+fn is_collected(before: State, after: State, key: (Text, Int)) -> Bool {
+  before.wheels.get(key)?.owner is some(owner)
+    and before.towers.get(owner) is some(tower)
+    and tower.has_entered(key.1)
+    and has_won(before, after, owner)
+    and not after.wheels.has(key)
+}
+
+// A winner's wheels still count in the draft.
+fn size_before_judging(before: State, after: State, restorer: Str) -> Int {
+  if has_won(before, after, restorer) and before.towers.get(restorer) is some(tower) {
+    after.rack_size(restorer) + tower.entry.size
+  } else {
+    after.rack_size(restorer)
+  }
+}
+
+pub fn shows_winner(before: State, after: State, town: Town, winner: Text?) -> Bool {
+  restorer = winner else return town.last_commission?.winner is none
+  tower = before.towers.get(restorer) else return false
+  town.last_commission?.winner == Winner { tower: tower.name, mounts: tower.entry_mounts() }
+    and tower.entry.all(entered => not after.wheels.has((tower.town, entered.wheel)))
+}
+
 pub fn is_only_paid(was: Tower, now: Tower) -> Bool {
   now.coins - was.coins == now.earned - was.earned
     and now
@@ -449,11 +501,12 @@ pub fn was_drafted(before: State, after: State, town_id: Str, number: Int, by: S
 }
 
 // What a tower will have earned in all, once the day ends with its wheels as they are.
-pub fn earned_by_dawn(evening: State, restorer: Str) -> Int? {
+pub fn earned_by_dawn(evening: State, restorer: Str, winner: Text?) -> Int? {
   tower = try evening.towers.get(restorer)
   home = Home { restorer, tower, town: try evening.towns.get(tower.town) }
   due = wages.for_today(home, evening.clock(home))
-  tower.earned + due.hours + due.moon + due.seasons
+  prize = if winner == restorer { 200 } else { 0 }
+  tower.earned + due.hours + due.moon + due.seasons + prize
 }
 
 fn frame_fits(state: State, restorer: Str) -> Bool {

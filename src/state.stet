@@ -4,8 +4,9 @@ part rules
 import error
 import server/saved_state { Tx }
 import server/store
-import ./commissions { Commission, Verdict }
+import ./commissions { Commission, Verdict, Winner }
 import ./frame { Gear, Layer, Mount, Point }
+import ./judging
 import ./sky { Dial, PerDial, Sky }
 import ./wages
 import ./works { Arbors, Works }
@@ -76,7 +77,7 @@ pub WheelIndexes is store.Indexes<(Text, Int), Wheel> {
 }
 
 // What a tower got when a day ended.
-pub data DiaryEntry { day: Size, wages: PerDial, drafted: Int? }
+pub data DiaryEntry { day: Size, wages: PerDial, drafted: Int?, prize: Size? = none }
 
 // A wheel in a commission's frame. Its own row doesn't change when it's entered, so nothing that
 // reads a town's wheels can give an entry away.
@@ -87,7 +88,7 @@ pub data Tower {
   name: Name,
   arbors: Arbors,
   coins: Size = 100,
-  earned: Size = 0,  // All its wages so far, which are its score.
+  earned: Size = 0,  // All its wages and prizes so far, which are its score.
   cutter_free_on: Size = 0,
   wishes: List<Int> = [],        // Wheels that it wants from the yard, with the best first.
   set_on: PerDial = PerDial {},  // The day whose end each dial was last set to.

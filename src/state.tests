@@ -153,7 +153,7 @@ test "mounted wheels fit in their frame" {
   expect broken_by("ann", state => state.edit_wheel(2, wheel => wheel.seat = edge)) == rule
 }
 
-const paid_in_full = "dawn pays each tower just what its dials earned"
+const paid_in_full = "dawn pays each tower just what it earned or won"
 
 fn State.pay_ann(edit self, wages: Size) {
   @edit_ann(tower => {
@@ -369,7 +369,7 @@ fn with_hour_train() -> State {
   })
 }
 
-test "dawn pays each tower just what its dials earned" {
+test "dawn pays each tower just what it earned or won" {
   expect broken_at_dawn(state => state.pay_ann(2), with_hour_train()) is none
   expect broken_at_dawn(state => state.pay_ann(each(0, 1, 4)), with_hour_train()) == paid_in_full
 }
@@ -503,15 +503,16 @@ test "an entry fits, keeps time and has one cut wheel at most" {
 // Ann has entered P as wheels 11 to 14, and Bo has entered Q as 21 to 24.
 fn two_entries(last_day: Size) -> State {
   edited(state => {
-    state.edit_town(town => town.commission = ending_on(last_day))
-    (p, q) = (state.stock("ann", 11, train_p()), state.stock("bo", 21, train_q()))
-    state.edit_ann(tower => tower.entry = p)
-    expect state.towers.update("bo", tower => tower.entry = q)
+    _ = state.towns.update("t", town => town.commission = ending_on(last_day))
+    for (restorer, first, plan) in [("ann", 11, train_p()), ("bo", 21, train_q())] {
+      entry = state.stock(restorer, first, plan)
+      _ = state.towers.update(restorer, tower => tower.entry = entry)
+    }
   })
 }
 
-test "an entered wheel isn't mounted or lost" {
-  rule = "an entered wheel isn't mounted or lost"
+test "an entered wheel isn't mounted, and is only lost by winning" {
+  rule = "an entered wheel isn't mounted, and is only lost by winning"
   entered = two_entries(10)
   expect broken_by("ann", state => state.scrap(11), before: entered) == rule
   expect broken_by(
@@ -527,12 +528,87 @@ fn State.end_entry(edit self, restorer: Str) {
   expect @towers.update(restorer, tower => tower.entry.clear())
 }
 
+fn State.award(edit self, restorer: Str, coins: Int = 200) {
+  expect @towers.update(restorer, tower => {
+    tower.coins += coins
+    tower.earned += coins
+  })
+}
+
+fn State.record(edit self, winner: Winner?) {
+  @edit_town(town => town.last_commission = Verdict { commission: ending_on(1), winner })
+}
+
+// Judges the two entries rightly, in Bo's favor, and then makes this edit in the same dawn.
+fn broken_by_judging(make_edit: fn(edit State), evening: State = two_entries(1)) -> Text? {
+  broken_at_dawn(state => {
+    state.renew()
+    state.record(Winner { tower: "Tom", mounts: train_q() })
+    state.award("bo")
+    for restorer in ["ann", "bo"] { state.end_entry(restorer) }
+    for number in 21..=24 { state.wheels.remove(("t", number)) }
+    make_edit(edit state)
+  }, evening)
+}
+
 test "dawn ends an entry just when it ends its commission" {
   rule = "dawn ends an entry just when it ends its commission"
   expect broken_at_dawn(_ => {}, two_entries(2)) is none
   expect broken_at_dawn(state => state.end_entry("ann"), two_entries(2)) == rule
+  kept = two_entries(1).home(each("ann", "bo"))
+  expect broken_by_judging(state => {
+    expect state.towers.update(kept.restorer, tower => tower.entry = kept.tower.entry)
+  }) == rule
+}
+
+test "one prize is paid, to the best entry, as its last day ends" {
+  expect broken_by_judging(_ => {}) is none
+  expect broken_by_judging(state => state.award("ann")) == paid_in_full
+  expect broken_by_judging(state => state.award("bo", 1)) == paid_in_full
+  expect broken_by_judging(state => {
+    state.award("bo", -200)
+    _ = state.stock("bo", 21, train_q())
+    state.award("ann", each(0, 200))
+  }) == paid_in_full
+
+  daily = "a tower earns only at dawn, and one day's wages at most"
+  expect broken_by_judging(state => state.award("bo")) == daily
+  expect broken_at_dawn(state => state.award("bo"), two_entries(2)) == daily
+  expect broken_by("bo", state => state.award("bo"), before: two_entries(1)) == daily
+}
+
+test "dawn takes no wheel but those of the winning entry" {
+  var evening = two_entries(1)
+  evening.wheels.put(("t", 25), wheel_of("bo"))
+  expect broken_by_judging(state => state.wheels.remove(("t", each(2, 11, 25))), evening)
+    == "only its owner orders, changes or scraps a wheel"
+}
+
+test "the winning clock leaves the game, and goes on record" {
+  rule = "the winning clock leaves the game, and goes on record"
+  expect broken_by_judging(state => _ = state.stock("bo", 21, train_q()[..1])) == rule
+  wrong: Winner? = each(
+    none,
+    Winner { tower: "Zyt", mounts: train_q() },
+    Winner { tower: "Tom", mounts: train_p() },
+  )
+  expect broken_by_judging(state => state.record(wrong)) == rule
+
+  unentered = edited(state => state.edit_town(town => town.commission = ending_on(1)))
   expect broken_at_dawn(state => {
     state.renew()
-    state.end_entry("bo")
-  }, two_entries(1)) == rule
+    state.record(Winner { tower: "Tom", mounts: train_q() })
+  }, unentered) == rule
+}
+
+test "the winning wheels make no room in that dawn's draft" {
+  var evening = two_entries(1)
+  evening.wheels.put(("t", 4), wheel_of(none))
+  expect evening.towers.update("bo", tower => tower.wishes = [1, 4])
+  expect broken_by_judging(state => state.draft(1, "bo"), evening) is none
+  expect broken_by_judging(state => for number in [1, 4] { state.draft(number, "bo") }, evening)
+    == "dawn gives a restorer one wheel at most, which they wished for"
+  for i in 0..36 { evening.wheels.put(("t", 100 + i), wheel_of("bo")) }
+  expect broken_by_judging(state => state.draft(1, "bo"), evening)
+    == "a restorer has 40 wheels at most"
 }

@@ -108,7 +108,8 @@ pub data CommissionView is Json {
   dial: ShaftView,
 }
 
-pub data VerdictView is Json { terms: format.Flat<Terms> }
+pub data WinnerView is Json { tower: Text, minutes_gained_per_day: F64, wheels: Int }
+pub data VerdictView is Json { terms: format.Flat<Terms>, winner: WinnerView? }
 
 fn terms(commission: Commission) -> Terms {
   Terms {
@@ -128,7 +129,16 @@ fn commission_view(commission: Commission) -> CommissionView {
 }
 
 fn verdict_view(verdict: Verdict) -> VerdictView {
-  VerdictView { terms: format.Flat(terms(verdict.commission)) }
+  winner = verdict.winner.map(won => {
+    reading = readings.of_table_clock(verdict.commission, commissions.drive.run(won.mounts))
+    WinnerView {
+      tower: won.tower,
+      minutes_gained_per_day: reading.minutes_gained_per_day,
+      wheels: won.mounts.size,
+    }
+  })
+
+  VerdictView { terms: format.Flat(terms(verdict.commission)), winner }
 }
 
 pub data Mounted is Json { x: Int, y: Int, layer: Int, spin: Spin }
@@ -199,7 +209,7 @@ fn dial_view(home: Home, clock: Works, dial: Dial) -> DialView {
   }
 }
 
-pub data DayView is Json { day: Int, wages: PerDial, drafted: Int? }
+pub data DayView is Json { day: Int, wages: PerDial, prize: Int?, drafted: Int? }
 pub data DriveView is Json { at: Point, turns_per_day: Int }
 
 pub data TowerView is Json {
@@ -238,6 +248,7 @@ pub fn tower(state: State, restorer: Str) -> TowerView {
     diary: home.tower.diary.map(entry => DayView {
       day: entry.day,
       wages: entry.wages,
+      prize: entry.prize,
       drafted: entry.drafted,
     }),
   }
