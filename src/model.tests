@@ -1,10 +1,13 @@
 // Plays a long, random game against the server and against a plain model of README.md's rules, and
-// compares all that each restorer can see after every move. No train is built here, so nothing is
-// paid: wages.tests follows that.
+// compares all that each restorer can see after every move. No dial is driven here, so no wages
+// are paid: wages.tests follows those.
 import json { Json }
 import random { Rng }
 import server/scenarios { Reply, TestClient, kill, start, wait }
-import ./helpers { found, join, sign_up, wish_for, with_server }
+import ./frame { Mount }
+import ./helpers { found, join, put_entry, sign_up, wish_for, with_server }
+import ./sky { Cycle }
+import ./staging { fine_at, hold_dawn, idle_pinion, train_p, train_q }
 
 data Wheel {
   number: Int,
@@ -14,6 +17,7 @@ data Wheel {
   owner: Int?,
   salvaged: Bool = false,
   x: Int? = none,
+  entered: SeatSeen? = none,
 }
 
 fn Wheel.radius(self) -> Int {
@@ -47,6 +51,8 @@ data Tower {
   shafts: List<PointSeen>,
   set_on: List<Int>,
   coins: Int = 100,
+  earned: Int = 0,
+  gain: Int? = none,  // Its entry's, in minutes a day.
   cutter_free_on: Int = 0,
   wishes: List<Int> = [],
   diary: List<DaySeen> = [],
@@ -59,6 +65,8 @@ data Town {
   wheels: List<Wheel> = [],
   queue: List<Int> = [],
   towers: Map<Int, Tower> = Map(),
+  commission: CommissionSeen? = none,
+  last_commission: CommissionSeen? = none,
 }
 
 fn Town.rack(self, owner: Int?) -> List<Wheel> { @wheels.filter(wheel => wheel.owner == owner) }
@@ -116,6 +124,7 @@ fn Town.scrap(edit self, who: Int, number: Int) -> Text {
   wheel = @rack(who).first_where(wheel => wheel.number == number) else return "no_wheel"
   if wheel.ready_on > @day { return "not_ready" }
   if wheel.x is not none { return "mounted" }
+  if wheel.entered is not none { return "entered" }
   @wheels.retain(other => other.number != number)
   edit tower = @towers.get(who) else panic("they're in the queue")
   tower.coins += 2
@@ -132,6 +141,7 @@ fn Town.mount(edit self, who: Int, numbers: [Int]) -> Text {
   for place, number in numbers {
     wheel = @rack(who).first_where(wheel => wheel.number == number) else return "no_wheel"
     if wheel.ready_on > @day { return "not_ready" }
+    if wheel.entered is not none { return "entered" }
     if numbers[..place].has(number) { return "mounted_twice" }
   }
 
@@ -146,6 +156,65 @@ fn Town.mount(edit self, who: Int, numbers: [Int]) -> Text {
   }
 
   "ok"
+}
+
+// `gain` is what the plan's train is known to gain. With none, it's a row that drives nothing.
+fn Town.enter(edit self, who: Int, numbers: [Int], plan: [Mount], gain: Int?) -> Text {
+  if not @queue.has(who) { return "no_tower" }
+  if @commission is none { return "no_commission" }
+  for place, number in numbers {
+    wheel = @rack(who).first_where(wheel => wheel.number == number) else return "no_wheel"
+    if wheel.ready_on > @day { return "not_ready" }
+    if wheel.x is not none { return "mounted" }
+    if numbers[..place].has(number) { return "mounted_twice" }
+  }
+
+  chosen = @wheels.filter(wheel => numbers.has(wheel.number))
+  if chosen.count(wheel => not wheel.salvaged) > 1 { return "too_many_cut" }
+  if gain is none and not chosen.is_empty() {
+    return if chosen.any(wheel => wheel.reach() > row_y) { "does_not_fit" } else { "too_far" }
+  }
+
+  for edit wheel in @wheels {
+    if wheel.owner == who {
+      wheel.entered = numbers.find(wheel.number)
+        .map(i => SeatSeen { x: plan[i].at.x, y: plan[i].at.y, layer: plan[i].layer })
+    }
+  }
+
+  edit tower = @towers.get(who) else panic("they're in the queue")
+  tower.gain = gain
+  "ok"
+}
+
+// `queue` is as it was before the draft.
+fn Town.judge(edit self, queue: [Int]) {
+  var ranking = List<(Int, Int, Int)>()
+  for place, who in queue {
+    gain = @towers.get(who)?.gain else continue
+    ranking.push((gain.abs(), @rack(who).count(wheel => wheel.entered is not none), place))
+  }
+
+  var winner: WinnerSeen? = none
+  if ranking.sorted().first() is some((_, wheels, place)) {
+    who = queue[place]
+    @wheels.retain(wheel => wheel.owner != who or wheel.entered is none)
+    edit tower = @towers.get(who) else panic("they're in the queue")
+    tower.coins += 200
+    tower.earned += 200
+    tower.diary[0].prize = 200
+    gain = tower.gain else panic("they entered")
+    winner = WinnerSeen { tower: "tower{who}", minutes_gained_per_day: gain, wheels }
+  }
+
+  for edit wheel in @wheels { wheel.entered = none }
+  for who in queue {
+    edit tower = @towers.get(who) else panic("they're in the queue")
+    tower.gain = none
+  }
+
+  @last_commission = CommissionSeen { last_day: @day, winner }
+  @commission = none
 }
 
 fn Town.set_dial(edit self, who: Int, dial: Int) -> Text {
@@ -173,6 +242,8 @@ fn Town.end_day(edit self, seen: TownSeen) {
     @towers[who] = tower
   }
 
+  if @commission?.last_day == @day { @judge(copy @queue) }
+  if @commission is none { @commission = CommissionSeen { last_day: @day + 10 } }
   @queue = waiting + served
   @day += 1
   today = @day
@@ -196,8 +267,18 @@ fn Town.deliver(edit self, count: Int, seen: TownSeen) {
 
 // The parts of the server's replies that the model predicts.
 data SalvageSeen { wheel: Int, teeth: Int, pitch: Text, radius: Int, last_day: Int }
-data StandingSeen { tower: Text, draft_place: Int }
-data TownSeen is Json { day: Int, yard: List<SalvageSeen>, standings: List<StandingSeen> }
+data StandingSeen { tower: Text, earned: Int, draft_place: Int }
+data WinnerSeen { tower: Text, minutes_gained_per_day: Int, wheels: Int }
+data CommissionSeen { last_day: Int, winner: WinnerSeen? = none }
+
+data TownSeen is Json {
+  day: Int,
+  yard: List<SalvageSeen>,
+  standings: List<StandingSeen>,
+  commission: CommissionSeen?,
+  last_commission: CommissionSeen?,
+}
+
 data SeatSeen { x: Int, y: Int, layer: Int }
 
 data WheelSeen {
@@ -208,15 +289,18 @@ data WheelSeen {
   ready_on: Int,
   salvaged: Bool,
   mounted: SeatSeen?,
+  entered: SeatSeen?,
 }
 
 data DialSeen { days_run: Int }
-data DaySeen { day: Int, drafted: Int? }
+data EntrySeen { minutes_gained_per_day: Int }
+data DaySeen { day: Int, drafted: Int?, prize: Int? = none }
 
 data TowerSeen is Json {
   day: Int,
   coins: Int,
   dials: List<DialSeen>,
+  entry: EntrySeen?,
   wheels: List<WheelSeen>,
   wishes: List<Int>,
   diary: List<DaySeen>,
@@ -232,10 +316,15 @@ fn Town.view(self) -> TownSeen {
       radius: wheel.radius(),
       last_day: wheel.ready_on + 2,
     }),
-    standings: List.filled_by(@queue.size, i => StandingSeen {
-      tower: "tower{@queue[i]}",
-      draft_place: i + 1,
-    }),
+    standings: List
+      .filled_by(@queue.size, i => StandingSeen {
+        tower: "tower{@queue[i]}",
+        earned: @towers.get(@queue[i])?.earned else panic("they're in the queue"),
+        draft_place: i + 1,
+      })
+      .sorted_by(standing => -standing.earned),
+    commission: @commission,
+    last_commission: @last_commission,
   }
 }
 
@@ -245,6 +334,7 @@ fn Town.tower_view(self, who: Int) -> TowerSeen {
     day: @day,
     coins: tower.coins,
     dials: tower.set_on.map(day => DialSeen { days_run: @day - day }),
+    entry: tower.gain.map(gain => EntrySeen { minutes_gained_per_day: gain }),
     wheels: @rack(who).map(wheel => WheelSeen {
       wheel: wheel.number,
       teeth: wheel.teeth,
@@ -253,6 +343,7 @@ fn Town.tower_view(self, who: Int) -> TowerSeen {
       ready_on: wheel.ready_on,
       salvaged: wheel.salvaged,
       mounted: wheel.x.map(x => SeatSeen { x, y: row_y, layer: 2 }),
+      entered: wheel.entered,
     }),
     wishes: tower.wishes.filter(number => @is_in_yard(number)),
     diary: tower.diary,
@@ -271,10 +362,57 @@ data ShaftsSeen is Json { drive: ShaftSeen, dials: List<ShaftSeen> }
 data Calendar is Json { next_dawn: Moment }
 data Placed is Json { wheel: Int, x: Int, y: Int, layer: Int }
 
+// Wheels of the restorer's with the plan's teeth, if they have enough.
+fn Town.wheels_for(self, who: Int, plan: [Mount], edit rng: Rng) -> List<Int>? {
+  var numbers = List<Int>()
+  for mount in plan {
+    suitable = @rack(who).filter(wheel => {
+      wheel.teeth == mount.gear.teeth and wheel.pitch == "fine" and not numbers.has(wheel.number)
+    })
+
+    numbers.push((try rng.choice(suitable)).number)
+  }
+
+  numbers
+}
+
+fn Town.play_entry(
+  edit self,
+  who: Int,
+  client: TestClient,
+  is_staged: Bool,
+  edit rng: Rng,
+) -> (Text, Reply) {
+  (train, gain) = if rng.chance(0.5) { (train_p(), 10) } else { (train_q(), 0) }
+  plan = train + List.filled(rng.below(2), idle_pinion())
+  if is_staged and rng.chance(0.9) and @wheels_for(who, plan, edit rng) is some(numbers) {
+    layout = List.filled_by(plan.size, i => (numbers[i], plan[i]))
+    return (@enter(who, numbers, plan, gain), put_entry(client, layout))
+  }
+
+  row = List.filled_by(
+    rng.below(4),
+    i => (@some_number(@rack(who), edit rng), fine_at(8, row_x(i), row_y, 2)),
+  )
+  (@enter(who, row.map(pair => pair.0), [], none), put_entry(client, row))
+}
+
 // Makes a random move in both, and returns what the model and the server say to it.
-fn Town.play(edit self, who: Int, client: TestClient, path: Str, edit rng: Rng) -> (Text, Reply) {
+fn Town.play(
+  edit self,
+  who: Int,
+  client: TestClient,
+  path: Str,
+  is_staged: Bool,
+  edit rng: Rng,
+) -> (Text, Reply) {
+  if rng.chance(if is_staged { 0.3 } else { 0.1 }) {
+    return @play_entry(who, client, is_staged, edit rng)
+  }
+
   match rng.below(20) {
-    0 if who != 0 => (@leave(who), client.delete("/tower"))  // The founder keeps the town alive.
+    // The founder keeps the town alive. In a staged game, the others stay long enough to enter.
+    0 if who != 0 and (not is_staged or rng.chance(0.1)) => (@leave(who), client.delete("/tower"))
     0..=2 => {
       reply = join(client, path, "tower{who}")
       (@join(who, client), reply)
@@ -316,24 +454,34 @@ fn Town.play(edit self, who: Int, client: TestClient, path: Str, edit rng: Rng) 
   }
 }
 
+// Random salvage would never suit a random commission. So in a staged game each one is for 7.25
+// days, the salvage is parts of P+ and Q+, and fewer restorers make fewer moves a day.
 test "a long game agrees with a plain model" with scenarios {
   set_time_limit(120s)
+  (is_staged, restorers, moves_a_day) = each((false, 7, 15), (true, 3, 6))
+  parts = (train_p() + train_q() + [idle_pinion()]).map(mount => mount.gear)
   with_server(() => {
-    clients = List.filled_by(7, who => sign_up("restorer{who}"))
+    clients = List.filled_by(restorers, who => sign_up("restorer{who}"))
     path = found(clients[0], "tower0")
     var town = Town {}, rng = random.new(1), outcomes = Set<Text>()
     _ = town.join(0, clients[0])
     town.deliver(6, json.decode<TownSeen>(clients[0].get(path).body))
     for move in 1..=1_500 {
-      if move % 15 == 0 {
-        wait(json.decode<Calendar>(clients[0].get(path).body).next_dawn - Clock.now() + 100ms)
+      if move % moves_a_day == 0 {
+        if is_staged {
+          salvage = List.filled_by(3, _ => parts[rng.below(parts.size)])
+          hold_dawn(clients[0], Cycle { millidays: 7_250, direction: :clockwise }, salvage)
+        } else {
+          wait(json.decode<Calendar>(clients[0].get(path).body).next_dawn - Clock.now() + 100ms)
+        }
+
         town.end_day(json.decode<TownSeen>(clients[0].get(path).body))
       } else if move % 200 == 100 {
         kill()
         start([])
       } else {
         who = rng.below(clients.size)
-        (outcome, reply) = town.play(who, clients[who], path, edit rng)
+        (outcome, reply) = town.play(who, clients[who], path, is_staged, edit rng)
         expect outcome == if reply.status() < 300 { "ok" } else { reply.text_at("error") }
         outcomes.add(outcome)
       }
@@ -344,7 +492,14 @@ test "a long game agrees with a plain model" with scenarios {
       }
     }
 
-    // It met every refusal but `rack_full`, which is in draft.tests.
-    expect outcomes.size == 12
+    // There are 17 outcomes. Each game met all but these, and only the staged one had winners.
+    missed: List<Text> = if is_staged {
+      ["town_full"]
+    } else {
+      ["entered", "rack_full", "too_many_cut"]
+    }
+
+    expect outcomes.size + missed.size == 17 and not missed.any(code => outcomes.has(code))
+    expect (town.view().standings.count(standing => standing.earned > 0) > 1) == is_staged
   })
 }

@@ -36,15 +36,25 @@ pub fn open_commission(
   millidays: Period = 7_250,
   direction: Direction = :clockwise,
 ) {
+  hold_dawn(client, Cycle { millidays, direction }, [])
+}
+
+// The same for any dawn, which also brings these as the last of its salvage. If the commission
+// stays open, it has to ask for `cycle` already.
+pub fn hold_dawn(client: TestClient, cycle: Cycle, salvage: [Gear]) {
   today = calendar(client)
   kill()
   wait(today.next_dawn - Clock.now() + 100ms)
   restart_after((state, tx) => {
     dawn.end_day(edit state, edit tx, today.id)
-    _ = state.towns.update(today.id, town => {
-      edit commission = town.commission else panic("dawn leaves a commission open")
-      commission.cycle = Cycle { millidays, direction }
-    })
+    var town = state.towns.get(today.id) else panic("the client has a tower there")
+    edit commission = town.commission else panic("dawn leaves a commission open")
+    commission.cycle = cycle
+    for i, gear in salvage {
+      _ = state.wheels.update((today.id, town.wheels_made - i), wheel => wheel.gear = gear)
+    }
+
+    state.towns.put(today.id, town)
   })
 }
 
