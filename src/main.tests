@@ -5,10 +5,10 @@ import server/request_search
 import server/scenarios { Reply, TestClient, anonymous, day, kill, start, wait }
 import server/two_worlds
 import ./helpers {
-  cut, found, get_cut, hour_train, join, wish_for, log_in, put_entry, put_works, sign_up,
+  cut, found, get_cut, hour_train, join, wish_for, log_in, pass_days, put_entry, put_works, sign_up,
   with_server,
 }
-import ./staging { open_commission, train_q, wish_for_salvage }
+import ./staging { get_salvage, open_commission, train_p, train_q, wish_for_salvage }
 
 test "a town is founded once for each idempotency key, even after a crash" with scenarios {
   with_server(() => {
@@ -66,6 +66,7 @@ test "each route keeps restorers apart" with scenarios {
     :shared("GET /towns"),
     :shared("/towns/:id/*"),
     :shared("GET /spots"),
+    :shared("POST /tower/entry/trial"),  // It only draws on the commission, which a town shows.
 
     // These are places in the caller's own frame, which the test would take for ids.
     :shared_input("PUT /tower/works", "x"),
@@ -95,6 +96,7 @@ test "nobody else can tell what Ann has wished for" with scenarios {
       _ = bo.delete("/tower/wheels/2")
       _ = bo.put("/tower/works", `{"mounts":[{"wheel":2,"x":500,"y":400,"layer":1}]}`)
       _ = bo.post("/tower/trial", `{"mounts":[]}`)
+      _ = bo.put("/tower/entry", `{"mounts":[{"wheel":2,"x":500,"y":400,"layer":1}]}`)
     },
   )
 }
@@ -119,6 +121,34 @@ test "nobody else can tell which wheel Ann ordered, or what she has mounted" wit
     for number in 7..=10 { _ = bo.delete("/tower/wheels/{number}") }
     _ = cut(bo, 8)
     _ = bo.post("/tower/trial", `{"mounts":[]}`)
+    _ = put_entry(bo, train)
+    _ = put_entry(bo, [])
+    _ = bo.post("/tower/entry/trial", `{"mounts":[]}`)
+  })
+}
+
+// If it's judged, Ann's entry loses to Bo's.
+test "nobody else can tell that Ann has entered, or that she lost" with scenarios {
+  set_time_limit(120s)
+  is_judged = each(false, true)
+  two_worlds.run(with_server, worlds => {
+    (ann, bo) = (sign_up("ann"), sign_up("bo"))
+    _ = join(bo, found(ann, "Orlo"), "Zyt")
+    open_commission(ann)
+    p = wish_for_salvage(ann, train_p())
+    q = get_salvage(bo, train_q())
+    _ = worlds.secretly(ann, [bo, anonymous()], () => put_entry(ann, p))
+    _ = ann.get("/tower")
+    _ = put_entry(bo, p)
+    _ = put_works(bo, p)
+    _ = bo.delete("/tower/wheels/{p[0].0}")
+    _ = bo.post("/tower/trial", `{"mounts":[]}`)
+    _ = bo.post("/tower/entry/trial", `{"mounts":[]}`)
+    expect put_entry(bo, q).status() == 200
+    if is_judged {
+      pass_days(6)
+      expect bo.get("/tower").int_at("earned") == 200
+    }
   })
 }
 

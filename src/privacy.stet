@@ -1,19 +1,20 @@
-// Proves that no read shows anything of a rival's wishes or coins. Nothing calls this code. A new
-// route that reads the towers needs a function here.
+// Proves that no read shows anything of a rival's wishes, coins or entry. Nothing calls this code.
+// A new route that reads the towers needs a function here.
 import error
 import ./drawing_board
 import ./frame { Mount }
 import ./picture
-import ./state { State }
+import ./state { Entered, State }
 import ./views
 
-pub data Secrets { restorer: Text, wishes: List<Int>, coins: Size }
+pub data Secrets { restorer: Text, wishes: List<Int>, coins: Size, entry: List<Entered> }
 
 fn with_secrets(state: State, secrets: Secrets) -> State {
   var other = copy state
   _ = other.towers.update(secrets.restorer, tower => {
     tower.wishes = secrets.wishes
     tower.coins = secrets.coins
+    tower.entry = secrets.entry
   })
 
   other
@@ -66,5 +67,21 @@ pub fn trial_keeps(secrets: Secrets, state: State, viewer: Str, mounts: [Mount])
   other = with_secrets(state, secrets)
   first = outcome(() => drawing_board.run_trial(state, viewer, mounts))
   second = outcome(() => drawing_board.run_trial(other, viewer, mounts))
+  proof_only(identical(first, second))
+}
+
+// POST /tower/entry/trial
+pub fn entry_trial_keeps(
+  secrets: Secrets,
+  state: State,
+  viewer: Str,
+  mounts: [Mount],
+) -> ProofOnly<Bool> fails nothing {
+  claim result
+
+  if viewer == secrets.restorer { return proof_only(true) }
+  other = with_secrets(state, secrets)
+  first = outcome(() => drawing_board.run_entry_trial(state, viewer, mounts))
+  second = outcome(() => drawing_board.run_entry_trial(other, viewer, mounts))
   proof_only(identical(first, second))
 }
