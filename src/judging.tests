@@ -1,9 +1,16 @@
+import server/saved_state
 import server/scenarios { TestClient, becomes_true, kill, move_clock, start, wait }
+import ./dawn
+import ./frame { Gear }
 import ./helpers {
   cut, found, get_cut, hour_train, join, number_at, pass_days, put_entry, put_works, short_day,
   sign_up, wish_for, with_server,
 }
+import ./sky
 import ./staging { get_salvage, idle_pinion, open_commission, train_p, train_q, wish_for_salvage }
+import ./state { Wheel }
+import ./views
+import ./works
 
 test "a town's first commission opens on day 2, and each makes way for the next" with scenarios {
   with_server(() => {
@@ -173,4 +180,40 @@ test "whatever fails at dawn, the prize is paid once, and for the clock" with sc
     tower = ann.get("/tower")
     expect tower.int_at("coins") == 300 and tower.int_at("wheels.size") == 0
   })
+}
+
+// These rows have only the fields that were saved before there were commissions.
+test "an older town's wheels count as cut, and it gets a commission at its next dawn" {
+  var before = State {}, rng = random.new(1)
+  next_dawn = Moment.epoch() + 60s
+  before.towns.put("t", Town {
+    name: "Orlo",
+    sky: sky.invent(edit rng),
+    day_seconds: 60,
+    next_dawn,
+    day: 50,
+    wheels_made: 2,
+    queue: ["ann"],
+  })
+
+  before.towers.put("ann", Tower {
+    town: "t",
+    name: "Tom",
+    arbors: works.invent(edit rng),
+    wishes: [2],
+  })
+
+  gear = Gear { teeth: 20, pitch: :fine }
+  before.wheels.put(("t", 1), Wheel { gear, owner: "ann", ready_on: 1 })
+  before.wheels.put(("t", 2), Wheel { gear, owner: none, ready_on: 49 })
+  expect views.tower(before, "ann").wheels.map(wheel => wheel.salvaged) == [false]
+  expect views.town(before, "t").commission is none
+
+  var after = copy before, tx = saved_state.fake_tx("", next_dawn)
+  dawn.end_day(edit after, edit tx, "t")
+  saved_state.run_rules(before, after, edit tx)
+  expect tx.broken_rule is none
+  expect views.tower(after, "ann").wheels.map(wheel => wheel.salvaged) == [false, true]
+  expect after.home("ann").town.commission?.last_day == 60
+  expect views.town(after, "t").last_commission is none
 }
