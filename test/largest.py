@@ -1,6 +1,6 @@
 #!/usr/bin/env python3
-"""Runs the built server at its limits: the longest train, the most meshes, the largest wheel and
-a full town.
+"""Runs the built server at its limits: the longest train and the most meshes in each frame, the
+largest wheel and a full town.
 """
 import json
 import os
@@ -42,28 +42,29 @@ def move(token, path, body):
     return reply
 
 
-def trial_rates(token, mounts):
+def trial_rates(token, path, mounts):
     assert len(mounts) == MAX_WHEELS
-    outcome = call(token, "POST", "/tower/trial", {"mounts": mounts})
+    outcome = call(token, "POST", path, {"mounts": mounts})
     assert "mounts" in outcome, outcome
     return [Fraction(mount["turns_per_day"]) for mount in outcome["mounts"]]
 
 
-def longest_train(token, x, y, turns):
+def longest_train(token, path, x, y, turns):
     """Twenty stages of 9 teeth to 8, which run down from the drive and then right."""
     shafts = [(x + 34 * max(i - 6, 0), y + 34 * min(i, 6)) for i in range(21)]
     mounts = []
     for i in range(20):
         mounts += [fine(9, *shafts[i], 1 + i % 3), fine(8, *shafts[i + 1], 1 + i % 3)]
-    assert trial_rates(token, mounts)[-1] == turns * Fraction(-9, 8) ** 20
-    assert call(token, "POST", "/tower/trial", {"mounts": mounts + mounts[:1]})["field"] == "mounts"
+    assert trial_rates(token, path, mounts)[-1] == turns * Fraction(-9, 8) ** 20
+    assert call(token, "POST", path, {"mounts": mounts + mounts[:1]})["field"] == "mounts"
 
 
-def most_meshes(token, x, y, turns):
+def most_meshes(token, path, x, y, turns):
     """A grid in which each wheel meshes with its four neighbors, listed from the far corner."""
     cells = [(column, row) for column in range(8) for row in range(5)][::-1]
     mounts = [fine(8, x - 32 * column, y + 32 * row, 1) for column, row in cells]
-    assert trial_rates(token, mounts) == [turns * (-1) ** (column + row) for column, row in cells]
+    expected = [turns * (-1) ** (column + row) for column, row in cells]
+    assert trial_rates(token, path, mounts) == expected
 
 
 def largest_wheel(token):
@@ -115,16 +116,19 @@ def play():
     for token in tokens[1:]:
         assert move(token, f"{town}/towers", {"tower": "Rival"})["coins"] == 100
 
-    drive = tower["drive"]
-    for check in (longest_train, most_meshes):
-        check(tokens[0], drive["at"]["x"], drive["at"]["y"], drive["turns_per_day"])
-
     spots = call(tokens[0], "GET", "/spots?x1=500&y1=400&r1=500&x2=500&y2=400&r2=500")["spots"]
     ring = sum(499**2 < x * x + y * y < 501**2 for x in range(-500, 501) for y in range(-400, 401))
     assert len(spots) == ring
     full_town(tokens, town)
     for token in tokens:
         largest_wheel(token)
+
+    # The drafts took some days, so the town has a commission by now.
+    commission = call(tokens[0], "GET", town)["commission"]
+    frames = {"/tower/trial": tower["drive"], "/tower/entry/trial": commission["drive"]}
+    for path, drive in frames.items():
+        for check in (longest_train, most_meshes):
+            check(tokens[0], path, drive["at"]["x"], drive["at"]["y"], drive["turns_per_day"])
 
 
 server = subprocess.Popen(
