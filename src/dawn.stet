@@ -6,7 +6,8 @@ import ./commissions { prize }
 import ./draft
 import ./judging
 import ./state {
-  database, DiaryEntry, earned_by_dawn, Home, is_fair_draft, is_only_paid, State, Tower, Town,
+  database, DiaryEntry, earned_by_dawn, Home, is_fair_draft, is_only_paid,
+  keeps_commissions_in_turn, max_wheels, shows_winner, State, Tower, Town,
 }
 import ./wages
 import ./works { Works }
@@ -29,16 +30,23 @@ pub fn end_day(edit state: State, edit tx: Tx, town_id: Str) {
       and state.towns.row(town_id) is some(now)
       and was.next_dawn <= old tx.now
       and is_next_day(was, now)
+      and keeps_commissions_in_turn(was, now)
+      and if was.is_judging_day() { shows_winner(old state, state, now, best) }
   }
 
-  claim only_pays(old state, state, town_id)
+  claim only_pays(old state, state, town_id, best)
   claim if succeeds {
     every restorer in queue {
-      state.towers.row(restorer)?.earned == earned_by_dawn(old state, restorer, best)
+      is_settled(old state, state, town_id, restorer, best)
+        and state.towers.row(restorer)?.earned == earned_by_dawn(old state, restorer, best)
     }
   }
 
-  claim draft.gains_one_at_most(old state, state, queue)
+  claim if best is none { draft.gains_one_at_most(old state, state, queue) }
+  claim if succeeds and best is some(restorer) {
+    drafts_and_wins(old state, state, queue, restorer)
+  }
+
   claim if evening_town is some(was) { is_fair_draft(old state, state, town_id, was.queue) }
   claim every key: (Text, Int) {
     (was, now) = ((old state).wheels.row(key), state.wheels.row(key))
@@ -46,6 +54,7 @@ pub fn end_day(edit state: State, edit tx: Tx, town_id: Str) {
       or yard.is_delivered(was, now)
       or yard.is_melted(was, now)
       or draft.grants_wish(old state, town_id, queue, key, now)
+      or (best is some(restorer) and judging.is_given_up(old state, restorer, key, now))
   }
 
   var town = state.towns.get(town_id) else panic("a town whose dawn is due is there")
@@ -55,14 +64,16 @@ pub fn end_day(edit state: State, edit tx: Tx, town_id: Str) {
   evening = copy state
   restorers = copy town.queue
   winner = judging.find_winner(evening, town)
+  prove winner == best
   drafted = draft.hold(edit state, town_id, edit town)
   spec after_draft = state
   pay_towers(edit state, evening, town_id, restorers, drafted, winner)
-
-  // The winning wheels go after the draft, so they count toward a full rack in it.
-  won = winner.map(restorer => judging.collect(edit state, evening, restorer))
   var rng = yard.fresh_rng()
-  judging.renew(edit town, won, edit rng)
+  judging.renew(
+    edit town,
+    winner.map(restorer => judging.record(evening.home(restorer).tower)),
+    edit rng,
+  )
 
   // Counting from the last dawn, and not from now, makes up the days that an outage missed.
   town.day += 1
@@ -71,15 +82,48 @@ pub fn end_day(edit state: State, edit tx: Tx, town_id: Str) {
   yard.melt_unwanted(edit state, town_id, town.day)
   state.towns.put(town_id, town)
 
-  // Nothing since the draft has changed who owns what.
+  // The winning wheels go after the draft, so they count toward a full rack in it.
+  if winner is some(restorer) {
+    spec uncollected = state
+    judging.collect(edit state, evening, evening.home(restorer))
+    proof wins_after_draft(evening, uncollected, state, restorers, restorer)
+  }
+
+  // Nothing since the draft has changed who owns the wheels that were in the yard.
   proof stays_fair(evening, after_draft, state, town_id, restorers)
 }
 
 proof fn stays_fair(evening: State, early: State, late: State, town_id: Text, queue: [Text]) {
-  require every key: (Text, Int) { late.wheels.row(key)?.owner == early.wheels.row(key)?.owner }
+  require every key: (Text, Int) {
+    evening.wheels.row(key)?.owner is not none
+      or late.wheels.row(key)?.owner == early.wheels.row(key)?.owner
+  }
+
   claim if is_fair_draft(evening, early, town_id, queue) {
     is_fair_draft(evening, late, town_id, queue)
   }
+}
+
+// As in any draft, each rack gains one wheel at most. The winner's then loses its entry.
+spec fn drafts_and_wins(before: State, after: State, queue: [Text], winner: Text) -> Bool {
+  tower = before.towers.row(winner) else return false
+  every id: Text {
+    had = min(before.count_owned(id), 1 << 50)
+    has = min(after.count_owned(id), 1 << 50) + if id == winner { tower.entry.size } else { 0 }
+    has == had or (has == had + 1 and had < max_wheels and queue.has(id))
+  }
+}
+
+proof fn wins_after_draft(evening: State, early: State, late: State, queue: [Text], winner: Text) {
+  require draft.gains_one_at_most(evening, early, queue)
+  require every id: Text {
+    id == winner or late.count_owned(id) == early.count_owned(id)
+  }
+
+  require evening.towers.row(winner) is some(tower)
+    and min(late.count_owned(winner), 1 << 50) + tower.entry.size
+      == min(early.count_owned(winner), 1 << 50)
+  claim drafts_and_wins(evening, late, queue, winner)
 }
 
 spec fn is_next_day(was: Town, now: Town) -> Bool {
@@ -90,15 +134,30 @@ spec fn is_next_day(was: Town, now: Town) -> Bool {
     and is_permutation(now.queue, was.queue)
 }
 
-spec fn only_pays(evening: State, state: State, town_id: Text) -> Bool {
+spec fn only_pays(evening: State, state: State, town_id: Text, winner: Text?) -> Bool {
   every restorer: Text {
     state.towers.row(restorer) == evening.towers.row(restorer)
-      or (evening.towers.row(restorer) is some(was)
-        and state.towers.row(restorer) is some(now)
-        and was.town == town_id
-        and is_only_paid(was, now)
-        and 0 <= now.earned - was.earned <= 40)
+      or is_settled(evening, state, town_id, restorer, winner)
   }
+}
+
+// Whether this is a tower of the town's that has had its pay, and has no entry left to be judged
+// today.
+spec fn is_settled(
+  evening: State,
+  state: State,
+  town_id: Text,
+  restorer: Text,
+  winner: Text?,
+) -> Bool {
+  award = if winner == restorer { 200 } else { 0 }
+  evening.towns.row(town_id) is some(town)
+    and evening.towers.row(restorer) is some(was)
+    and state.towers.row(restorer) is some(now)
+    and was.town == town_id
+    and is_only_paid(was, now)
+    and 0 <= now.earned - was.earned - award <= 40
+    and if town.is_judging_day() { now.entry.is_empty() } else { now.entry == was.entry }
 }
 
 fn pay_towers(
@@ -109,10 +168,14 @@ fn pay_towers(
   drafted: Map<Text, Int>,
   winner: Text?,
 ) {
-  claim if only_pays(evening, old state, town_id) { only_pays(evening, state, town_id) }
+  claim if only_pays(evening, old state, town_id, winner) {
+    only_pays(evening, state, town_id, winner)
+  }
+
   claim if succeeds {
     every restorer in queue {
-      state.towers.row(restorer)?.earned == earned_by_dawn(evening, restorer, winner)
+      is_settled(evening, state, town_id, restorer, winner)
+        and state.towers.row(restorer)?.earned == earned_by_dawn(evening, restorer, winner)
     }
   }
 
@@ -132,6 +195,12 @@ fn close_books(home: Home, clock: Works, drafted: Int?, has_won: Bool) -> Tower 
     + wages.for_dial(home, clock, :seasons)
     + if has_won { 200 } else { 0 }
   claim result.coins == home.tower.coins + owed and result.earned == home.tower.earned + owed
+  claim is_only_paid(home.tower, result)
+  claim if home.town.is_judging_day() {
+    result.entry.is_empty()
+  } else {
+    result.entry == home.tower.entry
+  }
 
   due = wages.for_today(home, clock)
   award: Size? = if has_won { prize } else { none }

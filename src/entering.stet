@@ -8,7 +8,7 @@ import ./drawing_board { check_fit }
 import ./frame { Mount, Point }
 import ./mounting { Layout, mounted_twice }
 import ./readings
-import ./state { database, Entered, Home, State }
+import ./state { are_loose, database, Entered, Home, State }
 import ./views
 
 pub fn add_routes(edit router: http.Router<Text>) { router.write("PUT /tower/entry", enter) }
@@ -45,8 +45,12 @@ fn take_entry(edit state: State, tx: Tx, layout: Layout) {
 }
 
 fn entry_for(state: State, home: Home, layout: Layout) -> List<Entered> {
+  claim if succeeds { are_loose(state, home, result) }
+
   var entry = List<Entered>()
   for placed in layout.mounts {
+    invariant are_loose(state, home, entry)
+
     wheel = state.wheel_in_hand(home, placed.wheel)
     if wheel.seat is not none {
       fail error.conflict("Take wheel {placed.wheel} out of your tower first.", code: "mounted")

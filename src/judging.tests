@@ -8,7 +8,6 @@ import ./helpers {
 }
 import ./sky
 import ./staging { get_salvage, idle_pinion, open_commission, train_p, train_q, wish_for_salvage }
-import ./state { Wheel }
 import ./views
 import ./works
 

@@ -37,7 +37,9 @@ fn mount(caller: SignedIn<Text>, request: Request, layout: Layout) -> Response {
 fn seats_for(state: State, home: Home, layout: Layout) -> Map<Int, Seat> {
   claim if succeeds {
     every number, _ in result {
-      state.wheels.row((home.tower.town, number)) is some(wheel) and wheel.ready_on <= home.town.day
+      state.wheels.row((home.tower.town, number)) is some(wheel)
+        and wheel.ready_on <= home.town.day
+        and not home.tower.has_entered(number)
     }
   }
 

@@ -271,7 +271,8 @@ pub State is saved_state.Stored {
 
     entry_is_own = towers.all_changes(before.towers, (restorer, was, now) => {
       tower = now else return true
-      was?.entry == tower.entry or has_loose_entry(after, restorer)
+      town = towns.get(tower.town) else return false
+      was?.entry == tower.entry or are_loose(after, Home { restorer, tower, town }, tower.entry)
     })
 
     kept_entry_is_own =
@@ -391,18 +392,26 @@ pub fn keeps_commissions_in_turn(was: Town, now: Town) -> Bool {
     and (was.commission is none or now.last_commission?.commission == was.commission)
 }
 
-// Whether the restorer has each wheel of their entry, with those teeth, and it's nowhere else.
-pub fn has_loose_entry(state: State, restorer: Str) -> Bool {
-  tower = state.towers.get(restorer) else return false
-  today = state.towns.get(tower.town)?.day else return false
-  every i in 0..tower.entry.size {
-    state.wheels.get((tower.town, tower.entry[i].wheel)) is some(wheel)
-      and wheel.owner == restorer
-      and wheel.gear == tower.entry[i].mount.gear
-      and wheel.ready_on <= today
-      and wheel.seat is none
-      and every earlier in 0..i { tower.entry[earlier].wheel != tower.entry[i].wheel }
+// Whether the restorer has each wheel of the entry, with those teeth, and it's nowhere else.
+pub fn are_loose(state: State, home: Home, entry: [Entered]) -> Bool {
+  claim result == every i in 0..entry.size {
+    is_loose(state, home, entry[i]) and every early in 0..i { entry[early].wheel != entry[i].wheel }
   }
+
+  for i, entered in entry {
+    if not is_loose(state, home, entered) { return false }
+    if entry[..i].any(earlier => earlier.wheel == entered.wheel) { return false }
+  }
+
+  true
+}
+
+fn is_loose(state: State, home: Home, entered: Entered) -> Bool {
+  state.wheels.get((home.tower.town, entered.wheel)) is some(wheel)
+    and wheel.owner == home.restorer
+    and wheel.gear == entered.mount.gear
+    and wheel.ready_on <= home.town.day
+    and wheel.seat is none
 }
 
 fn qualifies(state: State, tower: Tower) -> Bool {

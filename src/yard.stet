@@ -21,7 +21,10 @@ fn salvage(edit rng: Rng) -> Gear {
   Gear { teeth, pitch: if is_coarse { :coarse } else { :fine } }
 }
 
-pub spec fn is_delivered(was: Wheel?, now: Wheel?) -> Bool { was is none and now?.owner is none }
+pub spec fn is_delivered(was: Wheel?, now: Wheel?) -> Bool {
+  was is none and now?.owner is none and now?.salvaged != true
+}
+
 pub spec fn is_melted(was: Wheel?, now: Wheel?) -> Bool { now is none and was?.owner is none }
 
 spec fn only_delivers(before: State, after: State) -> Bool {
