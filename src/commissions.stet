@@ -1,7 +1,7 @@
 // A commission asks a town for a table clock, which has a drive and one dial.
 import random { Rng }
 import ./frame { Fault, Mount, Point }
-import ./rate { Rate }
+import ./rate { Rate, same }
 import ./sky { Cycle, keeps_time, strays_less }
 import ./works { Drive, Works }
 
@@ -46,6 +46,12 @@ pub fn invent(edit rng: Rng, first_day: Size) -> Commission {
 pub data Merit { rate: Rate, wheels: Size }
 
 pub fn merit_of(mounts: [Mount]) -> Merit? {
+  spec clock = Drive { at: Point { x: 350, y: 400 }, turns_per_day: 1 }.run(mounts)
+  claim (result is none) == (mounts.size == 0)
+  claim if result is some(merit) {
+    same(merit.rate, clock.rate_at(Point { x: 650, y: 400 })) and merit.wheels == mounts.size
+  }
+
   if mounts.is_empty() { return none }
   Merit { rate: drive.run(mounts).rate_at(dial), wheels: mounts.size }
 }

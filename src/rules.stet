@@ -327,11 +327,15 @@ pub State is saved_state.Stored {
       tx.keeps_rule("the winning clock leaves the game, and goes on record", winner_is_collected)
     proved require kept_winner_is_collected
 
-    // These two are only proved, and never run. package.stet keeps routes from skipping them.
+    // These three are only proved, and never run. package.stet keeps routes from skipping them.
     if not tx.skips_proof {
       proved require if queues_match_towers(before) { queues_match_towers(after) }
       proved require if queues_match_towers(before) and owners_have_towers(before) {
         owners_have_towers(after)
+      }
+
+      proved require if queues_match_towers(before) and entries_hold_their_wheels(before) {
+        entries_hold_their_wheels(after)
       }
     }
   }
@@ -360,8 +364,22 @@ pub spec fn owners_have_towers(state: State) -> Bool {
   }
 }
 
+// An entry never has a wheel that's gone, is a rival's or is in a tower.
+pub spec fn entries_hold_their_wheels(state: State) -> Bool {
+  every restorer: Text {
+    if state.towers.row(restorer) is some(tower) {
+      every entered in tower.entry {
+        state.wheels.row((tower.town, entered.wheel)) is some(wheel)
+          and wheel.owner == restorer
+          and wheel.seat is none
+      }
+    }
+  }
+}
+
 pub proof fn new_state_is_valid() {
   claim queues_match_towers(State {}) and owners_have_towers(State {})
+  claim entries_hold_their_wheels(State {})
 }
 
 const max_daily_wages = 40
