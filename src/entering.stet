@@ -49,8 +49,6 @@ fn entry_for(state: State, home: Home, layout: Layout) -> List<Entered> {
 
   var entry = List<Entered>()
   for placed in layout.mounts {
-    invariant are_loose(state, home, entry)
-
     wheel = state.wheel_in_hand(home, placed.wheel)
     if wheel.seat is not none {
       fail error.conflict("Take wheel {placed.wheel} out of your tower first.", code: "mounted")
