@@ -56,6 +56,7 @@
   `not_ready`.
 - Every wheel of an entry counts as one of its wheels, even one that meshes with nothing. That goes for
   the limit on cut wheels, for a tie, and for what a winner gives up.
+- A prize shows in a tower's `earned`, and not in the `last_wages` that rivals see.
 - An entry is for one commission. A losing one isn't carried over to the next.
 - Wheels that were owned before there were commissions count as cut, even if they were drafted.
 - An order can't be canceled, and a mounted wheel can't be scrapped. A price's fraction of a coin is

@@ -3,7 +3,8 @@
 A slow workshop game, as an HTTP service. Up to six restorers share a town and its invented sky.
 Each has a tower with a drive and three empty dials, for the hours, the moon and the seasons. Draft
 salvaged wheels or have new ones cut, fit them into your frame, and be paid for each day that a dial
-keeps up with the sky. A whole clock takes about 16 wheels and three or four weeks.
+keeps up with the sky. A whole clock takes about 16 wheels and three or four weeks. Every ten days
+the town also commissions a table clock, and pays for the truest one that's built from salvage.
 
 ## Running it
 
@@ -77,6 +78,56 @@ from then on its error adds up. It's paid for each whole day that it stays withi
 
 You can set a dial that has drifted. That day isn't paid, and its run starts over.
 
+## Commissions
+
+From its first dawn, a town always has a `commission` for a table clock, which is open for ten days.
+It asks for one dial that turns once in 2 to 20 days, in a given direction. The frame follows a
+tower's rules, but has just two fixed shafts: a drive at (350, 400), which turns clockwise once a day,
+and the dial at (650, 400).
+
+**An entry** is made of wheels from your rack. All but one have to be `salvaged`, which means drafted
+from the yard, and the dial may gain or lose 10 minutes a day at most. You can replace or withdraw it
+until `last_day` ends, and rivals aren't shown it. Your tower shows it as `entry`, and each of its
+wheels as `entered`. They count toward your 40, and can't be scrapped or mounted in your tower.
+
+**Judging** is at the dawn that ends `last_day`, after wages and the draft. The entry that gains or
+loses least wins. A tie goes to fewer wheels, and then to whoever was earlier in the queue before that
+draft. The winner gets 200 coins, which count toward `earned`, and gives up the entry's wheels. All
+others go back to their racks. The town shows the result as `last_commission`, and the next one opens.
+
+### A first entry, by hand
+
+Say that the commission is for 7.25 days, clockwise. Use four fine wheels: A on the drive turns B on a
+middle shaft, and C on that shaft turns D on the dial. Then the dial turns clockwise, once in
+(B × D) / (A × C) days.
+
+1. **Draft three, and work out the fourth.** With a salvaged 20, 24 and 60 as A, C and D, you need
+   B = 7.25 × 20 × 24 / 60 = 58, so order a 58 from the cutter.
+2. **Check the gain,** since B is seldom whole. It's 1,440 × (exact B / your B − 1) minutes a day, so a
+   59 would lose 24.4, which is too far. The nearest whole B is always close enough if it has 72 teeth
+   or more. Otherwise, try your wheels in other roles.
+3. **Find the middle shaft.** It's 2 × (20 + 58) = 156 mm from the drive, and 2 × (24 + 60) = 168 mm
+   from the dial. Those have to add up to at least the 300 mm between the two. One answer is (494, 339).
+
+       clock '/spots?x1=350&y1=400&r1=156&x2=650&y2=400&r2=168'
+
+4. **Try it,** before you pay the cutter. A and B go in layer 1, and C and D in layer 2.
+
+       clock /tower/entry/trial --json '{"mounts": [
+         {"teeth": 20, "pitch": "fine", "x": 350, "y": 400, "layer": 1},
+         {"teeth": 58, "pitch": "fine", "x": 494, "y": 339, "layer": 1},
+         {"teeth": 24, "pitch": "fine", "x": 494, "y": 339, "layer": 2},
+         {"teeth": 60, "pitch": "fine", "x": 650, "y": 400, "layer": 2}]}'
+
+5. **Enter it,** once the 58 is ready, with your own wheels' numbers.
+
+       clock /tower/entry -X PUT --json '{"mounts": [
+         {"wheel": 2, "x": 350, "y": 400, "layer": 1}, {"wheel": 19, "x": 494, "y": 339, "layer": 1},
+         {"wheel": 8, "x": 494, "y": 339, "layer": 2}, {"wheel": 11, "x": 650, "y": 400, "layer": 2}]}'
+
+For an anticlockwise dial, put a salvaged idler between A and B, or between C and D. It reverses the
+dial without changing its period, whatever its teeth.
+
 ## Routes
 
 All but joining, logging in and `GET /healthz` need a token, which lasts 30 days. A refusal is
@@ -88,9 +139,9 @@ All but joining, logging in and `GET /healthz` need a token, which lasts 30 days
 | `POST /logout`, `DELETE /me` | | Ends the session, or the account (with `password`, ten minutes after login) |
 | `GET /towns` | `?from=&limit=` | Lists towns, a page at a time |
 | `POST /towns` | `town`, `tower` | Founds a town, with your tower in it |
-| `GET /towns/:id` | | Its sky, yard, standings and next dawn |
+| `GET /towns/:id` | | Its sky, yard, standings, commissions and next dawn |
 | `POST /towns/:id/towers` | `tower` | Takes a tower there |
-| `GET /tower` | | Your coins, wheels, wishes, diary, and each dial's exact rate and drift |
+| `GET /tower` | | Your coins, wheels, wishes, entry, diary, and each dial's exact rate and drift |
 | `GET /tower/picture` | | Your frame, as a web page |
 | `DELETE /tower` | | Gives up your tower |
 | `PUT /tower/wishes` | `wheels` | Ranks the yard's wheels, best first |
@@ -98,6 +149,8 @@ All but joining, logging in and `GET /healthz` need a token, which lasts 30 days
 | `DELETE /tower/wheels/:number` | | Scraps one |
 | `PUT /tower/works` | `mounts`: `wheel`, `x`, `y`, `layer` | Replaces your whole layout |
 | `POST /tower/trial` | `mounts`: `teeth`, `pitch`, `x`, `y`, `layer` | Tries any wheels, for free |
+| `PUT /tower/entry` | `mounts`: `wheel`, `x`, `y`, `layer` | Replaces your whole entry. An empty list withdraws it |
+| `POST /tower/entry/trial` | `mounts`: `teeth`, `pitch`, `x`, `y`, `layer` | Tries any wheels in the commission's frame, for free |
 | `POST /tower/dials/:dial/set` | | Sets a dial at the next dawn |
 | `GET /spots` | `?x1=&y1=&r1=&x2=&y2=&r2=` | Points at meshing distances from two shafts |
 
@@ -118,39 +171,53 @@ These hold for any wheels, and for any dial:
   clock is jammed exactly when no rates at all would satisfy its wheels.
 - **Wages.** A dial earns the table's wage exactly when it has run a whole day and is within its slack,
   and then it was at every earlier dawn too. A jammed, still or backward dial earns nothing.
+- **Judging.** A commission has a winner exactly when its last day ends with an entry. No entry gains or
+  loses less than the winner's, or as little with fewer wheels, and none that ties with it is ahead of
+  it in the queue.
 
 These hold of what every route and job saves. They're in src/rules.stet, which also checks all but
-the last of them at run time.
+the last two of them at run time.
 
 - **Days** pass one at a time and never early, and a town keeps its sky and its length of day. While
   dawn is due, no tower is taken or edited, and no wheel is ordered or mounted.
-- **Dawn** pays every tower just what its stored wheels earned that day. Nothing else adds to its earnings.
+- **Dawn** pays every tower just what its stored wheels earned that day, and 200 more to a commission's
+  winner. Nothing else adds to its earnings.
 - **Layouts** fit their frame. One that moves a wheel restarts exactly the dials whose rates it changes.
   A dial's run only ever starts over from today, and a tower keeps its town and its fixed shafts.
 - **Coins** start at 100, and never go below 0. They only go to the cutter, at its price, and only come
-  from wages and scrap. Nobody else can spend them.
+  from wages, prizes and scrap. Nobody else can spend them.
 - **Wheels** keep their teeth, and never pass from their owner, who alone can mount or scrap them. A new
   one waits until at least the next day for either, and a mounted one isn't scrapped. A rack holds 40.
-  A wheel is only ordered if it has a place in its owner's tower.
+  A wheel is only ordered if it has a place in its owner's tower. It's salvaged just if it was drafted,
+  and one from before there were commissions stays cut.
 - **The draft** is the only way to own a wheel from the yard. It gives you one at most, which you wished
   for. Unless your rack is full, any wheel in the yard that you'd have liked better went to someone
   ahead of you. Between dawns, a queue only changes as restorers join at the back or leave.
+- **Commissions** ask for 2 to 20 days, and don't change while they're open. Each is judged once, at the
+  dawn that ends its tenth day, and no dawn leaves a town without one. The winning wheels leave the game,
+  and make no room in that dawn's draft. The result names their tower, and stays until the next.
+- **An entry** fits its frame, is within 10 minutes a day, and has one cut wheel at most. Only its owner
+  changes it, until dawn ends it along with its commission. Its wheels are only lost by winning, or with
+  the tower.
+- **An entered wheel** is always its entrant's own, and is never in a tower too.
 - **A town** has one to six towers, each with one place in its queue, and no wheel outlasts its tower.
 
-**Secrets.** Your wishes and coins make no difference to a town's view, or to a rival's tower, picture
-or trial, and that includes refusals (src/privacy.stet). What comes of them can still show, as when
-the wheel that you wished for leaves the yard at dawn.
+**Secrets.** Your wishes, coins and entry make no difference to a town's view, or to a rival's tower,
+picture or trials, and that includes refusals (src/privacy.stet). What comes of them can still show, as
+when the wheel that you wished for leaves the yard at dawn, or your entry wins.
 
 **Where the proofs stop.** They say what may be saved, and not that a request is accepted, that it
 saves what was asked for, or that dawn comes. They leave out calls that panic, which save nothing, and
 they trust the store. Each dawn checks at run time that its queue has no repeats and only its own
-towers, and that each pick is still in the yard. The proof of secrecy trusts each handler to pass the
-real caller, and says nothing of timing.
+towers, that each pick is still in the yard, and that the winner's rack loses just the entered wheels.
+The proof of secrecy trusts each handler to pass the real caller, and says nothing of timing.
 
 **Only tested:**
 
 - That valid moves are accepted and do what was asked, such as replacing wishes or setting just one
   dial. A long random game is compared with a plain model of the rules (src/model.tests).
+- That a good entry is accepted, the order of an entry's refusals, and the gain that `too_far` and a
+  result show.
 - That each dial is paired with its own shaft and its own part of the sky. A whole clock is built to a
   town's view, and followed to its wages.
 - What replies show, including drift, the sky's directions, fractions in lowest terms and the teeth in
@@ -158,6 +225,7 @@ real caller, and says nothing of timing.
 - That a tower's largest wheel fits on a fixed shaft, so that only `no_place` needs a search of the frame.
 - The queue's order after a draft, what salvage arrives and how long it stays, the cutter's days, and
   the ranges of an invented sky.
-- That no other reply gives away your wishes, and that none shows a rival what you ordered or mounted.
+- That no other reply gives away your wishes or your entry, even once it has lost, and that none
+  shows a rival what you ordered or mounted.
 - That crashes, races and retries lose nothing and pay nothing twice.
 - That a tower has room for a whole clock. One is planned for each of the 256 most lopsided towers.
