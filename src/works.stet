@@ -85,9 +85,9 @@ pub spec fn could_turn(motion: Works, drive: Drive, mounts: [Mount]) -> Bool {
 }
 
 pub fn run(arbors: Arbors, mounts: [Mount]) -> Works {
-  claim if result is :running(_) {
-    could_turn(result, Drive { at: arbors.drive, turns_per_day: arbors.drive_turns }, mounts)
-  }
+  // So all that `Drive.run` claims holds of a tower's clock.
+  spec drive = Drive { at: arbors.drive, turns_per_day: arbors.drive_turns }
+  claim identical(result, drive.run(mounts))
 
   Drive { at: arbors.drive, turns_per_day: arbors.drive_turns }.run(mounts)
 }
