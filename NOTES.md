@@ -1,5 +1,12 @@
 # Notes
 
+## Open questions
+- **Should a cut wheel be givable?** The ticket on giving makes no exception for one, but no way of
+  drafting it keeps rules 12 and 14. If it came out salvaged, I could order wheels, give them, draft
+  them back and enter them all. If it stayed cut, a wheel drafted from the yard wouldn't be salvaged.
+  So for now giving one gets 409 `not_salvaged`, and it can still be scrapped. To allow it, rule 14
+  would have to let a given wheel stay cut, and the yard should then show which ones are.
+
 ## Rules that must always hold
 1. My dials turn at exactly the rate, and in the direction, that my wheels' tooth counts give.
 2. Two wheels drive each other only when their sizes and the spacing of their shafts agree, and
@@ -20,6 +27,8 @@
 12. A wheel is never in my tower and my entry at once, and an entry never has two cut wheels.
 13. Until it's judged, my entry makes no difference to anything that a rival is shown.
 14. A wheel is salvaged just if it was drafted from the yard, and that never changes.
+15. A wheel that I give leaves my rack and reaches the yard together, once, and I'm paid for it once.
+16. Only I can give a wheel of mine, and nobody gets it from the yard except by the draft.
 
 ## Other rules
 - A restorer has one tower at a time. Giving it up, or deleting the account, destroys its wheels,
@@ -29,24 +38,30 @@
 - Any restorer can see any town, and join one that has room, at the back of its queue. Rivals see a
   tower's name, earnings, last wages and place in the queue, and aren't shown its wheels.
 - Rivals may work out what you drafted, and that you ordered something. They see a wheel leave the
-  yard, the queue move, and a gap in the town's wheel numbers.
+  yard, the queue move, and a gap in the town's wheel numbers. They may also know a wheel that you give
+  by its teeth, if they saw you draft it.
 - Accounts have no quota of their own, only the server library's 100,000 idempotency keys a day.
 - A name is 1 to 40 printable characters, and needn't be unique. Invisible ones, such as a soft
   hyphen, count as printable.
 - A town's first day begins when it's founded, with six wheels in the yard. It keeps the length of
   day that it was founded with.
 - Clocks run through an outage: each missed dawn is held when the server is back. While a town's dawn
-  is due, joining it, orders, scrapping, wishes, mounting, setting, entering and withdrawing get 409
-  `dawn`, and can be tried again. Each commission is judged at its own missed dawn.
+  is due, joining it, orders, scrapping, giving, wishes, mounting, setting, entering and withdrawing
+  get 409 `dawn`, and can be tried again. Each commission is judged at its own missed dawn.
 - A tower can be given up while dawn is due. It takes no part in that dawn, so the wheel that it would
   have drafted, or the prize that it would have won, can go to a rival.
 - Wishes stand until they're replaced, and skip wheels that have left the yard. A wheel can be drafted
   at the dawn that ends its `last_day`.
+- A list of wishes has 40 wheels at most, even if gifts have put more than that in the yard.
 - Wheels at the cutter count toward the 40. A restorer with 40 is passed over in the draft, and keeps
   their place. Entered wheels count too, even at the dawn that they win, since judging follows
   the draft.
 - An order's refusals come in this order: bad input, `no_tower`, `dawn`, `no_place`, `rack_full` and
   `too_few_coins`. A refused order takes no wheel number.
+- A gift's refusals are scrapping's, in this order: `no_tower`, `dawn`, `no_wheel`, `not_ready`,
+  `mounted` and `entered`. Then comes `not_salvaged`. A refused gift takes no wheel number.
+- A wish for a given wheel's old number doesn't count for it. A wheel that's drafted again can be given
+  again, and pays each time.
 - Only orders need a place. Any wheel in the yard can be wished for and drafted, and a wheel with no
   place that's already owned or at the cutter stays, with no refund.
 - An entry's refusals come in this order: bad input, `no_tower`, `dawn` and `no_commission`; then for
@@ -58,7 +73,8 @@
   the limit on cut wheels, for a tie, and for what a winner gives up.
 - A prize shows in a tower's `earned`, and not in the `last_wages` that rivals see.
 - An entry is for one commission. A losing one isn't carried over to the next.
-- Wheels that were owned before there were commissions count as cut, even if they were drafted.
+- Wheels that were owned before there were commissions count as cut, even if they were drafted, so they
+  can't be given.
 - An order can't be canceled, and a mounted wheel can't be scrapped. A price's fraction of a coin is
   dropped.
 - A conflicting loop that nothing drives doesn't jam.
