@@ -37,6 +37,10 @@ pub fn cut(client: TestClient, teeth: Int, pitch: Str = "fine") -> Reply {
   client.post("/tower/wheels", json.object().put("teeth", teeth).put("pitch", pitch).finish())
 }
 
+pub fn give_wheel(client: TestClient, number: Int) -> Reply {
+  client.post("/tower/wheels/{number}/give", "")
+}
+
 pub fn number_at(reply: Reply, path: Str) -> F64 {
   reply.json_at(path).to_float() else panic("{path} isn't a number")
 }

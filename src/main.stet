@@ -15,6 +15,7 @@ import ./dawn
 import ./draft
 import ./drawing_board
 import ./entering
+import ./giving
 import ./mounting
 import ./picture
 import ./privacy
@@ -28,6 +29,7 @@ fn add_routes(edit router: http.Router<Text>) {
   draft.add_routes(edit router)
   drawing_board.add_routes(edit router)
   entering.add_routes(edit router)
+  giving.add_routes(edit router)
   mounting.add_routes(edit router)
   picture.add_routes(edit router)
   dawn.add_job(edit router)

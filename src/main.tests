@@ -5,10 +5,12 @@ import server/request_search
 import server/scenarios { Reply, TestClient, anonymous, day, kill, start, wait }
 import server/two_worlds
 import ./helpers {
-  cut, found, get_cut, hour_train, join, wish_for, log_in, pass_days, put_entry, put_works, sign_up,
-  with_server,
+  cut, found, get_cut, give_wheel, hour_train, join, wish_for, log_in, pass_days, put_entry,
+  put_works, sign_up, with_server,
 }
-import ./staging { get_salvage, open_commission, train_p, train_q, wish_for_salvage }
+import ./staging {
+  get_salvage, idle_pinion, open_commission, skip_numbers, train_p, train_q, wish_for_salvage,
+}
 
 test "a town is founded once for each idempotency key, even after a crash" with scenarios {
   with_server(() => {
@@ -45,15 +47,19 @@ test "whatever fails, an acknowledged order is kept, and a retry isn't charged t
 fn set_up_customer(name: Str) -> Customer {
   (owner, spare) = (sign_up(name), log_in(name))
   town = found(owner, name)
+
+  // Each town numbers its own wheels, so small numbers wouldn't show whose a wheel is.
+  skip_numbers(owner, if name == access_test.names[0] { 10_000 } else { 20_000 })
   open_commission(owner)
-  table_clock = wish_for_salvage(owner, train_q())
+  salvage = wish_for_salvage(owner, train_q() + [idle_pinion(), idle_pinion()])
   spare_wheel = cut(owner, 8).int_at("wheel")
   _ = cut(owner, 8)  // This one stays on the rack.
   _ = put_works(owner, get_cut(owner, hour_train(owner)))
   _ = owner.delete("/tower/wheels/{spare_wheel}")
+  expect give_wheel(owner, salvage[4].0).status() == 200  // The last one stays on the rack too.
   _ = owner.post("/tower/trial", `{"mounts":[]}`)
   _ = owner.post("/tower/entry/trial", `{"mounts":[]}`)
-  expect put_entry(owner, table_clock).status() == 200
+  expect put_entry(owner, salvage[..4]).status() == 200
   _ = wish_for(owner, [owner.get(town).int_at("yard.0.wheel")])
   Customer { people: [owner], leavers: [(spare, spare.new_request("POST", "/logout", ""))] }
 }
@@ -94,6 +100,7 @@ test "nobody else can tell what Ann has wished for" with scenarios {
       _ = worlds.secretly(owner: ann, outsiders: [bo, anonymous()], () => wish_for(ann, [2, 1]))
       _ = wish_for(bo, [2])
       _ = bo.delete("/tower/wheels/2")
+      _ = give_wheel(bo, 2)
       _ = bo.put("/tower/works", `{"mounts":[{"wheel":2,"x":500,"y":400,"layer":1}]}`)
       _ = bo.post("/tower/trial", `{"mounts":[]}`)
       _ = bo.put("/tower/entry", `{"mounts":[{"wheel":2,"x":500,"y":400,"layer":1}]}`)
@@ -119,6 +126,7 @@ test "nobody else can tell which wheel Ann ordered, or what she has mounted" wit
 
     _ = put_works(bo, train)
     for number in 7..=10 { _ = bo.delete("/tower/wheels/{number}") }
+    for number in 7..=10 { _ = give_wheel(bo, number) }
     _ = cut(bo, 8)
     _ = bo.post("/tower/trial", `{"mounts":[]}`)
     _ = put_entry(bo, train)
@@ -142,6 +150,7 @@ test "nobody else can tell that Ann has entered, or that she lost" with scenario
     _ = put_entry(bo, p)
     _ = put_works(bo, p)
     _ = bo.delete("/tower/wheels/{p[0].0}")
+    _ = give_wheel(bo, p[0].0)
     _ = bo.post("/tower/trial", `{"mounts":[]}`)
     _ = bo.post("/tower/entry/trial", `{"mounts":[]}`)
     expect put_entry(bo, q).status() == 200

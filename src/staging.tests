@@ -58,6 +58,23 @@ pub fn hold_dawn(client: TestClient, cycle: Cycle, salvage: [Gear]) {
   })
 }
 
+// Leaves a gap in the wheel numbers of the client's town.
+pub fn skip_numbers(client: TestClient, count: Size) {
+  id = calendar(client).id
+  kill()
+  restart_after((state, _) => _ = state.towns.update(id, town => town.wheels_made += count))
+}
+
+// Swaps a wheel in the client's yard for one with these teeth, under the same number.
+pub fn replace_salvage(client: TestClient, number: Int, gear: Gear) {
+  key = (calendar(client).id, number)
+  ready_on = client.get("/tower").int_at("day")
+  kill()
+  restart_after((state, _) => state.wheels.remove(key))
+  kill()
+  restart_after((state, _) => state.wheels.insert(key, Wheel { gear, owner: none, ready_on }))
+}
+
 // Puts a wheel for each mount in the yard, and has the client wish for them all, so that one is
 // drafted each dawn. Returns each mount with its wheel's number.
 pub fn wish_for_salvage(client: TestClient, plan: [Mount]) -> List<(Int, Mount)> {

@@ -28,6 +28,16 @@ pub data CycleView is Json {
 pub data Standing is Json { tower: Text, earned: Int, last_wages: PerDial?, draft_place: Int }
 pub data Salvage is Json { wheel: Int, teeth: Int, pitch: Pitch, radius: Int, last_day: Int }
 
+pub fn salvage(number: Int, wheel: Wheel) -> Salvage {
+  Salvage {
+    wheel: number,
+    teeth: wheel.gear.teeth,
+    pitch: wheel.gear.pitch,
+    radius: wheel.gear.radius(),
+    last_day: yard.last_day(wheel),
+  }
+}
+
 pub data TownView is Json {
   id: Text,
   name: Text,
@@ -49,13 +59,7 @@ pub fn town(state: State, id: Str) -> TownView {
     day: found.day,
     next_dawn: found.next_dawn,
     sky: Dial.all.map(dial => cycle_view(found, dial)),
-    yard: state.wheels_of(id, none).map(((number, wheel)) => Salvage {
-      wheel: number,
-      teeth: wheel.gear.teeth,
-      pitch: wheel.gear.pitch,
-      radius: wheel.gear.radius(),
-      last_day: yard.last_day(wheel),
-    }),
+    yard: state.wheels_of(id, none).map(((number, wheel)) => salvage(number, wheel)),
     standings,
     commission: found.commission.map(open => commission_view(open)),
     last_commission: found.last_commission.map(verdict => verdict_view(verdict)),

@@ -1,0 +1,234 @@
+import random
+import tasks
+import server/scenarios { Reply, TestClient, kill, move_clock, start }
+import ./dawn
+import ./frame { Gear, Point }
+import ./helpers {
+  cut, found, get_cut, give_wheel, hour_train, join, pass_days, put_entry, put_works, short_day,
+  sign_up, wish_for, with_server,
+}
+import ./sky
+import ./staging { fine_at, open_commission, replace_salvage, train_q, wish_for_salvage }
+import ./state { Entered, Seat, Tower, Town }
+import ./works
+
+const fine_47 = Gear { teeth: 47, pitch: :fine }
+const wheel_23 = `{"wheel":23,"teeth":47,"pitch":"fine","radius":94,"last_day":7}`
+
+// It's day 5, the queue is Cy, Bob, Ann, and the latest wheel number is 22. Ann drafted wheel 3, a
+// fine 47, and Cy's wishes have been just that wheel since day 1. The scene gets Ann, Bob, Cy and
+// the town's path.
+fn on_day_5(scene: fn(TestClient, TestClient, TestClient, Str)) {
+  with_server(() => {
+    (ann, bob, cy) = (sign_up("ann"), sign_up("bob"), sign_up("cy"))
+    town = found(ann, "Ann")
+    expect join(cy, town, "Cy").status() == 201 and join(bob, town, "Bob").status() == 201
+    replace_salvage(ann, 3, fine_47)
+    expect wish_for(ann, [3]).status() == 200 and wish_for(cy, [3]).status() == 200
+    pass_days(4)
+    expect rack(ann) == [3] and in_yard(ann, town).last() == 22
+    scene(ann, bob, cy, town)
+  })
+}
+
+fn numbers(reply: Reply, list: Str) -> List<Int> {
+  List.filled_by(reply.int_at("{list}.size"), i => reply.int_at("{list}.{i}.wheel"))
+}
+
+fn rack(client: TestClient) -> List<Int> { numbers(client.get("/tower"), "wheels") }
+fn in_yard(client: TestClient, town: Str) -> List<Int> { numbers(client.get(town), "yard") }
+fn refusal(reply: Reply) -> Text { "{reply.status()} {reply.text_at("error")}" }
+
+test "a given wheel pays its scrap, and is in the yard at once under a new number" with scenarios {
+  on_day_5((ann, bob, _, town) => {
+    before = bob.get(town)
+    given = give_wheel(ann, 3)
+    expect given.status() == 200 and given.body == wheel_23
+
+    // Nothing else in the town's view has changed, so it doesn't say who gave it.
+    last = before.json_at("yard.{before.int_at("yard.size") - 1}")
+    expect bob.get(town).body == before.body.replace(last, "{last},{wheel_23}")
+    tower = ann.get("/tower")
+    expect tower.int_at("coins") == 102 and tower.int_at("earned") == 0 and rack(ann).is_empty()
+    for number in [3, 23] { expect refusal(give_wheel(ann, number)) == "404 no_wheel" }
+  })
+}
+
+test "a given wheel is drafted like any other, and as many arrive at dawn" with scenarios {
+  on_day_5((ann, bob, _, town) => {
+    _ = give_wheel(ann, 3)
+    expect wish_for(bob, [23]).status() == 200 and rack(bob).is_empty()
+    pass_days(1)
+    tower = bob.get("/tower")
+    expect rack(bob) == [23] and tower.int_at("diary.0.drafted") == 23
+    expect tower.int_at("wheels.0.teeth") == 47 and tower.json_at("wheels.0.salvaged") == "true"
+    expect in_yard(bob, town).filter(number => number > 22) == [24, 25, 26, 27]
+    expect give_wheel(bob, 23).int_at("wheel") == 28
+  })
+}
+
+test "a given wheel stays for three days, even if its giver leaves" with scenarios {
+  is_wanted = each(false, true)
+  on_day_5((ann, bob, _, town) => {
+    _ = give_wheel(ann, 3)
+    expect ann.delete("/tower").status() == 204
+    pass_days(2)
+    expect bob.get(town).int_at("day") == 7 and in_yard(bob, town).has(23)
+    if is_wanted { _ = wish_for(bob, [23]) }
+    pass_days(1)
+    expect not in_yard(bob, town).has(23) and rack(bob).has(23) == is_wanted
+  })
+}
+
+test "a wish for a given wheel's old number doesn't count, and its giver's wish does"
+    with scenarios {
+  bob_wishes = each(true, false)
+  on_day_5((ann, bob, cy, _) => {
+    _ = give_wheel(ann, 3)
+    _ = wish_for(ann, [23])
+    if bob_wishes { _ = wish_for(bob, [23]) }
+    pass_days(1)
+    (winner, loser) = if bob_wishes { (bob, ann) } else { (ann, bob) }
+    expect rack(winner) == [23] and rack(loser).is_empty() and rack(cy).is_empty()
+  })
+}
+
+test "a wheel isn't given by anyone else, from a tower or while dawn is due" with scenarios {
+  on_day_5((ann, bob, _, town) => {
+    before = (ann.get("/tower").body, ann.get(town).body)
+    expect refusal(give_wheel(sign_up("di"), 3)) == "404 no_tower"
+    expect refusal(give_wheel(bob, 3)) == "404 no_wheel"
+    expect put_works(ann, [(3, fine_at(47, 100, 100, 1))]).status() == 200
+    expect refusal(give_wheel(ann, 3)) == "409 mounted"
+    _ = put_works(ann, [])
+    expect (ann.get("/tower").body, ann.get(town).body) == before
+    move_clock(short_day)
+    expect refusal(give_wheel(ann, 3)) == "409 dawn"
+    expect rack(ann) == [3] and ann.get("/tower").int_at("coins") == 100
+  })
+}
+
+test "a gift that's repeated with its key after a restart is only made once" with scenarios {
+  on_day_5((ann, _, _, town) => {
+    keyed = ann.with_header("idempotency-key", "k")
+    expect give_wheel(keyed, 3).body == wheel_23
+    kill()
+    start([])
+    again = give_wheel(keyed, 3)
+    expect again.status() == 200 and again.body == wheel_23
+    expect ann.get("/tower").int_at("coins") == 102 and in_yard(ann, town).last() == 23
+  })
+}
+
+test "a wheel can't be given twice, scrapped and mounted at the same time" with scenarios {
+  on_day_5((ann, _, _, town) => {
+    (gifts, scrapped, mounted) = simulate(
+      only: [],
+      () => tasks.all(
+        () => tasks.map_index(2, _ => give_wheel(ann, 3).status()),
+        () => ann.delete("/tower/wheels/3").status(),
+        () => put_works(ann, [(3, fine_at(47, 100, 100, 1))]).status(),
+      ),
+    )
+    expect (gifts.sorted(), scrapped, mounted) is ([200, 404], 404, 404)
+      | ([404, 404], 204, 404)
+      | ([409, 409], 409, 200)
+    expect ann.get("/tower").int_at("coins") == if mounted == 200 { 100 } else { 102 }
+    expect in_yard(ann, town).last() == if gifts.has(200) { 23 } else { 22 }
+  })
+}
+
+test "giving leaves the dials running, and the entry as it was" with scenarios {
+  with_server(() => {
+    ann = sign_up("ann")
+    _ = found(ann, "Orlo")
+    open_commission(ann)
+    wheels = wish_for_salvage(ann, train_q() + [fine_at(47, 100, 100, 1)])
+    _ = put_works(ann, get_cut(ann, hour_train(ann)))
+    pass_days(1)
+    before = put_entry(ann, wheels[..4])
+    expect refusal(give_wheel(ann, wheels[0].0)) == "409 entered"
+    expect give_wheel(ann, wheels[4].0).status() == 200
+    expect before.int_at("dials.0.days_run") == 1
+    for part in ["dials", "entry"] {
+      expect ann.get("/tower").json_at(part) == before.json_at(part)
+    }
+  })
+}
+
+test "a cut wheel can't become salvage by way of the yard, but can be scrapped" with scenarios {
+  with_server(() => {
+    ann = sign_up("ann")
+    town = found(ann, "Orlo")
+    number = cut(ann, 8).int_at("wheel")
+    expect refusal(give_wheel(ann, number)) == "409 not_ready"
+    pass_days(1)
+    _ = put_works(ann, [(number, fine_at(8, 100, 100, 1))])
+    expect refusal(give_wheel(ann, number)) == "409 mounted"
+    before = (put_works(ann, []).body, ann.get(town).body)
+    expect refusal(give_wheel(ann, number)) == "409 not_salvaged"
+    expect (ann.get("/tower").body, ann.get(town).body) == before
+    expect ann.delete("/tower/wheels/{number}").status() == 204
+    expect ann.get(town).body == before.1
+  })
+}
+
+const next_dawn = Moment.epoch() + 60s
+
+// Nobody can have an entry or 40 wheels in a town with so few numbers, so this builds day 5 itself.
+// Ann is first in the queue, and wheel 20 is in the yard.
+fn day_5() -> State {
+  var state = State {}, rng = random.new(1)
+  queue: List<Text> = ["ann", "bob", "cy"]
+  state.towns.put("t", Town {
+    name: "Orlo",
+    sky: sky.invent(edit rng),
+    day_seconds: 60,
+    next_dawn,
+    day: 5,
+    wheels_made: 22,
+    queue,
+  })
+
+  for id in queue {
+    state.towers.put(id, Tower { town: "t", name: "Tom", arbors: works.invent(edit rng) })
+  }
+
+  state.wheels.put(("t", 3), Wheel { gear: fine_47, owner: "ann", ready_on: 1, salvaged: true })
+  state.wheels.put(("t", 20), Wheel { gear: fine_47, owner: none, ready_on: 5 })
+  state
+}
+
+test "a refused gift keeps the wheel and the coins, and takes no number" {
+  (restorer, code) =
+    each(("ann", "mounted"), ("ann", "entered"), ("ann", "dawn"), ("bob", "no_wheel"))
+  var state = day_5()
+  mount = fine_at(47, 100, 100, 1)
+  if code == "mounted" {
+    expect state.wheels.update(("t", 3), wheel => wheel.seat = Seat { at: mount.at, layer: 1 })
+  } else if code == "entered" {
+    expect state.towers.update("ann", tower => tower.entry = [Entered { wheel: 3, mount }])
+  }
+
+  tx = saved_state.fake_tx(restorer, if code == "dawn" { next_dawn } else { next_dawn - 1ms })
+  _ = take_gift(edit state, tx, 3) catch e {
+    expect e.code == code and state.wheels.get(("t", 3))?.owner == "ann"
+    expect state.home("ann").tower.coins == 100 and state.home("ann").town.wheels_made == 22
+    return
+  }
+
+  panic("the gift was taken")
+}
+
+test "a gift makes room in a full rack for that day's draft" {
+  var state = day_5()
+  for i in 0..39 {
+    state.wheels.put(("t", 100 + i), Wheel { gear: fine_47, owner: "ann", ready_on: 1 })
+  }
+
+  _ = take_gift(edit state, saved_state.fake_tx("ann", next_dawn - 30s), 3)
+  expect state.towers.update("ann", tower => tower.wishes = [20]) and state.rack_size("ann") == 39
+  var tx = saved_state.fake_tx("", next_dawn)
+  dawn.end_day(edit state, edit tx, "t")
+  expect state.rack_size("ann") == 40 and state.wheels.get(("t", 20))?.owner == "ann"
+}
