@@ -44,6 +44,32 @@ test "whatever fails, an acknowledged order is kept, and a retry isn't charged t
   })
 }
 
+fn give_with_key(client: TestClient, number: Int) -> Reply {
+  give_wheel(client.with_header("idempotency-key", "key-{number}"), number)
+}
+
+test "whatever fails, a given wheel is on the rack or in the yard, and is paid for once"
+    with scenarios {
+  scenarios.run(main, () => {
+    ann = sign_up("ann")
+    town = found(ann, "Orlo")
+    _ = wish_for(ann, [1, 2])
+    wait(day * 2 + 1s)
+    before = ann.get(town).int_at("yard.size")
+    replies = simulate(() => tasks.map_index(2, i => give_with_key(ann, i + 1)))
+    (saved, yard) = (ann.get("/tower"), ann.get(town))
+    given = 2 - saved.int_at("wheels.size")
+    expect saved.int_at("coins") == 100 + 2 * given and yard.int_at("yard.size") == before + given
+    for reply in replies {
+      if reply.end is :status(200) { expect yard.contains(reply.body) }
+    }
+
+    expect tasks.map_index(2, i => give_with_key(ann, i + 1).int_at("wheel")).sorted() == [13, 14]
+    expect ann.get("/tower").int_at("coins") == 104 and ann.get("/tower").int_at("wheels.size") == 0
+    expect ann.get(town).int_at("yard.size") == before + 2
+  })
+}
+
 fn set_up_customer(name: Str) -> Customer {
   (owner, spare) = (sign_up(name), log_in(name))
   town = found(owner, name)

@@ -5,7 +5,7 @@ import json { Json }
 import random { Rng }
 import server/scenarios { Reply, TestClient, kill, start, wait }
 import ./frame { Mount }
-import ./helpers { found, join, put_entry, sign_up, wish_for, with_server }
+import ./helpers { found, give_wheel, join, put_entry, sign_up, wish_for, with_server }
 import ./sky { Cycle }
 import ./staging { fine_at, hold_dawn, idle_pinion, train_p, train_q }
 
@@ -128,6 +128,25 @@ fn Town.scrap(edit self, who: Int, number: Int) -> Text {
   @wheels.retain(other => other.number != number)
   edit tower = @towers.get(who) else panic("they're in the queue")
   tower.coins += 2
+  "ok"
+}
+
+fn Town.give(edit self, who: Int, number: Int) -> Text {
+  var scrapped = copy self
+  outcome = scrapped.scrap(who, number)
+  if outcome != "ok" { return outcome }
+  wheel = @rack(who).first_where(wheel => wheel.number == number) else panic("it could be scrapped")
+  if not wheel.salvaged { return "not_salvaged" }
+  scrapped.wheels_made += 1
+  scrapped.wheels.push(Wheel {
+    number: scrapped.wheels_made,
+    teeth: wheel.teeth,
+    pitch: wheel.pitch,
+    ready_on: @day,
+    owner: none,
+  })
+
+  self = scrapped
   "ok"
 }
 
@@ -428,7 +447,11 @@ fn Town.play(
     }
     12..=14 => {
       number = @some_number(@rack(who), edit rng)
-      (@scrap(who, number), client.delete("/tower/wheels/{number}"))
+      if rng.chance(0.5) {
+        (@scrap(who, number), client.delete("/tower/wheels/{number}"))
+      } else {
+        (@give(who, number), give_wheel(client, number))
+      }
     }
     15..=18 => {
       numbers = List.filled_by(rng.below(3), _ => @some_number(@rack(who), edit rng))
@@ -492,14 +515,10 @@ test "a long game agrees with a plain model" with scenarios {
       }
     }
 
-    // There are 17 outcomes. Each game met all but these, and only the staged one had winners.
-    missed: List<Text> = if is_staged {
-      ["town_full"]
-    } else {
-      ["entered", "rack_full", "too_many_cut"]
-    }
+    // There are 18 outcomes. Each game met all but these, and only the staged one had winners.
+    missed: List<Text> = if is_staged { ["town_full"] } else { ["entered", "rack_full"] }
 
-    expect outcomes.size + missed.size == 17 and not missed.any(code => outcomes.has(code))
+    expect outcomes.size + missed.size == 18 and not missed.any(code => outcomes.has(code))
     expect (town.view().standings.count(standing => standing.earned > 0) > 1) == is_staged
   })
 }
