@@ -9,7 +9,7 @@ import ./helpers {
 }
 import ./sky
 import ./staging { fine_at, open_commission, replace_salvage, train_q, wish_for_salvage }
-import ./state { Entered, Seat, Tower, Town }
+import ./state { Entered, Seat }
 import ./works
 
 const fine_47 = Gear { teeth: 47, pitch: :fine }

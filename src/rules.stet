@@ -257,6 +257,23 @@ pub State is saved_state.Stored {
       tx.keeps_rule("a wheel is salvaged just if it was drafted", salvage_is_drafted)
     proved require kept_salvage_is_drafted
 
+    // Dawn and a town's founding bring new salvage. A restorer can only pass theirs on.
+    gift_is_salvage = wheels.all_changes(before.wheels, ((town_id, _), was, now) => {
+      (none, some(wheel)) = (was, now) else return true
+      if wheel.owner is not none or tx.user_id == "" or not before.towns.has(town_id) {
+        return true
+      }
+
+      towns.get(town_id)?.day == wheel.ready_on
+        and wheels.total_change(before.wheels, other => count_as_salvage(other, wheel.gear)) == 0
+    })
+
+    kept_gift_is_salvage = tx.keeps_rule(
+      "a wheel that's given to the yard arrives today, in place of a salvaged one like it",
+      gift_is_salvage,
+    )
+    proved require kept_gift_is_salvage
+
     commissions_in_turn = towns.all_changes(before.towns, (_, was, now) => {
       town = now else return true
       old_town = was else return town.commission is none and town.last_commission is none
@@ -503,6 +520,11 @@ fn worth(wheel: Wheel, restorer: Str, today: Size) -> Int {
   } else {
     2
   }
+}
+
+// 1 for a wheel with these teeth that's in the yard or was drafted from it, and otherwise 0.
+fn count_as_salvage(wheel: Wheel, gear: Gear) -> Int {
+  if wheel.gear == gear and (wheel.owner is none or wheel.salvaged) { 1 } else { 0 }
 }
 
 // Each wheel in the yard that a restorer wished for went to someone ahead of them, unless they got

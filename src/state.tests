@@ -422,6 +422,35 @@ test "a wheel is salvaged just if it was drafted" {
   ) == rule
 }
 
+// Ann is paid for wheel 2, and these reach the yard.
+fn State.give(edit self, arrivals: [Wheel], coins: Size = 2) {
+  @scrap(2, coins)
+  for i, wheel in arrivals { @wheels.put(("t", 3 + i), wheel) }
+}
+
+test "a wheel that's given to the yard arrives today, in place of a salvaged one like it" {
+  rule = "a wheel that's given to the yard arrives today, in place of a salvaged one like it"
+  drafted = edited(state => state.draft(2, "ann"))
+  gift = wheel_of(none)
+  expect broken_by("ann", state => state.give([gift]), before: drafted) is none
+  expect broken_by("ann", state => state.give([gift])) == rule  // Here wheel 2 is cut.
+  expect broken_by("ann", state => state.give([gift, gift]), before: drafted) == rule
+  expect broken_by("ann", state => state.wheels.put(("t", 3), gift), before: drafted) == rule
+  for other in [
+    Wheel { ..gift, gear: Gear { teeth: 21, pitch: :fine } },
+    Wheel { ..gift, gear: Gear { teeth: 20, pitch: :coarse } },
+    Wheel { ..gift, ready_on: 2 },
+  ] {
+    expect broken_by("ann", state => state.give([other]), before: drafted) == rule
+  }
+
+  // The rules of scrap cover who gives it, and what they're paid.
+  expect broken_by("bo", state => state.give([gift]), before: drafted)
+    == "only its owner orders, changes or scraps a wheel"
+  expect broken_by("ann", state => state.give([gift], each(0, 4)), before: drafted)
+    == "coins only go to the cutter, and come from wages or scrap"
+}
+
 const in_turn = "commissions follow one another, and each is open for ten days"
 
 test "an open commission doesn't change" {
