@@ -1,6 +1,6 @@
 #!/usr/bin/env python3
 """Runs the built server at its limits: the longest train and the most meshes in each frame, the
-largest wheel and a full town.
+largest wheel, a full town and a yard of gifts.
 """
 import json
 import os
@@ -14,6 +14,7 @@ from fractions import Fraction
 
 MAX_WHEELS = 40
 MAX_TOWERS = 6
+RACK = int(os.environ.get("RACK", 10))  # Full racks take a minute to draft, so slow/ does those.
 
 
 def call(token, method, path, body=None):
@@ -32,10 +33,10 @@ def fine(teeth, x, y, layer):
     return {"teeth": teeth, "pitch": "fine", "x": x, "y": y, "layer": layer}
 
 
-def move(token, path, body):
+def move(token, path, body, method="POST"):
     """A day lasts a second here, so a move may be told to wait for dawn."""
     for _ in range(100):
-        reply = call(token, "POST", path, body)
+        reply = call(token, method, path, body)
         if reply.get("error") != "dawn":
             break
         time.sleep(0.1)
@@ -86,8 +87,8 @@ def largest_wheel(token):
     assert order(most)["teeth"] == most
 
 
-def full_town(tokens, town):
-    """Everyone wishes for the whole yard at once, until each has had three wheels."""
+def full_town(tokens, town, count):
+    """Everyone wishes for the whole yard at once, until each has this many wheels."""
 
     def wish(token):
         yard = [salvage["wheel"] for salvage in call(token, "GET", town)["yard"]]
@@ -96,16 +97,45 @@ def full_town(tokens, town):
         assert reply.get("error") in (None, "dawn", "not_in_yard"), reply
         return [wheel["wheel"] for wheel in call(token, "GET", "/tower")["wheels"]]
 
-    deadline = time.monotonic() + 60
+    deadline = time.monotonic() + 60 + 2 * count
     with ThreadPoolExecutor(len(tokens)) as pool:
         while True:
             racks = list(pool.map(wish, tokens))
             owned = [wheel for rack in racks for wheel in rack]
             assert len(owned) == len(set(owned)), racks
-            if all(len(rack) >= 3 for rack in racks):
+            if all(len(rack) >= count for rack in racks):
                 return
             assert time.monotonic() < deadline, racks
             time.sleep(0.1)
+
+
+def full_yard(tokens, town):
+    """Everyone gives their whole rack away at once, but for the one wheel that they had cut."""
+
+    def give_all(token):
+        before = move(token, "/tower/wishes", {"wheels": []}, "PUT")
+        rack = [wheel["wheel"] for wheel in before["wheels"]]
+        replies = [move(token, f"/tower/wheels/{number}/give", None) for number in rack]
+        assert [reply["error"] for reply in replies if "error" in reply] == ["not_salvaged"]
+        tower = call(token, "GET", "/tower")
+        assert len(tower["wheels"]) == 1 and tower["coins"] == before["coins"] + 2 * (len(rack) - 1)
+        return [reply for reply in replies if "error" not in reply]
+
+    full_town(tokens, town, RACK)
+    with ThreadPoolExecutor(len(tokens)) as pool:
+        gifts = [gift for given in pool.map(give_all, tokens) for gift in given]
+    assert len({gift["wheel"] for gift in gifts}) == len(gifts) >= MAX_TOWERS * (RACK - 1)
+
+    # Each stays through its last day, and no longer.
+    last_day = max(gift["last_day"] for gift in gifts)
+    deadline = time.monotonic() + 60
+    while True:
+        seen = call(tokens[0], "GET", town)
+        assert all((gift in seen["yard"]) == (seen["day"] <= gift["last_day"]) for gift in gifts)
+        if seen["day"] > last_day:
+            return
+        assert time.monotonic() < deadline, seen
+        time.sleep(0.1)
 
 
 def play():
@@ -119,7 +149,7 @@ def play():
     spots = call(tokens[0], "GET", "/spots?x1=500&y1=400&r1=500&x2=500&y2=400&r2=500")["spots"]
     ring = sum(499**2 < x * x + y * y < 501**2 for x in range(-500, 501) for y in range(-400, 401))
     assert len(spots) == ring
-    full_town(tokens, town)
+    full_town(tokens, town, 3)
     for token in tokens:
         largest_wheel(token)
 
@@ -129,6 +159,8 @@ def play():
     for path, drive in frames.items():
         for check in (longest_train, most_meshes):
             check(tokens[0], path, drive["at"]["x"], drive["at"]["y"], drive["turns_per_day"])
+
+    full_yard(tokens, town)
 
 
 server = subprocess.Popen(
