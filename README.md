@@ -47,6 +47,9 @@ turn once you move it to your `drive.at`.
   left. Those who got one go to the back, in reverse order.
 - **The cutter** makes a wheel for 4 coins and one more for every 4 teeth. It does one at a time,
   and takes a day for each 40 teeth or part of that. You start with 100 coins, and scrap fetches 2.
+- **Giving** a spare wheel to the yard pays the same 2 coins, as scrap. It's there at once, under a new
+  number, and stays as long as one that arrived today. Anyone in town may draft it, and so may you.
+  A cut wheel gets 409 `not_salvaged`, since the draft would turn it into salvage.
 
 The cutter only makes a wheel that **has a place** in your tower, which means that a trial of it alone
 would be accepted at some point of the frame, on a fixed shaft or not. What you have mounted doesn't
@@ -147,6 +150,7 @@ All but joining, logging in and `GET /healthz` need a token, which lasts 30 days
 | `PUT /tower/wishes` | `wheels` | Ranks the yard's wheels, best first |
 | `POST /tower/wheels` | `teeth`, `pitch` | Orders a wheel that has a place in your tower |
 | `DELETE /tower/wheels/:number` | | Scraps one |
+| `POST /tower/wheels/:number/give` | | Gives a salvaged one to the yard, and returns it as the town's `yard` shows it |
 | `PUT /tower/works` | `mounts`: `wheel`, `x`, `y`, `layer` | Replaces your whole layout |
 | `POST /tower/trial` | `mounts`: `teeth`, `pitch`, `x`, `y`, `layer` | Tries any wheels, for free |
 | `PUT /tower/entry` | `mounts`: `wheel`, `x`, `y`, `layer` | Replaces your whole entry. An empty list withdraws it |
@@ -166,6 +170,10 @@ These hold for any wheels, and for any dial:
   for a tower has a place for up to 100 fine teeth, or 66 coarse ones.
 - **Orders.** If you have a tower and its dawn isn't due, the cutter says `no_place` exactly when the
   wheel has none there, whatever your wheels and coins. An order that it refuses changes nothing.
+- **Gifts.** A gift is taken exactly when dawn isn't due and the wheel is yours, ready, salvaged, and in
+  neither your tower nor your entry. It then leaves your rack, and is in the yard with the same teeth
+  and pitch, the town's next number and a `last_day` two days off. You get 2 coins, and nothing else
+  changes. One that's refused changes nothing.
 - **Rates.** In a running clock the drive keeps its rate, every two wheels in mesh turn in the exact
   ratio of their teeth and in opposite directions, and no shaft turns unless the drive forces it to. A
   clock is jammed exactly when no rates at all would satisfy its wheels.
@@ -186,10 +194,12 @@ the last two of them at run time.
   A dial's run only ever starts over from today, and a tower keeps its town and its fixed shafts.
 - **Coins** start at 100, and never go below 0. They only go to the cutter, at its price, and only come
   from wages, prizes and scrap. Nobody else can spend them.
-- **Wheels** keep their teeth, and never pass from their owner, who alone can mount or scrap them. A new
-  one waits until at least the next day for either, and a mounted one isn't scrapped. A rack holds 40.
-  A wheel is only ordered if it has a place in its owner's tower. It's salvaged just if it was drafted,
-  and one from before there were commissions stays cut.
+- **Wheels** keep their teeth, and never pass straight from their owner to another. Only their owner can
+  mount, scrap or give them. A new one waits until at least the next day, and a mounted one isn't
+  scrapped or given. A rack holds 40. A wheel is only ordered if it has a place in its owner's tower.
+  It's salvaged just if it was drafted, and one from before there were commissions stays cut.
+- **The yard.** Once a town is founded, a restorer only adds a wheel to its yard in place of salvage with
+  the same teeth and pitch, so a cut wheel never becomes salvage.
 - **The draft** is the only way to own a wheel from the yard. It gives you one at most, which you wished
   for. Unless your rack is full, any wheel in the yard that you'd have liked better went to someone
   ahead of you. Between dawns, a queue only changes as restorers join at the back or leave.
@@ -218,6 +228,7 @@ The proof of secrecy trusts each handler to pass the real caller, and says nothi
   dial. A long random game is compared with a plain model of the rules (src/model.tests).
 - That a good entry is accepted, the order of an entry's refusals, and the gain that `too_far` and a
   result show.
+- Which refusal a gift gets, and that the town's view doesn't say who gave a wheel.
 - That each dial is paired with its own shaft and its own part of the sky. A whole clock is built to a
   town's view, and followed to its wages.
 - What replies show, including drift, the sky's directions, fractions in lowest terms and the teeth in
@@ -229,3 +240,4 @@ The proof of secrecy trusts each handler to pass the real caller, and says nothi
   shows a rival what you ordered or mounted.
 - That crashes, races and retries lose nothing and pay nothing twice.
 - That a tower has room for a whole clock. One is planned for each of the 256 most lopsided towers.
+- That a yard copes with six full racks of gifts. That's slow/full_racks.sh, which is run by hand.
