@@ -195,11 +195,12 @@ the last two of them at run time.
 - **Coins** start at 100, and never go below 0. They only go to the cutter, at its price, and only come
   from wages, prizes and scrap. Nobody else can spend them.
 - **Wheels** keep their teeth, and never pass straight from their owner to another. Only their owner can
-  mount, scrap or give them. A new one waits until at least the next day, and a mounted one isn't
-  scrapped or given. A rack holds 40. A wheel is only ordered if it has a place in its owner's tower.
-  It's salvaged just if it was drafted, and one from before there were commissions stays cut.
+  mount, scrap or give them. An ordered one waits until at least the next day for any of those, and a
+  mounted one isn't scrapped or given. A rack holds 40. A wheel is only ordered if it has a place in its
+  owner's tower. It's salvaged just if it was drafted, and one from before there were commissions stays
+  cut.
 - **The yard.** Once a town is founded, a restorer only adds a wheel to its yard in place of salvage with
-  the same teeth and pitch, so a cut wheel never becomes salvage.
+  the same teeth and pitch, so no gift turns a cut wheel into salvage.
 - **The draft** is the only way to own a wheel from the yard. It gives you one at most, which you wished
   for. Unless your rack is full, any wheel in the yard that you'd have liked better went to someone
   ahead of you. Between dawns, a queue only changes as restorers join at the back or leave.
