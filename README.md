@@ -160,7 +160,7 @@ All but joining, logging in and `GET /healthz` need a token, which lasts 30 days
 
 ## What's proved
 
-These hold for any wheels, and for any dial:
+These hold of the code that works out each answer, whatever it's given:
 
 - **Meshes and fit.** Two wheels mesh exactly when their layer, pitch and spacing agree. A layout passes
   the check for fit exactly when its teeth keep the distances above from each other, from every shaft
@@ -177,17 +177,19 @@ These hold for any wheels, and for any dial:
 - **Rates.** In a running clock the drive keeps its rate, every two wheels in mesh turn in the exact
   ratio of their teeth and in opposite directions, and no shaft turns unless the drive forces it to. A
   clock is jammed exactly when no rates at all would satisfy its wheels.
-- **Wages.** A dial earns the table's wage exactly when it has run a whole day and is within its slack,
-  and then it was at every earlier dawn too. A jammed, still or backward dial earns nothing.
-- **Judging.** A commission has a winner exactly when its last day ends with an entry. No entry gains or
-  loses less than the winner's, or as little with fewer wheels, and none that ties with it is ahead of
-  it in the queue.
+- **Wages.** A dial earns the table's wage exactly when it has run a whole day and is within its slack.
+  A dial that's within its slack was also within it at every earlier dawn of its run. A jammed, still
+  or backward dial earns nothing.
+- **Judging.** When a commission's last day ends, the best of the entries that were collected wins. That's
+  the one that gains or loses least, then the one with fewer wheels, and then the earlier in the queue.
+  Collecting each tower's entry for judging is only tested.
 
 These hold of what every route and job saves. They're in src/rules.stet, which also checks all but
 the last two of them at run time.
 
-- **Days** pass one at a time and never early, and a town keeps its sky and its length of day. While
-  dawn is due, no tower is taken or edited, and no wheel is ordered or mounted.
+- **Days** pass one at a time, and never before the town's `next_dawn`, which then moves on by one day.
+  A town keeps its sky and its length of day. While dawn is due, no tower is taken or edited, and no
+  wheel is ordered or mounted.
 - **Dawn** pays every tower just what its stored wheels earned that day, and 200 more to a commission's
   winner. Nothing else adds to its earnings.
 - **Layouts** fit their frame. One that moves a wheel restarts exactly the dials whose rates it changes.
@@ -197,10 +199,9 @@ the last two of them at run time.
 - **Wheels** keep their teeth, and never pass straight from their owner to another. Only their owner can
   mount, scrap or give them. An ordered one waits until at least the next day for any of those, and a
   mounted one isn't scrapped or given. A rack holds 40. A wheel is only ordered if it has a place in its
-  owner's tower. It's salvaged just if it was drafted, and one from before there were commissions stays
-  cut.
-- **The yard.** Once a town is founded, a restorer only adds a wheel to its yard in place of salvage with
-  the same teeth and pitch, so no gift turns a cut wheel into salvage.
+  owner's tower. It becomes salvaged when it's drafted, and that never changes otherwise.
+- **The yard.** A restorer can only add a wheel to an existing town's yard by giving up salvage with the
+  same teeth and pitch. So no gift turns a cut wheel into salvage.
 - **The draft** is the only way to own a wheel from the yard. It gives you one at most, which you wished
   for. Unless your rack is full, any wheel in the yard that you'd have liked better went to someone
   ahead of you. Between dawns, a queue only changes as restorers join at the back or leave.
@@ -211,17 +212,22 @@ the last two of them at run time.
   changes it, until dawn ends it along with its commission. Its wheels are only lost by winning, or with
   the tower.
 - **An entered wheel** is always its entrant's own, and is never in a tower too.
-- **A town** has one to six towers, each with one place in its queue, and no wheel outlasts its tower.
+- **A town** has one to six towers, each with one place in its queue. Nobody owns a wheel there without
+  one of those towers.
 
 **Secrets.** Your wishes, coins and entry make no difference to a town's view, or to a rival's tower,
-picture or trials, and that includes refusals (src/privacy.stet). What comes of them can still show, as
-when the wheel that you wished for leaves the yard at dawn, or your entry wins.
+picture or trials, even when one of those requests is refused (src/privacy.stet). What comes of them can
+still show, as when the wheel that you wished for leaves the yard at dawn, or your entry wins.
 
-**Where the proofs stop.** They say what may be saved, and not that a request is accepted, that it
-saves what was asked for, or that dawn comes. They leave out calls that panic, which save nothing, and
-they trust the store. Each dawn checks at run time that its queue has no repeats and only its own
-towers, that each pick is still in the yard, and that the winner's rack loses just the entered wheels.
-The proof of secrecy trusts each handler to pass the real caller, and says nothing of timing.
+**Where the proofs stop.**
+
+- Apart from gifts, they don't say that a valid move is accepted, or saves what was asked for. Nor do
+  they say that dawn comes.
+- They trust the store and sign-in, and each route to pass on the real caller and what they sent.
+- They leave out calls that panic, which save nothing. Some rules rest on such checks, which every dawn
+  makes: that it's due, that its queue has no repeats and only its own towers, that each pick is still
+  in the yard, and that the winner owns the entered wheels and loses just those.
+- The proof of secrecy says nothing of how long a reply takes.
 
 **Only tested:**
 
@@ -235,8 +241,9 @@ The proof of secrecy trusts each handler to pass the real caller, and says nothi
 - What replies show, including drift, the sky's directions, fractions in lowest terms and the teeth in
   a `no_place` message.
 - That a tower's largest wheel fits on a fixed shaft, so that only `no_place` needs a search of the frame.
-- The queue's order after a draft, what salvage arrives and how long it stays, the cutter's days, and
-  the ranges of an invented sky.
+- The queue's order after a draft, what salvage arrives and how long it stays, the cutter's days, the
+  length of a town's first day, and the ranges of an invented sky.
+- That wheels from before there were commissions count as cut.
 - That no other reply gives away your wishes or your entry, even once it has lost, and that none
   shows a rival what you ordered or mounted.
 - That crashes, races and retries lose nothing and pay nothing twice.
