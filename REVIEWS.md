@@ -33,3 +33,41 @@ README.md or NOTES.md names each of these, but each could hurt a player.
    of just a soft hyphen or U+3164 is accepted too, and looks blank.
 4. **Rivals can tell what you drafted, and that you ordered.** In a town of two, wheel 3 left the yard
    early, its drafter went to the back of the queue, and the yard's numbers skipped 7, which was her order.
+
+## 2027-01-09, at bd7b7fc
+
+**No bug found.** This one looked where the last didn't. All of it was tried on the built server:
+
+- **Whole clocks.** Eleven towers built all three trains from cut wheels, and ran for 339 days against a
+  separate model in exact fractions. Rates, drift, coins and all twelve wages in README.md's table agreed,
+  through dials that drifted and 84 that were set again. The games began on the first release (83fc608),
+  and went through an upgrade with another `DAY_SECONDS` and a 40-day outage. Each picture's wheels, sizes
+  and arrows matched its tower, going by the markup.
+- **Ties.** In 16 towns, four entries had the same gain. Fewer wheels won, and then the queue before that
+  draft, even when the winner drafted at that dawn, or the best entrant had withdrawn or deleted their
+  account. A scratch build dealt the salvage and commissions, and the real one took and judged the entries.
+- **A month's outage** of ten towns with 60-second days and empty frames, backdated by that scratch build.
+  Their 432,000 dawns took 27 seconds, and a new town kept its own time meanwhile.
+- **The data folder.** A second server, a changed byte or a lost journal stopped the start. A link worked,
+  and a folder that was swapped while in use got 503. While a file size limit blocked saving, orders were
+  refused, and their retries were then charged once. A journal that was cut short after a kill started
+  without its tail, and the log said so.
+- **Accounts and lists.** Logging out and then a kill, a deleted account's name taken again, one key across
+  sessions and routes, and paging through 232 towns, even after the cursor's town had gone.
+- 150 random `/spots` against brute force, README.md's first train in 150 towers, and bad `DAY_SECONDS`.
+  While 64 callers sent `no_place` orders or the largest `/spots`, another player waited 0.2 seconds at most.
+
+Not seen: drafting salvage that has no place in the tower, since none came up, and a token's expiry.
+
+### For the owner to decide
+The four above still stand. The docs allow for these two as well, but each could hurt a player.
+
+5. **A layout that's undone at once still ends every run.** On day 364, a tower whose dials had each run
+   for over 330 days sent `PUT /tower/works` with no mounts, and then its old layout on the same day. All
+   three runs went to 0. Its 40 coins a day take 100 days to come back, which costs 1,380. A player who
+   sends only the wheels that they mean to add would lose the same. Should a run go on if its rate at dawn
+   is what it was at the last one?
+6. **A wrong password deletes a fresh session's account.** Within ten minutes of logging in, `DELETE /me`
+   with `{"password": "wrong wrong"}` got 204, and the account and its tower were gone for good. Later it
+   gets 403. README.md's "with `password`, ten minutes after login" doesn't say that one sent sooner is
+   ignored, so a client that asks for it as a confirmation would accept anything.
