@@ -1,5 +1,5 @@
 import json
-import server/scenarios { Reply, TestClient }
+import server/scenarios { BodyType, Reply, TestClient, wait }
 import ./helpers { found, sign_up, with_server }
 
 fn leave_with(client: TestClient, password: Str) -> Reply {
@@ -20,5 +20,43 @@ test "a wrong password doesn't delete a new account" with scenarios {
     expect leave_with(ann, "ann password").status() == 204
     _ = sign_up("bob")
     expect helpers.log_in("bob").delete("/me").status() == 204
+  })
+}
+
+type Sent = right | wrong | nothing
+
+const ways_to_leave: List<(Sent, Text, BodyType)> = [
+  (:right, `{"password":"ann password"}`, :json),
+  (:right, "password=ann+password", :form),
+  (:wrong, `{"password":"Ann password"}`, :json),
+  (:wrong, `{"password":"ann password "}`, :json),
+  (:wrong, `{"password":"bob password"}`, :json),
+  (:wrong, `{"password":""}`, :json),
+  (:wrong, `{"password":12345678}`, :json),
+  (:wrong, `{"password":["wrong"]}`, :json),
+  (:wrong, `{"password":"wrong"}`, :form),  // This is what `curl -d` sends.
+  (:wrong, "password=wrong", :form),
+  (:wrong, "password=", :form),
+  (:wrong, "password=wrong", :text),
+  (:nothing, "", :json),
+  (:nothing, "\{}", :json),
+  (:nothing, `{"password":null}`, :json),
+]
+
+test "an account is deleted just by its password, or by none within ten minutes of login"
+    with scenarios {
+  (sent, body, body_type) = each(ways_to_leave)
+  age = each(0s, 599s, 601s)
+  with_server(() => {
+    _ = sign_up("bob")
+    ann = sign_up("ann")
+    wait(age, jumps: 1)
+    reply = ann.call("DELETE", "/me", body, body_type)
+    if sent is :right or (sent is :nothing and age < 10m) {
+      expect reply.status() == 204 and ann.get("/towns").status() == 401
+    } else {
+      expect reply.status() == 403 and reply.text_at("error") == "bad_password"
+      expect ann.get("/towns").status() == 200
+    }
   })
 }
