@@ -29,8 +29,11 @@
 14. A wheel is salvaged just if it was drafted from the yard, and that never changes.
 15. A wheel that I give leaves my rack and reaches the yard together, once, and I'm paid for it once.
 16. Only I can give a wheel of mine, and nobody gets it from the yard except by the draft.
+17. A wrong password never deletes my account.
 
 ## Other rules
+- `DELETE /me` takes its password from the body. A JSON null counts as none, and anything else that isn't
+  a string is wrong. Wrong guesses are slowed down, as they are at login.
 - A restorer has one tower at a time. Giving it up, or deleting the account, destroys its wheels,
   entry, coins and score. A result that it won stays in the town's view, under the tower's name.
 - A town has no last day. It runs for as long as it has a tower, even if nobody plays, and goes with

@@ -139,7 +139,8 @@ All but joining, logging in and `GET /healthz` need a token, which lasts 30 days
 | Route | Input | What it does |
 |-|-|-|
 | `POST /join`, `POST /login` | `name`, `password` | Returns a token |
-| `POST /logout`, `DELETE /me` | | Ends the session, or the account (with `password`, ten minutes after login) |
+| `POST /logout` | | Ends the session |
+| `DELETE /me` | `password` | Ends the account. A wrong password gets 403 `bad_password`. You can leave it out for ten minutes after login |
 | `GET /towns` | `?from=&limit=` | Lists towns, a page at a time |
 | `POST /towns` | `town`, `tower` | Founds a town, with your tower in it |
 | `GET /towns/:id` | | Its sky, yard, standings, commissions and next dawn |
@@ -246,6 +247,7 @@ still show, as when the wheel that you wished for leaves the yard at dawn, or yo
 - That wheels from before there were commissions count as cut.
 - That no other reply gives away your wishes or your entry, even once it has lost, and that none
   shows a rival what you ordered or mounted.
+- That a wrong password never deletes an account.
 - That crashes, races and retries lose nothing and pay nothing twice.
 - That a tower has room for a whole clock. One is planned for each of the 256 most lopsided towers.
 - That a yard copes with six full racks of gifts. That's slow/full_racks.sh, which is run by hand.

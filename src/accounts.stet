@@ -1,4 +1,6 @@
 // Signing up, logging in and leaving.
+import error
+import json
 import server/account
 import server/http { Anyone, NoLimit, Request, Response, SignedIn }
 import server/members
@@ -37,8 +39,20 @@ fn log_out(caller: SignedIn<Text>, request: Request) -> Response {
   members.log_out(request, caller, database)
 }
 
-// Ten minutes after logging in, a member has to send their password to do this.
-fn leave(caller: SignedIn<Text>, request: Request) -> Response {
+// A member can leave their password out for ten minutes after logging in. The library doesn't look
+// at a password during that grace, so there's no grace when one is sent.
+fn leave(caller: SignedIn<Text>, request: Request, body: http.Later<json.Doc>) -> Response {
   password = account.password_if_sent(request)
-  members.delete_account(request, caller, password, database, password_grace: 600s)
+  if password is none and has_json_password(body) {
+    fail error.forbidden("the password is wrong", code: "bad_password")
+  }
+
+  password_grace = if password is none { 600s } else { 0s }
+  members.delete_account(request, caller, password, database, password_grace)
+}
+
+// `password_if_sent` overlooks one that isn't a string, such as a number.
+fn has_json_password(body: http.Later<json.Doc>) -> Bool {
+  fields = body.read() catch _ { return false }
+  fields.at("password").has_value()
 }

@@ -35,6 +35,8 @@ const ways_to_leave: List<(Sent, Text, BodyType)> = [
   (:wrong, `{"password":12345678}`, :json),
   (:wrong, `{"password":["wrong"]}`, :json),
   (:wrong, `{"password":"wrong"}`, :form),  // This is what `curl -d` sends.
+  (:wrong, `{"password":12345678}`, :form),
+  (:wrong, `{"password":12345678}`, :text),
   (:wrong, "password=wrong", :form),
   (:wrong, "password=", :form),
   (:wrong, "password=wrong", :text),
