@@ -54,14 +54,24 @@ pub fn fine(teeth: Teeth, at: Point) -> Mount {
 }
 
 // A pinion, an idler and a wheel that drive the client's hour dial exactly.
-pub fn hour_train(client: TestClient) -> List<Mount> {
+pub fn hour_train(client: TestClient, idler: Teeth = 60) -> List<Mount> {
   tower = client.get("/tower")
   (drive, dial) = (point_at(tower, "drive.at"), point_at(tower, "dials.0.at"))
   teeth = 8 * tower.int_at("drive.turns_per_day")
-  spots = client.get(
-    "/spots?x1={drive.x}&y1={drive.y}&r1=136&x2={dial.x}&y2={dial.y}&r2={120 + 2 * teeth}"
-  )
-  [fine(8, drive), fine(60, point_at(spots, "spots.0")), fine(teeth, dial)]
+  at = find_spots(client, drive, 2 * (8 + idler), dial, 2 * (idler + teeth))[0]
+  [fine(8, drive), fine(idler, at), fine(teeth, dial)]
+}
+
+data Spots is json.Json { spots: List<Point> }
+
+pub fn find_spots(client: TestClient, a: Point, r1: Int, b: Point, r2: Int) -> List<Point> {
+  reply = client.get("/spots?x1={a.x}&y1={a.y}&r1={r1}&x2={b.x}&y2={b.y}&r2={r2}")
+  json.try_decode<Spots>(reply.body)?.spots else panic("/spots lists points")
+}
+
+// These give an hour train a second path to its idler, at another ratio.
+pub fn jamming_pair(train: [Mount]) -> List<Mount> {
+  [Mount { ..fine(9, train[0].at), layer: 2 }, Mount { ..fine(59, train[1].at), layer: 2 }]
 }
 
 // Orders a wheel for each mount and waits for them all. Returns each mount with its wheel's number.

@@ -1,8 +1,8 @@
 import tasks
 import server/scenarios { TestClient }
-import ./frame { Gear, Mount }
+import ./frame { Mount }
 import ./helpers {
-  cut, found, get_cut, hour_train, join, point_at, put_works, sign_up, with_server,
+  cut, found, get_cut, hour_train, jamming_pair, join, point_at, put_works, sign_up, with_server,
 }
 
 fn hour_rate(client: TestClient) -> Text {
@@ -52,12 +52,7 @@ test "a conflicting loop can be mounted, and jams the clock" with scenarios {
     ann = sign_up("ann")
     _ = found(ann, "Orlo")
     plan = hour_train(ann)
-    second_path = [
-      Mount { gear: Gear { teeth: 9, pitch: :fine }, at: plan[0].at, layer: 2 },
-      Mount { gear: Gear { teeth: 59, pitch: :fine }, at: plan[1].at, layer: 2 },
-    ]
-
-    jammed = put_works(ann, get_cut(ann, plan + second_path))
+    jammed = put_works(ann, get_cut(ann, plan + jamming_pair(plan)))
     expect jammed.int_at("jam.size") == 2 and hour_rate(ann) == "0/1"
     expect Set.of([point_at(jammed, "jam.0"), point_at(jammed, "jam.1")])
       == Set.of([plan[0].at, plan[1].at])

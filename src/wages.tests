@@ -1,8 +1,8 @@
-import server/scenarios { TestClient, becomes_true, kill, start, wait }
+import server/scenarios { Reply, TestClient, becomes_true, kill, start, wait }
 import ./frame { Gear, Mount, Point }
 import ./helpers {
-  found, get_cut, hour_train, join, number_at, pass_days, put_works, short_day, sign_up,
-  with_server,
+  find_spots, fine, found, get_cut, hour_train, jamming_pair, join, number_at, pass_days, point_at,
+  put_works, short_day, sign_up, with_server,
 }
 import ./planner
 
@@ -54,6 +54,113 @@ test "a day on which a dial stopped or was set isn't paid" with scenarios {
       pass_days(1)
       expect earned(ann) == total
     }
+  })
+}
+
+// The hour dial's `days_run` and `next_wage`.
+fn hour_run(tower: Reply) -> (Int, Int) {
+  (tower.int_at("dials.0.days_run"), tower.int_at("dials.0.next_wage"))
+}
+
+fn wait_for_run(client: TestClient, days: Int) {
+  pass_days(days - hour_run(client.get("/tower")).0)
+}
+
+fn next_pay(client: TestClient) -> Int {
+  before = earned(client)
+  pass_days(1)
+  earned(client) - before
+}
+
+test "a layout that's undone before dawn costs nothing" with scenarios {
+  (is_jammed, has_new_idler) = (each(false, true), each(false, true))
+  with_server(() => {
+    ann = sign_up("ann")
+    train = start_clock(ann)
+    pass_days(12)
+    jam = get_cut(ann, jamming_pair(hour_train(ann)))
+    other_idler = get_cut(ann, hour_train(ann, idler: 64)[1..2])[0]
+    wait_for_run(ann, 32)
+    expect hour_run(ann.get("/tower")) == (32, 6)
+
+    expect hour_run(put_works(ann, if is_jammed { train + jam } else { [] })) == (0, 0)
+    kill()
+    start([])
+    if has_new_idler {
+      expect hour_run(put_works(ann, [train[0], other_idler, train[2]])) == (32, 6)
+      expect ann.delete("/tower/wheels/{train[1].0}").status() == 204
+    } else {
+      expect hour_run(put_works(ann, train)) == (32, 6)
+    }
+
+    expect next_pay(ann) == 6 and hour_run(ann.get("/tower")) == (33, 6)
+  })
+}
+
+test "a layout that stands at dawn ends a run for good" with scenarios {
+  with_server(() => {
+    ann = sign_up("ann")
+    train = start_clock(ann)
+    wait_for_run(ann, 32)
+    _ = put_works(ann, [])
+    expect next_pay(ann) == 0
+    expect hour_run(put_works(ann, train)) == (0, 0)
+    expect next_pay(ann) == 0 and hour_run(ann.get("/tower")) == (1, 2)
+  })
+}
+
+test "setting a dial starts just its own run over, whatever layouts come before or after"
+    with scenarios {
+  (dial, set_after) = (each("hours", "moon"), each(0..=2))
+  with_server(() => {
+    ann = sign_up("ann")
+    train = start_clock(ann)
+    wait_for_run(ann, 32)
+    layouts = [train[..0], train[..]]
+    for layout in layouts[..set_after] { _ = put_works(ann, layout) }
+    _ = ann.post("/tower/dials/{dial}/set", "")
+    for layout in layouts[set_after..] { _ = put_works(ann, layout) }
+    (days_run, wage) = if dial == "hours" { (0, 0) } else { (32, 6) }
+    expect hour_run(ann.get("/tower")) == (days_run, wage) and next_pay(ann) == wage
+  })
+}
+
+// Founds towns until a tower suits a train that turns its hour dial 721/720 times a day.
+fn found_for_fast_train(client: TestClient) -> List<Mount> {
+  for _ in 0..100 {
+    _ = found(client, "Orlo")
+    tower = client.get("/tower")
+    (drive, dial) = (point_at(tower, "drive.at"), point_at(tower, "dials.0.at"))
+    if tower.int_at("drive.turns_per_day") == 7 {
+      middle = find_spots(client, drive, 350, dial, 176).min_by(at => at.x) else panic("they cross")
+      plan = [
+        fine(103, drive),
+        fine(72, middle),
+        Mount { ..fine(8, middle), layer: 2 },
+        Mount { ..fine(80, dial), layer: 2 },
+      ]
+
+      fixed = [drive, dial, point_at(tower, "dials.1.at"), point_at(tower, "dials.2.at")]
+      if frame.find_fault(fixed, plan) is none { return plan }
+    }
+
+    expect client.delete("/tower").status() == 204
+  }
+
+  panic("no tower suits it")
+}
+
+test "a layout that's undone doesn't clear a dial's drift" with scenarios {
+  with_server(() => {
+    ann = sign_up("ann")
+    train = get_cut(ann, found_for_fast_train(ann))
+    expect put_works(ann, train).text_at("dials.0.spin.turns_per_day") == "721/720"
+    wait_for_run(ann, 6)
+    drifted = ann.get("/tower")
+    expect hour_run(drifted) == (6, 0) and number_at(drifted, "dials.0.minutes_ahead") == 12.0
+    _ = put_works(ann, [])
+    expect put_works(ann, train).body == drifted.body
+    expect next_pay(ann) == 0 and hour_run(ann.get("/tower")) == (7, 0)
   })
 }
 
