@@ -1,3 +1,4 @@
+import random
 import server/scenarios { Reply, TestClient, becomes_true, kill, start, wait }
 import ./frame { Gear, Mount, Point }
 import ./helpers {
@@ -262,6 +263,74 @@ test "a clock that's built to the town's view is paid for all three dials" with 
     }
 
     expect paid_days[0] == 49 and 8 <= paid_days[1] < 48 and 8 <= paid_days[2] < 48
+  })
+}
+
+// What README.md says of one dial's run, going only by dawns and by settings.
+data Run { rate_at_dawn: Text, days: Int, is_set: Bool = false }
+
+fn Run.days_at(self, rate: Str) -> Int {
+  if @is_set or rate != @rate_at_dawn { 0 } else { @days + 1 }
+}
+
+fn rate_of(tower: Reply, dial: Int) -> Text { tower.text_at("dials.{dial}.spin.turns_per_day") }
+
+test "runs and wages depend only on each dawn's layout, and on the dials that are set"
+    with scenarios {
+  set_time_limit(120s)
+  with_server(() => {
+    ann = sign_up("ann")
+    plan = planner.whole_clock(ann, found(ann, "Orlo")).mounts
+    hours = get_cut(ann, plan[..3])
+    _ = put_works(ann, hours)
+    pass_days(40)
+    whole = hours + get_cut(ann, plan[3..])
+
+    var rng = random.new(1), outcomes = Set<(Int, Bool, Bool)>()
+    first = ann.get("/tower")
+    var runs = List.filled_by(3, i => Run {
+      rate_at_dawn: rate_of(first, i),
+      days: first.int_at("dials.{i}.days_run") - 1,
+    })
+
+    for _ in 0..150 {
+      var tower = ann.get("/tower"), has_strayed = [false; 3]
+      moves = rng.below(5)
+      for move in 0..=moves {
+        // Most days end with the whole clock. Without some wheel, one to three dials stop.
+        if move == moves and rng.chance(0.85) {
+          tower = put_works(ann, whole.reversed())
+        } else if rng.chance(0.9) {
+          (missing, _) = whole[rng.below(whole.size)]
+          tower = put_works(ann, whole.filter(((number, _)) => number != missing))
+        } else {
+          dial = rng.below(3)
+          tower = ann.post("/tower/dials/{Dial.all[dial].name}/set", "")
+          runs[dial].is_set = true
+        }
+
+        for i, run in runs {
+          days = run.days_at(rate_of(tower, i))
+          ahead = number_at(tower, "dials.{i}.minutes_gained_per_day") * F64(days)
+          expect tower.int_at("dials.{i}.days_run") == days
+          expect (number_at(tower, "dials.{i}.minutes_ahead") - ahead).abs() < 1e-6
+          expect tower.int_at("dials.{i}.next_wage") == wage_by_the_book(i, days, ahead)
+          if rate_of(tower, i) != run.rate_at_dawn { has_strayed[i] = true }
+        }
+      }
+
+      pass_days(1)
+      morning = ann.get("/tower")
+      for i, dial in Dial.all {
+        wage = morning.int_at("diary.0.wages.{dial.name}")
+        expect wage == tower.int_at("dials.{i}.next_wage")
+        outcomes.add((i, has_strayed[i], wage > 0))
+        runs[i] = Run { rate_at_dawn: rate_of(tower, i), days: runs[i].days_at(rate_of(tower, i)) }
+      }
+    }
+
+    // Each dial was both paid and unpaid, on days when its rate had strayed and when it hadn't.
+    expect outcomes.size == 12
   })
 }
 
