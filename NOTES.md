@@ -14,11 +14,13 @@
 3. A loop with conflicting ratios jams my clock once the drive reaches it, and nothing else does.
 4. A wheel has only one owner. Nobody else can draft, mount or take a wheel of mine.
 5. I'm paid wages once for each whole day that a dial stays close to the sky, and for no other day.
+   The layout that stands at dawn counts for the whole of the day that it ends.
 6. I never spend coins that I don't have, and nobody else can spend mine. They only go to the cutter,
    and only come from wages, prizes and scrap.
 7. The draft is fair: nobody sees my wishes, and nobody behind me in the queue gets a wheel that I
    wanted more than the one I got. Nobody gets two at one dawn, or jumps the queue.
-8. Nobody has more than 40 wheels, moves their tower's fixed shafts, or backdates a dial's run.
+8. Nobody has more than 40 wheels, moves their tower's fixed shafts, or backdates a dial's run. Once a
+   dawn or a setting has ended a run, no later layout brings it back.
 9. The cutter never takes an order for a wheel that has no place in my tower, and never says
    `no_place` of a wheel that has one.
 10. A refused order costs me nothing: no coins, no time at the cutter and no room in my rack.
@@ -30,6 +32,7 @@
 15. A wheel that I give leaves my rack and reaches the yard together, once, and I'm paid for it once.
 16. Only I can give a wheel of mine, and nobody gets it from the yard except by the draft.
 17. A wrong password never deletes my account.
+18. My wages and runs depend only on the layouts that stand at each dawn, and on the dials that I set.
 
 ## Other rules
 - `DELETE /me` takes its password from the body. A JSON null counts as none, and anything else that isn't
@@ -81,6 +84,6 @@
 - An order can't be canceled, and a mounted wheel can't be scrapped. A price's fraction of a coin is
   dropped.
 - A conflicting loop that nothing drives doesn't jam.
-- A new layout only restarts the dials whose rates it changes.
+- A dial that stands still has a run too, which earns nothing. A jam counts as standing still.
 - A dial's error counts whole turns, so one that laps the sky isn't close to it.
 - The diary keeps the last 14 days.

@@ -70,8 +70,9 @@ together. The drive and the dials have fixed shafts, and you can put others anyw
 For a first train, put 8 teeth on the drive and 8 times its `turns_per_day` on the hour dial, and ask
 `/spots` where an idler of 60 teeth would mesh with both.
 
-**Wages** are paid at dawn. A dial is set to the sky at the first dawn after its rate changes, and
-from then on its error adds up. It's paid for each whole day that it stays within its slack:
+**Wages** are paid at dawn, and only the layout that stands then counts. If a dial's rate isn't exactly
+what it was at the last dawn, it's set to the sky and its run starts over. From then on its error adds
+up, and it's paid for each whole day that it stays within its slack:
 
 | Dial | One turn takes | Slack | Days 1 to 6 | From day 7 | From day 30 | From day 100 |
 |-|-|-|-|-|-|-|
@@ -79,7 +80,11 @@ from then on its error adds up. It's paid for each whole day that it stays withi
 | moon | 17 to 37 days, either way | 30 minutes | 3 | 6 | 9 | 12 |
 | seasons | 150 to 400 days, either way | 60 minutes | 5 | 10 | 15 | 20 |
 
-You can set a dial that has drifted. That day isn't paid, and its run starts over.
+You can set a dial that has drifted. That day isn't paid, and its run starts over, whatever
+layouts come before or after.
+
+So you can try other layouts during the day, and lose nothing if a dial has its old rate by dawn, from
+any wheels. Its `days_run`, `minutes_ahead` and `next_wage` show what that dawn would give the present layout.
 
 ## Commissions
 

@@ -187,8 +187,8 @@ fn pay_towers(
   }
 }
 
-// Returns the tower with its wages and any prize paid, its diary written up, and a judged entry
-// cleared.
+// Returns the tower with its wages and any prize paid, the runs of changed dials started over, its
+// diary written up, and a judged entry cleared.
 fn close_books(home: Home, clock: Works, drafted: Int?, has_won: Bool) -> Tower {
   spec owed = wages.for_dial(home, clock, :hours)
     + wages.for_dial(home, clock, :moon)
@@ -208,6 +208,8 @@ fn close_books(home: Home, clock: Works, drafted: Int?, has_won: Bool) -> Tower 
   var tower = copy home.tower
   tower.coins += total
   tower.earned += total
+  tower.set_on = wages.run_starts(home, clock)
+  tower.rates_at_last_dawn = none
   tower.diary.insert(0, DiaryEntry { day: home.town.day, wages: due, drafted, prize: award })
   tower.diary.truncate(diary_days)
   if home.town.is_judging_day() { tower.entry.clear() }

@@ -8,7 +8,6 @@ import ./frame { Layer, Point, X, Y }
 import ./sky { Dial }
 import ./state { database, Home, max_wheels, Seat, State, Wheel }
 import ./views
-import ./wages
 
 pub fn add_routes(edit router: http.Router<Text>) {
   router.write("PUT /tower/works", mount)
@@ -23,12 +22,13 @@ pub data Layout is Json { mounts: Placements }
 fn mount(caller: SignedIn<Text>, request: Request, layout: Layout) -> Response {
   database.write(request, caller, (state, tx) => {
     var home = state.home_to_change(tx)
-    old_clock = state.clock(home)
+    if home.tower.rates_at_last_dawn is none {
+      home.tower.rates_at_last_dawn = state.clock(home).dial_rates(home.tower.arbors)
+    }
+
     seats = seats_for(state, home, layout)
     move_wheels(edit state, home.tower.town, tx.user_id, seats)
     check_fit(home.tower.arbors.find_fault(state.mounts(home.tower.town, tx.user_id)))
-    new_clock = state.clock(home)
-    wages.restart_changed_dials(edit home, old_clock, new_clock)
     state.towers.put(tx.user_id, home.tower)
     http.json_of(200, views.tower(state, tx.user_id))
   })

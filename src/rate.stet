@@ -1,12 +1,15 @@
 // Exact rates of turning. A long train of wheels outgrows an Int, so these use big integers.
 import big { Integer }
+import server/store
 
 pub type Teeth = Int where 8 <= it <= 120
 
 // So many turns in so many days. Clockwise is positive, and the fraction needn't be in its lowest
 // terms.
 pub type Rate { pub readonly turns: Integer, pub readonly days: Integer }
-  claim @days.value() > 0
+  claim @days.sign() > 0  // Unlike `value`, this can be tested when a saved rate is read.
+
+pub Rate is store.Row
 
 pub fn Rate.new(turns: Int, days: Int) -> Rate {
   require days > 0

@@ -80,11 +80,25 @@ pub State is saved_state.Stored {
     )
     proved require kept_frames_fit
 
-    kept_restarts = tx.keeps_rule(
-      "a new layout restarts just the dials whose rates it changes",
-      nothing_moved or restarts_changed_dials(before, after, tx.user_id),
+    // Together, these keep what dawn goes by from depending on the layouts in between.
+    layout_is_free = nothing_moved
+      or (towers.get(tx.user_id) is some(tower)
+        and tower.rates_at_last_dawn is not none
+        and before.towers.get(tx.user_id)?.set_on == tower.set_on)
+
+    rates_are_noted = towers.all_changes(before.towers, (restorer, was, now) => {
+      (some(old_tower), some(tower)) = (was, now) else return true
+      is_dawn(before, after, tower.town)
+        or tower.rates_at_last_dawn == old_tower.rates_at_last_dawn
+        or (old_tower.rates_at_last_dawn is none
+          and tower.rates_at_last_dawn == rates_in(before, restorer, old_tower))
+    })
+
+    kept_layout_waits = tx.keeps_rule(
+      "a new layout restarts no dial, and the last dawn's rates are remembered",
+      layout_is_free and rates_are_noted,
     )
-    proved require kept_restarts
+    proved require kept_layout_waits
 
     own_tower = towers.all_changes(before.towers, (restorer, was, now) => {
       (some(old_tower), some(tower)) = (was, now) else return restorer == tx.user_id
@@ -130,7 +144,7 @@ pub State is saved_state.Stored {
       (some(old_tower), some(tower)) = (was, now) else return true
       Dial.all.all(dial => {
         day = tower.set_on.of(dial)
-        day == old_tower.set_on.of(dial) or day == towns.get(tower.town)?.day
+        day == old_tower.set_on.of(dial) or day == before.towns.get(tower.town)?.day
       })
     })
 
@@ -245,6 +259,18 @@ pub State is saved_state.Stored {
     kept_paid_in_full =
       tx.keeps_rule("dawn pays each tower just what it earned or won", paid_in_full)
     proved require kept_paid_in_full
+
+    dawn_restarts = towns.all_changes(before.towns, (town_id, was, _) => {
+      town = was else return true
+      not is_dawn(before, after, town_id)
+        or town.queue.all(restorer => restarts_changed_dials(before, after, restorer))
+    })
+
+    kept_dawn_restarts = tx.keeps_rule(
+      "dawn restarts just the dials whose rates differ from the last dawn's",
+      dawn_restarts,
+    )
+    proved require kept_dawn_restarts
 
     salvage_is_drafted = wheels.all_changes(before.wheels, (_, was, now) => {
       wheel = now else return true
@@ -493,10 +519,18 @@ pub fn shows_winner(before: State, after: State, town: Town, winner: Text?) -> B
     and tower.entry.all(entered => not after.wheels.has((tower.town, entered.wheel)))
 }
 
+// Other rules say what dawn does to its entry and its runs.
 pub fn is_only_paid(was: Tower, now: Tower) -> Bool {
   now.coins - was.coins == now.earned - was.earned
-    and now
-      == Tower { ..was, coins: now.coins, earned: now.earned, diary: now.diary, entry: now.entry }
+    and now == Tower {
+      ..was,
+      coins: now.coins,
+      earned: now.earned,
+      diary: now.diary,
+      entry: now.entry,
+      set_on: now.set_on,
+      rates_at_last_dawn: now.rates_at_last_dawn,
+    }
 }
 
 // Between dawns, a restorer only trades coins and wheels of equal worth. Nobody else's can change
@@ -563,15 +597,19 @@ fn frame_fits(state: State, restorer: Str) -> Bool {
   tower.arbors.find_fault(state.mounts(tower.town, restorer)) is none
 }
 
-fn restarts_changed_dials(before: State, after: State, restorer: Str) -> Bool {
-  was = before.towers.get(restorer) else return false
-  now = after.towers.get(restorer) else return false
-  today = after.towns.get(now.town)?.day else return false
-  old_clock = works.run(was.arbors, before.mounts(was.town, restorer))
-  new_clock = works.run(now.arbors, after.mounts(now.town, restorer))
+fn rates_in(state: State, restorer: Str, tower: Tower) -> DialRates {
+  works.run(tower.arbors, state.mounts(tower.town, restorer)).dial_rates(tower.arbors)
+}
+
+pub fn restarts_changed_dials(evening: State, morning: State, restorer: Str) -> Bool {
+  was = evening.towers.get(restorer) else return false
+  now = morning.towers.get(restorer) else return false
+  if now.rates_at_last_dawn is not none { return false }
+  last = was.rates_at_last_dawn else return now.set_on == was.set_on
+  today = evening.towns.get(was.town)?.day else return false
+  rates = rates_in(evening, restorer, was)
   Dial.all.all(dial => {
-    at = now.arbors.of_dial(dial)
-    is_unchanged = new_clock.rate_at(at).equals(old_clock.rate_at(at))
+    is_unchanged = rates.of(dial).equals(last.of(dial))
     now.set_on.of(dial) == if is_unchanged { was.set_on.of(dial) } else { today }
   })
 }

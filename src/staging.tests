@@ -30,6 +30,9 @@ fn calendar(client: TestClient) -> Calendar {
   json.try_decode<Calendar>(town.body) else panic("a town shows its next dawn")
 }
 
+// Unlike `pass_days`, this doesn't creep later in the day each time.
+pub fn wait_for_dawn(client: TestClient) { wait(calendar(client).next_dawn - Clock.now() + 100ms) }
+
 // Holds the next dawn in the client's town, and chooses what the commission that it opens asks for.
 pub fn open_commission(
   client: TestClient,

@@ -9,7 +9,7 @@ import ./frame { Gear, Layer, Mount, Point }
 import ./judging
 import ./sky { Dial, PerDial, Sky }
 import ./wages
-import ./works { Arbors, Works }
+import ./works { Arbors, DialRates, Works }
 
 pub type Name = Text
   where not it.is_blank()
@@ -94,6 +94,9 @@ pub data Tower {
   set_on: PerDial = PerDial {},  // The day whose end each dial was last set to.
   diary: List<DiaryEntry> = [],  // The latest day is first.
   entry: List<Entered> = [],     // Its table clock for the open commission, if it has entered one.
+
+  // Noted when the day's first layout is sent. Until then, the clock still has those rates.
+  rates_at_last_dawn: DialRates? = none,
 }
 
 pub fn Tower.has_entered(self, number: Int) -> Bool { @entry.any(each => each.wheel == number) }

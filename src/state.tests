@@ -119,7 +119,7 @@ test "only its restorer changes a tower, apart from what dawn pays" {
   expect broken_by(other, state => state.towers.remove("ann")) == rule
   expect broken_by(other, state => state.edit_ann(tower => tower.name = "Mine")) == rule
   expect broken_at_dawn(state => state.edit_ann(tower => tower.coins -= 1)) == rule
-  expect broken_at_dawn(state => state.edit_ann(tower => tower.set_on.moon = 9)) == rule
+  expect broken_at_dawn(state => state.edit_ann(tower => tower.wishes = [1])) == rule
 }
 
 test "a wheel never passes from its owner" {
@@ -146,11 +146,23 @@ test "no move is taken while dawn is due" {
 
 const middle = Seat { at: Point { x: 500, y: 400 }, layer: 1 }
 
+fn State.note_rates(edit self) {
+  ann = @home("ann")
+  rates = @clock(ann).dial_rates(ann.tower.arbors)
+  @edit_ann(tower => tower.rates_at_last_dawn = rates)
+}
+
+// Ann's first layout of the day moves just this wheel.
+fn State.move_wheel(edit self, number: Int, seat: Seat?) {
+  @note_rates()
+  @edit_wheel(number, wheel => wheel.seat = seat)
+}
+
 test "mounted wheels fit in their frame" {
   rule = "mounted wheels fit in their frame"
   edge = Seat { at: Point { x: 10, y: 400 }, layer: 1 }
-  expect broken_by("ann", state => state.edit_wheel(2, wheel => wheel.seat = middle)) is none
-  expect broken_by("ann", state => state.edit_wheel(2, wheel => wheel.seat = edge)) == rule
+  expect broken_by("ann", state => state.move_wheel(2, middle)) is none
+  expect broken_by("ann", state => state.move_wheel(2, edge)) == rule
 }
 
 const paid_in_full = "dawn pays each tower just what it earned or won"
@@ -206,13 +218,17 @@ test "a dial's run only ever starts over from today" {
   broken =
     broken_by("ann", state => state.edit_ann(tower => tower.set_on.set(dial, day)), before: later)
   expect if day == 9 { broken is none } else { broken == rule }
+  if day != 9 {
+    expect broken_at_dawn(state => state.edit_ann(tower => tower.set_on.set(dial, day)), later)
+      == rule
+  }
 }
 
 test "no move counts toward a day that's over" {
   rule = "no move counts toward a day that's over"
   expect broken_by("ann", state => state.edit_ann(tower => tower.wishes = [1]), dawn - 1ms) is none
   expect broken_by("ann", state => state.edit_ann(tower => tower.wishes = [1]), dawn) == rule
-  expect broken_by("ann", state => state.edit_wheel(2, wheel => wheel.seat = middle), dawn) == rule
+  expect broken_by("ann", state => state.move_wheel(2, middle), dawn) == rule
   expect broken_by("cy", state => state.settle_cy(_ => {}), dawn - 1ms) is none
   expect broken_by("cy", state => state.settle_cy(_ => {}), dawn) == rule
   expect broken_by("ann", state => state.leave("ann"), dawn) is none
@@ -235,11 +251,7 @@ test "a new wheel has to be cut before it's used" {
   expect broken_by("ann", state => state.order()) is none
   expect broken_by("ann", state => state.order(ready_on: 1)) == rule
   ordered = edited(state => state.order())
-  expect broken_by(
-    "ann",
-    state => state.edit_wheel(3, wheel => wheel.seat = middle),
-    before: ordered,
-  ) == rule
+  expect broken_by("ann", state => state.move_wheel(3, middle), before: ordered) == rule
 }
 
 test "an ordered wheel has a place in its owner's tower" {
@@ -383,15 +395,61 @@ test "a wheel is only mounted by its owner, in their own tower" {
   expect broken_by("ann", state => state.wheels.put(("u", 1), mounted), before: abroad) == rule
 }
 
-test "a new layout restarts just the dials whose rates it changes" {
-  rule = "a new layout restarts just the dials whose rates it changes"
-  set_on = each(PerDial { hours: 1 }, PerDial {}, PerDial { hours: 1, seasons: 1 })
-  broken = broken_by("ann", state => {
-    state.edit_wheel(12, wheel => wheel.seat = none)
-    state.edit_ann(tower => tower.set_on = set_on)
-  }, before: with_hour_train())
+// The same, once she has taken its idler out today.
+fn with_stopped_train() -> State {
+  var state = with_hour_train()
+  state.move_wheel(12, none)
+  state
+}
 
-  expect if set_on == PerDial { hours: 1 } { broken is none } else { broken == rule }
+test "a new layout restarts no dial, and the last dawn's rates are remembered" {
+  rule = "a new layout restarts no dial, and the last dawn's rates are remembered"
+  (running, stopped) = (with_hour_train(), with_stopped_train())
+  expect broken_by("ann", state => state.move_wheel(12, none), before: running) is none
+  expect broken_by("ann", state => {
+    state.move_wheel(12, none)
+    state.edit_ann(tower => tower.set_on.set(each(Dial.all), 1))
+  }, before: running) == rule
+
+  // The rates aren't noted, are noted too late, are noted again, or are forgotten.
+  expect broken_by(
+    "ann",
+    state => state.edit_wheel(12, wheel => wheel.seat = none),
+    before: running,
+  ) == rule
+  expect broken_by("ann", state => {
+    state.edit_wheel(12, wheel => wheel.seat = none)
+    state.note_rates()
+  }, before: running) == rule
+
+  expect broken_by("ann", state => state.note_rates(), before: stopped) == rule
+  expect broken_by(
+    "ann",
+    state => state.edit_ann(tower => tower.rates_at_last_dawn = none),
+    before: stopped,
+  ) == rule
+}
+
+test "dawn restarts just the dials whose rates differ from the last dawn's" {
+  rule = "dawn restarts just the dials whose rates differ from the last dawn's"
+  set_on = each(PerDial { hours: 1 }, PerDial {}, PerDial { hours: 1, seasons: 1 })
+  forgets_rates = each(true, false)
+  broken = broken_at_dawn(
+    state => state.edit_ann(tower => {
+      tower.set_on = set_on
+      if forgets_rates { tower.rates_at_last_dawn = none }
+    }),
+    with_stopped_train(),
+  )
+
+  expect if set_on == PerDial { hours: 1 } and forgets_rates {
+    broken is none
+  } else {
+    broken == rule
+  }
+
+  // Here no layout was sent.
+  expect broken_at_dawn(state => state.edit_ann(tower => tower.set_on.moon = 1)) == rule
 }
 
 test "nobody jumps the queue between dawns" {
@@ -544,11 +602,7 @@ test "an entered wheel isn't mounted, and is only lost by winning" {
   rule = "an entered wheel isn't mounted, and is only lost by winning"
   entered = two_entries(10)
   expect broken_by("ann", state => state.scrap(11), before: entered) == rule
-  expect broken_by(
-    "ann",
-    state => state.edit_wheel(11, wheel => wheel.seat = middle),
-    before: entered,
-  ) == rule
+  expect broken_by("ann", state => state.move_wheel(11, middle), before: entered) == rule
   expect broken_by("ann", state => state.scrap(2), before: entered) is none
   expect broken_by("ann", state => state.leave("ann"), before: entered) is none
 }

@@ -194,7 +194,8 @@ fn entry_view(home: Home, table_clock: Works) -> TableReading? {
   readings.of_table_clock(commission, table_clock)
 }
 
-// `days_run` and `minutes_ahead` are as they will be at the next dawn, when `next_wage` is paid.
+// `days_run` and `minutes_ahead` are as they will be if this layout stands at the next dawn, when
+// `next_wage` is paid.
 pub data DialView is Json {
   reading: format.Flat<Reading>,
   days_run: Int,
@@ -203,7 +204,7 @@ pub data DialView is Json {
 }
 
 fn dial_view(home: Home, clock: Works, dial: Dial) -> DialView {
-  days_run = wages.days_run(home, dial)
+  days_run = wages.days_run(home, clock, dial)
   rate = clock.rate_at(home.tower.arbors.of_dial(dial))
   DialView {
     reading: format.Flat(readings.of_dial(home, clock, dial)),

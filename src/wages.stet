@@ -1,22 +1,46 @@
-// What a tower's dials earn. A dial is set to the sky at a dawn, and then runs at one rate. When
-// its rate changes it's set again at the next dawn, so it's only paid for days that it ran in full.
+// What a tower's dials earn. A dial is set to the sky at a dawn, and then runs at one rate. Only
+// the layout that stands at dawn counts: a dial whose rate isn't what it was at the last one is set
+// again, and isn't paid for that day.
 import ./rate { same }
 import ./sky { Dial, PerDial, keeps_time, listed_wage }
 import ./state { Home }
 import ./works { Works }
 
+// The day whose end the dial will have been set to, if this clock stands at dawn.
+fn run_start(home: Home, clock: Works, dial: Dial) -> Size {
+  rate = clock.rate_at(home.tower.arbors.of_dial(dial))
+  has_changed = home.tower.rates_at_last_dawn is some(last) and not rate.equals(last.of(dial))
+  if has_changed { home.town.day } else { home.tower.set_on.of(dial) }
+}
+
+pub fn run_starts(home: Home, clock: Works) -> PerDial {
+  PerDial {
+    hours: run_start(home, clock, :hours),
+    moon: run_start(home, clock, :moon),
+    seasons: run_start(home, clock, :seasons),
+  }
+}
+
 // How many whole days the dial will have run when today ends.
-pub fn days_run(home: Home, dial: Dial) -> Size { home.town.day - home.tower.set_on.of(dial) }
+pub fn days_run(home: Home, clock: Works, dial: Dial) -> Size {
+  home.town.day - run_start(home, clock, dial)
+}
 
 pub fn for_dial(home: Home, clock: Works, dial: Dial) -> Size {
   spec rate = clock.rate_at(home.tower.arbors.of_dial(dial))
-  spec days = home.town.day - home.tower.set_on.of(dial)
+  spec is_unchanged = if home.tower.rates_at_last_dawn is some(last) {
+    same(rate, last.of(dial))
+  } else {
+    true
+  }
+
+  spec days = if is_unchanged { home.town.day - home.tower.set_on.of(dial) } else { 0 }
   claim (result > 0) == (days > 0 and keeps_time(dial, home.town.sky.cycle(dial), rate, days))
   claim if clock is :jammed(_, _) { result == 0 }
   claim result == 0 or result == listed_wage(dial, days)
 
   at = home.tower.arbors.of_dial(dial)
-  sky.wage(dial, home.town.sky.cycle(dial), clock.rate_at(at), days_run(home, dial))
+  sky.wage(dial, home.town.sky.cycle(dial), clock.rate_at(at), days_run(home, clock, dial))
 }
 
 pub fn for_today(home: Home, clock: Works) -> PerDial {
@@ -27,22 +51,5 @@ pub fn for_today(home: Home, clock: Works) -> PerDial {
     hours: for_dial(home, clock, :hours),
     moon: for_dial(home, clock, :moon),
     seasons: for_dial(home, clock, :seasons),
-  }
-}
-
-// Work on one dial's train doesn't cost the others their runs.
-pub fn restart_changed_dials(edit home: Home, old_clock: Works, new_clock: Works) {
-  claim every dial: Dial {
-    at = (old home).tower.arbors.of_dial(dial)
-    is_unchanged = same(new_clock.rate_at(at), old_clock.rate_at(at))
-    home.tower.set_on.of(dial)
-      == if is_unchanged { (old home).tower.set_on.of(dial) } else { old home.town.day }
-  }
-
-  for dial in Dial.all {
-    at = home.tower.arbors.of_dial(dial)
-    if not new_clock.rate_at(at).equals(old_clock.rate_at(at)) {
-      home.tower.set_on.set(dial, home.town.day)
-    }
   }
 }

@@ -6,6 +6,7 @@ import ./helpers {
   put_works, short_day, sign_up, with_server,
 }
 import ./planner
+import ./staging { wait_for_dawn }
 
 fn earned(client: TestClient) -> Int { client.get("/tower").int_at("earned") }
 
@@ -38,19 +39,13 @@ test "a true dial is paid for each whole day, and more from the seventh" with sc
   })
 }
 
-test "a day on which a dial stopped or was set isn't paid" with scenarios {
+test "a day on which a dial was set isn't paid" with scenarios {
   with_server(() => {
     ann = sign_up("ann")
     train = start_clock(ann)
     pass_days(9)
     expect put_works(ann, train.reversed()).int_at("dials.0.next_wage") == 4
-    if each(true, false) {
-      _ = put_works(ann, [])
-      _ = put_works(ann, train)
-    } else {
-      expect ann.post("/tower/dials/hours/set", "").int_at("dials.0.days_run") == 0
-    }
-
+    expect ann.post("/tower/dials/hours/set", "").int_at("dials.0.days_run") == 0
     for total in [20, 22] {
       pass_days(1)
       expect earned(ann) == total
@@ -319,7 +314,7 @@ test "runs and wages depend only on each dawn's layout, and on the dials that ar
         }
       }
 
-      pass_days(1)
+      wait_for_dawn(ann)
       morning = ann.get("/tower")
       for i, dial in Dial.all {
         wage = morning.int_at("diary.0.wages.{dial.name}")

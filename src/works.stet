@@ -134,6 +134,26 @@ pub fn Works.rate_at(self, point: Point) -> Rate {
   }
 }
 
+pub data DialRates { hours: Rate, moon: Rate, seasons: Rate }
+
+pub fn DialRates.of(self, dial: Dial) -> read Rate {
+  match dial {
+    :hours => @hours
+    :moon => @moon
+    :seasons => @seasons
+  }
+}
+
+pub fn Works.dial_rates(self, arbors: Arbors) -> DialRates {
+  claim every dial: Dial { result.of(dial) == @rate_at(arbors.of_dial(dial)) }
+
+  DialRates {
+    hours: @rate_at(arbors.hours),
+    moon: @rate_at(arbors.moon),
+    seasons: @rate_at(arbors.seasons),
+  }
+}
+
 fn mesh_of(shafts: [Point], a: Mount, b: Mount) -> Mesh {
   require shafts.has(a.at), shafts.has(b.at)
 
