@@ -198,8 +198,10 @@ the last two of them at run time.
   wheel is ordered or mounted.
 - **Dawn** pays every tower just what its stored wheels earned that day, and 200 more to a commission's
   winner. Nothing else adds to its earnings.
-- **Layouts** fit their frame. One that moves a wheel restarts exactly the dials whose rates it changes.
-  A dial's run only ever starts over from today, and a tower keeps its town and its fixed shafts.
+- **Layouts** fit their frame, and a tower keeps its town and its fixed shafts.
+- **Runs.** Moving wheels restarts no dial, and the rates from before the day's first move are remembered
+  until dawn. Dawn restarts exactly the dials whose rates differ from those, and pays them nothing. A run
+  only ever starts over from today, so no layout undoes a setting or a dawn's restart.
 - **Coins** start at 100, and never go below 0. They only go to the cutter, at its price, and only come
   from wages, prizes and scrap. Nobody else can spend them.
 - **Wheels** keep their teeth, and never pass straight from their owner to another. Only their owner can

@@ -5,9 +5,10 @@ import server/saved_state { Tx }
 import ./commissions { prize }
 import ./draft
 import ./judging
+import ./sky { Dial }
 import ./state {
   database, DiaryEntry, earned_by_dawn, Home, is_fair_draft, is_only_paid,
-  keeps_commissions_in_turn, max_wheels, shows_winner, State, Tower, Town,
+  keeps_commissions_in_turn, max_wheels, set_on_by_dawn, shows_winner, State, Tower, Town,
 }
 import ./wages
 import ./works { Works }
@@ -39,6 +40,7 @@ pub fn end_day(edit state: State, edit tx: Tx, town_id: Str) {
     every restorer in queue {
       is_settled(old state, state, town_id, restorer, best)
         and state.towers.row(restorer)?.earned == earned_by_dawn(old state, restorer, best)
+        and state.towers.row(restorer)?.set_on == set_on_by_dawn(old state, restorer)
     }
   }
 
@@ -141,8 +143,8 @@ spec fn only_pays(evening: State, state: State, town_id: Text, winner: Text?) ->
   }
 }
 
-// Whether this is a tower of the town's that has had its pay, and has no entry left to be judged
-// today.
+// Whether this is a tower of the town's that has had its pay, has no run backdated, and has no
+// entry left to be judged today.
 spec fn is_settled(
   evening: State,
   state: State,
@@ -156,6 +158,10 @@ spec fn is_settled(
     and state.towers.row(restorer) is some(now)
     and was.town == town_id
     and is_only_paid(was, now)
+    and now.rates_at_last_dawn is none
+    and every dial: Dial {
+      now.set_on.of(dial) == was.set_on.of(dial) or now.set_on.of(dial) == town.day
+    }
     and 0 <= now.earned - was.earned - award <= 40
     and if town.is_judging_day() { now.entry.is_empty() } else { now.entry == was.entry }
 }
@@ -176,6 +182,7 @@ fn pay_towers(
     every restorer in queue {
       is_settled(evening, state, town_id, restorer, winner)
         and state.towers.row(restorer)?.earned == earned_by_dawn(evening, restorer, winner)
+        and state.towers.row(restorer)?.set_on == set_on_by_dawn(evening, restorer)
     }
   }
 
@@ -196,6 +203,7 @@ fn close_books(home: Home, clock: Works, drafted: Int?, has_won: Bool) -> Tower 
     + if has_won { 200 } else { 0 }
   claim result.coins == home.tower.coins + owed and result.earned == home.tower.earned + owed
   claim is_only_paid(home.tower, result)
+  claim result.set_on == wages.run_starts(home, clock) and result.rates_at_last_dawn is none
   claim if home.town.is_judging_day() {
     result.entry.is_empty()
   } else {

@@ -262,8 +262,11 @@ pub State is saved_state.Stored {
 
     dawn_restarts = towns.all_changes(before.towns, (town_id, was, _) => {
       town = was else return true
-      not is_dawn(before, after, town_id)
-        or town.queue.all(restorer => restarts_changed_dials(before, after, restorer))
+      not is_dawn(before, after, town_id) or town.queue.all(restorer => {
+        towers.get(restorer) is some(tower)
+          and tower.set_on == set_on_by_dawn(before, restorer)
+          and tower.rates_at_last_dawn is none
+      })
     })
 
     kept_dawn_restarts = tx.keeps_rule(
@@ -601,15 +604,11 @@ fn rates_in(state: State, restorer: Str, tower: Tower) -> DialRates {
   works.run(tower.arbors, state.mounts(tower.town, restorer)).dial_rates(tower.arbors)
 }
 
-pub fn restarts_changed_dials(evening: State, morning: State, restorer: Str) -> Bool {
-  was = evening.towers.get(restorer) else return false
-  now = morning.towers.get(restorer) else return false
-  if now.rates_at_last_dawn is not none { return false }
-  last = was.rates_at_last_dawn else return now.set_on == was.set_on
-  today = evening.towns.get(was.town)?.day else return false
-  rates = rates_in(evening, restorer, was)
-  Dial.all.all(dial => {
-    is_unchanged = rates.of(dial).equals(last.of(dial))
-    now.set_on.of(dial) == if is_unchanged { was.set_on.of(dial) } else { today }
-  })
+// The days that a tower's dials will have been set to, once the day ends with its wheels as they
+// are.
+pub fn set_on_by_dawn(evening: State, restorer: Str) -> PerDial? {
+  tower = try evening.towers.get(restorer)
+  if tower.rates_at_last_dawn is none { return tower.set_on }
+  home = Home { restorer, tower, town: try evening.towns.get(tower.town) }
+  wages.run_starts(home, evening.clock(home))
 }

@@ -6,6 +6,12 @@ import ./sky { Dial, PerDial, keeps_time, listed_wage }
 import ./state { Home }
 import ./works { Works }
 
+// Whether the dial's rate is exactly what it was at the last dawn.
+spec fn keeps_rate(home: Home, clock: Works, dial: Dial) -> Bool {
+  last = home.tower.rates_at_last_dawn else return true
+  same(clock.rate_at(home.tower.arbors.of_dial(dial)), last.of(dial))
+}
+
 // The day whose end the dial will have been set to, if this clock stands at dawn.
 fn run_start(home: Home, clock: Works, dial: Dial) -> Size {
   rate = clock.rate_at(home.tower.arbors.of_dial(dial))
@@ -14,6 +20,11 @@ fn run_start(home: Home, clock: Works, dial: Dial) -> Size {
 }
 
 pub fn run_starts(home: Home, clock: Works) -> PerDial {
+  claim every dial: Dial {
+    result.of(dial)
+      == if keeps_rate(home, clock, dial) { home.tower.set_on.of(dial) } else { home.town.day }
+  }
+
   PerDial {
     hours: run_start(home, clock, :hours),
     moon: run_start(home, clock, :moon),
@@ -28,13 +39,12 @@ pub fn days_run(home: Home, clock: Works, dial: Dial) -> Size {
 
 pub fn for_dial(home: Home, clock: Works, dial: Dial) -> Size {
   spec rate = clock.rate_at(home.tower.arbors.of_dial(dial))
-  spec is_unchanged = if home.tower.rates_at_last_dawn is some(last) {
-    same(rate, last.of(dial))
+  spec days = if keeps_rate(home, clock, dial) {
+    home.town.day - home.tower.set_on.of(dial)
   } else {
-    true
+    0
   }
 
-  spec days = if is_unchanged { home.town.day - home.tower.set_on.of(dial) } else { 0 }
   claim (result > 0) == (days > 0 and keeps_time(dial, home.town.sky.cycle(dial), rate, days))
   claim if clock is :jammed(_, _) { result == 0 }
   claim result == 0 or result == listed_wage(dial, days)
