@@ -2,7 +2,7 @@
 import tasks
 import server/access_test { Customer }
 import server/request_search
-import server/scenarios { Reply, TestClient, anonymous, day, kill, start, wait }
+import server/scenarios { Reply, TestClient, anonymous, day, kill, run_command, start, wait }
 import server/two_worlds
 import ./helpers {
   cut, found, get_cut, give_wheel, hour_train, join, wish_for, log_in, pass_days, put_entry,
@@ -41,6 +41,54 @@ test "whatever fails, an acknowledged order is kept, and a retry isn't charged t
 
     expect tasks.map_index(3, i => order_with_key(ann, i).status()) == [201, 201, 201]
     expect ann.get("/tower").int_at("coins") == 82 and ann.get("/tower").int_at("wheels.size") == 3
+  })
+}
+
+fn wish_with_key(client: TestClient, i: Int) -> Reply {
+  wish_for(client.with_header("idempotency-key", "wish-{i}"), [1 + i % 6])
+}
+
+test "an account gets 200 keys in 24 hours, unless the operator says otherwise" with scenarios {
+  quota = each(200, 3, 1)
+  scenarios.run(main, () => {
+    if quota != 200 { start(["KEYS_PER_ACCOUNT={quota}"]) }
+    (ann, bob) = (sign_up("ann"), sign_up("bob"))
+    _ = join(bob, found(ann, "Orlo"), "Zyt")
+    first = wish_with_key(ann, 0)
+    for i in 1..quota { expect wish_with_key(ann, i).status() == 200 }
+
+    // Neither a restart nor another session gets her more.
+    kill()
+    start([])
+    tower = ann.get("/tower").body
+    refusal = order_with_key(log_in("ann"), 0)
+    expect refusal.status() == 429 and refusal.text_at("error") == "too_many"
+    expect ann.get("/tower").body == tower
+    expect cut(ann, 8).status() == 201 and order_with_key(bob, 0).status() == 201
+    expect wish_with_key(ann, 0).body == first.body
+
+    wait(day - 1m)
+    expect order_with_key(ann, 0).status() == 429
+    wait(2m)
+    expect order_with_key(ann, 0).status() == 201
+  })
+}
+
+test "writes that are sent together don't get past the quota of keys" with scenarios {
+  scenarios.run(main, settings: ["KEYS_PER_ACCOUNT=2"], () => {
+    ann = sign_up("ann")
+    _ = found(ann, "Orlo")
+    statuses = simulate(only: [], () => tasks.map_index(4, i => order_with_key(ann, i).status()))
+    expect statuses.sorted() == [201, 201, 429, 429] and ann.get("/tower").int_at("coins") == 88
+  })
+}
+
+test "the server only starts with a quota of 1 to 100,000 keys" with scenarios {
+  scenarios.run(main, autostart: false, () => {
+    refused = run_command("KEYS_PER_ACCOUNT={each("0", "-1", "100001", "2.5", "many")}")
+    expect refused.exit_code == 2 and refused.stderr.contains("KEYS_PER_ACCOUNT")
+    start(["KEYS_PER_ACCOUNT=100000"])
+    expect anonymous().get("/healthz").status() == 200
   })
 }
 
