@@ -46,7 +46,9 @@
 - Rivals may work out what you drafted, and that you ordered something. They see a wheel leave the
   yard, the queue move, and a gap in the town's wheel numbers. They may also know a wheel that you give
   by its teeth, if they saw you draft it.
-- Accounts have no quota of their own, only the server library's 100,000 idempotency keys a day.
+- A key counts toward its account's quota for 24 hours from when its write was saved, whichever session
+  sent it. Refused writes, repeats, signing up, logging in and logging out don't count. An empty
+  `KEYS_PER_ACCOUNT` counts as not set.
 - A name is 1 to 40 printable characters, and needn't be unique. Invisible ones, such as a soft
   hyphen, count as printable.
 - A town's first day begins when it's founded, with six wheels in the yard. It keeps the length of

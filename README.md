@@ -14,11 +14,15 @@ the town also commissions a table clock, and pays for the truest one that's buil
 It listens on `HOST`:`PORT` (127.0.0.1:8080), and keeps its data in `DATA` (data/). `DAY_SECONDS` is
 the length of a day in new towns, from a second to a week. It's 24 hours if it isn't set.
 
-**Allow for the memory that idempotency keys take.** Accounts have no quota of their own. Each may use
-100,000 keys a day, and each key's reply stays in memory for 24 hours. That's about 1 KB for a new
-tower, and 8 KB for one with 40 mounted wheels, so a single account can take 800 MB or so, and anyone
-can sign up for more. Once three quarters of the memory limit (`STET_MEMORY`) is in use, writes that
-add data, such as founding a town, get 507 for everyone until keys expire.
+`KEYS_PER_ACCOUNT` is how many idempotency keys an account may use in 24 hours, from 1 to 100,000. It's
+200 if it isn't set. Any other value stops the start.
+
+**Enough accounts can still fill any server,** and anyone can sign up for more. Each key's reply stays in
+memory for 24 hours. That's about 1 KB for a new tower, and 13 KB for one with a train of 40 wheels. So at
+the usual quota **one account can take about 3 MB**, or 0.2 MB if its tower is new, and that grows in step
+with the quota. Once three quarters of the memory limit (`STET_MEMORY`) is in use, writes that add data
+get 507 for everyone, and sign-ups fail, until keys expire. With `STET_MEMORY=160M`, that takes some 40
+accounts with the largest towers, or 500 with new ones.
 
 Sign up, and put the `token` that comes back in `TOKEN`:
 
@@ -140,6 +144,8 @@ dial without changing its period, whatever its teeth.
 
 All but joining, logging in and `GET /healthz` need a token, which lasts 30 days. A refusal is
 `{"error", "message"}`. A write that repeats an `idempotency-key` header within 24 hours is only done once.
+Once you've used your quota of keys, a write with a new one gets 429 `too_many` and changes nothing.
+Repeats of earlier keys still work, and so do writes with no key.
 
 | Route | Input | What it does |
 |-|-|-|
@@ -255,6 +261,7 @@ still show, as when the wheel that you wished for leaves the yard at dawn, or yo
 - That no other reply gives away your wishes or your entry, even once it has lost, and that none
   shows a rival what you ordered or mounted.
 - That a wrong password never deletes an account.
+- The quota of keys, and that a flood of them from 200 accounts doesn't stop others (test/flood.py).
 - That crashes, races and retries lose nothing and pay nothing twice.
 - That a tower has room for a whole clock. One is planned for each of the 256 most lopsided towers.
 - That a yard copes with six full racks of gifts. That's slow/full_racks.sh, which is run by hand.

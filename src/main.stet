@@ -46,6 +46,7 @@ pub fn main() {
   host = settings.host("HOST") else "127.0.0.1"
   port = settings.port("PORT") else 8080
   day_seconds = settings.int("DAY_SECONDS", 1, max_day_seconds) else 86_400
+  keys_per_account = settings.int("KEYS_PER_ACCOUNT", 1, 100_000) else 200
 
   http_config = http.Config {
     max_body: 65_536,
@@ -54,7 +55,8 @@ pub fn main() {
 
   // Check the settings first, since opening the data may upgrade it, and that can't be undone.
   http_config.validate(host)
-  with saved_state.Store = database.open() {
+  options = saved_state.Options { max_idempotency_keys_per_caller: keys_per_account }
+  with saved_state.Store = database.open(options) {
     // Up to four cores serve requests. They share what's provided above, and each has its own
     // copy of anything that's created inside this call.
     cores.each(config.core_count(port), _ => {
