@@ -35,6 +35,81 @@ test "when two restorers want the last tower, only one gets it" with scenarios {
   })
 }
 
+fn refusal(reply: scenarios.Reply) -> (Int, Text) { (reply.status(), reply.text_at("error")) }
+
+test "nobody joins a town under the name of one of its towers" with scenarios {
+  with_server(() => {
+    (ann, bo, cy) = (sign_up("ann"), sign_up("bo"), sign_up("cy"))
+    town = helpers.found(ann, "Old Tom")
+    expect helpers.join(bo, town, "Zoë").status() == 201
+    seen = ann.get(town).body
+    for name in ["Old Tom", "old  tom ", "OLDTOM", "Old Tom\u{ad}", "Zoe\u{308}"] {
+      expect refusal(helpers.join(cy, town, name)) == (409, "name_taken")
+      expect ann.get(town).body == seen and cy.get("/tower").status() == 404
+    }
+
+    for i, name in ["Old Tom 2", "Zoe", " Ze\u{301}  d\u{ad}"] {
+      expect helpers.join(sign_up("rival{i}"), town, name).status() == 201
+      expect ann.get(town).text_at("standings.{i + 2}.tower") == name
+    }
+
+    // Towns can share a name, and so can towers in different towns.
+    other = cy.post("/towns", `{"town":"Old Tom","tower":"Zoë"}`).text_at("town")
+    expect helpers.join(sign_up("di"), "/towns/{other}", "Old Tom").status() == 201
+
+    expect ann.delete(each("/tower", "/me")).status() == 204
+    expect becomes_true(10s, () => bo.get(town).int_at("standings.size") == 4)
+    expect helpers.join(sign_up("ed"), town, "Old Tom").status() == 201
+  })
+}
+
+test "every other refusal comes before a taken name's" with scenarios {
+  with_server(() => {
+    (ann, bo) = (sign_up("ann"), sign_up("bo"))
+    town = helpers.found(ann, "Old Tom")
+    expect refusal(helpers.join(ann, town, "Old Tom")) == (409, "has_tower")
+    move_clock(short_day)
+    expect refusal(helpers.join(bo, town, "Old Tom")) == (409, "dawn")
+    expect becomes_true(5s, () => ann.get(town).int_at("day") == 2)
+    for i in 0..5 {
+      expect helpers.join(sign_up("rival{i}"), town, "Rival {i}").status() == 201
+    }
+
+    expect refusal(helpers.join(bo, town, "Old Tom")) == (409, "town_full")
+  })
+}
+
+test "when two restorers want one name, only one gets it" with scenarios {
+  with_server(() => {
+    town = helpers.found(sign_up("ann"), "Orlo")
+    (rivals, names) = ([sign_up("bo"), sign_up("cy")], ["Old Tom", "OLDTOM"])
+    statuses = simulate(
+      only: [],
+      () => tasks.map_index(2, i => helpers.join(rivals[i], town, names[i]).status()),
+    )
+    expect statuses.sorted() == [201, 409]
+  })
+}
+
+test "a new name needs a visible letter or digit" with scenarios {
+  (name, status) = each(
+    ("\u{ad}", 400),
+    ("\u{3164}", 400),
+    ("\u{2800}", 400),
+    ("???", 400),
+    ("7", 201),
+    ("時計", 201),
+  )
+  with_server(() => {
+    town = helpers.found(sign_up("ann"), "Orlo")
+    expect helpers.join(sign_up("bo"), town, name).status() == status
+    for field, other in Map.of_pairs([("town", "tower"), ("tower", "town")]) {
+      names = json.object().put(field, name).put(other, "Zyt").finish()
+      expect sign_up(field).post("/towns", names).status() == status
+    }
+  })
+}
+
 test "a newcomer waits for a dawn that's due, and joins behind those who drafted at it"
     with scenarios {
   with_server(() => {
