@@ -140,6 +140,35 @@ pub State is saved_state.Stored {
     kept_starts_fresh = tx.keeps_rule("a new tower has 100 coins, and no run", starts_fresh)
     proved require kept_starts_fresh
 
+    // Names that were saved before these two rules stay, whatever they are.
+    towns_are_named = towns.all_changes(before.towns, (_, was, now) => {
+      town = now else return true
+      was?.name == town.name or names.has_visible_letter_or_digit(town.name)
+    })
+
+    towers_are_named = towers.all_changes(before.towers, (_, was, now) => {
+      tower = now else return true
+      was?.name == tower.name or names.has_visible_letter_or_digit(tower.name)
+    })
+
+    kept_named = tx.keeps_rule(
+      "a new name has a visible letter or digit",
+      towns_are_named and towers_are_named,
+    )
+    proved require kept_named
+
+    name_is_own = towers.all_changes(before.towers, (restorer, was, now) => {
+      tower = now else return true
+      was?.name == tower.name
+        or (towns.get(tower.town) is some(town) and town.queue.all(rival => {
+          other = towers.get(rival) else return true
+          rival == restorer or not names.are_same(other.name, tower.name)
+        }))
+    })
+
+    kept_name_is_own = tx.keeps_rule("no tower takes the name of another in its town", name_is_own)
+    proved require kept_name_is_own
+
     set_today = towers.all_changes(before.towers, (_, was, now) => {
       (some(old_tower), some(tower)) = (was, now) else return true
       Dial.all.all(dial => {

@@ -7,6 +7,7 @@ import server/store
 import ./commissions { Commission, Verdict, Winner }
 import ./frame { Gear, Layer, Mount, Point }
 import ./judging
+import ./names
 import ./sky { Dial, PerDial, Sky }
 import ./wages
 import ./works { Arbors, DialRates, Works }

@@ -196,7 +196,12 @@ test "a tower keeps its town and its shafts" {
 }
 
 fn State.settle_cy(edit self, change: fn(edit Tower)) {
-  var tower = Tower { ..@home("ann").tower, set_on: PerDial { hours: 1, moon: 1, seasons: 1 } }
+  var tower = Tower {
+    ..@home("ann").tower,
+    name: "Cy's",
+    set_on: PerDial { hours: 1, moon: 1, seasons: 1 },
+  }
+
   change(edit tower)
   @towers.put("cy", tower)
   @edit_town(town => town.queue.push("cy"))
@@ -207,6 +212,27 @@ test "a new tower has 100 coins, and no run" {
   expect broken_by("cy", state => state.settle_cy(_ => {})) is none
   expect broken_by("cy", state => state.settle_cy(tower => tower.coins = 101)) == rule
   expect broken_by("cy", state => state.settle_cy(tower => tower.set_on.seasons = 0)) == rule
+}
+
+test "a new name has a visible letter or digit" {
+  rule = "a new name has a visible letter or digit"
+  blank = "\u{3164}"
+  expect broken_by("cy", state => state.settle_cy(tower => tower.name = blank)) == rule
+  expect broken_by("ann", state => state.edit_ann(tower => tower.name = blank)) == rule
+  expect broken_by("ann", state => state.edit_town(town => town.name = blank)) == rule
+  expect broken_by("cy", state => state.towns.put("u", Town {
+    ..state.home("ann").town,
+    name: blank,
+  })) == rule
+}
+
+test "no tower takes the name of another in its town" {
+  rule = "no tower takes the name of another in its town"
+  expect broken_by("cy", state => state.settle_cy(tower => tower.name = each("Tom", " T OM")))
+    == rule
+  settled = edited(state => state.settle_cy(_ => {}))
+  expect broken_by("ann", state => state.edit_ann(tower => tower.name = "CY'S"), before: settled)
+    == rule
 }
 
 test "a dial's run only ever starts over from today" {
