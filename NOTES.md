@@ -33,6 +33,7 @@
 16. Only I can give a wheel of mine, and nobody gets it from the yard except by the draft.
 17. A wrong password never deletes my account.
 18. My wages and runs depend only on the layouts that stand at each dawn, and on the dials that I set.
+19. Nobody joins my town under my tower's name.
 
 ## Other rules
 - `DELETE /me` takes its password from the body. A JSON null counts as none, and anything else that isn't
@@ -49,8 +50,12 @@
 - A key counts toward its account's quota for 24 hours from when its write was saved, whichever session
   sent it. Refused writes, repeats, signing up, logging in and logging out don't count. An empty
   `KEYS_PER_ACCOUNT` counts as not set.
-- A name is 1 to 40 printable characters, and needn't be unique. Invisible ones, such as a soft
-  hyphen, count as printable.
+- A name is 1 to 40 printable characters. Invisible ones, such as a soft hyphen, count as printable.
+  A letter is one of Unicode's category L, and a digit one of Nd, so "Ⅻ" or "½" alone isn't a name.
+- Case is compared by Unicode's default rules, so "ß" matches "SS", and Turkish "ı" doesn't match "I".
+  A space is any of Unicode's white space.
+- Joining's refusals come in this order: bad input, 404, `has_tower`, `town_full`, `dawn` and `name_taken`.
+- A given-up tower's name is free even while the town's last result still shows it as the winner.
 - A town's first day begins when it's founded, with six wheels in the yard. It keeps the length of
   day that it was founded with.
 - Clocks run through an outage: each missed dawn is held when the server is back. While a town's dawn

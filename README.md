@@ -43,6 +43,13 @@ turn once you move it to your `drive.at`.
 
 ## The game
 
+**Names.** A new town's or tower's name needs a visible letter or digit, in any script, or it gets 400.
+Invisible means default ignorable, in Unicode. Joining a town under the name of one of its towers gets
+409 `name_taken`, until that tower is given up. Names are shown as typed, and compared without regard to
+case, spaces, invisible characters, or whether an accent is typed separately. **Letters that only look
+alike count as different,** such as a Latin and a Cyrillic "o". Towns may share a name, and names that
+were saved before these rules stay as they are.
+
 **Wheels** have 8 to 120 teeth. A `fine` wheel's radius is 2 mm for each tooth, and its teeth stand
 4 mm beyond that. A `coarse` one's are 3 mm and 6 mm. You can own 40.
 

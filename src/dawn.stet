@@ -132,6 +132,7 @@ spec fn is_next_day(was: Town, now: Town) -> Bool {
   now.day == was.day + 1
     and now.next_dawn == was.next_dawn + Duration.from_seconds(was.day_seconds)
     and now.day_seconds == was.day_seconds
+    and now.name == was.name
     and now.sky == was.sky
     and is_permutation(now.queue, was.queue)
 }

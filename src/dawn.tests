@@ -25,7 +25,7 @@ test "a town with more towers gets more salvage" with scenarios {
     town = found(ann, "Orlo")
     for towers, count in [3, 3, 4, 4, 5, 5] {
       if towers > 0 {
-        expect join(sign_up("rival{towers}"), town, "Rival").status() == 201
+        expect join(sign_up("rival{towers}"), town, "Rival {towers}").status() == 201
       }
 
       made = newest_wheel(ann.get(town))

@@ -48,6 +48,7 @@ fn Wheel.has_place(self, shafts: [PointSeen]) -> Bool {
 }
 
 data Tower {
+  name: Text,
   shafts: List<PointSeen>,
   set_on: List<Int>,
   coins: Int = 100,
@@ -72,14 +73,18 @@ data Town {
 fn Town.rack(self, owner: Int?) -> List<Wheel> { @wheels.filter(wheel => wheel.owner == owner) }
 fn Town.is_in_yard(self, number: Int) -> Bool { @rack(none).any(wheel => wheel.number == number) }
 
+// The names in this game differ only in ASCII.
+fn plain(name: Str) -> Text { name.replace(" ", "").lower_ascii() }
+
 // A tower's fixed shafts are random, so the model takes the server's word for them.
-fn Town.join(edit self, who: Int, client: TestClient) -> Text {
+fn Town.join(edit self, who: Int, name: Str, client: TestClient) -> Text {
   if @queue.has(who) { return "has_tower" }
   if @queue.size == 6 { return "town_full" }
+  if @towers.any((_, tower) => plain(tower.name) == plain(name)) { return "name_taken" }
   @queue.push(who)
   seen = json.decode<ShaftsSeen>(client.get("/tower").body)
   shafts = [seen.drive.at] + seen.dials.map(dial => dial.at)
-  @towers[who] = Tower { shafts, set_on: [@day, @day, @day] }
+  @towers[who] = Tower { name, shafts, set_on: [@day, @day, @day] }
   "ok"
 }
 
@@ -223,7 +228,7 @@ fn Town.judge(edit self, queue: [Int]) {
     tower.earned += 200
     tower.diary[0].prize = 200
     gain = tower.gain else panic("they entered")
-    winner = WinnerSeen { tower: "tower{who}", minutes_gained_per_day: gain, wheels }
+    winner = WinnerSeen { tower: tower.name, minutes_gained_per_day: gain, wheels }
   }
 
   for edit wheel in @wheels { wheel.entered = none }
@@ -337,7 +342,7 @@ fn Town.view(self) -> TownSeen {
     }),
     standings: List
       .filled_by(@queue.size, i => StandingSeen {
-        tower: "tower{@queue[i]}",
+        tower: @towers.get(@queue[i])?.name else panic("they're in the queue"),
         earned: @towers.get(@queue[i])?.earned else panic("they're in the queue"),
         draft_place: i + 1,
       })
@@ -433,8 +438,9 @@ fn Town.play(
     // The founder keeps the town alive. In a staged game, the others stay long enough to enter.
     0 if who != 0 and (not is_staged or rng.chance(0.1)) => (@leave(who), client.delete("/tower"))
     0..=2 => {
-      reply = join(client, path, "tower{who}")
-      (@join(who, client), reply)
+      name = if @day % 3 == 0 { "Tower {who / 2}" } else { "tower{who}" }
+      reply = join(client, path, name)
+      (@join(who, name, client), reply)
     }
     3..=8 => {
       numbers = List.filled_by(rng.below(5), _ => @some_number(@rack(none), edit rng))
@@ -487,7 +493,7 @@ test "a long game agrees with a plain model" with scenarios {
     clients = List.filled_by(restorers, who => sign_up("restorer{who}"))
     path = found(clients[0], "tower0")
     var town = Town {}, rng = random.new(1), outcomes = Set<Text>()
-    _ = town.join(0, clients[0])
+    _ = town.join(0, "tower0", clients[0])
     town.deliver(6, json.decode<TownSeen>(clients[0].get(path).body))
     for move in 1..=1_500 {
       if move % moves_a_day == 0 {
@@ -515,10 +521,10 @@ test "a long game agrees with a plain model" with scenarios {
       }
     }
 
-    // There are 18 outcomes. Each game met all but these, and only the staged one had winners.
+    // There are 19 outcomes. Each game met all but these, and only the staged one had winners.
     missed: List<Text> = if is_staged { ["town_full"] } else { ["entered", "rack_full"] }
 
-    expect outcomes.size + missed.size == 18 and not missed.any(code => outcomes.has(code))
+    expect outcomes.size + missed.size == 19 and not missed.any(code => outcomes.has(code))
     expect (town.view().standings.count(standing => standing.earned > 0) > 1) == is_staged
   })
 }

@@ -5,6 +5,7 @@ import settings
 import server/http { Created, Reply, Request, Response, SignedIn }
 import server/saved_state { Tx }
 import server/verbs { Verbs }
+import ./names
 import ./sky { PerDial }
 import ./state { database, DaySeconds, max_towers, Name, State, Tower, Town }
 import ./views { TowerView, TownSummary, TownView }
@@ -42,7 +43,11 @@ fn show_tower(caller: SignedIn<Text>, request: Request) -> TowerView {
 // The length of a day in the towns that are founded from now on.
 pub data Pace { day_seconds: DaySeconds }
 
-data NewTown is Json { town: Name, tower: Name }
+// Saved names may be older than this rule.
+type NewName = Name
+  where names.has_visible_letter_or_digit(it), "must have a visible letter or digit"
+
+data NewTown is Json { town: NewName, tower: NewName }
 
 fn found(caller: SignedIn<Text>, request: Request, new: NewTown) -> Response {
   day_seconds = settings.Given<Pace>.get().day_seconds
@@ -58,7 +63,7 @@ fn found(caller: SignedIn<Text>, request: Request, new: NewTown) -> Response {
   })
 }
 
-data NewTower is Json { tower: Name }
+data NewTower is Json { tower: NewName }
 
 fn join(caller: SignedIn<Text>, request: Request, id: Str, new: NewTower) -> Response {
   database.write(request, caller, (state, tx) => {
@@ -68,7 +73,7 @@ fn join(caller: SignedIn<Text>, request: Request, id: Str, new: NewTower) -> Res
 }
 
 // Gives the caller a tower in this town, and the last place in its queue.
-fn settle(edit state: State, tx: Tx, town_id: Str, name: Name) {
+fn settle(edit state: State, tx: Tx, town_id: Str, name: NewName) {
   restorer = tx.user_id
   var town = error.found(state.towns.get(town_id))
   if state.towers.has(restorer) { fail error.conflict("You have a tower.", code: "has_tower") }
@@ -77,6 +82,12 @@ fn settle(edit state: State, tx: Tx, town_id: Str, name: Name) {
   }
 
   town.check_before_dawn(tx.now)
+  for rival in town.queue {
+    other = state.towers.get(rival) else panic("a restorer in a queue has a tower")
+    if names.are_same(other.name, name) {
+      fail error.conflict("A tower in this town has that name.", code: "name_taken")
+    }
+  }
 
   var rng = fresh_rng()
   set_on = PerDial { hours: town.day, moon: town.day, seasons: town.day }

@@ -23,13 +23,13 @@ test "when two restorers want the last tower, only one gets it" with scenarios {
   with_server(() => {
     town = helpers.found(sign_up("ann"), "Orlo")
     for i in 0..4 {
-      expect helpers.join(sign_up("early{i}"), town, "Early").status() == 201
+      expect helpers.join(sign_up("early{i}"), town, "Early {i}").status() == 201
     }
 
     late = [sign_up("bo"), sign_up("cy")]
     statuses = simulate(
       only: [],
-      () => tasks.map_index(2, i => helpers.join(late[i], town, "Late").status()),
+      () => tasks.map_index(2, i => helpers.join(late[i], town, "Late {i}").status()),
     )
     expect statuses.sorted() == [201, 409]
   })
@@ -82,10 +82,10 @@ test "every other refusal comes before a taken name's" with scenarios {
 test "when two restorers want one name, only one gets it" with scenarios {
   with_server(() => {
     town = helpers.found(sign_up("ann"), "Orlo")
-    (rivals, names) = ([sign_up("bo"), sign_up("cy")], ["Old Tom", "OLDTOM"])
+    (rivals, wanted) = ([sign_up("bo"), sign_up("cy")], ["Old Tom", "OLDTOM"])
     statuses = simulate(
       only: [],
-      () => tasks.map_index(2, i => helpers.join(rivals[i], town, names[i]).status()),
+      () => tasks.map_index(2, i => helpers.join(rivals[i], town, wanted[i]).status()),
     )
     expect statuses.sorted() == [201, 409]
   })
@@ -104,8 +104,8 @@ test "a new name needs a visible letter or digit" with scenarios {
     town = helpers.found(sign_up("ann"), "Orlo")
     expect helpers.join(sign_up("bo"), town, name).status() == status
     for field, other in Map.of_pairs([("town", "tower"), ("tower", "town")]) {
-      names = json.object().put(field, name).put(other, "Zyt").finish()
-      expect sign_up(field).post("/towns", names).status() == status
+      body = json.object().put(field, name).put(other, "Zyt").finish()
+      expect sign_up(field).post("/towns", body).status() == status
     }
   })
 }

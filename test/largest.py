@@ -141,10 +141,12 @@ def full_yard(tokens, town):
 def play():
     logins = [{"name": f"restorer{i}", "password": "a long password"} for i in range(MAX_TOWERS)]
     tokens = [call(None, "POST", "/join", login)["token"] for login in logins]
-    tower = call(tokens[0], "POST", "/towns", {"town": "🕰" * 40, "tower": "Old Tom"})
+    tower = call(tokens[0], "POST", "/towns", {"town": "𠮷" * 40, "tower": "Old Tom"})
     town = f"/towns/{tower['town']}"
-    for token in tokens[1:]:
-        assert move(token, f"{town}/towers", {"tower": "Rival"})["coins"] == 100
+    for i, token in enumerate(tokens[1:]):
+        borrowed = "OLDTOM" + "\u200b" * 34
+        assert move(token, f"{town}/towers", {"tower": borrowed})["error"] == "name_taken"
+        assert move(token, f"{town}/towers", {"tower": "ᾏ" * 39 + str(i)})["coins"] == 100
 
     spots = call(tokens[0], "GET", "/spots?x1=500&y1=400&r1=500&x2=500&y2=400&r2=500")["spots"]
     ring = sum(499**2 < x * x + y * y < 501**2 for x in range(-500, 501) for y in range(-400, 401))
