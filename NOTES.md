@@ -1,11 +1,9 @@
 # Notes
 
 ## Open questions
-- **Should a cut wheel be givable?** The ticket on giving makes no exception for one, but no way of
-  drafting it keeps rules 12 and 14. If it came out salvaged, I could order wheels, give them, draft
-  them back and enter them all. If it stayed cut, a wheel drafted from the yard wouldn't be salvaged.
-  So for now giving one gets 409 `not_salvaged`, and it can still be scrapped. To allow it, rule 14
-  would have to let a given wheel stay cut, and the yard should then show which ones are.
+- **Should U+2800, the blank Braille pattern, be ignored when names are compared?** It looks like a
+  space, but Unicode calls it neither a space nor default ignorable. So for now it counts as a
+  look-alike, and "Old Tom" with one on the end can join Old Tom's town.
 
 ## Rules that must always hold
 1. My dials turn at exactly the rate, and in the direction, that my wheels' tooth counts give.

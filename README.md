@@ -232,6 +232,9 @@ the last two of them at run time.
 - **An entry** fits its frame, is within 10 minutes a day, and has one cut wheel at most. Only its owner
   changes it, until dawn ends it along with its commission. Its wheels are only lost by winning, or with
   the tower.
+- **Names.** A name that's given to a town or a tower has a visible letter or digit, and a tower's isn't
+  the same as any other in its town. Which characters are visible, and which names are the same, is
+  only tested.
 - **An entered wheel** is always its entrant's own, and is never in a tower too.
 - **A town** has one to six towers, each with one place in its queue. Nobody owns a wheel there without
   one of those towers.
@@ -259,7 +262,7 @@ still show, as when the wheel that you wished for leaves the yard at dawn, or yo
 - Which refusal a gift gets, and that the town's view doesn't say who gave a wheel.
 - That each dial is paired with its own shaft and its own part of the sky. A whole clock is built to a
   town's view, and followed to its wages.
-- What replies show, including drift, the sky's directions, fractions in lowest terms and the teeth in
+- What replies show, including runs, drift, the sky's directions, fractions in lowest terms and the teeth in
   a `no_place` message.
 - That a tower's largest wheel fits on a fixed shaft, so that only `no_place` needs a search of the frame.
 - The queue's order after a draft, what salvage arrives and how long it stays, the cutter's days, the
@@ -267,6 +270,7 @@ still show, as when the wheel that you wished for leaves the yard at dawn, or yo
 - That wheels from before there were commissions count as cut.
 - That no other reply gives away your wishes or your entry, even once it has lost, and that none
   shows a rival what you ordered or mounted.
+- That a name is free once its tower is given up, and that `name_taken` comes last.
 - That a wrong password never deletes an account.
 - The quota of keys, and that a flood of them from 200 accounts doesn't stop others (test/flood.py).
 - That crashes, races and retries lose nothing and pay nothing twice.

@@ -21,7 +21,7 @@ README.md or NOTES.md names each of these, but each could hurt a player.
 
 1. **A cut wheel can't be given,** though the ticket makes no such exception. Order a fine 8, wait a
    day and give it: 409 `not_salvaged`. A wheel that was drafted before there were commissions gets the
-   same, so a long-time player with a full rack can still only destroy those. See NOTES.md's open question.
+   same, so a long-time player with a full rack can still only destroy those.
 2. **One person with many accounts can stop others' orders.** With `STET_MEMORY=160M`, 200 accounts sent
    60,000 keyed writes in under a minute. Another player's order and a new town then got 507, and
    signing up got 503. Dawns, wishes and gifts went on. Ten seconds after the writes stopped, orders
