@@ -46,8 +46,8 @@ turn once you move it to your `drive.at`.
 **Names.** A new town's or tower's name needs a visible letter or digit, in any script, or it gets 400.
 Invisible means default ignorable, in Unicode. Joining a town under the name of one of its towers gets
 409 `name_taken`, until that tower is given up. Names are shown as typed, and compared without regard to
-case, spaces, invisible characters, or whether an accent is typed separately. **Letters that only look
-alike count as different,** such as a Latin and a Cyrillic "o". Towns may share a name, and names that
+case, spaces, invisible characters, or whether an accent is typed separately.
+Towns may share a name, and names that
 were saved before these rules stay as they are.
 
 **Wheels** have 8 to 120 teeth. A `fine` wheel's radius is 2 mm for each tooth, and its teeth stand
@@ -176,6 +176,15 @@ Repeats of earlier keys still work, and so do writes with no key.
 | `POST /tower/entry/trial` | `mounts`: `teeth`, `pitch`, `x`, `y`, `layer` | Tries any wheels in the commission's frame, for free |
 | `POST /tower/dials/:dial/set` | | Sets a dial at the next dawn |
 | `GET /spots` | `?x1=&y1=&r1=&x2=&y2=&r2=` | Points at meshing distances from two shafts |
+
+## Limits
+
+- **Letters that only look alike count as different in names,** such as a Latin and a Cyrillic "o". U+2800,
+  the blank Braille pattern, counts as a look-alike too. So "Old Tom" with one on the end can join Old
+  Tom's town, and looks the same.
+- **`DELETE /me` reads only a field named `password`, in the body.** One in the query, under another name,
+  or in JSON that starts with a byte order mark and is labeled as a form or as text, counts as none. So
+  within ten minutes of login, such a request deletes the account.
 
 ## What's proved
 
