@@ -43,6 +43,11 @@ const ways_to_leave: List<(Sent, Text, BodyType)> = [
   (:nothing, "", :json),
   (:nothing, "\{}", :json),
   (:nothing, `{"password":null}`, :json),
+
+  // README.md gives these as a limit.
+  (:nothing, `{"pass":"wrong"}`, :json),
+  (:nothing, "\u{feff}" + `{"password":"wrong"}`, :form),
+  (:nothing, "\u{feff}" + `{"password":"wrong"}`, :text),
 ]
 
 test "an account is deleted just by its password, or by none within ten minutes of login"
@@ -60,5 +65,14 @@ test "an account is deleted just by its password, or by none within ten minutes 
       expect reply.status() == 403 and reply.text_at("error") == "bad_password"
       expect ann.get("/towns").status() == 200
     }
+  })
+}
+
+test "a password in the query counts as none" with scenarios {
+  with_server(() => {
+    (ann, bob) = (sign_up("ann"), sign_up("bob"))
+    expect ann.delete("/me?password=wrong").status() == 204
+    wait(601s, jumps: 1)
+    expect bob.delete("/me?password=bob+password").status() == 403
   })
 }

@@ -51,6 +51,16 @@ test "new wishes replace the old ones, unless they're refused" with scenarios {
   })
 }
 
+test "a list of wishes has 40 wheels at most, and a repeat counts once" with scenarios {
+  with_server(() => {
+    ann = sign_up("ann")
+    number = ann.get(found(ann, "Orlo")).int_at("yard.0.wheel")
+    expect wish_for(ann, List.filled(40, number)).status() == 200
+    expect ann.get("/tower").json_at("wishes") == "[{number}]"
+    expect wish_for(ann, List.filled(41, number)).status() == 400
+  })
+}
+
 test "a full rack takes no more wheels, from the yard or the cutter" with scenarios {
   with_server(() => {
     ann = sign_up("ann")

@@ -1,5 +1,7 @@
 import server/scenarios { Reply, TestClient, move_clock }
-import ./helpers { found, hour_train, number_at, point_at, short_day, sign_up, with_server }
+import ./helpers {
+  found, found_with_pinions, hour_train, number_at, point_at, short_day, sign_up, with_server,
+}
 import ./sky { Direction }
 import ./staging { conflicting_pair, fine_at, open_commission, train_p, train_q }
 
@@ -56,6 +58,25 @@ test "a trial says what doesn't fit" with scenarios {
     expect tried.status() == 422
     expect tried.text_at("message")
       == "The fine 8 at (5, 5) in layer 1 reaches 20 mm, and sticks out of the frame."
+  })
+}
+
+test "either kind of trial says how much room a wheel needs" with scenarios {
+  path = each("/tower/trial", "/tower/entry/trial")
+  with_server(() => {
+    ann = sign_up("ann")
+    _ = found_with_pinions(ann)
+    wheel = fine_at(20, 100, 100, 1)
+    too_near = try_out(ann, [wheel, fine_at(8, 148, 100, 2)], path)
+    expect too_near.status() == 422 and too_near.text_at("error") == "does_not_fit"
+    expect too_near.text_at("message")
+      == "The fine 20 at (100, 100) in layer 1 hits the shaft at (148, 100). It needs 49 mm."
+    expect try_out(ann, [wheel, fine_at(8, 149, 100, 2)], path).status() == 200
+
+    coarse = Mount { ..fine_at(20, 200, 100, 1), gear: Gear { teeth: 20, pitch: :coarse } }
+    expect try_out(ann, [wheel, coarse], path)
+      .text_at("message")
+      .ends_with("They're 100 mm apart, can't mesh, and clear each other at 110 mm.")
   })
 }
 

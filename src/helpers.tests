@@ -87,6 +87,15 @@ pub fn get_cut(client: TestClient, plan: [Mount]) -> List<(Int, Mount)> {
   numbered
 }
 
+// Founds a town as "Old Tom", and has wheels 7 to 10 cut, which are a fine 8, 9, 9 and 8. That
+// takes until day 5. Returns the town's path.
+pub fn found_with_pinions(client: TestClient) -> Text {
+  town = found(client, "Old Tom")
+  expect [8, 9, 9, 8].map(teeth => cut(client, teeth).int_at("wheel")) == [7, 8, 9, 10]
+  pass_days(4)
+  town
+}
+
 data Placed is json.Json { wheel: Int, x: Int, y: Int, layer: Int }
 
 pub fn put_works(client: TestClient, layout: [(Int, Mount)]) -> Reply {

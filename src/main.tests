@@ -1,4 +1,5 @@
 // These tests run the real server on a simulated network, disk and clock.
+import io
 import tasks
 import server/access_test { Customer }
 import server/request_search
@@ -83,12 +84,38 @@ test "writes that are sent together don't get past the quota of keys" with scena
   })
 }
 
+test "a refused write doesn't count toward the quota of keys, and nor does a repeat"
+    with scenarios {
+  scenarios.run(main, settings: ["KEYS_PER_ACCOUNT=1"], () => {
+    ann = sign_up("ann")
+    _ = found(ann, "Orlo")
+    refused = cut(ann.with_header("idempotency-key", "a"), 120, "coarse")
+    expect refused.status() == 422 and refused.text_at("error") == "no_place"
+    expect cut(ann.with_header("idempotency-key", "b"), 8).status() == 201
+    over = cut(ann.with_header("idempotency-key", "c"), 8)
+    expect over.status() == 429 and over.text_at("error") == "too_many"
+    expect cut(ann.with_header("idempotency-key", "b"), 8).status() == 201
+    expect ann.get("/tower").int_at("coins") == 94
+  })
+}
+
 test "the server only starts with a quota of 1 to 100,000 keys" with scenarios {
   scenarios.run(main, autostart: false, () => {
     refused = run_command("KEYS_PER_ACCOUNT={each("0", "-1", "100001", "2.5", "many")}")
     expect refused.exit_code == 2 and refused.stderr.contains("KEYS_PER_ACCOUNT")
     start(["KEYS_PER_ACCOUNT=100000"])
     expect anonymous().get("/healthz").status() == 200
+  })
+}
+
+test "the server only starts with a day of a second to a week" with scenarios {
+  scenarios.run(main, autostart: false, () => {
+    // A scene's usual data folder is there already.
+    refused = run_command("DATA=new DAY_SECONDS={each("0", "604801", "soon")}")
+    expect refused.exit_code == 2 and refused.stderr.contains("DAY_SECONDS")
+    expect not io.exists("new")
+    start(["DATA=new", "DAY_SECONDS=604800", "KEYS_PER_ACCOUNT="])
+    expect anonymous().get("/healthz").status() == 200 and io.exists("new")
   })
 }
 

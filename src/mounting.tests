@@ -2,8 +2,10 @@ import tasks
 import server/scenarios { TestClient }
 import ./frame { Mount }
 import ./helpers {
-  cut, found, get_cut, hour_train, jamming_pair, join, point_at, put_works, sign_up, with_server,
+  cut, found, found_with_pinions, get_cut, give_wheel, hour_train, jamming_pair, join, point_at,
+  put_entry, put_works, sign_up, with_server,
 }
+import ./staging { fine_at }
 
 fn hour_rate(client: TestClient) -> Text {
   client.get("/tower").text_at("dials.0.spin.turns_per_day")
@@ -44,6 +46,38 @@ test "a layout that's refused leaves the last one running" with scenarios {
     ] {
       expect put_works(ann, layout).text_at("error") == code and hour_rate(ann) == "1/1"
     }
+  })
+}
+
+test "a wheel that's mounted, or is listed twice, is named in the refusal" with scenarios {
+  with_server(() => {
+    ann = sign_up("ann")
+    _ = found_with_pinions(ann)
+    mounted = [(7, fine_at(8, 100, 100, 1))]
+    twice = [(8, fine_at(9, 100, 100, 1)), (8, fine_at(9, 200, 100, 1))]
+    expect put_works(ann, mounted).status() == 200
+    for (reply, status, code, message) in [
+      (ann.delete("/tower/wheels/7"), 409, "mounted", "Take wheel 7 out of the frame first."),
+      (give_wheel(ann, 7), 409, "mounted", "Take wheel 7 out of the frame first."),
+      (put_entry(ann, mounted), 409, "mounted", "Take wheel 7 out of your tower first."),
+      (put_works(ann, twice), 422, "mounted_twice", "Wheel 8 can't be in two places."),
+      (put_entry(ann, twice), 422, "mounted_twice", "Wheel 8 can't be in two places."),
+    ] {
+      expect reply.status() == status and reply.text_at("error") == code
+      expect reply.text_at("message") == message
+    }
+  })
+}
+
+test "a layout has 40 mounts at most, and only a dial that exists can be set" with scenarios {
+  with_server(() => {
+    ann = sign_up("ann")
+    _ = found_with_pinions(ann)
+    pinion = (7, fine_at(8, 100, 100, 1))
+    expect put_works(ann, List.filled(40, pinion)).text_at("error") == "mounted_twice"
+    expect put_works(ann, List.filled(41, pinion)).status() == 400
+    unknown = ann.post("/tower/dials/minutes/set", "")
+    expect unknown.status() == 404 and unknown.text_at("error") == "not_found"
   })
 }
 

@@ -67,6 +67,14 @@ test "nobody joins a town under the name of one of its towers" with scenarios {
   })
 }
 
+test "a name that only looks like a tower's can join its town" with scenarios {
+  with_server(() => {
+    town = helpers.found(sign_up("ann"), "Old Tom")
+    expect helpers.join(sign_up("bo"), town, "Old Tom\u{2800}").status() == 201
+    expect helpers.join(sign_up("cy"), town, "Old T\u{43e}m").status() == 201
+  })
+}
+
 test "every other refusal comes before a taken name's" with scenarios {
   with_server(() => {
     (ann, bo) = (sign_up("ann"), sign_up("bo"))
@@ -101,6 +109,8 @@ test "a new name needs a visible letter or digit" with scenarios {
     ("\u{3164}", 400),
     ("\u{2800}", 400),
     ("???", 400),
+    ("Ⅻ", 400),
+    ("½", 400),
     ("7", 201),
     ("時計", 201),
   )

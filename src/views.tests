@@ -62,3 +62,16 @@ test "the pages of towns list each one once" with scenarios {
     expect ids.map(id => "/towns/{id}").sorted() == paths.sorted() and not last.contains("next")
   })
 }
+
+test "a page has 50 towns, unless from 1 to 200 are asked for" with scenarios {
+  with_server(() => {
+    founders = List.filled_by(51, i => sign_up("founder{i}"))
+    for founder in founders { _ = found(founder, "Orlo") }
+    (usual, longest) = (founders[0].get("/towns"), founders[0].get("/towns?limit=200"))
+    expect usual.int_at("towns.size") == 50 and not usual.text_at("next").is_empty()
+    expect longest.int_at("towns.size") == 51 and not longest.contains("next")
+    for limit in [0, 201] {
+      expect founders[0].get("/towns?limit={limit}").status() == 400
+    }
+  })
+}
