@@ -7,7 +7,7 @@ import ./draft
 import ./judging
 import ./sky { Dial }
 import ./state {
-  database, DiaryEntry, earned_by_dawn, Home, is_fair_draft, is_only_paid,
+  database, DiaryEntry, earned_by_dawn, has_only_dawn_changes, Home, is_fair_draft,
   keeps_commissions_in_turn, max_wheels, set_on_by_dawn, shows_winner, State, Tower, Town,
 }
 import ./wages
@@ -35,10 +35,10 @@ pub fn end_day(edit state: State, edit tx: Tx, town_id: Str) {
       and if was.is_judging_day() { shows_winner(old state, state, now, best) }
   }
 
-  claim only_pays(old state, state, town_id, best)
+  claim only_carries_over(old state, state, town_id, best)
   claim if succeeds {
     every restorer in queue {
-      is_settled(old state, state, town_id, restorer, best)
+      is_carried_over(old state, state, town_id, restorer, best)
         and state.towers.row(restorer)?.earned == earned_by_dawn(old state, restorer, best)
         and state.towers.row(restorer)?.set_on == set_on_by_dawn(old state, restorer)
     }
@@ -56,7 +56,7 @@ pub fn end_day(edit state: State, edit tx: Tx, town_id: Str) {
       or yard.is_delivered(was, now)
       or yard.is_melted(was, now)
       or draft.grants_wish(old state, town_id, queue, key, now)
-      or (best is some(restorer) and judging.is_given_up(old state, restorer, key, now))
+      or (best is some(restorer) and judging.is_taken_from_winner(old state, restorer, key, now))
   }
 
   var town = state.towns.get(town_id) else panic("a town whose dawn is due is there")
@@ -69,7 +69,7 @@ pub fn end_day(edit state: State, edit tx: Tx, town_id: Str) {
   prove winner == best
   drafted = draft.hold(edit state, town_id, edit town)
   spec after_draft = state
-  pay_towers(edit state, evening, town_id, restorers, drafted, winner)
+  carry_over_towers(edit state, evening, town_id, restorers, drafted, winner)
   var rng = yard.fresh_rng()
   judging.renew(
     edit town,
@@ -110,8 +110,8 @@ proof fn stays_fair(evening: State, early: State, late: State, town_id: Text, qu
 spec fn drafts_and_wins(before: State, after: State, queue: [Text], winner: Text) -> Bool {
   tower = before.towers.row(winner) else return false
   every id: Text {
-    had = min(before.count_owned(id), 1 << 50)
-    has = min(after.count_owned(id), 1 << 50) + if id == winner { tower.entry.size } else { 0 }
+    had = before.capped_count(id)
+    has = after.capped_count(id) + if id == winner { tower.entry.size } else { 0 }
     has == had or (has == had + 1 and had < max_wheels and queue.has(id))
   }
 }
@@ -123,8 +123,7 @@ proof fn wins_after_draft(evening: State, early: State, late: State, queue: [Tex
   }
 
   require evening.towers.row(winner) is some(tower)
-    and min(late.count_owned(winner), 1 << 50) + tower.entry.size
-      == min(early.count_owned(winner), 1 << 50)
+    and late.capped_count(winner) + tower.entry.size == early.capped_count(winner)
   claim drafts_and_wins(evening, late, queue, winner)
 }
 
@@ -137,16 +136,17 @@ spec fn is_next_day(was: Town, now: Town) -> Bool {
     and is_permutation(now.queue, was.queue)
 }
 
-spec fn only_pays(evening: State, state: State, town_id: Text, winner: Text?) -> Bool {
+// Whether each tower is either as the evening left it, or has been carried over to the next day.
+spec fn only_carries_over(evening: State, state: State, town_id: Text, winner: Text?) -> Bool {
   every restorer: Text {
     state.towers.row(restorer) == evening.towers.row(restorer)
-      or is_settled(evening, state, town_id, restorer, winner)
+      or is_carried_over(evening, state, town_id, restorer, winner)
   }
 }
 
-// Whether this is a tower of the town's that has had its pay, has no run backdated, and has no
-// entry left to be judged today.
-spec fn is_settled(
+// Whether this is a tower of the town's that `carry_over` has dealt with. It has had its pay, has
+// no run backdated, and has no entry left to be judged today.
+spec fn is_carried_over(
   evening: State,
   state: State,
   town_id: Text,
@@ -158,7 +158,7 @@ spec fn is_settled(
     and evening.towers.row(restorer) is some(was)
     and state.towers.row(restorer) is some(now)
     and was.town == town_id
-    and is_only_paid(was, now)
+    and has_only_dawn_changes(was, now)
     and now.rates_at_last_dawn is none
     and every dial: Dial {
       now.set_on.of(dial) == was.set_on.of(dial) or now.set_on.of(dial) == town.day
@@ -167,7 +167,7 @@ spec fn is_settled(
     and if town.is_judging_day() { now.entry.is_empty() } else { now.entry == was.entry }
 }
 
-fn pay_towers(
+fn carry_over_towers(
   edit state: State,
   evening: State,
   town_id: Str,
@@ -175,13 +175,13 @@ fn pay_towers(
   drafted: Map<Text, Int>,
   winner: Text?,
 ) {
-  claim if only_pays(evening, old state, town_id, winner) {
-    only_pays(evening, state, town_id, winner)
+  claim if only_carries_over(evening, old state, town_id, winner) {
+    only_carries_over(evening, state, town_id, winner)
   }
 
   claim if succeeds {
     every restorer in queue {
-      is_settled(evening, state, town_id, restorer, winner)
+      is_carried_over(evening, state, town_id, restorer, winner)
         and state.towers.row(restorer)?.earned == earned_by_dawn(evening, restorer, winner)
         and state.towers.row(restorer)?.set_on == set_on_by_dawn(evening, restorer)
     }
@@ -190,20 +190,20 @@ fn pay_towers(
   for restorer in queue {
     home = evening.home(restorer)
     if home.tower.town != town_id { panic("a town's queue has only its own restorers") }
-    tower = close_books(home, evening.clock(home), drafted.get(restorer), winner == restorer)
+    tower = carry_over(home, evening.clock(home), drafted.get(restorer), winner == restorer)
     state.towers.put(restorer, tower)
   }
 }
 
-// Returns the tower with its wages and any prize paid, the runs of changed dials started over, its
-// diary written up, and a judged entry cleared.
-fn close_books(home: Home, clock: Works, drafted: Int?, has_won: Bool) -> Tower {
+// Returns the tower as it starts the next day, with its wages and any prize paid, the runs of
+// changed dials started over, its diary written up, and a judged entry cleared.
+fn carry_over(home: Home, clock: Works, drafted: Int?, has_won: Bool) -> Tower {
   spec owed = wages.for_dial(home, clock, :hours)
     + wages.for_dial(home, clock, :moon)
     + wages.for_dial(home, clock, :seasons)
     + if has_won { 200 } else { 0 }
   claim result.coins == home.tower.coins + owed and result.earned == home.tower.earned + owed
-  claim is_only_paid(home.tower, result)
+  claim has_only_dawn_changes(home.tower, result)
   claim result.set_on == wages.run_starts(home, clock) and result.rates_at_last_dawn is none
   claim if home.town.is_judging_day() {
     result.entry.is_empty()

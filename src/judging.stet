@@ -35,8 +35,14 @@ fn entry_of(state: State, restorer: Str) -> Merit? {
   commissions.merit_of(tower.entry_mounts())
 }
 
-// Whether this wheel has left the game with the winner's entry.
-pub spec fn is_given_up(evening: State, winner: Text, key: (Text, Int), now: Wheel?) -> Bool {
+// Whether this wheel was a loose one in the given winner's entry, and is now gone. It's for dawn's
+// claims, and says nothing of a prize. The rules use `is_collected`, which goes by who was paid.
+pub spec fn is_taken_from_winner(
+  evening: State,
+  winner: Text,
+  key: (Text, Int),
+  now: Wheel?,
+) -> Bool {
   now is none
     and evening.towers.row(winner) is some(tower)
     and evening.towns.row(tower.town) is some(town)
@@ -60,15 +66,14 @@ pub fn collect(edit state: State, evening: State, home: Home) {
   claim every entered in entry { state.wheels.row((home.tower.town, entered.wheel)) is none }
   claim every key: (Text, Int) {
     now = state.wheels.row(key)
-    now == (old state).wheels.row(key) or is_given_up(evening, home.restorer, key, now)
+    now == (old state).wheels.row(key) or is_taken_from_winner(evening, home.restorer, key, now)
   }
 
   claim every id: Text {
     id == home.restorer or state.count_owned(id) == (old state).count_owned(id)
   }
 
-  claim min(state.count_owned(home.restorer), 1 << 50) + entry.size
-    == min((old state).count_owned(home.restorer), 1 << 50)
+  claim state.capped_count(home.restorer) + entry.size == (old state).capped_count(home.restorer)
 
   if not are_loose(evening, home, home.tower.entry) {
     panic("an entry's wheels are its restorer's")

@@ -148,7 +148,7 @@ inline fn check_towers(before: State, after: State, edit tx: Tx) {
   own_tower = after.towers.all_changes(before.towers, (restorer, was, now) => {
     (some(old_tower), some(tower)) = (was, now) else return restorer == tx.user_id
     if is_dawn(before, after, tower.town) {
-      is_only_paid(old_tower, tower)
+      has_only_dawn_changes(old_tower, tower)
     } else {
       restorer == tx.user_id
     }
@@ -166,8 +166,9 @@ inline fn check_towers(before: State, after: State, edit tx: Tx) {
   proved require kept_tower_is_fixed
 }
 
-// Other rules say what dawn does to its entry and its runs.
-pub fn is_only_paid(was: Tower, now: Tower) -> Bool {
+// Whether the tower's coins grew just as its earnings did, and nothing else changed but its diary,
+// its entry and its runs. Other rules say what dawn pays, and what it does to the last two.
+pub fn has_only_dawn_changes(was: Tower, now: Tower) -> Bool {
   now.coins - was.coins == now.earned - was.earned
     and now == Tower {
       ..was,
@@ -383,7 +384,7 @@ inline fn check_pay(before: State, after: State, edit tx: Tx) {
 const max_daily_wages = 40
 
 // Between dawns, a restorer only trades coins and wheels of equal worth. Nobody else's can change
-// then, and at dawn `is_only_paid` takes over.
+// then, and at dawn `has_only_dawn_changes` takes over.
 fn coins_add_up(before: State, after: State, restorer: Str) -> Bool {
   if is_server(restorer) { return true }  // It has no coins.
   was = before.towers.get(restorer) else return true
@@ -648,7 +649,8 @@ pub fn has_won(before: State, after: State, restorer: Str) -> Bool {
     and now.earned - was.earned >= 200
 }
 
-// Whether this wheel has left the game with a winning entry.
+// Whether this change removes the wheel from the entry of someone whom it pays a prize. It runs
+// with the rules, which aren't told who won. Dawn's claims use `judging.is_taken_from_winner`.
 fn is_collected(before: State, after: State, key: (Text, Int)) -> Bool {
   before.wheels.get(key)?.owner is some(owner)
     and before.towers.get(owner) is some(tower)

@@ -196,7 +196,7 @@ pub fn State.wheels_of(self, town_id: Str, owner: Str?) -> List<(Int, Wheel)> {
 
 // How many wheels a restorer has, including any at the cutter.
 pub fn State.rack_size(self, restorer: Str) -> Int {
-  claim result == min(@count_owned(restorer), 1 << 50)
+  claim result == @capped_count(restorer)
 
   @wheels.count_by(it => it.owner, restorer)
 }
@@ -204,6 +204,10 @@ pub fn State.rack_size(self, restorer: Str) -> Int {
 pub spec fn State.count_owned(self, restorer: Text) -> Int {
   @wheels.rows_with(it => it.owner, restorer).size()
 }
+
+// The store only promises that an index's count is exact up to `1 << 50`. No rack comes near that,
+// but a proof starts from any rows at all, so what it knows from `rack_size` is this capped count.
+pub spec fn State.capped_count(self, restorer: Text) -> Int { min(@count_owned(restorer), 1 << 50) }
 
 pub fn State.is_in_yard(self, town_id: Str, number: Int) -> Bool {
   @wheels.get((town_id, number)) is some(wheel) and wheel.owner is none
