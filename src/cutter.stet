@@ -6,7 +6,8 @@ import server/saved_state { Tx }
 import server/verbs { Verbs }
 import ./frame { Gear, Pitch }
 import ./rate { Teeth }
-import ./state { database, Home, max_wheels, State, Tower, Wheel }
+import ./spares { remove_and_pay, scrap_price, spare_wheel }
+import ./state { database, max_wheels, State, Tower, Wheel }
 import ./views { WheelView }
 import ./works { Arbors }
 
@@ -14,8 +15,6 @@ pub fn add_routes(edit router: http.Router<Text>) {
   router.write("POST /tower/wheels", order)
   router.write("DELETE /tower/wheels/:number", scrap)
 }
-
-const scrap_price = 2
 
 fn price(teeth: Teeth) -> Size {
   claim result > scrap_price  // Nobody gets rich by cutting wheels to scrap them.
@@ -98,24 +97,7 @@ fn scrap(caller: SignedIn<Text>, request: Request, number: Int) -> Response {
   database.write(request, caller, (state, tx) => {
     home = state.home_to_change(tx)
     _ = spare_wheel(state, home, number)
-    pay_for_scrap(edit state, home, number)
+    remove_and_pay(edit state, home, number)
     http.empty(204)
   })
-}
-
-// A wheel on the restorer's rack, which they're free to part with.
-pub fn spare_wheel(state: State, home: Home, number: Int) -> Wheel {
-  wheel = state.wheel_in_hand(home, number)
-  if wheel.seat is not none {
-    fail error.conflict("Take wheel {number} out of the frame first.", code: "mounted")
-  }
-
-  home.tower.check_not_entered(number)
-  wheel
-}
-
-// Takes a spare wheel off the restorer's rack, and pays for it.
-pub fn pay_for_scrap(edit state: State, home: Home, number: Int) {
-  state.wheels.remove((home.tower.town, number))
-  state.towers.put(home.restorer, Tower { ..home.tower, coins: home.tower.coins + scrap_price })
 }

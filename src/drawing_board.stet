@@ -1,11 +1,11 @@
 // Free help with planning: where a shaft could go, and how any wheels would run in your tower or
 // in a commission's frame.
-import error
 import json { Json }
 import server/http { Request, SignedIn }
 import server/verbs { Verbs }
 import ./commissions
-import ./frame { Fault, Gear, Layer, Mount, Pitch, Point, X, Y }
+import ./frame { Gear, Layer, Mount, Pitch, Point, X, Y }
+import ./layouts { check_fit }
 import ./rate { Teeth }
 import ./readings { Reading, Spin, TableReading }
 import ./sky { Dial }
@@ -74,8 +74,4 @@ pub fn run_entry_trial(state: State, restorer: Str, mounts: [Mount]) -> EntryOut
     dial: readings.of_table_clock(commission, clock),
     mounts: mounts.map(mount => readings.spin(clock.rate_at(mount.at))),
   }
-}
-
-pub fn check_fit(found: Fault?) {
-  if found is some(fault) { fail error.new(422, fault.describe(), code: "does_not_fit") }
 }

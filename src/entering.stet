@@ -4,9 +4,8 @@ import server/http { Request, Response, SignedIn }
 import server/saved_state { Tx }
 import server/verbs { Verbs }
 import ./commissions { Commission, max_gain }
-import ./drawing_board { check_fit }
-import ./frame { Mount, Point }
-import ./mounting { Layout, mounted_twice }
+import ./frame { Mount }
+import ./layouts { check_fit, Layout }
 import ./readings
 import ./state { are_loose, database, Entered, Home, State }
 import ./views
@@ -47,19 +46,7 @@ fn take_entry(edit state: State, tx: Tx, layout: Layout) {
 fn entry_for(state: State, home: Home, layout: Layout) -> List<Entered> {
   claim if succeeds { are_loose(state, home, result) }
 
-  var entry = List<Entered>()
-  for placed in layout.mounts {
-    wheel = state.wheel_in_hand(home, placed.wheel)
-    if wheel.seat is not none {
-      fail error.conflict("Take wheel {placed.wheel} out of your tower first.", code: "mounted")
-    }
-
-    if entry.any(earlier => earlier.wheel == placed.wheel) { fail mounted_twice(placed.wheel) }
-    mount = Mount { gear: wheel.gear, at: Point { x: placed.x, y: placed.y }, layer: placed.layer }
-    entry.push(Entered { wheel: placed.wheel, mount })
-  }
-
-  entry
+  layout.checked_mounts(state, home, :entry).map(((wheel, mount)) => Entered { wheel, mount })
 }
 
 fn check_time(commission: Commission, mounts: [Mount]) {

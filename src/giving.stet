@@ -3,7 +3,7 @@ import error
 import server/http { Request, Response, SignedIn }
 import server/saved_state { Tx }
 import server/verbs { Verbs }
-import ./cutter
+import ./spares { remove_and_pay, spare_wheel }
 import ./state { database, State, Tower, Town, Wheel }
 import ./views { Salvage }
 
@@ -25,7 +25,7 @@ fn take_gift(edit state: State, tx: Tx, number: Int) -> Salvage {
   claim if succeeds { has_given(old state, state, tx.user_id, number, result) }
 
   var home = state.home_to_change(tx)
-  spare = cutter.spare_wheel(state, home, number)
+  spare = spare_wheel(state, home, number)
 
   // Whatever is drafted is salvaged, so this would be a way to enter any number of cut wheels.
   if not spare.salvaged {
@@ -39,7 +39,7 @@ fn take_gift(edit state: State, tx: Tx, number: Int) -> Salvage {
   new_number = home.town.new_wheel_number()
   state.wheels.insert((home.tower.town, new_number), wheel)
   state.towns.put(home.tower.town, home.town)
-  cutter.pay_for_scrap(edit state, home, number)
+  remove_and_pay(edit state, home, number)
   views.salvage(new_number, wheel)
 }
 

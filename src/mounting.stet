@@ -1,22 +1,15 @@
 // Mounting a restorer's wheels in their frame, and setting the dials.
-import error
-import json { Json }
 import server/http { Request, Response, SignedIn }
 import server/verbs { Verbs }
-import ./drawing_board { check_fit }
-import ./frame { Layer, Point, X, Y }
+import ./layouts { check_fit, Layout }
 import ./sky { Dial }
-import ./state { database, Home, max_wheels, Seat, State, Wheel }
+import ./state { database, Home, Seat, State, Wheel }
 import ./views
 
 pub fn add_routes(edit router: http.Router<Text>) {
   router.write("PUT /tower/works", mount)
   router.write("POST /tower/dials/:dial/set", set_dial)
 }
-
-pub data Placed is Json { wheel: Int, x: X, y: Y, layer: Layer }
-pub type Placements = List<Placed> where it.size <= max_wheels
-pub data Layout is Json { mounts: Placements }
 
 // The layout replaces the whole of the last one, and the wheels that it leaves out go on the rack.
 fn mount(caller: SignedIn<Text>, request: Request, layout: Layout) -> Response {
@@ -44,18 +37,11 @@ fn seats_for(state: State, home: Home, layout: Layout) -> Map<Int, Seat> {
   }
 
   var seats = Map<Int, Seat>()
-  for placed in layout.mounts {
-    _ = state.wheel_in_hand(home, placed.wheel)
-    home.tower.check_not_entered(placed.wheel)
-    if seats.has(placed.wheel) { fail mounted_twice(placed.wheel) }
-    seats[placed.wheel] = Seat { at: Point { x: placed.x, y: placed.y }, layer: placed.layer }
+  for (number, checked) in layout.checked_mounts(state, home, :tower) {
+    seats[number] = Seat { at: checked.at, layer: checked.layer }
   }
 
   seats
-}
-
-pub fn mounted_twice(number: Int) -> error.Error {
-  error.new(422, "Wheel {number} can't be in two places.", code: "mounted_twice")
 }
 
 fn move_wheels(edit state: State, town_id: Str, restorer: Str, seats: Map<Int, Seat>) {
