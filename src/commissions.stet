@@ -46,14 +46,14 @@ pub fn invent(edit rng: Rng, first_day: Size) -> Commission {
 pub data Merit { rate: Rate, wheels: Size }
 
 pub fn merit_of(mounts: [Mount]) -> Merit? {
-  spec clock = Drive { at: Point { x: 350, y: 400 }, turns_per_day: 1 }.run(mounts)
+  spec clock = Drive { at: Point { x: 350, y: 400 }, turns_per_day: 1 }.turn(mounts)
   claim (result is none) == (mounts.size == 0)
   claim if result is some(merit) {
     same(merit.rate, clock.rate_at(Point { x: 650, y: 400 })) and merit.wheels == mounts.size
   }
 
   if mounts.is_empty() { return none }
-  Merit { rate: drive.run(mounts).rate_at(dial), wheels: mounts.size }
+  Merit { rate: drive.turn(mounts).rate_at(dial), wheels: mounts.size }
 }
 
 // The entry that gains or loses less is better, and then the one with fewer wheels.

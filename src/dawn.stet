@@ -5,6 +5,7 @@ import server/saved_state { Tx }
 import ./commissions { prize }
 import ./draft
 import ./judging
+import ./runs
 import ./sky { Dial }
 import ./state {
   database, DiaryEntry, earned_by_dawn, has_only_dawn_changes, Home, is_fair_draft,
@@ -204,7 +205,7 @@ fn carry_over(home: Home, clock: Works, drafted: Int?, has_won: Bool) -> Tower {
     + if has_won { 200 } else { 0 }
   claim result.coins == home.tower.coins + owed and result.earned == home.tower.earned + owed
   claim has_only_dawn_changes(home.tower, result)
-  claim result.set_on == wages.run_starts(home, clock) and result.rates_at_last_dawn is none
+  claim result.set_on == runs.set_on_by_dawn(home, clock) and result.rates_at_last_dawn is none
   claim if home.town.is_judging_day() {
     result.entry.is_empty()
   } else {
@@ -217,7 +218,7 @@ fn carry_over(home: Home, clock: Works, drafted: Int?, has_won: Bool) -> Tower {
   var tower = copy home.tower
   tower.coins += total
   tower.earned += total
-  tower.set_on = wages.run_starts(home, clock)
+  tower.set_on = runs.set_on_by_dawn(home, clock)
   tower.rates_at_last_dawn = none
   tower.diary.insert(0, DiaryEntry { day: home.town.day, wages: due, drafted, prize: award })
   tower.diary.truncate(diary_days)

@@ -51,7 +51,7 @@ fn trial(caller: SignedIn<Text>, request: Request, sketch: Sketch) -> Outcome {
 pub fn run_trial(state: State, restorer: Str, mounts: [Mount]) -> Outcome {
   home = state.home(restorer)
   check_fit(home.tower.arbors.find_fault(mounts))
-  clock = works.run(home.tower.arbors, mounts)
+  clock = works.turn(home.tower.arbors, mounts)
   Outcome {
     jam: readings.jam(clock),
     dials: Dial.all.map(dial => readings.of_dial(home, clock, dial)),
@@ -68,7 +68,7 @@ fn entry_trial(caller: SignedIn<Text>, request: Request, sketch: Sketch) -> Entr
 pub fn run_entry_trial(state: State, restorer: Str, mounts: [Mount]) -> EntryOutcome {
   commission = state.home(restorer).town.open_commission()
   check_fit(commissions.find_fault(mounts))
-  clock = commissions.drive.run(mounts)
+  clock = commissions.drive.turn(mounts)
   EntryOutcome {
     jam: readings.jam(clock),
     dial: readings.of_table_clock(commission, clock),

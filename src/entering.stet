@@ -50,7 +50,7 @@ fn entry_for(state: State, home: Home, layout: Layout) -> List<Entered> {
 }
 
 fn check_time(commission: Commission, mounts: [Mount]) {
-  clock = commissions.drive.run(mounts)
+  clock = commissions.drive.turn(mounts)
   if commission.accepts(clock) { return }
   if clock is :jammed(a, b) {
     fail error.new(

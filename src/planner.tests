@@ -69,7 +69,7 @@ fn Plan.extend(
     early = rng.between(0, idlers.size)
     runs = [[first] + idlers[..early] + [middle], [second] + idlers[early..] + [last]]
     mounts = @mounts + (lay_out(runs, from, to, edit rng) else continue)
-    if arbors.find_fault(mounts) is not none or works.run(arbors, mounts) is :jammed(_, _) {
+    if arbors.find_fault(mounts) is not none or works.turn(arbors, mounts) is :jammed(_, _) {
       continue
     }
 
@@ -143,7 +143,7 @@ test "the most lopsided towers have room for a whole clock, under the most extre
     wanted = [1.0, extreme_turns(17.0, 37.0, edit rng), extreme_turns(150.0, 400.0, edit rng)]
     mounts = complete(hours, arbors, wanted).mounts
     expect arbors.find_fault(mounts) is none
-    clock = works.run(arbors, mounts)
+    clock = works.turn(arbors, mounts)
     for i, at in [arbors.hours, arbors.moon, arbors.seasons] {
       rate = clock.rate_at(at)
       expect rate.turns.divide_to_float(rate.days) is some(turns)

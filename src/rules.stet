@@ -238,7 +238,7 @@ fn frame_fits(state: State, restorer: Str) -> Bool {
   tower.arbors.find_fault(state.mounts(tower.town, restorer)) is none
 }
 
-// ---- Runs ----
+// ---- Runs, which runs.stet explains ----
 
 inline fn check_runs(before: State, after: State, nothing_moved: Bool, edit tx: Tx) {
   starts_fresh = after.towers.all_changes(before.towers, (_, was, now) => {
@@ -298,16 +298,15 @@ inline fn check_runs(before: State, after: State, nothing_moved: Bool, edit tx: 
 }
 
 fn rates_in(state: State, restorer: Str, tower: Tower) -> DialRates {
-  works.run(tower.arbors, state.mounts(tower.town, restorer)).dial_rates(tower.arbors)
+  works.turn(tower.arbors, state.mounts(tower.town, restorer)).dial_rates(tower.arbors)
 }
 
-// The days that a tower's dials will have been set to, once the day ends with its wheels as they
-// are.
+// What a restorer's `set_on` will be, once the day ends with their wheels as they are.
 pub fn set_on_by_dawn(evening: State, restorer: Str) -> PerDial? {
   tower = try evening.towers.get(restorer)
   if tower.rates_at_last_dawn is none { return tower.set_on }
   home = Home { restorer, tower, town: try evening.towns.get(tower.town) }
-  wages.run_starts(home, evening.clock(home))
+  runs.set_on_by_dawn(home, evening.clock(home))
 }
 
 // ---- The cutter ----
@@ -596,7 +595,7 @@ fn qualifies(state: State, tower: Tower) -> Bool {
   cut = tower.entry.count(each => state.wheels.get((tower.town, each.wheel))?.salvaged != true)
   cut <= 1
     and commissions.find_fault(tower.entry_mounts()) is none
-    and commission.accepts(commissions.drive.run(tower.entry_mounts()))
+    and commission.accepts(commissions.drive.turn(tower.entry_mounts()))
 }
 
 // ---- Commissions ----

@@ -42,8 +42,6 @@ fn Direction.sign(self) -> Int {
 pub type Period = Int where 1_000 <= it <= 400_000
 pub data Cycle { millidays: Period, direction: Direction }
 
-pub fn Cycle.rate(self) -> Rate { Rate(1_000 * @direction.sign(), @millidays) }
-
 pub data Sky { moon: Cycle, seasons: Cycle }
 
 pub fn Sky.cycle(self, dial: Dial) -> Cycle {

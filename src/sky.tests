@@ -1,6 +1,9 @@
 const day = Cycle { millidays: 1_000, direction: :clockwise }
 const month = Cycle { millidays: 29_531, direction: :anticlockwise }
 
+// The rate of a dial that follows this cycle exactly.
+fn Cycle.rate(self) -> Rate { Rate(1_000 * @direction.sign(), @millidays) }
+
 test "a true dial earns more after 7, 30 and 100 days" {
   wages = [0, 1, 6, 7, 29, 30, 99, 100, 1_000_000].map(n => wage(:moon, month, month.rate(), n))
   expect wages == [0, 3, 3, 6, 6, 9, 9, 12, 12]

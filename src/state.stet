@@ -8,6 +8,7 @@ import ./commissions { Commission, Verdict, Winner }
 import ./frame { Gear, Layer, Mount, Point }
 import ./judging
 import ./names
+import ./runs
 import ./sky { Dial, PerDial, Sky }
 import ./wages
 import ./works { Arbors, DialRates, Works }
@@ -92,11 +93,11 @@ pub data Tower {
   earned: Size = 0,  // All its wages and prizes so far, which are its score.
   cutter_free_on: Size = 0,
   wishes: List<Int> = [],        // Wheels that it wants from the yard, with the best first.
-  set_on: PerDial = PerDial {},  // The day whose end each dial was last set to.
+  set_on: PerDial = PerDial {},  // When each dial was set. It can be out of date (runs.stet).
   diary: List<DiaryEntry> = [],  // The latest day is first.
   entry: List<Entered> = [],     // Its table clock for the open commission, if it has entered one.
 
-  // Noted when the day's first layout is sent. Until then, the clock still has those rates.
+  // Noted by the day's first layout, so that dawn can bring `set_on` up to date.
   rates_at_last_dawn: DialRates? = none,
 }
 
@@ -237,5 +238,5 @@ pub fn State.mounts(self, town_id: Str, restorer: Str) -> List<Mount> {
 }
 
 pub fn State.clock(self, home: Home) -> Works {
-  works.run(home.tower.arbors, @mounts(home.tower.town, home.restorer))
+  works.turn(home.tower.arbors, @mounts(home.tower.town, home.restorer))
 }

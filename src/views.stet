@@ -5,6 +5,7 @@ import json { Json }
 import ./commissions { Commission, Verdict }
 import ./frame { Layer, Mount, Pitch, Point }
 import ./readings { Reading, Spin, TableReading }
+import ./runs
 import ./sky { Cycle, Dial, Direction, PerDial }
 import ./state { Home, max_towers, State, Town, Wheel }
 import ./wages
@@ -134,7 +135,7 @@ fn commission_view(commission: Commission) -> CommissionView {
 
 fn verdict_view(verdict: Verdict) -> VerdictView {
   winner = verdict.winner.map(won => {
-    reading = readings.of_table_clock(verdict.commission, commissions.drive.run(won.mounts))
+    reading = readings.of_table_clock(verdict.commission, commissions.drive.turn(won.mounts))
     WinnerView {
       tower: won.tower,
       minutes_gained_per_day: reading.minutes_gained_per_day,
@@ -204,7 +205,7 @@ pub data DialView is Json {
 }
 
 fn dial_view(home: Home, clock: Works, dial: Dial) -> DialView {
-  days_run = wages.days_run(home, clock, dial)
+  days_run = runs.days_run(home, clock, dial)
   rate = clock.rate_at(home.tower.arbors.of_dial(dial))
   DialView {
     reading: format.Flat(readings.of_dial(home, clock, dial)),
@@ -235,7 +236,7 @@ pub data TowerView is Json {
 pub fn tower(state: State, restorer: Str) -> TowerView {
   home = state.home(restorer)
   clock = state.clock(home)
-  table_clock = commissions.drive.run(home.tower.entry_mounts())
+  table_clock = commissions.drive.turn(home.tower.entry_mounts())
   in_yard = state.yard_numbers(home.tower.town)
   TowerView {
     town: home.tower.town,

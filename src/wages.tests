@@ -365,7 +365,7 @@ test "each dial of a whole clock is paid until it drifts, and again once it's se
   })
 
   expect arbors.find_fault(mounts) is none
-  clock = works.run(arbors, mounts)
+  clock = works.turn(arbors, mounts)
   expect Dial.all.map(dial => clock.rate_at(arbors.of_dial(dial)).fraction())
     == ["1/1", "27/817", "243/50654"]
 

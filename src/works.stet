@@ -84,15 +84,15 @@ pub spec fn could_turn(motion: Works, drive: Drive, mounts: [Mount]) -> Bool {
   }
 }
 
-pub fn run(arbors: Arbors, mounts: [Mount]) -> Works {
-  // So all that `Drive.run` claims holds of a tower's clock.
+pub fn turn(arbors: Arbors, mounts: [Mount]) -> Works {
+  // So all that `Drive.turn` claims holds of a tower's clock.
   spec drive = Drive { at: arbors.drive, turns_per_day: arbors.drive_turns }
-  claim identical(result, drive.run(mounts))
+  claim identical(result, drive.turn(mounts))
 
-  Drive { at: arbors.drive, turns_per_day: arbors.drive_turns }.run(mounts)
+  Drive { at: arbors.drive, turns_per_day: arbors.drive_turns }.turn(mounts)
 }
 
-pub fn Drive.run(self, mounts: [Mount]) -> Works {
+pub fn Drive.turn(self, mounts: [Mount]) -> Works {
   claim if result is :running(_) { could_turn(result, self, mounts) }
 
   // A clock is only jammed if there's no way at all for its wheels to turn.

@@ -15,7 +15,7 @@ fn fine(teeth: Teeth, x: X, y: Y, layer: Layer = 1) -> Mount {
 
 fn dial_rates(mounts: [Mount]) -> Text {
   expect arbors.find_fault(mounts) is none
-  works = run(arbors, mounts)
+  works = turn(arbors, mounts)
   Dial.all.map(dial => works.rate_at(arbors.of_dial(dial)).fraction()).join(" ")
 }
 
@@ -38,7 +38,7 @@ test "a second path with another ratio stops the whole clock" {
 
   conflicts = hour_train() + [fine(11, 300, 500, 2), fine(24, 300, 430, 2)]
   expect dial_rates(conflicts) == "0/1 0/1 0/1"
-  expect run(arbors, conflicts) is :jammed(a, b) and a == arbors.drive and b.y == 430
+  expect turn(arbors, conflicts) is :jammed(a, b) and a == arbors.drive and b.y == 430
 }
 
 // A plain model in floats, which passes speeds from wheel to wheel until nothing changes. It
@@ -85,7 +85,7 @@ test "the works agree with a plain model" {
   var rng = random.new(1), jams = 0, long_trains = 0
   for _ in 0..400 {
     mounts = scatter(edit rng, coarse_share)
-    works = run(arbors, mounts)
+    works = turn(arbors, mounts)
     speeds = model(mounts) else {
       expect works is :jammed(_, _)
       jams += 1
