@@ -1,4 +1,4 @@
-import ./staging { idle_pinion, train_p, train_q }
+import ./samples { exact_entry, idle_pinion, rough_entry }
 
 test "commissions turn either way, and their periods spread from 2 to 20 days in thousandths" {
   var rng = random.new(1)
@@ -15,15 +15,16 @@ fn winner_among(entries: [List<Mount>], cycle: Cycle = asked) -> Size? {
 }
 
 test "the truest entry wins, then the one with fewer wheels, and then the earlier" {
-  (p, q, q_plus) = (train_p(), train_q(), train_q() + [idle_pinion()])
+  (rough, exact) = (rough_entry(), exact_entry())
+  padded = exact + [idle_pinion()]
   expect winner_among([]) is none and winner_among([[], []]) is none
-  expect winner_among([[], p, []]) == 1
-  expect winner_among([p, q_plus]) == 1 and winner_among([q_plus, p]) == 0
-  expect winner_among([q_plus, q, q]) == 1
+  expect winner_among([[], rough, []]) == 1
+  expect winner_among([rough, padded]) == 1 and winner_among([padded, rough]) == 0
+  expect winner_among([padded, exact, exact]) == 1
 
-  // P is true for 7.2 days. At 7.224 it gains 4.8 minutes and Q loses 5.16.
-  expect winner_among([q, p], Cycle { ..asked, millidays: 7_224 }) == 1
-  expect winner_among([p, q], Cycle { ..asked, millidays: 7_225 }) == 1
+  // At 7.224 days, the rough entry gains 4.8 minutes and the exact one loses 5.16.
+  expect winner_among([exact, rough], Cycle { ..asked, millidays: 7_224 }) == 1
+  expect winner_among([rough, exact], Cycle { ..asked, millidays: 7_225 }) == 1
 }
 
 fn merit(turns: Int, days: Int, wheels: Size = 4) -> Merit? {

@@ -4,6 +4,7 @@ import server/scenarios { TestClient, move_clock }
 import ./draft
 import ./frame { Mount, Point, X, Y }
 import ./helpers { cut, found, join, pass_days, short_day, sign_up, wish_for, with_server }
+import ./samples { coarse, fine }
 import ./sky
 import ./state { Seat, Town }
 
@@ -133,9 +134,6 @@ fn three_towers() -> State {
 
   state
 }
-
-fn fine(teeth: Teeth) -> Gear { Gear { teeth, pitch: :fine } }
-fn coarse(teeth: Teeth) -> Gear { Gear { teeth, pitch: :coarse } }
 
 // Returns the cutter's reply, in words.
 fn State.ask(edit self, restorer: Str, gear: Gear, now: Moment = dawn - 30s) -> Text {

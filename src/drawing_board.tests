@@ -2,8 +2,9 @@ import server/scenarios { Reply, TestClient, move_clock }
 import ./helpers {
   found, found_with_pinions, hour_train, number_at, point_at, short_day, sign_up, with_server,
 }
+import ./samples { coarse_at, conflicting_pair, exact_entry, fine_at, rough_entry }
 import ./sky { Direction }
-import ./staging { conflicting_pair, fine_at, open_commission, train_p, train_q }
+import ./staging { open_commission }
 
 fn try_out(client: TestClient, mounts: [Mount], path: Str = "/tower/trial") -> Reply {
   sketched = mounts.map(each => {
@@ -73,8 +74,7 @@ test "either kind of trial says how much room a wheel needs" with scenarios {
       == "The fine 20 at (100, 100) in layer 1 hits the shaft at (148, 100). It needs 49 mm."
     expect try_out(ann, [wheel, fine_at(8, 149, 100, 2)], path).status() == 200
 
-    coarse = Mount { ..fine_at(20, 200, 100, 1), gear: Gear { teeth: 20, pitch: :coarse } }
-    expect try_out(ann, [wheel, coarse], path)
+    expect try_out(ann, [wheel, coarse_at(20, 200, 100)], path)
       .text_at("message")
       .ends_with("They're 100 mm apart, can't mesh, and clear each other at 110 mm.")
   })
@@ -101,7 +101,7 @@ test "an entry's trial says what the dial gains on the commission, however much"
     expect ann.get(town).text_at("commission.direction") == direction.name
 
     before = ann.get("/tower").body
-    tried = try_entry(ann, train_p())
+    tried = try_entry(ann, rough_entry())
     expect tried.json_at("dial.minutes_gained_per_day") == gained and not tried.contains("jam")
     expect tried.text_at("dial.spin.turns_per_day") == "5/36"
     expect List.filled_by(4, i => tried.text_at("mounts.{i}.turns_per_day"))
@@ -115,13 +115,13 @@ test "an entry's trial shows a true dial, a still one and a jam" with scenarios 
     ann = sign_up("ann")
     _ = found(ann, "Orlo")
     open_commission(ann)
-    expect try_entry(ann, train_q()).json_at("dial")
+    expect try_entry(ann, exact_entry()).json_at("dial")
       == `{"spin":{"turns_per_day":"4/29","direction":"clockwise","days_per_turn":7.25},"minutes_gained_per_day":0}`
-    for still in [train_p()[..3], []] {
+    for still in [rough_entry()[..3], []] {
       expect try_entry(ann, still).json_at("dial.minutes_gained_per_day") == "-1440"
     }
 
-    jammed = try_entry(ann, train_p() + conflicting_pair())
+    jammed = try_entry(ann, rough_entry() + conflicting_pair())
     expect Set.of([point_at(jammed, "jam.0"), point_at(jammed, "jam.1")])
       == Set.of(conflicting_pair().map(mount => mount.at))
     expect jammed.text_at("dial.spin.turns_per_day") == "0/1"

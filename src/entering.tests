@@ -4,11 +4,9 @@ import ./helpers {
   cut, found, get_cut, hour_train, join, pass_days, point_at, put_entry, put_works, short_day,
   sign_up, with_server,
 }
+import ./samples { conflicting_pair, exact_entry, fine_at, idle_pinion, rough_entry }
 import ./sky { Direction }
-import ./staging {
-  conflicting_pair, fine_at, get_salvage, idle_pinion, open_commission, train_p, train_q,
-  wish_for_salvage,
-}
+import ./staging { get_salvage, open_commission, wish_for_salvage }
 
 fn refusal(reply: Reply) -> Text { "{reply.status()} {reply.text_at("error")}" }
 
@@ -32,7 +30,7 @@ test "an entry is accepted if it gains or loses 10 minutes a day at most" with s
     ann = sign_up("ann")
     _ = found(ann, "Orlo")
     open_commission(ann, millidays, direction)
-    reply = put_entry(ann, get_salvage(ann, train_p()))
+    reply = put_entry(ann, get_salvage(ann, rough_entry()))
     if expected is "10" | "-10" {
       expect reply.json_at("entry.minutes_gained_per_day") == expected
     } else {
@@ -46,7 +44,7 @@ test "a still or jammed clock is too far out" with scenarios {
   with_server(() => {
     ann = sign_up("ann")
     _ = found_with_commission(ann)
-    wheels = get_salvage(ann, train_p() + conflicting_pair())
+    wheels = get_salvage(ann, rough_entry() + conflicting_pair())
     (still, jammed) = (put_entry(ann, wheels[..3]), put_entry(ann, wheels))
     expect refusal(still) == "422 too_far" and refusal(jammed) == "422 too_far"
     expect still.text_at("message") == "The dial loses 1440 minutes a day, and the limit is 10."
@@ -58,7 +56,7 @@ test "a tower shows its entry, until another replaces it or it's withdrawn" with
   with_server(() => {
     ann = sign_up("ann")
     _ = found_with_commission(ann)
-    wheels = get_salvage(ann, train_q() + [idle_pinion()])
+    wheels = get_salvage(ann, exact_entry() + [idle_pinion()])
     before = ann.get("/tower").body
     tower = put_entry(ann, wheels.reversed())
     expect tower.body == ann.get("/tower").body and not tower.contains("mounted")
@@ -78,12 +76,12 @@ test "an entry may have one cut wheel, which is checked before its fit" with sce
   with_server(() => {
     ann = sign_up("ann")
     _ = found_with_commission(ann)
-    plan = train_q()
+    plan = exact_entry()
     salvage = wish_for_salvage(ann, [plan[0], plan[2], plan[3], idle_pinion()])
     ordered = get_cut(ann, [plan[1], idle_pinion()])
     pass_days(1)
-    q = salvage[..3] + [ordered[0]]
-    entered = put_entry(ann, q)
+    exact = salvage[..3] + [ordered[0]]
+    entered = put_entry(ann, exact)
     expect entered.json_at("entry.minutes_gained_per_day") == "0"
     outside = fine_at(8, 5, 5, 1)
     for (pinion, expected) in [
@@ -91,7 +89,7 @@ test "an entry may have one cut wheel, which is checked before its fit" with sce
       ((ordered[1].0, outside), "422 too_many_cut"),
       ((salvage[3].0, outside), "422 does_not_fit"),
     ] {
-      expect refusal(put_entry(ann, q + [pinion])) == expected
+      expect refusal(put_entry(ann, exact + [pinion])) == expected
       expect ann.get("/tower").body == entered.body
     }
   })
@@ -143,23 +141,23 @@ test "an entered wheel can't be scrapped or mounted, and no dial or rival notice
     (ann, bob) = (sign_up("ann"), sign_up("bob"))
     town = found_with_commission(ann)
     _ = join(bob, town, "Zyt")
-    q = wish_for_salvage(ann, train_q())
+    exact = wish_for_salvage(ann, exact_entry())
     hours = get_cut(ann, hour_train(ann))
     _ = put_works(ann, hours)
     pass_days(2)
     (before, bobs_views) = (ann.get("/tower"), [bob.get(town).body, bob.get("/tower").body])
     picture = ann.get("/tower/picture").body
-    expect put_entry(ann, q).json_at("dials") == before.json_at("dials")
-    the_24 = "/tower/wheels/{q[2].0}"
-    expect refusal(ann.delete(the_24)) == "409 entered"
-    expect refusal(put_works(ann, hours + [q[2], hours[0]])) == "409 entered"
-    expect refusal(bob.delete(the_24)) == "404 no_wheel"
+    expect put_entry(ann, exact).json_at("dials") == before.json_at("dials")
+    entered_wheel = "/tower/wheels/{exact[2].0}"
+    expect refusal(ann.delete(entered_wheel)) == "409 entered"
+    expect refusal(put_works(ann, hours + [exact[2], hours[0]])) == "409 entered"
+    expect refusal(bob.delete(entered_wheel)) == "404 no_wheel"
     expect put_works(ann, hours).json_at("entry.minutes_gained_per_day") == "0"
     expect ann.get("/tower/picture").body == picture
     expect [bob.get(town).body, bob.get("/tower").body] == bobs_views
 
     _ = put_entry(ann, [])
-    expect ann.delete(the_24).status() == 204
+    expect ann.delete(entered_wheel).status() == 204
     after = ann.get("/tower")
     expect after.int_at("coins") == before.int_at("coins") + 2
     expect after.json_at("dials") == before.json_at("dials")
@@ -172,13 +170,13 @@ test "a wheel can't be entered, mounted and scrapped at the same time" with scen
   with_server(() => {
     ann = sign_up("ann")
     _ = found_with_commission(ann)
-    q = get_salvage(ann, train_q())
+    exact = get_salvage(ann, exact_entry())
     statuses = simulate(
       only: [],
       () => tasks.all(
-        () => put_entry(ann, q).status(),
-        () => put_works(ann, [(q[0].0, idle_pinion())]).status(),
-        () => ann.delete("/tower/wheels/{q[0].0}").status(),
+        () => put_entry(ann, exact).status(),
+        () => put_works(ann, [(exact[0].0, idle_pinion())]).status(),
+        () => ann.delete("/tower/wheels/{exact[0].0}").status(),
       ),
     )
     expect statuses is (200, 409, 409) | (409, 200, 409) | (404, 404, 204)

@@ -2,17 +2,16 @@ import random
 import tasks
 import server/scenarios { Reply, TestClient, kill, move_clock, start }
 import ./dawn
-import ./frame { Gear, Point }
 import ./helpers {
   cut, found, get_cut, give_wheel, hour_train, join, pass_days, put_entry, put_works, short_day,
   sign_up, wish_for, with_server,
 }
+import ./samples { exact_entry, fine, fine_at }
 import ./sky
-import ./staging { fine_at, open_commission, replace_salvage, train_q, wish_for_salvage }
+import ./staging { open_commission, replace_salvage, wish_for_salvage }
 import ./state { Entered, Seat }
 import ./works
 
-const fine_47 = Gear { teeth: 47, pitch: :fine }
 const wheel_23 = `{"wheel":23,"teeth":47,"pitch":"fine","radius":94,"last_day":7}`
 
 // It's day 5, the queue is Cy, Bob, Ann, and the latest wheel number is 22. Ann drafted wheel 3, a
@@ -23,7 +22,7 @@ fn on_day_5(scene: fn(TestClient, TestClient, TestClient, Str)) {
     (ann, bob, cy) = (sign_up("ann"), sign_up("bob"), sign_up("cy"))
     town = found(ann, "Ann")
     expect join(cy, town, "Cy").status() == 201 and join(bob, town, "Bob").status() == 201
-    replace_salvage(ann, 3, fine_47)
+    replace_salvage(ann, 3, fine(47))
     expect wish_for(ann, [3]).status() == 200 and wish_for(cy, [3]).status() == 200
     pass_days(4)
     expect rack(ann) == [3] and in_yard(ann, town).last() == 22
@@ -143,7 +142,7 @@ test "giving leaves the dials running, and the entry as it was" with scenarios {
     ann = sign_up("ann")
     _ = found(ann, "Orlo")
     open_commission(ann)
-    wheels = wish_for_salvage(ann, train_q() + [fine_at(47, 100, 100, 1)])
+    wheels = wish_for_salvage(ann, exact_entry() + [fine_at(47, 100, 100, 1)])
     _ = put_works(ann, get_cut(ann, hour_train(ann)))
     pass_days(1)
     before = put_entry(ann, wheels[..4])
@@ -194,8 +193,8 @@ fn day_5() -> State {
     state.towers.put(id, Tower { town: "t", name: "Tom", arbors: works.invent(edit rng) })
   }
 
-  state.wheels.put(("t", 3), Wheel { gear: fine_47, owner: "ann", ready_on: 1, salvaged: true })
-  state.wheels.put(("t", 20), Wheel { gear: fine_47, owner: none, ready_on: 5 })
+  state.wheels.put(("t", 3), Wheel { gear: fine(47), owner: "ann", ready_on: 1, salvaged: true })
+  state.wheels.put(("t", 20), Wheel { gear: fine(47), owner: none, ready_on: 5 })
   state
 }
 
@@ -223,7 +222,7 @@ test "a refused gift keeps the wheel and the coins, and takes no number" {
 test "a gift makes room in a full rack for that day's draft" {
   var state = day_5()
   for i in 0..39 {
-    state.wheels.put(("t", 100 + i), Wheel { gear: fine_47, owner: "ann", ready_on: 1 })
+    state.wheels.put(("t", 100 + i), Wheel { gear: fine(47), owner: "ann", ready_on: 1 })
   }
 
   _ = take_gift(edit state, saved_state.fake_tx("ann", next_dawn - 30s), 3)

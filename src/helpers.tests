@@ -1,9 +1,10 @@
 // Steps for the tests that run the real server on a simulated network, disk and clock.
 import json
 import server/scenarios { Reply, TestClient, anonymous, as_user, wait }
-import ./frame { Gear, Mount, Point }
+import ./frame { Mount, Point }
 import ./main
 import ./rate { Teeth }
+import ./samples { fine_on }
 
 pub const short_day = 20s
 
@@ -49,17 +50,13 @@ pub fn point_at(reply: Reply, path: Str) -> Point {
   Point { x: reply.int_at("{path}.x"), y: reply.int_at("{path}.y") }
 }
 
-pub fn fine(teeth: Teeth, at: Point) -> Mount {
-  Mount { gear: Gear { teeth, pitch: :fine }, at, layer: 1 }
-}
-
 // A pinion, an idler and a wheel that drive the client's hour dial exactly.
 pub fn hour_train(client: TestClient, idler: Teeth = 60) -> List<Mount> {
   tower = client.get("/tower")
   (drive, dial) = (point_at(tower, "drive.at"), point_at(tower, "dials.0.at"))
   teeth = 8 * tower.int_at("drive.turns_per_day")
   at = find_spots(client, drive, 2 * (8 + idler), dial, 2 * (idler + teeth))[0]
-  [fine(8, drive), fine(idler, at), fine(teeth, dial)]
+  [fine_on(8, drive), fine_on(idler, at), fine_on(teeth, dial)]
 }
 
 data Spots is json.Json { spots: List<Point> }
@@ -71,7 +68,7 @@ pub fn find_spots(client: TestClient, a: Point, r1: Int, b: Point, r2: Int) -> L
 
 // These give an hour train a second path to its idler, at another ratio.
 pub fn jamming_pair(train: [Mount]) -> List<Mount> {
-  [Mount { ..fine(9, train[0].at), layer: 2 }, Mount { ..fine(59, train[1].at), layer: 2 }]
+  [fine_on(9, train[0].at, layer: 2), fine_on(59, train[1].at, layer: 2)]
 }
 
 // Orders a wheel for each mount and waits for them all. Returns each mount with its wheel's number.

@@ -1,13 +1,13 @@
 import server/saved_state
 import server/scenarios { TestClient, becomes_true, kill, move_clock, start, wait }
 import ./dawn
-import ./frame { Gear }
 import ./helpers {
   cut, found, get_cut, hour_train, join, number_at, pass_days, put_entry, put_works, short_day,
   sign_up, wish_for, with_server,
 }
+import ./samples { exact_entry, fine, idle_pinion, rough_entry }
 import ./sky
-import ./staging { get_salvage, idle_pinion, open_commission, train_p, train_q, wish_for_salvage }
+import ./staging { get_salvage, open_commission, wish_for_salvage }
 import ./views
 import ./works
 
@@ -50,10 +50,10 @@ test "the truest entry wins the prize and leaves the game, and the other goes ba
     _ = put_works(bob, get_cut(bob, hour_train(bob)))
     pass_days_until(ann, 11)
     open_commission(ann)
-    p = wish_for_salvage(ann, train_p())
-    q_plus = get_salvage(bob, train_q() + [idle_pinion()])
+    rough = wish_for_salvage(ann, rough_entry())
+    padded = get_salvage(bob, exact_entry() + [idle_pinion()])
     anns_rack = ann.get("/tower").json_at("wheels")
-    expect put_entry(ann, p).status() == 200 and put_entry(bob, q_plus).status() == 200
+    expect put_entry(ann, rough).status() == 200 and put_entry(bob, padded).status() == 200
     pass_days_until(ann, 21)
     evening = bob.get("/tower")
     if leaves_first { _ = bob.delete("/tower") }
@@ -107,12 +107,12 @@ test "a tie goes to fewer wheels, and then by the queue before that dawn's draft
     }
 
     // Each drafts their last wheel in turn, which leaves the queue in that order.
-    q_plus = get_salvage(ann, train_q() + [idle_pinion()])
+    padded = get_salvage(ann, exact_entry() + [idle_pinion()])
     pass_days_until(ann, 21)
     open_commission(ann)
-    bobs_q = get_salvage(bob, train_q())
-    cys_q = get_salvage(cy, train_q())
-    for (client, layout) in [(ann, q_plus), (cy, cys_q), (bob, bobs_q)] {
+    bobs = get_salvage(bob, exact_entry())
+    cys = get_salvage(cy, exact_entry())
+    for (client, layout) in [(ann, padded), (cy, cys), (bob, bobs)] {
       expect put_entry(client, layout).status() == 200
     }
 
@@ -128,13 +128,13 @@ test "a tie goes to fewer wheels, and then by the queue before that dawn's draft
   })
 }
 
-// Founds a town, and enters Q on day 10 for its first commission. Returns the town's path.
+// Founds a town, and enters an exact clock for its first commission. Returns the town's path.
 fn enter_on_day_10(client: TestClient) -> Text {
   town = found(client, "Orlo")
   open_commission(client)
-  q = get_salvage(client, train_q())
+  exact = get_salvage(client, exact_entry())
   pass_days_until(client, 10)
-  expect put_entry(client, q).status() == 200
+  expect put_entry(client, exact).status() == 200
   town
 }
 
@@ -202,7 +202,7 @@ test "an older town's wheels count as cut, and it gets a commission at its next 
     wishes: [2],
   })
 
-  gear = Gear { teeth: 20, pitch: :fine }
+  gear = fine(20)
   before.wheels.put(("t", 1), Wheel { gear, owner: "ann", ready_on: 1 })
   before.wheels.put(("t", 2), Wheel { gear, owner: none, ready_on: 49 })
   expect views.tower(before, "ann").wheels.map(wheel => wheel.salvaged) == [false]

@@ -9,9 +9,8 @@ import ./helpers {
   cut, found, get_cut, give_wheel, hour_train, join, wish_for, log_in, pass_days, put_entry,
   put_works, sign_up, with_server,
 }
-import ./staging {
-  get_salvage, idle_pinion, open_commission, skip_numbers, train_p, train_q, wish_for_salvage,
-}
+import ./samples { exact_entry, idle_pinion, rough_entry }
+import ./staging { get_salvage, open_commission, skip_numbers, wish_for_salvage }
 
 test "a town is founded once for each idempotency key, even after a crash" with scenarios {
   with_server(() => {
@@ -152,7 +151,7 @@ fn set_up_customer(name: Str) -> Customer {
   // Each town numbers its own wheels, so small numbers wouldn't show whose a wheel is.
   skip_numbers(owner, if name == access_test.names[0] { 10_000 } else { 20_000 })
   open_commission(owner)
-  salvage = wish_for_salvage(owner, train_q() + [idle_pinion(), idle_pinion()])
+  salvage = wish_for_salvage(owner, exact_entry() + [idle_pinion(), idle_pinion()])
   spare_wheel = cut(owner, 8).int_at("wheel")
   _ = cut(owner, 8)  // This one stays on the rack.
   _ = put_works(owner, get_cut(owner, hour_train(owner)))
@@ -244,17 +243,17 @@ test "nobody else can tell that Ann has entered, or that she lost" with scenario
     (ann, bo) = (sign_up("ann"), sign_up("bo"))
     _ = join(bo, found(ann, "Orlo"), "Zyt")
     open_commission(ann)
-    p = wish_for_salvage(ann, train_p())
-    q = get_salvage(bo, train_q())
-    _ = worlds.secretly(ann, [bo, anonymous()], () => put_entry(ann, p))
+    rough = wish_for_salvage(ann, rough_entry())
+    exact = get_salvage(bo, exact_entry())
+    _ = worlds.secretly(ann, [bo, anonymous()], () => put_entry(ann, rough))
     _ = ann.get("/tower")
-    _ = put_entry(bo, p)
-    _ = put_works(bo, p)
-    _ = bo.delete("/tower/wheels/{p[0].0}")
-    _ = give_wheel(bo, p[0].0)
+    _ = put_entry(bo, rough)
+    _ = put_works(bo, rough)
+    _ = bo.delete("/tower/wheels/{rough[0].0}")
+    _ = give_wheel(bo, rough[0].0)
     _ = bo.post("/tower/trial", `{"mounts":[]}`)
     _ = bo.post("/tower/entry/trial", `{"mounts":[]}`)
-    expect put_entry(bo, q).status() == 200
+    expect put_entry(bo, exact).status() == 200
     if is_judged {
       pass_days(6)
       expect bo.get("/tower").int_at("earned") == 200

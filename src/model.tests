@@ -6,8 +6,9 @@ import random { Rng }
 import server/scenarios { Reply, TestClient, kill, start, wait }
 import ./frame { Mount }
 import ./helpers { found, give_wheel, join, put_entry, sign_up, wish_for, with_server }
+import ./samples { exact_entry, fine_at, idle_pinion, rough_entry }
 import ./sky { Cycle }
-import ./staging { fine_at, hold_dawn, idle_pinion, train_p, train_q }
+import ./staging { hold_dawn }
 
 data Wheel {
   number: Int,
@@ -407,7 +408,7 @@ fn Town.play_entry(
   is_staged: Bool,
   edit rng: Rng,
 ) -> (Text, Reply) {
-  (train, gain) = if rng.chance(0.5) { (train_p(), 10) } else { (train_q(), 0) }
+  (train, gain) = if rng.chance(0.5) { (rough_entry(), 10) } else { (exact_entry(), 0) }
   plan = train + List.filled(rng.below(2), idle_pinion())
   if is_staged and rng.chance(0.9) and @wheels_for(who, plan, edit rng) is some(numbers) {
     layout = List.filled_by(plan.size, i => (numbers[i], plan[i]))
@@ -484,11 +485,12 @@ fn Town.play(
 }
 
 // Random salvage would never suit a random commission. So in a staged game each one is for 7.25
-// days, the salvage is parts of P+ and Q+, and fewer restorers make fewer moves a day.
+// days, the salvage is wheels for the two sample entries or an idle pinion, and fewer restorers
+// make fewer moves a day.
 test "a long game agrees with a plain model" with scenarios {
   set_time_limit(120s)
   (is_staged, restorers, moves_a_day) = each((false, 7, 15), (true, 3, 6))
-  parts = (train_p() + train_q() + [idle_pinion()]).map(mount => mount.gear)
+  parts = (rough_entry() + exact_entry() + [idle_pinion()]).map(mount => mount.gear)
   with_server(() => {
     clients = List.filled_by(restorers, who => sign_up("restorer{who}"))
     path = found(clients[0], "tower0")

@@ -5,7 +5,7 @@ import ./helpers {
   cut, found, found_with_pinions, get_cut, give_wheel, hour_train, jamming_pair, join, point_at,
   put_entry, put_works, sign_up, with_server,
 }
-import ./staging { fine_at }
+import ./samples { fine_at }
 
 fn hour_rate(client: TestClient) -> Text {
   client.get("/tower").text_at("dials.0.spin.turns_per_day")

@@ -2,7 +2,7 @@ import server/scenarios
 import ./helpers {
   found, found_with_pinions, get_cut, hour_train, point_at, put_works, sign_up, with_server,
 }
-import ./staging { fine_at }
+import ./samples { fine_at }
 
 test "the picture shows which way each wheel turns, and escapes the tower's name" with scenarios {
   with_server(() => {

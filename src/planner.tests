@@ -3,8 +3,9 @@ import math { tau }
 import random { Rng }
 import server/scenarios { TestClient }
 import ./frame { Mount, Point, X, Y }
-import ./helpers { fine, hour_train, number_at, point_at }
+import ./helpers { hour_train, number_at, point_at }
 import ./rate { Teeth }
+import ./samples { fine_on }
 import ./works { Arbors }
 
 // The turns that each dial makes in a day are worked out from the tooth counts, in floats.
@@ -104,9 +105,7 @@ fn lay_out(runs: [List<Int>], from: Point, to: Point, edit rng: Rng) -> List<Mou
   var mounts = List<Mount>(), start = 0
   for run in runs {
     layer = rng.between(1, 3)
-    for i, teeth in run {
-      mounts.push(Mount { ..fine(Teeth(teeth), shafts[start + i]), layer })
-    }
+    for i, teeth in run { mounts.push(fine_on(Teeth(teeth), shafts[start + i], layer)) }
 
     start += run.size - 1
   }
@@ -138,7 +137,7 @@ test "the most lopsided towers have room for a whole clock, under the most extre
     teeth = 8 * arbors.drive_turns
     idler = arbors.drive.ring(136).first_where(at => at.is_spaced(arbors.hours, 120 + 2 * teeth))
       else panic("the idler has no spot")
-    hours = [fine(8, arbors.drive), fine(60, idler), fine(teeth, arbors.hours)]
+    hours = [fine_on(8, arbors.drive), fine_on(60, idler), fine_on(teeth, arbors.hours)]
 
     wanted = [1.0, extreme_turns(17.0, 37.0, edit rng), extreme_turns(150.0, 400.0, edit rng)]
     mounts = complete(hours, arbors, wanted).mounts

@@ -5,9 +5,8 @@ import server/rules
 import server/saved_state
 import server/scenarios { TestClient, kill, start, wait }
 import ./dawn
-import ./frame { Gear, Layer, Mount, Point, X, Y }
+import ./frame { Gear, Mount }
 import ./helpers { pass_days, wish_for }
-import ./rate { Teeth }
 import ./sky { Cycle, Direction, Period }
 import ./state { database, State, Wheel }
 
@@ -105,33 +104,3 @@ pub fn get_salvage(client: TestClient, plan: [Mount]) -> List<(Int, Mount)> {
   pass_days(plan.size)
   numbered
 }
-
-pub fn fine_at(teeth: Teeth, x: X, y: Y, layer: Layer) -> Mount {
-  Mount { gear: Gear { teeth, pitch: :fine }, at: Point { x, y }, layer }
-}
-
-// In a commission's frame, this turns the dial clockwise 5/36 times a day.
-pub fn train_p() -> List<Mount> {
-  [
-    fine_at(20, 350, 400, 1),
-    fine_at(60, 494, 331, 1),
-    fine_at(25, 494, 331, 2),
-    fine_at(60, 650, 400, 2),
-  ]
-}
-
-// And this 4/29 times, which is once in 7.25 days.
-pub fn train_q() -> List<Mount> {
-  [
-    fine_at(20, 350, 400, 1),
-    fine_at(58, 494, 339, 1),
-    fine_at(24, 494, 339, 2),
-    fine_at(60, 650, 400, 2),
-  ]
-}
-
-// These two give P a second path to its middle shaft, at another ratio.
-pub fn conflicting_pair() -> List<Mount> { [fine_at(40, 350, 400, 3), fine_at(40, 494, 331, 3)] }
-
-// This meshes with nothing in P or Q.
-pub fn idle_pinion() -> Mount { fine_at(8, 100, 100, 1) }

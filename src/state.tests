@@ -2,16 +2,14 @@
 // would notice if a rule were weakened or removed. Each test names the rule that has to refuse, or
 // another rule could cover for it.
 import random
+import ./samples { coarse, exact_entry, fine, fine_at, rough_entry }
 import ./sky
-import ./staging { fine_at, train_p, train_q }
 import ./works
 
 const dawn = Moment.epoch() + 60s
 const midday = dawn - 30s
 
-fn wheel_of(owner: Str?) -> Wheel {
-  Wheel { gear: Gear { teeth: 20, pitch: :fine }, owner, ready_on: 1 }
-}
+fn wheel_of(owner: Str?) -> Wheel { Wheel { gear: fine(20), owner, ready_on: 1 } }
 
 fn ending_on(last_day: Size, millidays: sky.Period = 7_250) -> Commission {
   Commission { cycle: sky.Cycle { millidays, direction: :clockwise }, last_day }
@@ -282,7 +280,7 @@ test "a new wheel has to be cut before it's used" {
 
 test "an ordered wheel has a place in its owner's tower" {
   rule = "an ordered wheel has a place in its owner's tower"
-  huge = Wheel { gear: Gear { teeth: 120, pitch: :coarse }, owner: "ann", ready_on: 2 }
+  huge = Wheel { gear: coarse(120), owner: "ann", ready_on: 2 }
   expect broken_by("ann", state => {
     state.wheels.put(("t", 3), huge)
     state.edit_ann(tower => tower.coins -= 34)
@@ -521,8 +519,8 @@ test "a wheel that's given to the yard arrives today, in place of a salvaged one
   expect broken_by("ann", state => state.give([gift, gift]), before: drafted) == rule
   expect broken_by("ann", state => state.wheels.put(("t", 3), gift), before: drafted) == rule
   for other in [
-    Wheel { ..gift, gear: Gear { teeth: 21, pitch: :fine } },
-    Wheel { ..gift, gear: Gear { teeth: 20, pitch: :coarse } },
+    Wheel { ..gift, gear: fine(21) },
+    Wheel { ..gift, gear: coarse(20) },
     Wheel { ..gift, ready_on: 2 },
   ] {
     expect broken_by("ann", state => state.give([other]), before: drafted) == rule
@@ -581,7 +579,7 @@ fn State.stock(edit self, restorer: Str, first: Int, plan: [Mount]) -> List<Ente
 // Ann enters this plan as wheels 11 and up, once `prepare` has changed the state or the entry.
 fn broken_by_entry(
   prepare: fn(edit State, edit List<Entered>),
-  plan: [Mount] = train_p(),
+  plan: [Mount] = rough_entry(),
 ) -> Text? {
   var stocked = two_towers()
   var entry = stocked.stock("ann", 11, plan)
@@ -608,16 +606,16 @@ test "an entry fits, keeps time and has one cut wheel at most" {
   })
 
   expect if cut == 1 { broken is none } else { broken == rule }
-  expect broken_by_entry((_, _) => {}, train_p() + [fine_at(8, 5, 5, 1)]) == rule
+  expect broken_by_entry((_, _) => {}, rough_entry() + [fine_at(8, 5, 5, 1)]) == rule
   other: Commission? = each(none, ending_on(10, 7_251), ending_on(10, 7_149))
   expect broken_by_entry((state, _) => state.edit_town(town => town.commission = other)) == rule
 }
 
-// Ann has entered P as wheels 11 to 14, and Bo has entered Q as 21 to 24.
+// Ann's rough entry is wheels 11 to 14, and Bo's exact one is 21 to 24.
 fn two_entries(last_day: Size) -> State {
   edited(state => {
     _ = state.towns.update("t", town => town.commission = ending_on(last_day))
-    for (restorer, first, plan) in [("ann", 11, train_p()), ("bo", 21, train_q())] {
+    for (restorer, first, plan) in [("ann", 11, rough_entry()), ("bo", 21, exact_entry())] {
       entry = state.stock(restorer, first, plan)
       _ = state.towers.update(restorer, tower => tower.entry = entry)
     }
@@ -652,7 +650,7 @@ fn State.record(edit self, winner: Winner?) {
 fn broken_by_judging(make_edit: fn(edit State), evening: State = two_entries(1)) -> Text? {
   broken_at_dawn(state => {
     state.renew()
-    state.record(Winner { tower: "Tom", mounts: train_q() })
+    state.record(Winner { tower: "Tom", mounts: exact_entry() })
     state.award("bo")
     for restorer in ["ann", "bo"] { state.end_entry(restorer) }
     for number in 21..=24 { state.wheels.remove(("t", number)) }
@@ -676,7 +674,7 @@ test "one prize is paid, to the best entry, as its last day ends" {
   expect broken_by_judging(state => state.award("bo", 1)) == paid_in_full
   expect broken_by_judging(state => {
     state.award("bo", -200)
-    _ = state.stock("bo", 21, train_q())
+    _ = state.stock("bo", 21, exact_entry())
     state.award("ann", each(0, 200))
   }) == paid_in_full
 
@@ -695,18 +693,18 @@ test "dawn takes no wheel but those of the winning entry" {
 
 test "the winning clock leaves the game, and goes on record" {
   rule = "the winning clock leaves the game, and goes on record"
-  expect broken_by_judging(state => _ = state.stock("bo", 21, train_q()[..1])) == rule
+  expect broken_by_judging(state => _ = state.stock("bo", 21, exact_entry()[..1])) == rule
   wrong: Winner? = each(
     none,
-    Winner { tower: "Zyt", mounts: train_q() },
-    Winner { tower: "Tom", mounts: train_p() },
+    Winner { tower: "Zyt", mounts: exact_entry() },
+    Winner { tower: "Tom", mounts: rough_entry() },
   )
   expect broken_by_judging(state => state.record(wrong)) == rule
 
   unentered = edited(state => state.edit_town(town => town.commission = ending_on(1)))
   expect broken_at_dawn(state => {
     state.renew()
-    state.record(Winner { tower: "Tom", mounts: train_q() })
+    state.record(Winner { tower: "Tom", mounts: exact_entry() })
   }, unentered) == rule
 }
 

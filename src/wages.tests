@@ -1,11 +1,12 @@
 import random
 import server/scenarios { Reply, TestClient, becomes_true, kill, start, wait }
-import ./frame { Gear, Mount, Point }
+import ./frame { Mount, Point }
 import ./helpers {
-  find_spots, fine, found, get_cut, hour_train, jamming_pair, join, number_at, pass_days, point_at,
+  find_spots, found, get_cut, hour_train, jamming_pair, join, number_at, pass_days, point_at,
   put_works, short_day, sign_up, with_server,
 }
 import ./planner
+import ./samples { fine_at, fine_on }
 import ./staging { wait_for_dawn }
 
 fn earned(client: TestClient) -> Int { client.get("/tower").int_at("earned") }
@@ -130,10 +131,10 @@ fn found_for_fast_train(client: TestClient) -> List<Mount> {
     if tower.int_at("drive.turns_per_day") == 7 {
       middle = find_spots(client, drive, 350, dial, 176).min_by(at => at.x) else panic("they cross")
       plan = [
-        fine(103, drive),
-        fine(72, middle),
-        Mount { ..fine(8, middle), layer: 2 },
-        Mount { ..fine(80, dial), layer: 2 },
+        fine_on(103, drive),
+        fine_on(72, middle),
+        fine_on(8, middle, layer: 2),
+        fine_on(80, dial, layer: 2),
       ]
 
       fixed = [drive, dial, point_at(tower, "dials.1.at"), point_at(tower, "dials.2.at")]
@@ -360,10 +361,7 @@ test "each dial of a whole clock is paid until it drifts, and again once it's se
     seasons: Point { x: 629, y: 505 },
   }
 
-  mounts = whole_clock.map(((teeth, x, y, layer)) => {
-    Mount { gear: Gear { teeth, pitch: :fine }, at: Point { x, y }, layer }
-  })
-
+  mounts = whole_clock.map(((teeth, x, y, layer)) => fine_at(teeth, x, y, layer))
   expect arbors.find_fault(mounts) is none
   clock = works.turn(arbors, mounts)
   expect Dial.all.map(dial => clock.rate_at(arbors.of_dial(dial)).fraction())

@@ -1,50 +1,36 @@
-import ./frame { Gear, Layer, X, Y }
-import ./rate { Teeth }
-
-const arbors = Arbors {
-  drive_turns: 6,
-  drive: Point { x: 300, y: 500 },
-  hours: Point { x: 300, y: 260 },
-  moon: Point { x: 520, y: 260 },
-  seasons: Point { x: 800, y: 600 },
-}
-
-fn fine(teeth: Teeth, x: X, y: Y, layer: Layer = 1) -> Mount {
-  Mount { gear: Gear { teeth, pitch: :fine }, at: Point { x, y }, layer }
-}
+import ./frame { Gear }
+import ./samples { coarse, fine_at, sample_arbors, sample_hour_train }
 
 fn dial_rates(mounts: [Mount]) -> Text {
-  expect arbors.find_fault(mounts) is none
-  works = turn(arbors, mounts)
-  Dial.all.map(dial => works.rate_at(arbors.of_dial(dial)).fraction()).join(" ")
+  expect sample_arbors.find_fault(mounts) is none
+  works = turn(sample_arbors, mounts)
+  Dial.all.map(dial => works.rate_at(sample_arbors.of_dial(dial)).fraction()).join(" ")
 }
-
-fn hour_train() -> List<Mount> { [fine(10, 300, 500), fine(25, 300, 430), fine(60, 300, 260)] }
 
 test "dials stand still until a train reaches them" {
   expect dial_rates([]) == "0/1 0/1 0/1"
-  expect dial_rates(hour_train()[1..]) == "0/1 0/1 0/1"
-  expect dial_rates(hour_train()) == "1/1 0/1 0/1"
+  expect dial_rates(sample_hour_train()[1..]) == "0/1 0/1 0/1"
+  expect dial_rates(sample_hour_train()) == "1/1 0/1 0/1"
 }
 
 test "one dial's shaft can drive another's" {
-  onward = [fine(11, 300, 260, 2), fine(99, 520, 260, 2)]
-  expect dial_rates(hour_train() + onward) == "1/1 -1/9 0/1"
+  onward = [fine_at(11, 300, 260, 2), fine_at(99, 520, 260, 2)]
+  expect dial_rates(sample_hour_train() + onward) == "1/1 -1/9 0/1"
 }
 
 test "a second path with another ratio stops the whole clock" {
-  agrees = [fine(10, 300, 500, 2), fine(25, 300, 430, 2), fine(60, 300, 260, 2)]
-  expect dial_rates(hour_train() + agrees) == "1/1 0/1 0/1"
+  agrees = [fine_at(10, 300, 500, 2), fine_at(25, 300, 430, 2), fine_at(60, 300, 260, 2)]
+  expect dial_rates(sample_hour_train() + agrees) == "1/1 0/1 0/1"
 
-  conflicts = hour_train() + [fine(11, 300, 500, 2), fine(24, 300, 430, 2)]
+  conflicts = sample_hour_train() + [fine_at(11, 300, 500, 2), fine_at(24, 300, 430, 2)]
   expect dial_rates(conflicts) == "0/1 0/1 0/1"
-  expect turn(arbors, conflicts) is :jammed(a, b) and a == arbors.drive and b.y == 430
+  expect turn(sample_arbors, conflicts) is :jammed(a, b) and a == sample_arbors.drive and b.y == 430
 }
 
 // A plain model in floats, which passes speeds from wheel to wheel until nothing changes. It
 // returns each wheel's turns a day, or none for a jam.
 fn model(mounts: [Mount]) -> List<F64>? {
-  var speeds = mounts.map(mount => if mount.at == arbors.drive { 6.0 } else { 0.0 })
+  var speeds = mounts.map(mount => if mount.at == sample_arbors.drive { 6.0 } else { 0.0 })
   for _ in 0..=mounts.size {
     for i, a in mounts {
       for j, b in mounts {
@@ -69,10 +55,8 @@ fn scatter(edit rng: Rng, coarse_share: F64) -> List<Mount> {
   var mounts = List<Mount>()
   for _ in 0..rng.between(0, 40) {
     (x, y) = (240 + 60 * rng.below(3), 440 + 60 * rng.below(3))
-    var mount = fine(10 + 5 * rng.below(3), x, y, rng.between(1, 3))
-    if rng.chance(coarse_share) {
-      mount.gear = Gear { teeth: 8 + 2 * rng.below(3), pitch: :coarse }
-    }
+    var mount = fine_at(10 + 5 * rng.below(3), x, y, rng.between(1, 3))
+    if rng.chance(coarse_share) { mount.gear = coarse(8 + 2 * rng.below(3)) }
 
     mounts.push(mount)
   }
@@ -85,7 +69,7 @@ test "the works agree with a plain model" {
   var rng = random.new(1), jams = 0, long_trains = 0
   for _ in 0..400 {
     mounts = scatter(edit rng, coarse_share)
-    works = turn(arbors, mounts)
+    works = turn(sample_arbors, mounts)
     speeds = model(mounts) else {
       expect works is :jammed(_, _)
       jams += 1
@@ -107,7 +91,7 @@ test "the works agree with a plain model" {
 test "an invented tower has room for its own shafts" (seed: Int) {
   var rng = random.new(seed)
   invented = invent(edit rng)
-  expect invented.find_fault(invented.points().map(at => fine(50, at.x, at.y))) is none
+  expect invented.find_fault(invented.points().map(at => fine_at(50, at.x, at.y))) is none
 }
 
 // So an order that's accepted never waits for a search of the whole frame.
