@@ -1,12 +1,11 @@
-import random
 import tasks
 import server/scenarios { TestClient, move_clock }
+import ./by_hand { midday, next_dawn, town_of }
 import ./draft
 import ./frame { Mount, Point, X, Y }
 import ./helpers { cut, found, join, pass_days, short_day, sign_up, wish_for, with_server }
 import ./samples { coarse, fine }
-import ./sky
-import ./state { Seat, Town }
+import ./state { Seat }
 
 expect [8, 60, 120].map(teeth => price(teeth)) == [6, 19, 34]
 expect [8, 40, 41, 80, 81, 120].map(teeth => days_to_cut(teeth)) == [1, 1, 2, 2, 3, 3]
@@ -109,34 +108,25 @@ fn arbors_at(drive: (X, Y), hours: (X, Y), moon: (X, Y), seasons: (X, Y)) -> Arb
   Arbors { drive_turns: 6, drive: at[0], hours: at[1], moon: at[2], seasons: at[3] }
 }
 
-const dawn = Moment.epoch() + 60s
-
-// The town "t" on day 1, with the towers "a", "b" and "c". A fine 110 is in its yard, as wheel 1.
+// Tower "a" is an average one, "b" is the most cramped, and "c" has room on just one shaft. A fine
+// 110 is in the yard, as wheel 1.
 fn three_towers() -> State {
-  var state = State {}, rng = random.new(1)
-  state.towns.put("t", Town {
-    name: "Orlo",
-    sky: sky.invent(edit rng),
-    day_seconds: 60,
-    next_dawn: dawn,
-    wheels_made: 1,
-    queue: ["b", "a", "c"],
-  })
-
+  var state = town_of(["b", "a", "c"])
+  expect state.towns.update("t", town => town.wheels_made = 1)
   state.wheels.put(("t", 1), Wheel { gear: fine(110), owner: none, ready_on: 1 })
   for (id, arbors) in [
     ("a", arbors_at((360, 530), (360, 270), (640, 270), (640, 530))),
     ("b", arbors_at((385, 505), (385, 295), (615, 295), (615, 505))),
     ("c", arbors_at((385, 505), (385, 295), (615, 270), (665, 530))),
   ] {
-    state.towers.put(id, Tower { town: "t", name: "Tom", arbors })
+    expect state.towers.update(id, tower => tower.arbors = arbors)
   }
 
   state
 }
 
 // Returns the cutter's reply, in words.
-fn State.ask(edit self, restorer: Str, gear: Gear, now: Moment = dawn - 30s) -> Text {
+fn State.ask(edit self, restorer: Str, gear: Gear, now: Moment = midday) -> Text {
   before = @home(restorer).tower.coins
   wheel = take_order(edit self, saved_state.fake_tx(restorer, now), gear) catch e {
     return "{e.status} {e.code}: {e.public_message()}"
@@ -197,7 +187,7 @@ test "no place comes after dawn, and before a full rack or too few coins" {
 
   expect state.ask("a", coarse(83)).starts_with("409 {code}:")
   expect state.ask("a", coarse(120)) == no_place("coarse", 83)
-  expect state.ask("a", coarse(120), dawn).starts_with("409 dawn:")
+  expect state.ask("a", coarse(120), next_dawn).starts_with("409 dawn:")
 }
 
 test "an order is judged by the caller's own tower, and the draft by none" {

@@ -1,23 +1,22 @@
-import random
 import tasks
 import server/scenarios { Reply, TestClient, kill, move_clock, start }
+import ./by_hand { midday, next_dawn, town_of }
 import ./dawn
 import ./helpers {
   cut, found, get_cut, give_wheel, hour_train, join, pass_days, put_entry, put_works, short_day,
   sign_up, wish_for, with_server,
 }
 import ./samples { exact_entry, fine, fine_at }
-import ./sky
 import ./staging { open_commission, replace_salvage, wish_for_salvage }
 import ./state { Entered, Seat }
-import ./works
 
-const wheel_23 = `{"wheel":23,"teeth":47,"pitch":"fine","radius":94,"last_day":7}`
+// How the yard shows Ann's wheel 3, once she has given it.
+const gift_in_yard = `{"wheel":23,"teeth":47,"pitch":"fine","radius":94,"last_day":7}`
 
-// It's day 5, the queue is Cy, Bob, Ann, and the latest wheel number is 22. Ann drafted wheel 3, a
-// fine 47, and Cy's wishes have been just that wheel since day 1. The scene gets Ann, Bob, Cy and
-// the town's path.
-fn on_day_5(scene: fn(TestClient, TestClient, TestClient, Str)) {
+// Ann has drafted wheel 3, a fine 47, and Cy's wishes have been just that wheel since day 1. It's
+// now day 5, the queue is Cy, Bob, Ann, and a gift would be number 23. The scene gets Ann, Bob, Cy
+// and the town's path.
+fn with_wheel_to_give(scene: fn(TestClient, TestClient, TestClient, Str)) {
   with_server(() => {
     (ann, bob, cy) = (sign_up("ann"), sign_up("bob"), sign_up("cy"))
     town = found(ann, "Ann")
@@ -39,14 +38,14 @@ fn in_yard(client: TestClient, town: Str) -> List<Int> { numbers(client.get(town
 fn refusal(reply: Reply) -> Text { "{reply.status()} {reply.text_at("error")}" }
 
 test "a given wheel pays its scrap, and is in the yard at once under a new number" with scenarios {
-  on_day_5((ann, bob, _, town) => {
+  with_wheel_to_give((ann, bob, _, town) => {
     before = bob.get(town)
     given = give_wheel(ann, 3)
-    expect given.status() == 200 and given.body == wheel_23
+    expect given.status() == 200 and given.body == gift_in_yard
 
     // Nothing else in the town's view has changed, so it doesn't say who gave it.
     last = before.json_at("yard.{before.int_at("yard.size") - 1}")
-    expect bob.get(town).body == before.body.replace(last, "{last},{wheel_23}")
+    expect bob.get(town).body == before.body.replace(last, "{last},{gift_in_yard}")
     tower = ann.get("/tower")
     expect tower.int_at("coins") == 102 and tower.int_at("earned") == 0 and rack(ann).is_empty()
     for number in [3, 23] { expect refusal(give_wheel(ann, number)) == "404 no_wheel" }
@@ -54,7 +53,7 @@ test "a given wheel pays its scrap, and is in the yard at once under a new numbe
 }
 
 test "a given wheel is drafted like any other, and as many arrive at dawn" with scenarios {
-  on_day_5((ann, bob, _, town) => {
+  with_wheel_to_give((ann, bob, _, town) => {
     _ = give_wheel(ann, 3)
     expect wish_for(bob, [23]).status() == 200 and rack(bob).is_empty()
     pass_days(1)
@@ -68,7 +67,7 @@ test "a given wheel is drafted like any other, and as many arrive at dawn" with 
 
 test "a given wheel stays for three days, even if its giver leaves" with scenarios {
   is_wanted = each(false, true)
-  on_day_5((ann, bob, _, town) => {
+  with_wheel_to_give((ann, bob, _, town) => {
     _ = give_wheel(ann, 3)
     expect ann.delete("/tower").status() == 204
     pass_days(2)
@@ -82,7 +81,7 @@ test "a given wheel stays for three days, even if its giver leaves" with scenari
 test "a wish for a given wheel's old number doesn't count, and its giver's wish does"
     with scenarios {
   bob_wishes = each(true, false)
-  on_day_5((ann, bob, cy, _) => {
+  with_wheel_to_give((ann, bob, cy, _) => {
     _ = give_wheel(ann, 3)
     _ = wish_for(ann, [23])
     if bob_wishes { _ = wish_for(bob, [23]) }
@@ -93,7 +92,7 @@ test "a wish for a given wheel's old number doesn't count, and its giver's wish 
 }
 
 test "a wheel isn't given by anyone else, from a tower or while dawn is due" with scenarios {
-  on_day_5((ann, bob, _, town) => {
+  with_wheel_to_give((ann, bob, _, town) => {
     before = (ann.get("/tower").body, ann.get(town).body)
     expect refusal(give_wheel(sign_up("di"), 3)) == "404 no_tower"
     expect refusal(give_wheel(bob, 3)) == "404 no_wheel"
@@ -108,19 +107,19 @@ test "a wheel isn't given by anyone else, from a tower or while dawn is due" wit
 }
 
 test "a gift that's repeated with its key after a restart is only made once" with scenarios {
-  on_day_5((ann, _, _, town) => {
+  with_wheel_to_give((ann, _, _, town) => {
     keyed = ann.with_header("idempotency-key", "k")
-    expect give_wheel(keyed, 3).body == wheel_23
+    expect give_wheel(keyed, 3).body == gift_in_yard
     kill()
     start([])
     again = give_wheel(keyed, 3)
-    expect again.status() == 200 and again.body == wheel_23
+    expect again.status() == 200 and again.body == gift_in_yard
     expect ann.get("/tower").int_at("coins") == 102 and in_yard(ann, town).last() == 23
   })
 }
 
 test "a wheel can't be given twice, scrapped and mounted at the same time" with scenarios {
-  on_day_5((ann, _, _, town) => {
+  with_wheel_to_give((ann, _, _, town) => {
     (gifts, scrapped, mounted) = simulate(
       only: [],
       () => tasks.all(
@@ -172,26 +171,14 @@ test "a cut wheel can't become salvage by way of the yard, but can be scrapped" 
   })
 }
 
-const next_dawn = Moment.epoch() + 60s
-
-// Nobody can have an entry or 40 wheels in a town with so few numbers, so this builds day 5 itself.
-// Ann is first in the queue, and wheel 20 is in the yard.
-fn day_5() -> State {
-  var state = State {}, rng = random.new(1)
-  queue: List<Text> = ["ann", "bob", "cy"]
-  state.towns.put("t", Town {
-    name: "Orlo",
-    sky: sky.invent(edit rng),
-    day_seconds: 60,
-    next_dawn,
-    day: 5,
-    wheels_made: 22,
-    queue,
+// It's day 5, and Ann is first in the queue. She has the salvaged wheel 3 to give, and wheel 20 is
+// in the yard. This is built by hand, so that a test can add an entry or a full rack at once.
+fn town_with_wheel_to_give() -> State {
+  var state = town_of(["ann", "bob", "cy"])
+  expect state.towns.update("t", town => {
+    town.day = 5
+    town.wheels_made = 22
   })
-
-  for id in queue {
-    state.towers.put(id, Tower { town: "t", name: "Tom", arbors: works.invent(edit rng) })
-  }
 
   state.wheels.put(("t", 3), Wheel { gear: fine(47), owner: "ann", ready_on: 1, salvaged: true })
   state.wheels.put(("t", 20), Wheel { gear: fine(47), owner: none, ready_on: 5 })
@@ -201,7 +188,7 @@ fn day_5() -> State {
 test "a refused gift keeps the wheel and the coins, and takes no number" {
   (restorer, code) =
     each(("ann", "mounted"), ("ann", "entered"), ("ann", "dawn"), ("bob", "no_wheel"))
-  var state = day_5()
+  var state = town_with_wheel_to_give()
   mount = fine_at(47, 100, 100, 1)
   if code == "mounted" {
     expect state.wheels.update(("t", 3), wheel => wheel.seat = Seat { at: mount.at, layer: 1 })
@@ -220,12 +207,12 @@ test "a refused gift keeps the wheel and the coins, and takes no number" {
 }
 
 test "a gift makes room in a full rack for that day's draft" {
-  var state = day_5()
+  var state = town_with_wheel_to_give()
   for i in 0..39 {
     state.wheels.put(("t", 100 + i), Wheel { gear: fine(47), owner: "ann", ready_on: 1 })
   }
 
-  _ = take_gift(edit state, saved_state.fake_tx("ann", next_dawn - 30s), 3)
+  _ = take_gift(edit state, saved_state.fake_tx("ann", midday), 3)
   expect state.towers.update("ann", tower => tower.wishes = [20]) and state.rack_size("ann") == 39
   var tx = saved_state.fake_tx("", next_dawn)
   dawn.end_day(edit state, edit tx, "t")

@@ -1,15 +1,13 @@
-import server/saved_state
 import server/scenarios { TestClient, becomes_true, kill, move_clock, start, wait }
+import ./by_hand { next_dawn, town_of, try_change }
 import ./dawn
 import ./helpers {
   cut, found, get_cut, hour_train, join, number_at, pass_days, put_entry, put_works, short_day,
   sign_up, wish_for, with_server,
 }
 import ./samples { exact_entry, fine, idle_pinion, rough_entry }
-import ./sky
 import ./staging { get_salvage, open_commission, wish_for_salvage }
 import ./views
-import ./works
 
 test "a town's first commission opens on day 2, and each makes way for the next" with scenarios {
   with_server(() => {
@@ -183,36 +181,25 @@ test "whatever fails at dawn, the prize is paid once, and for the clock" with sc
 
 // These rows have only the fields that were saved before there were commissions.
 test "an older town's wheels count as cut, and it gets a commission at its next dawn" {
-  var before = State {}, rng = random.new(1)
-  next_dawn = Moment.epoch() + 60s
-  before.towns.put("t", Town {
-    name: "Orlo",
-    sky: sky.invent(edit rng),
-    day_seconds: 60,
+  var older = town_of(["ann"])
+  expect older.towns.update("t", town => {
+    town.day = 50
+    town.wheels_made = 2
+  })
+
+  expect older.towers.update("ann", tower => tower.wishes = [2])
+  older.wheels.put(("t", 1), Wheel { gear: fine(20), owner: "ann", ready_on: 1 })
+  older.wheels.put(("t", 2), Wheel { gear: fine(20), owner: none, ready_on: 49 })
+  expect views.tower(older, "ann").wheels.map(wheel => wheel.salvaged) == [false]
+  expect views.town(older, "t").commission is none
+
+  expect try_change(
+    edit older,
+    "",
     next_dawn,
-    day: 50,
-    wheels_made: 2,
-    queue: ["ann"],
-  })
-
-  before.towers.put("ann", Tower {
-    town: "t",
-    name: "Tom",
-    arbors: works.invent(edit rng),
-    wishes: [2],
-  })
-
-  gear = fine(20)
-  before.wheels.put(("t", 1), Wheel { gear, owner: "ann", ready_on: 1 })
-  before.wheels.put(("t", 2), Wheel { gear, owner: none, ready_on: 49 })
-  expect views.tower(before, "ann").wheels.map(wheel => wheel.salvaged) == [false]
-  expect views.town(before, "t").commission is none
-
-  var after = copy before, tx = saved_state.fake_tx("", next_dawn)
-  dawn.end_day(edit after, edit tx, "t")
-  saved_state.run_rules(before, after, edit tx)
-  expect tx.broken_rule is none
-  expect views.tower(after, "ann").wheels.map(wheel => wheel.salvaged) == [false, true]
-  expect after.home("ann").town.commission?.last_day == 60
-  expect views.town(after, "t").last_commission is none
+    (state, tx) => dawn.end_day(edit state, edit tx, "t"),
+  ) is none
+  expect views.tower(older, "ann").wheels.map(wheel => wheel.salvaged) == [false, true]
+  expect older.home("ann").town.commission?.last_day == 60
+  expect views.town(older, "t").last_commission is none
 }

@@ -1,13 +1,9 @@
 // These tests break each rule in `State.rules` on purpose. The routes never do, so nothing else
 // would notice if a rule were weakened or removed. Each test names the rule that has to refuse, or
 // another rule could cover for it.
-import random
+import ./by_hand { add_hour_train, midday, next_dawn, town_of, try_change }
 import ./samples { coarse, exact_entry, fine, fine_at, rough_entry }
 import ./sky
-import ./works
-
-const dawn = Moment.epoch() + 60s
-const midday = dawn - 30s
 
 fn wheel_of(owner: Str?) -> Wheel { Wheel { gear: fine(20), owner, ready_on: 1 } }
 
@@ -15,24 +11,12 @@ fn ending_on(last_day: Size, millidays: sky.Period = 7_250) -> Commission {
   Commission { cycle: sky.Cycle { millidays, direction: :clockwise }, last_day }
 }
 
-// Ann and Bo share the town "t". Wheel 1 is in the yard, and Ann has wheel 2.
+// Ann and Bo share a town. Wheel 1 is in the yard, and Ann has wheel 2.
 fn two_towers() -> State {
-  var state = State {}, rng = random.new(1)
-  state.towns.put("t", Town {
-    name: "Orlo",
-    sky: sky.invent(edit rng),
-    day_seconds: 60,
-    next_dawn: dawn,
-    queue: ["ann", "bo"],
-    commission: ending_on(10),
-  })
-
+  var state = town_of(["ann", "bo"])
+  _ = state.towns.update("t", town => town.commission = ending_on(10))
   state.wheels.put(("t", 1), wheel_of(none))
   state.wheels.put(("t", 2), wheel_of("ann"))
-  for id in ["ann", "bo"] {
-    state.towers.put(id, Tower { town: "t", name: "Tom", arbors: works.invent(edit rng) })
-  }
-
   state
 }
 
@@ -43,10 +27,8 @@ fn broken_by(
   now: Moment = midday,
   before: State = two_towers(),
 ) -> Text? {
-  var after = copy before, tx = saved_state.fake_tx(user_id, now)
-  make_edit(edit after)
-  saved_state.run_rules(before, after, edit tx)
-  tx.broken_rule.map(rule => "{rule}")
+  var after = copy before
+  try_change(edit after, user_id, now, (state, _) => make_edit(edit state))
 }
 
 // The same, for an edit in the change that ends the day.
@@ -54,7 +36,7 @@ fn broken_at_dawn(make_edit: fn(edit State), before: State = two_towers()) -> Te
   broken_by("", state => {
     state.pass_days(1)
     make_edit(edit state)
-  }, dawn, before)
+  }, next_dawn, before)
 }
 
 fn State.edit_town(edit self, change: fn(edit Town)) { expect @towns.update("t", change) }
@@ -91,10 +73,10 @@ fn State.leave(edit self, restorer: Str) {
 
 test "a town's days pass one at a time, and never early" {
   rule = "a town's days pass one at a time, and never early"
-  expect broken_by("", state => state.pass_days(1), dawn) is none
-  expect broken_by("", state => state.pass_days(1), dawn - 1ms) == rule
-  expect broken_by("", state => state.pass_days(each(0, 2)), dawn) == rule
-  expect broken_by("", state => state.edit_town(town => town.day += 1), dawn) == rule
+  expect broken_by("", state => state.pass_days(1), next_dawn) is none
+  expect broken_by("", state => state.pass_days(1), next_dawn - 1ms) == rule
+  expect broken_by("", state => state.pass_days(each(0, 2)), next_dawn) == rule
+  expect broken_by("", state => state.edit_town(town => town.day += 1), next_dawn) == rule
   expect broken_at_dawn(state => state.edit_town(town => town.next_dawn += each(-1s, 1s))) == rule
   expect broken_by("ann", state => state.edit_town(town => town.day_seconds = 1)) == rule
 }
@@ -135,8 +117,8 @@ test "only its owner orders, changes or scraps a wheel" {
 }
 
 test "no move is taken while dawn is due" {
-  _ = two_towers().home_to_change(saved_state.fake_tx("ann", dawn - 1ms))
-  expect two_towers().home_to_change(saved_state.fake_tx("ann", dawn)) fails error.Error {
+  _ = two_towers().home_to_change(saved_state.fake_tx("ann", next_dawn - 1ms))
+  expect two_towers().home_to_change(saved_state.fake_tx("ann", next_dawn)) fails error.Error {
     status: 409,
     ..,
   }
@@ -165,19 +147,19 @@ test "mounted wheels fit in their frame" {
 
 const paid_in_full = "dawn pays each tower just what it earned or won"
 
-fn State.pay_ann(edit self, wages: Size) {
-  @edit_ann(tower => {
-    tower.coins += wages
-    tower.earned += wages
+fn State.pay(edit self, restorer: Str, coins: Int) {
+  expect @towers.update(restorer, tower => {
+    tower.coins += coins
+    tower.earned += coins
   })
 }
 
 test "a tower earns only at dawn, and one day's wages at most" {
   rule = "a tower earns only at dawn, and one day's wages at most"
-  expect broken_by("ann", state => state.pay_ann(1)) == rule
-  expect broken_by("", state => state.pay_ann(1)) is not none
-  expect broken_at_dawn(state => state.pay_ann(40)) == paid_in_full
-  expect broken_at_dawn(state => state.pay_ann(41)) == rule
+  expect broken_by("ann", state => state.pay("ann", 1)) == rule
+  expect broken_by("", state => state.pay("ann", 1)) is not none
+  expect broken_at_dawn(state => state.pay("ann", 40)) == paid_in_full
+  expect broken_at_dawn(state => state.pay("ann", 41)) == rule
 }
 
 test "nobody takes a wheel from the yard before dawn" {
@@ -250,12 +232,13 @@ test "a dial's run only ever starts over from today" {
 
 test "no move counts toward a day that's over" {
   rule = "no move counts toward a day that's over"
-  expect broken_by("ann", state => state.edit_ann(tower => tower.wishes = [1]), dawn - 1ms) is none
-  expect broken_by("ann", state => state.edit_ann(tower => tower.wishes = [1]), dawn) == rule
-  expect broken_by("ann", state => state.move_wheel(2, middle), dawn) == rule
-  expect broken_by("cy", state => state.settle_cy(_ => {}), dawn - 1ms) is none
-  expect broken_by("cy", state => state.settle_cy(_ => {}), dawn) == rule
-  expect broken_by("ann", state => state.leave("ann"), dawn) is none
+  expect broken_by("ann", state => state.edit_ann(tower => tower.wishes = [1]), next_dawn - 1ms)
+    is none
+  expect broken_by("ann", state => state.edit_ann(tower => tower.wishes = [1]), next_dawn) == rule
+  expect broken_by("ann", state => state.move_wheel(2, middle), next_dawn) == rule
+  expect broken_by("cy", state => state.settle_cy(_ => {}), next_dawn - 1ms) is none
+  expect broken_by("cy", state => state.settle_cy(_ => {}), next_dawn) == rule
+  expect broken_by("ann", state => state.leave("ann"), next_dawn) is none
 }
 
 // Ann orders wheel 3, whose price is 9 coins.
@@ -331,7 +314,7 @@ test "coins only go to the cutter, and come from wages or scrap" {
   expect broken_by("ann", state => {
     state.pass_days(1)
     state.edit_ann(tower => tower.coins += 1)
-  }, dawn) is not none
+  }, next_dawn) is not none
 }
 
 test "a restorer has 40 wheels at most" {
@@ -368,7 +351,7 @@ test "dawn gives a restorer one wheel at most, which they wished for" {
       state.pass_days(1)
       state.wheels.put(("t", 3), Wheel { ..wheel_of("ann"), ready_on: 9 })
     },
-    dawn,
+    next_dawn,
     edited(state => state.edit_ann(tower => tower.wishes = [3])),
   ) == rule
 }
@@ -386,28 +369,11 @@ test "a wheel that you'd have liked better went to someone ahead of you" {
 }
 
 // Wheels 11 to 13 have driven Ann's hour dial exactly since yesterday ended.
-fn with_hour_train() -> State {
-  edited(state => {
-    state.edit_ann(tower => {
-      tower.arbors.drive_turns = 6
-      tower.arbors.drive = Point { x: 300, y: 500 }
-      tower.arbors.hours = Point { x: 300, y: 260 }
-    })
-
-    for (number, teeth, y) in [(11, 10, 500), (12, 25, 430), (13, 60, 260)] {
-      seat = Seat { at: Point { x: 300, y }, layer: 1 }
-      state.wheels.put(("t", number), Wheel {
-        ..wheel_of("ann"),
-        gear: Gear { teeth, pitch: :fine },
-        seat,
-      })
-    }
-  })
-}
+fn with_hour_train() -> State { edited(state => add_hour_train(edit state, "ann", 11)) }
 
 test "dawn pays each tower just what it earned or won" {
-  expect broken_at_dawn(state => state.pay_ann(2), with_hour_train()) is none
-  expect broken_at_dawn(state => state.pay_ann(each(0, 1, 4)), with_hour_train()) == paid_in_full
+  expect broken_at_dawn(state => state.pay("ann", 2), with_hour_train()) is none
+  expect broken_at_dawn(state => state.pay("ann", each(0, 1, 4)), with_hour_train()) == paid_in_full
 }
 
 test "a wheel is only mounted by its owner, in their own tower" {
@@ -635,13 +601,6 @@ fn State.end_entry(edit self, restorer: Str) {
   expect @towers.update(restorer, tower => tower.entry.clear())
 }
 
-fn State.award(edit self, restorer: Str, coins: Int = 200) {
-  expect @towers.update(restorer, tower => {
-    tower.coins += coins
-    tower.earned += coins
-  })
-}
-
 fn State.record(edit self, winner: Winner?) {
   @edit_town(town => town.last_commission = Verdict { commission: ending_on(1), winner })
 }
@@ -651,7 +610,7 @@ fn broken_by_judging(make_edit: fn(edit State), evening: State = two_entries(1))
   broken_at_dawn(state => {
     state.renew()
     state.record(Winner { tower: "Tom", mounts: exact_entry() })
-    state.award("bo")
+    state.pay("bo", 200)
     for restorer in ["ann", "bo"] { state.end_entry(restorer) }
     for number in 21..=24 { state.wheels.remove(("t", number)) }
     make_edit(edit state)
@@ -670,18 +629,18 @@ test "dawn ends an entry just when it ends its commission" {
 
 test "one prize is paid, to the best entry, as its last day ends" {
   expect broken_by_judging(_ => {}) is none
-  expect broken_by_judging(state => state.award("ann")) == paid_in_full
-  expect broken_by_judging(state => state.award("bo", 1)) == paid_in_full
+  expect broken_by_judging(state => state.pay("ann", 200)) == paid_in_full
+  expect broken_by_judging(state => state.pay("bo", 1)) == paid_in_full
   expect broken_by_judging(state => {
-    state.award("bo", -200)
+    state.pay("bo", -200)
     _ = state.stock("bo", 21, exact_entry())
-    state.award("ann", each(0, 200))
+    state.pay("ann", each(0, 200))
   }) == paid_in_full
 
   daily = "a tower earns only at dawn, and one day's wages at most"
-  expect broken_by_judging(state => state.award("bo")) == daily
-  expect broken_at_dawn(state => state.award("bo"), two_entries(2)) == daily
-  expect broken_by("bo", state => state.award("bo"), before: two_entries(1)) == daily
+  expect broken_by_judging(state => state.pay("bo", 200)) == daily
+  expect broken_at_dawn(state => state.pay("bo", 200), two_entries(2)) == daily
+  expect broken_by("bo", state => state.pay("bo", 200), before: two_entries(1)) == daily
 }
 
 test "dawn takes no wheel but those of the winning entry" {

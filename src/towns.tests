@@ -1,10 +1,8 @@
-import random
 import tasks
 import server/scenarios { becomes_true, move_clock }
+import ./by_hand { add_hour_train, midday, next_dawn, town_of, try_change }
 import ./dawn
-import ./frame { Gear, Point }
 import ./helpers { short_day, sign_up, wish_for, with_server }
-import ./state { Seat, Wheel }
 
 test "restorers share a town, each with one tower" with scenarios {
   with_server(() => {
@@ -153,71 +151,39 @@ test "a tower goes with its restorer's account, and a town with its last tower" 
   })
 }
 
-// No route saves such names now, so these rows are made by hand. Each tower has an exact hour
-// train.
-fn town_with_towers(saved: [Name], next_dawn: Moment) -> State {
-  var state = State {}, rng = random.new(1)
-  queue = List.filled_by(saved.size, i => "restorer{i}")
-  state.towns.put("t", Town {
-    name: "???",
-    sky: sky.invent(edit rng),
-    day_seconds: 60,
-    next_dawn,
-    wheels_made: 100,
-    queue,
+// No route saves such names now. Each tower has an exact hour train.
+fn town_with_old_names() -> State {
+  var state = town_of(["ann", "bo", "cy"])
+  expect state.towns.update("t", town => {
+    town.name = "???"
+    town.wheels_made = 100
   })
 
-  arbors = works.Arbors {
-    ..works.invent(edit rng),
-    drive_turns: 6,
-    drive: Point { x: 300, y: 500 },
-    hours: Point { x: 300, y: 260 },
-  }
-
-  for i, restorer in queue {
-    state.towers.put(restorer, Tower { town: "t", name: saved[i], arbors })
-    for j, (teeth, y) in [(10, 500), (25, 430), (60, 260)] {
-      seat = Seat { at: Point { x: 300, y }, layer: 1 }
-      state.wheels.put(("t", 3 * i + j), Wheel {
-        gear: Gear { teeth, pitch: :fine },
-        owner: restorer,
-        ready_on: 1,
-        seat,
-      })
-    }
+  for i, (restorer, name) in [("ann", "A"), ("bo", "A"), ("cy", "\u{3164}")] {
+    expect state.towers.update(restorer, tower => tower.name = name)
+    add_hour_train(edit state, restorer, 3 * i)
   }
 
   state
 }
 
-fn change_by(edit state: State, user_id: Str, now: Moment, change: fn(edit State, edit Tx)) {
-  before = copy state
-  var tx = saved_state.fake_tx(user_id, now)
-  change(edit state, edit tx)
-  saved_state.run_rules(before, state, edit tx)
-  expect tx.broken_rule is none
-}
-
 test "towers that were saved with blank or repeated names keep them, play and are paid" {
-  saved: List<Name> = ["A", "A", "\u{3164}"]
-  (midday, next_dawn) = (Moment.epoch() + 30s, Moment.epoch() + 60s)
-  var town = town_with_towers(saved, next_dawn)
+  var town = town_with_old_names()
   expect settle(edit town, saved_state.fake_tx("di", midday), "t", "a") fails error.Error {
     status: 409,
     ..,
   }
 
-  change_by(edit town, "di", midday, (state, tx) => settle(edit state, tx, "t", "B"))
-  for i in 0..3 {
-    change_by(
-      edit town,
-      "restorer{i}",
-      midday,
-      (state, tx) => expect state.towers.update(tx.user_id, tower => tower.wishes = [99]),
-    )
+  expect try_change(edit town, "di", midday, (state, tx) => settle(edit state, tx, "t", "B"))
+    is none
+  for restorer in ["ann", "bo", "cy"] {
+    expect try_change(edit town, restorer, midday, (state, _) => {
+      expect state.towers.update(restorer, tower => tower.wishes = [99])
+    }) is none
   }
 
-  change_by(edit town, "", next_dawn, (state, tx) => dawn.end_day(edit state, edit tx, "t"))
+  expect try_change(edit town, "", next_dawn, (state, tx) => dawn.end_day(edit state, edit tx, "t"))
+    is none
   expect views.town(town, "t").standings.map(each => (each.tower, each.earned))
     == [("A", 2), ("A", 2), ("\u{3164}", 2), ("B", 0)]
 }
