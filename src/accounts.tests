@@ -1,6 +1,6 @@
 import json
 import server/scenarios { BodyType, Reply, TestClient, wait }
-import ./helpers { found, sign_up, with_server }
+import ./helpers { found, refusal, sign_up, with_server }
 
 fn leave_with(client: TestClient, password: Str) -> Reply {
   client.call("DELETE", "/me", json.object().put("password", password).finish())
@@ -12,8 +12,8 @@ test "a wrong password doesn't delete a new account" with scenarios {
     _ = found(ann, "Orlo")
     tower = ann.get("/tower").body
     for wrong in ["wrong wrong", ""] {
-      refusal = leave_with(ann, wrong)
-      expect refusal.status() == 403 and refusal.text_at("error") == "bad_password"
+      refused = leave_with(ann, wrong)
+      expect refusal(refused) == "403 bad_password"
       expect ann.get("/tower").body == tower
     }
 
@@ -62,7 +62,7 @@ test "an account is deleted just by its password, or by none within ten minutes 
     if sent is :right or (sent is :nothing and age < 10m) {
       expect reply.status() == 204 and ann.get("/towns").status() == 401
     } else {
-      expect reply.status() == 403 and reply.text_at("error") == "bad_password"
+      expect refusal(reply) == "403 bad_password"
       expect ann.get("/towns").status() == 200
     }
   })

@@ -3,7 +3,7 @@ import server/scenarios { TestClient, move_clock }
 import ./by_hand { midday, next_dawn, town_of }
 import ./draft
 import ./frame { Mount, Point, X, Y }
-import ./helpers { cut, found, join, pass_days, short_day, sign_up, wish_for, with_server }
+import ./helpers { cut, found, join, pass_days, refusal, short_day, sign_up, wish_for, with_server }
 import ./samples { coarse, fine }
 import ./state { Seat }
 
@@ -65,14 +65,14 @@ test "a wheel with no place is refused for free, after bad input, no tower and d
     _ = found(ann, "Orlo")
     before = ann.get("/tower").body
     refused = cut(ann, 120, "coarse")
-    expect refused.status() == 422 and refused.text_at("error") == "no_place"
+    expect refusal(refused) == "422 no_place"
     expect cut(ann, 121, "coarse").status() == 400 and ann.get("/tower").body == before
     next = cut(ann, 8)
     expect next.int_at("wheel") == 7 and next.int_at("ready_on") == 2
 
     move_clock(short_day)
     late = cut(ann, 120, "coarse")
-    expect late.status() == 409 and late.text_at("error") == "dawn"
+    expect refusal(late) == "409 dawn"
   })
 }
 

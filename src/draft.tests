@@ -1,14 +1,9 @@
 import tasks
-import server/scenarios { TestClient }
-import ./helpers { cut, found, join, pass_days, sign_up, wish_for, with_server }
+import server/scenarios
+import ./helpers { cut, found, join, pass_days, rack, sign_up, wish_for, with_server }
 
 expect choose([[3, 1], [3, 9, 2, 1], [2, 3], []], [1, 2, 3]) == [3, 2, none, none]
 expect next_queue(["a", "b", "c", "d"], [1, none, 2, none]) == ["b", "d", "c", "a"]
-
-fn owned(client: TestClient) -> List<Int> {
-  tower = client.get("/tower")
-  List.filled_by(tower.int_at("wheels.size"), i => tower.int_at("wheels.{i}.wheel"))
-}
 
 test "rivals who want the same wheels take turns" with scenarios {
   with_server(() => {
@@ -20,18 +15,18 @@ test "rivals who want the same wheels take turns" with scenarios {
       tasks.map_index(2, i => wish_for(rivals[i], [1, 2, 3, 4, 5, 5]).status())
     })
 
-    expect statuses == [200, 200] and owned(ann).is_empty()
+    expect statuses == [200, 200] and rack(ann).is_empty()
     pass_days(1)
-    expect owned(ann) == [1] and owned(bo) == [2]
+    expect rack(ann) == [1] and rack(bo) == [2]
     expect bo.get("/tower").json_at("wishes") == "[3,4,5]"
     expect bo.get("/tower").int_at("diary.0.drafted") == 2
     expect wish_for(bo, [3, 1]).text_at("error") == "not_in_yard"
     pass_days(1)
-    expect owned(ann) == [1, 4] and owned(bo) == [2, 3]
+    expect rack(ann) == [1, 4] and rack(bo) == [2, 3]
 
     // Wheel 5 can still be drafted at the dawn that would have melted it.
     pass_days(1)
-    expect owned(ann) == [1, 4, 5] and owned(bo) == [2, 3]
+    expect rack(ann) == [1, 4, 5] and rack(bo) == [2, 3]
     expect bo.get(town).text_at("standings.0.tower") == "Zyt"
     expect bo.get(town).int_at("standings.0.draft_place") == 1
   })
@@ -45,9 +40,9 @@ test "new wishes replace the old ones, unless they're refused" with scenarios {
     expect wish_for(ann, [4, 3, 2]).json_at("wishes") == "[4,3,2]"
     expect wish_for(ann, [5, 99]).status() == 409
     pass_days(1)
-    expect owned(ann) == [4] and wish_for(ann, []).json_at("wishes") == "[]"
+    expect rack(ann) == [4] and wish_for(ann, []).json_at("wishes") == "[]"
     pass_days(1)
-    expect owned(ann) == [4]
+    expect rack(ann) == [4]
   })
 }
 
@@ -71,7 +66,7 @@ test "a full rack takes no more wheels, from the yard or the cutter" with scenar
       pass_days(1)
     }
 
-    expect owned(ann).size == 40 and cut(ann, 8).text_at("error") == "rack_full"
+    expect rack(ann).size == 40 and cut(ann, 8).text_at("error") == "rack_full"
   })
 }
 
@@ -91,9 +86,9 @@ test "a restorer with a full rack is passed over, and keeps their place" with sc
     second = first - 1
     for client in [ann, bo] { _ = wish_for(client, [first, second]) }
     pass_days(1)
-    expect owned(ann).size == 40 and owned(bo) == [first]
-    expect ann.delete("/tower/wheels/{owned(ann)[0]}").status() == 204
+    expect rack(ann).size == 40 and rack(bo) == [first]
+    expect ann.delete("/tower/wheels/{rack(ann)[0]}").status() == 204
     pass_days(1)
-    expect owned(ann).has(second) and owned(bo) == [first]
+    expect rack(ann).has(second) and rack(bo) == [first]
   })
 }

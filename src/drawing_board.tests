@@ -1,6 +1,7 @@
 import server/scenarios { Reply, TestClient, move_clock }
 import ./helpers {
-  found, found_with_pinions, hour_train, number_at, point_at, short_day, sign_up, with_server,
+  found, found_with_pinions, hour_train, number_at, point_at, refusal, short_day, sign_up,
+  with_server,
 }
 import ./samples { coarse_at, conflicting_pair, exact_entry, fine_at, rough_entry }
 import ./sky { Direction }
@@ -69,7 +70,7 @@ test "either kind of trial says how much room a wheel needs" with scenarios {
     _ = found_with_pinions(ann)
     wheel = fine_at(20, 100, 100, 1)
     too_near = try_out(ann, [wheel, fine_at(8, 148, 100, 2)], path)
-    expect too_near.status() == 422 and too_near.text_at("error") == "does_not_fit"
+    expect refusal(too_near) == "422 does_not_fit"
     expect too_near.text_at("message")
       == "The fine 20 at (100, 100) in layer 1 hits the shaft at (148, 100). It needs 49 mm."
     expect try_out(ann, [wheel, fine_at(8, 149, 100, 2)], path).status() == 200
@@ -137,7 +138,7 @@ test "an entry's trial needs a tower, a commission and a fit, but doesn't wait f
     expect try_entry(ann, outside).text_at("error") == "no_tower"
     _ = found(ann, "Orlo")
     early = try_entry(ann, outside)
-    expect early.status() == 409 and early.text_at("error") == "no_commission"
+    expect refusal(early) == "409 no_commission"
     open_commission(ann)
     for misfit in [outside[0], fine_at(8, 350, 424, 3), fine_at(8, 650, 424, 3)] {
       expect try_entry(ann, [misfit]).text_at("error") == "does_not_fit"

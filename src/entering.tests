@@ -1,14 +1,12 @@
 import tasks
-import server/scenarios { Reply, TestClient, move_clock }
+import server/scenarios { TestClient, move_clock }
 import ./helpers {
-  cut, found, get_cut, hour_train, join, pass_days, point_at, put_entry, put_works, short_day,
-  sign_up, with_server,
+  cut, found, get_cut, hour_train, join, pass_days, point_at, put_entry, put_works, refusal,
+  short_day, sign_up, with_server,
 }
 import ./samples { conflicting_pair, exact_entry, fine_at, idle_pinion, rough_entry }
 import ./sky { Direction }
 import ./staging { get_salvage, open_commission, wish_for_salvage }
-
-fn refusal(reply: Reply) -> Text { "{reply.status()} {reply.text_at("error")}" }
 
 // Founds a town, and has its first commission open on day 2. Returns the town's path.
 fn found_with_commission(client: TestClient) -> Text {

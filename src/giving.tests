@@ -1,10 +1,10 @@
 import tasks
-import server/scenarios { Reply, TestClient, kill, move_clock, start }
+import server/scenarios { TestClient, kill, move_clock, start }
 import ./by_hand { midday, next_dawn, town_of }
 import ./dawn
 import ./helpers {
-  cut, found, get_cut, give_wheel, hour_train, join, pass_days, put_entry, put_works, short_day,
-  sign_up, wish_for, with_server,
+  cut, found, get_cut, give_wheel, hour_train, in_yard, join, pass_days, put_entry, put_works, rack,
+  refusal, short_day, sign_up, wish_for, with_server,
 }
 import ./samples { exact_entry, fine, fine_at }
 import ./staging { open_commission, replace_salvage, wish_for_salvage }
@@ -28,14 +28,6 @@ fn with_wheel_to_give(scene: fn(TestClient, TestClient, TestClient, Str)) {
     scene(ann, bob, cy, town)
   })
 }
-
-fn numbers(reply: Reply, list: Str) -> List<Int> {
-  List.filled_by(reply.int_at("{list}.size"), i => reply.int_at("{list}.{i}.wheel"))
-}
-
-fn rack(client: TestClient) -> List<Int> { numbers(client.get("/tower"), "wheels") }
-fn in_yard(client: TestClient, town: Str) -> List<Int> { numbers(client.get(town), "yard") }
-fn refusal(reply: Reply) -> Text { "{reply.status()} {reply.text_at("error")}" }
 
 test "a given wheel pays its scrap, and is in the yard at once under a new number" with scenarios {
   with_wheel_to_give((ann, bob, _, town) => {

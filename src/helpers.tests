@@ -12,8 +12,24 @@ pub fn with_server(scenario: fn()) {
   scenarios.run(main.main, settings: ["DAY_SECONDS={short_day.seconds()}"], scenario)
 }
 
-// The extra moment lets the last dawn finish.
+// This is the usual way to let days pass, and it sends no request. The extra moment lets the last
+// dawn finish, so each call ends a little later in the day.
 pub fn pass_days(days: Int) { wait(short_day * days + 100ms) }
+
+// Waits until this day has just begun in the client's town. Use it to reach a given day, or in a
+// loop that's so long that the extra moments of `pass_days` would add up to a day.
+pub fn wait_for_day(client: TestClient, day: Int) {
+  today = calendar(client)
+  expect day > today.day
+  wait(today.next_dawn - Clock.now() + short_day * (day - today.day - 1) + 100ms)
+}
+
+pub data Calendar is json.Json { id: Text, day: Int, next_dawn: Moment }
+
+pub fn calendar(client: TestClient) -> Calendar {
+  town = client.get("/towns/{client.get("/tower").text_at("town")}")
+  json.try_decode<Calendar>(town.body) else panic("a town shows its next dawn")
+}
 
 pub fn sign_up(name: Str) -> TestClient {
   as_user(name).with_login(anonymous().post("/join", "name={name}&password={name}+password", :form))
@@ -48,6 +64,19 @@ pub fn number_at(reply: Reply, path: Str) -> F64 {
 
 pub fn point_at(reply: Reply, path: Str) -> Point {
   Point { x: reply.int_at("{path}.x"), y: reply.int_at("{path}.y") }
+}
+
+// The status and the error's code, such as "404 no_wheel".
+pub fn refusal(reply: Reply) -> Text { "{reply.status()} {reply.text_at("error")}" }
+
+fn wheel_numbers(reply: Reply, list: Str) -> List<Int> {
+  List.filled_by(reply.int_at("{list}.size"), i => reply.int_at("{list}.{i}.wheel"))
+}
+
+pub fn rack(client: TestClient) -> List<Int> { wheel_numbers(client.get("/tower"), "wheels") }
+
+pub fn in_yard(client: TestClient, town: Str) -> List<Int> {
+  wheel_numbers(client.get(town), "yard")
 }
 
 // A pinion, an idler and a wheel that drive the client's hour dial exactly.

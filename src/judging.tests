@@ -2,8 +2,8 @@ import server/scenarios { TestClient, becomes_true, kill, move_clock, start, wai
 import ./by_hand { next_dawn, town_of, try_change }
 import ./dawn
 import ./helpers {
-  cut, found, get_cut, hour_train, join, number_at, pass_days, put_entry, put_works, short_day,
-  sign_up, wish_for, with_server,
+  cut, found, get_cut, hour_train, join, number_at, pass_days, put_entry, put_works, refusal,
+  short_day, sign_up, wait_for_day, wish_for, with_server,
 }
 import ./samples { exact_entry, fine, idle_pinion, rough_entry }
 import ./staging { get_salvage, open_commission, wish_for_salvage }
@@ -35,10 +35,6 @@ test "a town's first commission opens on day 2, and each makes way for the next"
   })
 }
 
-fn pass_days_until(client: TestClient, day: Int) {
-  pass_days(day - client.get("/tower").int_at("day"))
-}
-
 test "the truest entry wins the prize and leaves the game, and the other goes back" with scenarios {
   leaves_first = each(false, true)
   with_server(() => {
@@ -46,13 +42,13 @@ test "the truest entry wins the prize and leaves the game, and the other goes ba
     town = found(ann, "Orlo")
     _ = join(bob, town, "Zyt")
     _ = put_works(bob, get_cut(bob, hour_train(bob)))
-    pass_days_until(ann, 11)
+    wait_for_day(ann, 11)
     open_commission(ann)
     rough = wish_for_salvage(ann, rough_entry())
     padded = get_salvage(bob, exact_entry() + [idle_pinion()])
     anns_rack = ann.get("/tower").json_at("wheels")
     expect put_entry(ann, rough).status() == 200 and put_entry(bob, padded).status() == 200
-    pass_days_until(ann, 21)
+    wait_for_day(ann, 21)
     evening = bob.get("/tower")
     if leaves_first { _ = bob.delete("/tower") }
     pass_days(1)
@@ -106,7 +102,7 @@ test "a tie goes to fewer wheels, and then by the queue before that dawn's draft
 
     // Each drafts their last wheel in turn, which leaves the queue in that order.
     padded = get_salvage(ann, exact_entry() + [idle_pinion()])
-    pass_days_until(ann, 21)
+    wait_for_day(ann, 21)
     open_commission(ann)
     bobs = get_salvage(bob, exact_entry())
     cys = get_salvage(cy, exact_entry())
@@ -114,7 +110,7 @@ test "a tie goes to fewer wheels, and then by the queue before that dawn's draft
       expect put_entry(client, layout).status() == 200
     }
 
-    pass_days_until(ann, 31)
+    wait_for_day(ann, 31)
     expect ["Ann's", "Bob's", "Cy's"].map(tower => draft_place(ann, town, tower)) == [1, 2, 3]
     evening = wish_for(bob, [ann.get(town).int_at("yard.0.wheel")])
     expect evening.int_at("wheels.size") == if is_full { 40 } else { 4 }
@@ -131,7 +127,7 @@ fn enter_on_day_10(client: TestClient) -> Text {
   town = found(client, "Orlo")
   open_commission(client)
   exact = get_salvage(client, exact_entry())
-  pass_days_until(client, 10)
+  wait_for_day(client, 10)
   expect put_entry(client, exact).status() == 200
   town
 }
@@ -158,7 +154,7 @@ test "an entry can't be changed or withdrawn while dawn is due" with scenarios {
     move_clock(short_day * 25)
     for layout in [[(10, idle_pinion())][..], []] {
       refused = put_entry(ann, layout)
-      expect refused.status() == 409 and refused.text_at("error") == "dawn"
+      expect refusal(refused) == "409 dawn"
     }
 
     expect becomes_true(10s, () => ann.get("/tower").int_at("day") == 35)

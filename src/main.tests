@@ -6,8 +6,8 @@ import server/request_search
 import server/scenarios { Reply, TestClient, anonymous, day, kill, run_command, start, wait }
 import server/two_worlds
 import ./helpers {
-  cut, found, get_cut, give_wheel, hour_train, join, wish_for, log_in, pass_days, put_entry,
-  put_works, sign_up, with_server,
+  cut, found, get_cut, give_wheel, hour_train, join, log_in, pass_days, put_entry, put_works,
+  refusal, sign_up, wish_for, with_server,
 }
 import ./samples { exact_entry, idle_pinion, rough_entry }
 import ./staging { get_salvage, open_commission, skip_numbers, wish_for_salvage }
@@ -61,8 +61,8 @@ test "an account gets 200 keys in 24 hours, unless the operator says otherwise" 
     kill()
     start([])
     tower = ann.get("/tower").body
-    refusal = order_with_key(log_in("ann"), 0)
-    expect refusal.status() == 429 and refusal.text_at("error") == "too_many"
+    refused = order_with_key(log_in("ann"), 0)
+    expect refusal(refused) == "429 too_many"
     expect ann.get("/tower").body == tower
     expect cut(ann, 8).status() == 201 and order_with_key(bob, 0).status() == 201
     expect wish_with_key(ann, 0).body == first.body
@@ -89,10 +89,10 @@ test "a refused write doesn't count toward the quota of keys, and nor does a rep
     ann = sign_up("ann")
     _ = found(ann, "Orlo")
     refused = cut(ann.with_header("idempotency-key", "a"), 120, "coarse")
-    expect refused.status() == 422 and refused.text_at("error") == "no_place"
+    expect refusal(refused) == "422 no_place"
     expect cut(ann.with_header("idempotency-key", "b"), 8).status() == 201
     over = cut(ann.with_header("idempotency-key", "c"), 8)
-    expect over.status() == 429 and over.text_at("error") == "too_many"
+    expect refusal(over) == "429 too_many"
     expect cut(ann.with_header("idempotency-key", "b"), 8).status() == 201
     expect ann.get("/tower").int_at("coins") == 94
   })

@@ -3,9 +3,11 @@
 // are paid: wages.tests follows those.
 import json { Json }
 import random { Rng }
-import server/scenarios { Reply, TestClient, kill, start, wait }
+import server/scenarios { Reply, TestClient, kill, start }
 import ./frame { Mount }
-import ./helpers { found, give_wheel, join, put_entry, sign_up, wish_for, with_server }
+import ./helpers {
+  cut, found, give_wheel, join, put_entry, put_works, sign_up, wait_for_day, wish_for, with_server,
+}
 import ./samples { exact_entry, fine_at, idle_pinion, rough_entry }
 import ./sky { Cycle }
 import ./staging { hold_dawn }
@@ -384,8 +386,6 @@ fn Town.some_number(self, likely: [Wheel], edit rng: Rng) -> Int {
 data PointSeen { x: Int, y: Int }
 data ShaftSeen { at: PointSeen }
 data ShaftsSeen is Json { drive: ShaftSeen, dials: List<ShaftSeen> }
-data Calendar is Json { next_dawn: Moment }
-data Placed is Json { wheel: Int, x: Int, y: Int, layer: Int }
 
 // Wheels of the restorer's with the plan's teeth, if they have enough.
 fn Town.wheels_for(self, who: Int, plan: [Mount], edit rng: Rng) -> List<Int>? {
@@ -449,8 +449,7 @@ fn Town.play(
     }
     9..=11 => {
       (teeth, pitch) = (rng.between(8, 120), if rng.chance(0.5) { "fine" } else { "coarse" })
-      order = json.object().put("teeth", teeth).put("pitch", pitch).finish()
-      (@order(who, teeth, pitch), client.post("/tower/wheels", order))
+      (@order(who, teeth, pitch), cut(client, teeth, pitch))
     }
     12..=14 => {
       number = @some_number(@rack(who), edit rng)
@@ -462,17 +461,8 @@ fn Town.play(
     }
     15..=18 => {
       numbers = List.filled_by(rng.below(3), _ => @some_number(@rack(who), edit rng))
-      mounts = List.filled_by(numbers.size, i => Placed {
-        wheel: numbers[i],
-        x: row_x(i),
-        y: row_y,
-        layer: 2,
-      })
-
-      (
-        @mount(who, numbers),
-        client.put("/tower/works", json.object().put("mounts", mounts).finish()),
-      )
+      row = List.filled_by(numbers.size, i => (numbers[i], fine_at(8, row_x(i), row_y, 2)))
+      (@mount(who, numbers), put_works(client, row))
     }
     else => {
       dial = rng.below(3)
@@ -503,7 +493,7 @@ test "a long game agrees with a plain model" with scenarios {
           salvage = List.filled_by(3, _ => parts[rng.below(parts.size)])
           hold_dawn(clients[0], Cycle { millidays: 7_250, direction: :clockwise }, salvage)
         } else {
-          wait(json.decode<Calendar>(clients[0].get(path).body).next_dawn - Clock.now() + 100ms)
+          wait_for_day(clients[0], town.day + 1)
         }
 
         town.end_day(json.decode<TownSeen>(clients[0].get(path).body))

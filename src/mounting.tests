@@ -3,7 +3,7 @@ import server/scenarios { TestClient }
 import ./frame { Mount }
 import ./helpers {
   cut, found, found_with_pinions, get_cut, give_wheel, hour_train, jamming_pair, join, point_at,
-  put_entry, put_works, sign_up, with_server,
+  put_entry, put_works, refusal, sign_up, with_server,
 }
 import ./samples { fine_at }
 
@@ -56,15 +56,14 @@ test "a wheel that's mounted, or is listed twice, is named in the refusal" with 
     mounted = [(7, fine_at(8, 100, 100, 1))]
     twice = [(8, fine_at(9, 100, 100, 1)), (8, fine_at(9, 200, 100, 1))]
     expect put_works(ann, mounted).status() == 200
-    for (reply, status, code, message) in [
-      (ann.delete("/tower/wheels/7"), 409, "mounted", "Take wheel 7 out of the frame first."),
-      (give_wheel(ann, 7), 409, "mounted", "Take wheel 7 out of the frame first."),
-      (put_entry(ann, mounted), 409, "mounted", "Take wheel 7 out of your tower first."),
-      (put_works(ann, twice), 422, "mounted_twice", "Wheel 8 can't be in two places."),
-      (put_entry(ann, twice), 422, "mounted_twice", "Wheel 8 can't be in two places."),
+    for (reply, expected, message) in [
+      (ann.delete("/tower/wheels/7"), "409 mounted", "Take wheel 7 out of the frame first."),
+      (give_wheel(ann, 7), "409 mounted", "Take wheel 7 out of the frame first."),
+      (put_entry(ann, mounted), "409 mounted", "Take wheel 7 out of your tower first."),
+      (put_works(ann, twice), "422 mounted_twice", "Wheel 8 can't be in two places."),
+      (put_entry(ann, twice), "422 mounted_twice", "Wheel 8 can't be in two places."),
     ] {
-      expect reply.status() == status and reply.text_at("error") == code
-      expect reply.text_at("message") == message
+      expect refusal(reply) == expected and reply.text_at("message") == message
     }
   })
 }
@@ -77,7 +76,7 @@ test "a layout has 40 mounts at most, and only a dial that exists can be set" wi
     expect put_works(ann, List.filled(40, pinion)).text_at("error") == "mounted_twice"
     expect put_works(ann, List.filled(41, pinion)).status() == 400
     unknown = ann.post("/tower/dials/minutes/set", "")
-    expect unknown.status() == 404 and unknown.text_at("error") == "not_found"
+    expect refusal(unknown) == "404 not_found"
   })
 }
 

@@ -1,12 +1,11 @@
 // The server's commissions and salvage are random. These steps set up particular ones, by changing
 // its data while it's stopped. The changes still have to pass its rules.
-import json { Json }
 import server/rules
 import server/saved_state
 import server/scenarios { TestClient, kill, start, wait }
 import ./dawn
 import ./frame { Gear, Mount }
-import ./helpers { pass_days, wish_for }
+import ./helpers { calendar, pass_days, wish_for }
 import ./sky { Cycle, Direction, Period }
 import ./state { database, State, Wheel }
 
@@ -21,16 +20,6 @@ fn restart_after(change: saved_state.Edit<State>) {
   change_data(change) catch e { panic("the data couldn't be staged: {e}") }
   start([])
 }
-
-data Calendar is Json { id: Text, next_dawn: Moment }
-
-fn calendar(client: TestClient) -> Calendar {
-  town = client.get("/towns/{client.get("/tower").text_at("town")}")
-  json.try_decode<Calendar>(town.body) else panic("a town shows its next dawn")
-}
-
-// Unlike `pass_days`, this doesn't creep later in the day each time.
-pub fn wait_for_dawn(client: TestClient) { wait(calendar(client).next_dawn - Clock.now() + 100ms) }
 
 // Holds the next dawn in the client's town, and chooses what the commission that it opens asks for.
 pub fn open_commission(

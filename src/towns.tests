@@ -2,7 +2,7 @@ import tasks
 import server/scenarios { becomes_true, move_clock }
 import ./by_hand { add_hour_train, midday, next_dawn, town_of, try_change }
 import ./dawn
-import ./helpers { short_day, sign_up, wish_for, with_server }
+import ./helpers { refusal, short_day, sign_up, wish_for, with_server }
 
 test "restorers share a town, each with one tower" with scenarios {
   with_server(() => {
@@ -37,8 +37,6 @@ test "when two restorers want the last tower, only one gets it" with scenarios {
   })
 }
 
-fn refusal(reply: scenarios.Reply) -> (Int, Text) { (reply.status(), reply.text_at("error")) }
-
 test "nobody joins a town under the name of one of its towers" with scenarios {
   with_server(() => {
     (ann, bo, cy) = (sign_up("ann"), sign_up("bo"), sign_up("cy"))
@@ -46,7 +44,7 @@ test "nobody joins a town under the name of one of its towers" with scenarios {
     expect helpers.join(bo, town, "Zoë").status() == 201
     seen = ann.get(town).body
     for name in ["Old Tom", "old  tom ", "OLDTOM", "Old Tom\u{ad}", "Zoe\u{308}"] {
-      expect refusal(helpers.join(cy, town, name)) == (409, "name_taken")
+      expect refusal(helpers.join(cy, town, name)) == "409 name_taken"
       expect ann.get(town).body == seen and cy.get("/tower").status() == 404
     }
 
@@ -77,15 +75,15 @@ test "every other refusal comes before a taken name's" with scenarios {
   with_server(() => {
     (ann, bo) = (sign_up("ann"), sign_up("bo"))
     town = helpers.found(ann, "Old Tom")
-    expect refusal(helpers.join(ann, town, "Old Tom")) == (409, "has_tower")
+    expect refusal(helpers.join(ann, town, "Old Tom")) == "409 has_tower"
     move_clock(short_day)
-    expect refusal(helpers.join(bo, town, "Old Tom")) == (409, "dawn")
+    expect refusal(helpers.join(bo, town, "Old Tom")) == "409 dawn"
     expect becomes_true(5s, () => ann.get(town).int_at("day") == 2)
     for i in 0..5 {
       expect helpers.join(sign_up("rival{i}"), town, "Rival {i}").status() == 201
     }
 
-    expect refusal(helpers.join(bo, town, "Old Tom")) == (409, "town_full")
+    expect refusal(helpers.join(bo, town, "Old Tom")) == "409 town_full"
   })
 }
 
@@ -135,7 +133,7 @@ test "a newcomer waits for a dawn that's due, and joins behind those who drafted
 
     expect ann.get(town).text_at("standings.1.tower") == "Late"
     expect ann.get(town).int_at("standings.1.draft_place") == 2
-    expect too_soon.status() == 409 and too_soon.text_at("error") == "dawn"
+    expect refusal(too_soon) == "409 dawn"
     expect retried.status() == 201 and retried.int_at("diary.size") == 0
   })
 }

@@ -3,11 +3,10 @@ import server/scenarios { Reply, TestClient, becomes_true, kill, start, wait }
 import ./frame { Mount, Point }
 import ./helpers {
   find_spots, found, get_cut, hour_train, jamming_pair, join, number_at, pass_days, point_at,
-  put_works, short_day, sign_up, with_server,
+  put_works, short_day, sign_up, wait_for_day, with_server,
 }
 import ./planner
 import ./samples { fine_at, fine_on }
-import ./staging { wait_for_dawn }
 
 fn earned(client: TestClient) -> Int { client.get("/tower").int_at("earned") }
 
@@ -315,7 +314,7 @@ test "runs and wages depend only on each dawn's layout, and on the dials that ar
         }
       }
 
-      wait_for_dawn(ann)
+      wait_for_day(ann, tower.int_at("day") + 1)
       morning = ann.get("/tower")
       for i, dial in Dial.all {
         wage = morning.int_at("diary.0.wages.{dial.name}")
