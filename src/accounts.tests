@@ -1,5 +1,5 @@
 import json
-import server/scenarios { BodyType, Reply, TestClient, wait }
+import server/scenarios { BodyType, Reply, TestClient, day, wait }
 import ./helpers { found, refusal, sign_up, with_server }
 
 fn leave_with(client: TestClient, password: Str) -> Reply {
@@ -20,6 +20,15 @@ test "a wrong password doesn't delete a new account" with scenarios {
     expect leave_with(ann, "ann password").status() == 204
     _ = sign_up("bob")
     expect helpers.log_in("bob").delete("/me").status() == 204
+  })
+}
+
+test "an old session needs the password to delete the account" with scenarios {
+  with_server(() => {
+    ann = sign_up("ann")
+    wait(day)
+    expect ann.delete("/me").status() == 403
+    expect ann.call("DELETE", "/me", `{"password":"ann password"}`).status() == 204
   })
 }
 

@@ -3,7 +3,10 @@ import server/scenarios { TestClient, move_clock }
 import ./by_hand { midday, next_dawn, town_of }
 import ./draft
 import ./frame { Mount, Point, X, Y }
-import ./helpers { cut, found, join, pass_days, refusal, short_day, sign_up, wish_for, with_server }
+import ./helpers {
+  cut, found, join, order_with_key, pass_days, refusal, short_day, sign_up, wish_for, with_server,
+}
+import ./main
 import ./samples { coarse, fine }
 import ./state { Seat }
 
@@ -28,6 +31,24 @@ test "orders at the same time can't spend the same coins" with scenarios {
     _ = found(ann, "Orlo")
     statuses = simulate(only: [], () => tasks.map_index(4, _ => cut(ann, 100).status()))
     expect statuses.sorted() == [201, 201, 201, 409] and ann.get("/tower").int_at("coins") == 13
+  })
+}
+
+// This runs many times, each with a different crash, power loss or disk fault inside `simulate`.
+test "whatever fails, an acknowledged order is kept, and a retry isn't charged twice"
+    with scenarios {
+  scenarios.run(main.main, () => {
+    ann = sign_up("ann")
+    _ = found(ann, "Orlo")
+    replies = simulate(() => tasks.map_index(3, i => order_with_key(ann, i)))
+    saved = ann.get("/tower")
+    expect saved.int_at("coins") == 100 - 6 * saved.int_at("wheels.size")
+    for reply in replies {
+      if reply.end is :status(201) { expect saved.contains(reply.body) }
+    }
+
+    expect tasks.map_index(3, i => order_with_key(ann, i).status()) == [201, 201, 201]
+    expect ann.get("/tower").int_at("coins") == 82 and ann.get("/tower").int_at("wheels.size") == 3
   })
 }
 

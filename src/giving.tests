@@ -1,11 +1,12 @@
 import tasks
-import server/scenarios { TestClient, kill, move_clock, start }
+import server/scenarios { Reply, TestClient, day, kill, move_clock, start, wait }
 import ./by_hand { midday, next_dawn, town_of }
 import ./dawn
 import ./helpers {
   cut, found, get_cut, give_wheel, hour_train, in_yard, join, pass_days, put_entry, put_works, rack,
-  refusal, short_day, sign_up, wish_for, with_server,
+  refusal, short_day, sign_up, wish_for, with_key, with_server,
 }
+import ./main
 import ./samples { exact_entry, fine, fine_at }
 import ./staging { open_commission, replace_salvage, wish_for_salvage }
 import ./state { Entered, Seat }
@@ -100,13 +101,39 @@ test "a wheel isn't given by anyone else, from a tower or while dawn is due" wit
 
 test "a gift that's repeated with its key after a restart is only made once" with scenarios {
   with_wheel_to_give((ann, _, _, town) => {
-    keyed = ann.with_header("idempotency-key", "k")
+    keyed = with_key(ann, "k")
     expect give_wheel(keyed, 3).body == gift_in_yard
     kill()
     start([])
     again = give_wheel(keyed, 3)
     expect again.status() == 200 and again.body == gift_in_yard
     expect ann.get("/tower").int_at("coins") == 102 and in_yard(ann, town).last() == 23
+  })
+}
+
+fn give_with_key(client: TestClient, number: Int) -> Reply {
+  give_wheel(with_key(client, "key-{number}"), number)
+}
+
+test "whatever fails, a given wheel is on the rack or in the yard, and is paid for once"
+    with scenarios {
+  scenarios.run(main.main, () => {
+    ann = sign_up("ann")
+    town = found(ann, "Orlo")
+    _ = wish_for(ann, [1, 2])
+    wait(day * 2 + 1s)
+    before = ann.get(town).int_at("yard.size")
+    replies = simulate(() => tasks.map_index(2, i => give_with_key(ann, i + 1)))
+    (saved, yard) = (ann.get("/tower"), ann.get(town))
+    given = 2 - saved.int_at("wheels.size")
+    expect saved.int_at("coins") == 100 + 2 * given and yard.int_at("yard.size") == before + given
+    for reply in replies {
+      if reply.end is :status(200) { expect yard.contains(reply.body) }
+    }
+
+    expect tasks.map_index(2, i => give_with_key(ann, i + 1).int_at("wheel")).sorted() == [13, 14]
+    expect ann.get("/tower").int_at("coins") == 104 and ann.get("/tower").int_at("wheels.size") == 0
+    expect ann.get(town).int_at("yard.size") == before + 2
   })
 }
 

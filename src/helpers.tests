@@ -40,6 +40,10 @@ pub fn log_in(name: Str) -> TestClient {
     .with_login(anonymous().post("/login", "name={name}&password={name}+password", :form))
 }
 
+pub fn with_key(client: TestClient, key: Str) -> TestClient {
+  client.with_header("idempotency-key", key)
+}
+
 // Returns the new town's path.
 pub fn found(client: TestClient, name: Str) -> Text {
   reply = client.post("/towns", json.object().put("town", name).put("tower", name).finish())
@@ -53,6 +57,9 @@ pub fn join(client: TestClient, town: Str, name: Str) -> Reply {
 pub fn cut(client: TestClient, teeth: Int, pitch: Str = "fine") -> Reply {
   client.post("/tower/wheels", json.object().put("teeth", teeth).put("pitch", pitch).finish())
 }
+
+// Orders a pinion, under the key with this number.
+pub fn order_with_key(client: TestClient, i: Int) -> Reply { cut(with_key(client, "key-{i}"), 8) }
 
 pub fn give_wheel(client: TestClient, number: Int) -> Reply {
   client.post("/tower/wheels/{number}/give", "")
