@@ -1,6 +1,6 @@
 // These tests break each rule in `State.rules` on purpose. The routes never do, so nothing else
 // would notice if a rule were weakened or removed. Each test names the rule that has to refuse, or
-// another rule could cover for it.
+// another rule could cover for it. They're under the same headings as in rules.stet.
 import ./by_hand { add_hour_train, midday, next_dawn, town_of, try_change }
 import ./samples { coarse, exact_entry, fine, fine_at, rough_entry }
 import ./sky
@@ -17,6 +17,12 @@ fn two_towers() -> State {
   _ = state.towns.update("t", town => town.commission = ending_on(10))
   state.wheels.put(("t", 1), wheel_of(none))
   state.wheels.put(("t", 2), wheel_of("ann"))
+  state
+}
+
+fn edited(change: fn(edit State)) -> State {
+  var state = two_towers()
+  change(edit state)
   state
 }
 
@@ -71,57 +77,30 @@ fn State.leave(edit self, restorer: Str) {
   for (number, _) in @wheels_of("t", restorer) { @wheels.remove(("t", number)) }
 }
 
-test "a town's days pass one at a time, and never early" {
-  rule = "a town's days pass one at a time, and never early"
-  expect broken_by("", state => state.pass_days(1), next_dawn) is none
-  expect broken_by("", state => state.pass_days(1), next_dawn - 1ms) == rule
-  expect broken_by("", state => state.pass_days(each(0, 2)), next_dawn) == rule
-  expect broken_by("", state => state.edit_town(town => town.day += 1), next_dawn) == rule
-  expect broken_at_dawn(state => state.edit_town(town => town.next_dawn += each(-1s, 1s))) == rule
-  expect broken_by("ann", state => state.edit_town(town => town.day_seconds = 1)) == rule
+// Ann orders wheel 3, whose price is 9 coins.
+fn State.order(edit self, coins: Size = 9, ready_on: Size = 2, seat: Seat? = none) {
+  @wheels.put(("t", 3), Wheel { ..wheel_of("ann"), ready_on, seat })
+  @edit_ann(tower => tower.coins -= coins)
 }
 
-test "a wheel keeps its teeth and its date" {
-  rule = "a wheel keeps its teeth and its date"
-  expect broken_by("ann", state => state.edit_wheel(1, wheel => wheel.gear.teeth = 21)) == rule
-  expect broken_by("ann", state => state.edit_wheel(1, wheel => wheel.ready_on = 0)) == rule
+fn State.pay(edit self, restorer: Str, coins: Int) {
+  expect @towers.update(restorer, tower => {
+    tower.coins += coins
+    tower.earned += coins
+  })
 }
 
-test "a town's sky never changes" {
-  rule = "a town's sky never changes"
-  expect broken_by("ann", state => state.edit_town(town => town.sky.moon.millidays += 1)) == rule
-}
-
-test "only its restorer changes a tower, apart from what dawn pays" {
-  rule = "only its restorer changes a tower, apart from what dawn pays"
-  other = each("bo", "")
-  expect broken_by("ann", state => state.leave("ann")) is none
-  expect broken_by(other, state => state.towers.remove("ann")) == rule
-  expect broken_by(other, state => state.edit_ann(tower => tower.name = "Mine")) == rule
-  expect broken_at_dawn(state => state.edit_ann(tower => tower.coins -= 1)) == rule
-  expect broken_at_dawn(state => state.edit_ann(tower => tower.wishes = [1])) == rule
-}
-
-test "a wheel never passes from its owner" {
-  rule = "a wheel never passes from its owner"
-  user = each("ann", "bo", "")
-  expect broken_by(user, state => state.edit_wheel(2, wheel => wheel.owner = "bo")) == rule
-  expect broken_by(user, state => state.edit_wheel(2, wheel => wheel.owner = none)) == rule
-}
-
-test "only its owner orders, changes or scraps a wheel" {
-  rule = "only its owner orders, changes or scraps a wheel"
-  expect broken_by("ann", state => state.scrap(2)) is none
-  expect broken_by(each("bo", ""), state => state.wheels.remove(("t", 2))) == rule
-  expect broken_by("bo", state => state.wheels.put(("t", 3), wheel_of("ann"))) == rule
-}
-
-test "no move is taken while dawn is due" {
-  _ = two_towers().home_to_change(saved_state.fake_tx("ann", next_dawn - 1ms))
-  expect two_towers().home_to_change(saved_state.fake_tx("ann", next_dawn)) fails error.Error {
-    status: 409,
-    ..,
+// Cy takes a tower.
+fn State.settle_cy(edit self, change: fn(edit Tower)) {
+  var tower = Tower {
+    ..@home("ann").tower,
+    name: "Cy's",
+    set_on: PerDial { hours: 1, moon: 1, seasons: 1 },
   }
+
+  change(edit tower)
+  @towers.put("cy", tower)
+  @edit_town(town => town.queue.push("cy"))
 }
 
 const middle = Seat { at: Point { x: 500, y: 400 }, layer: 1 }
@@ -138,35 +117,90 @@ fn State.move_wheel(edit self, number: Int, seat: Seat?) {
   @edit_wheel(number, wheel => wheel.seat = seat)
 }
 
-test "mounted wheels fit in their frame" {
-  rule = "mounted wheels fit in their frame"
-  edge = Seat { at: Point { x: 10, y: 400 }, layer: 1 }
-  expect broken_by("ann", state => state.move_wheel(2, middle)) is none
-  expect broken_by("ann", state => state.move_wheel(2, edge)) == rule
+// Wheels 11 to 13 have driven Ann's hour dial exactly since yesterday ended.
+fn with_hour_train() -> State { edited(state => add_hour_train(edit state, "ann", 11)) }
+
+// ---- Days ----
+
+test "a town's sky never changes" {
+  rule = "a town's sky never changes"
+  expect broken_by("ann", state => state.edit_town(town => town.sky.moon.millidays += 1)) == rule
 }
 
-const paid_in_full = "dawn pays each tower just what it earned or won"
-
-fn State.pay(edit self, restorer: Str, coins: Int) {
-  expect @towers.update(restorer, tower => {
-    tower.coins += coins
-    tower.earned += coins
-  })
+test "a town's days pass one at a time, and never early" {
+  rule = "a town's days pass one at a time, and never early"
+  expect broken_by("", state => state.pass_days(1), next_dawn) is none
+  expect broken_by("", state => state.pass_days(1), next_dawn - 1ms) == rule
+  expect broken_by("", state => state.pass_days(each(0, 2)), next_dawn) == rule
+  expect broken_by("", state => state.edit_town(town => town.day += 1), next_dawn) == rule
+  expect broken_at_dawn(state => state.edit_town(town => town.next_dawn += each(-1s, 1s))) == rule
+  expect broken_by("ann", state => state.edit_town(town => town.day_seconds = 1)) == rule
 }
 
-test "a tower earns only at dawn, and one day's wages at most" {
-  rule = "a tower earns only at dawn, and one day's wages at most"
-  expect broken_by("ann", state => state.pay("ann", 1)) == rule
-  expect broken_by("", state => state.pay("ann", 1)) is not none
-  expect broken_at_dawn(state => state.pay("ann", 40)) == paid_in_full
-  expect broken_at_dawn(state => state.pay("ann", 41)) == rule
+test "no move counts toward a day that's over" {
+  rule = "no move counts toward a day that's over"
+  expect broken_by("ann", state => state.edit_ann(tower => tower.wishes = [1]), next_dawn - 1ms)
+    is none
+  expect broken_by("ann", state => state.edit_ann(tower => tower.wishes = [1]), next_dawn) == rule
+  expect broken_by("ann", state => state.move_wheel(2, middle), next_dawn) == rule
+  expect broken_by("cy", state => state.settle_cy(_ => {}), next_dawn - 1ms) is none
+  expect broken_by("cy", state => state.settle_cy(_ => {}), next_dawn) == rule
+  expect broken_by("ann", state => state.leave("ann"), next_dawn) is none
 }
 
-test "nobody takes a wheel from the yard before dawn" {
-  rule = "nobody takes a wheel from the yard before dawn"
-  expect broken_by("ann", state => state.edit_wheel(1, wheel => wheel.owner = "ann")) is not none
-  expect broken_by("", state => state.edit_wheel(1, wheel => wheel.owner = "ann")) == rule
-  expect broken_by_draft([1], [], [(1, "ann")]) is none
+test "no move is taken while dawn is due" {
+  _ = two_towers().home_to_change(saved_state.fake_tx("ann", next_dawn - 1ms))
+  expect two_towers().home_to_change(saved_state.fake_tx("ann", next_dawn)) fails error.Error {
+    status: 409,
+    ..,
+  }
+}
+
+// ---- Owning wheels ----
+
+test "a wheel keeps its teeth and its date" {
+  rule = "a wheel keeps its teeth and its date"
+  expect broken_by("ann", state => state.edit_wheel(1, wheel => wheel.gear.teeth = 21)) == rule
+  expect broken_by("ann", state => state.edit_wheel(1, wheel => wheel.ready_on = 0)) == rule
+}
+
+test "a wheel never passes from its owner" {
+  rule = "a wheel never passes from its owner"
+  user = each("ann", "bo", "")
+  expect broken_by(user, state => state.edit_wheel(2, wheel => wheel.owner = "bo")) == rule
+  expect broken_by(user, state => state.edit_wheel(2, wheel => wheel.owner = none)) == rule
+}
+
+test "only its owner orders, changes or scraps a wheel" {
+  rule = "only its owner orders, changes or scraps a wheel"
+  expect broken_by("ann", state => state.scrap(2)) is none
+  expect broken_by(each("bo", ""), state => state.wheels.remove(("t", 2))) == rule
+  expect broken_by("bo", state => state.wheels.put(("t", 3), wheel_of("ann"))) == rule
+}
+
+test "a restorer has 40 wheels at most" {
+  owned = each(39, 40)
+  var stocked =
+    edited(state => for i in 1..owned { state.wheels.put(("t", 100 + i), wheel_of("ann")) })
+  stocked.edit_ann(tower => tower.wishes = [1])
+  rule: Text? = if owned == 40 { "a restorer has 40 wheels at most" } else { none }
+  expect broken_by("ann", state => state.order(), before: stocked) == rule
+  expect broken_at_dawn(state => state.draft(1, "ann"), stocked) == rule
+
+  // Only a full rack is passed over.
+  expect (broken_at_dawn(_ => {}, stocked) is none) == (owned == 40)
+}
+
+// ---- Towers ----
+
+test "only its restorer changes a tower, apart from what dawn pays" {
+  rule = "only its restorer changes a tower, apart from what dawn pays"
+  other = each("bo", "")
+  expect broken_by("ann", state => state.leave("ann")) is none
+  expect broken_by(other, state => state.towers.remove("ann")) == rule
+  expect broken_by(other, state => state.edit_ann(tower => tower.name = "Mine")) == rule
+  expect broken_at_dawn(state => state.edit_ann(tower => tower.coins -= 1)) == rule
+  expect broken_at_dawn(state => state.edit_ann(tower => tower.wishes = [1])) == rule
 }
 
 test "a tower keeps its town and its shafts" {
@@ -175,24 +209,7 @@ test "a tower keeps its town and its shafts" {
   expect broken_by("ann", state => state.edit_ann(tower => tower.arbors.moon.x += 1)) == rule
 }
 
-fn State.settle_cy(edit self, change: fn(edit Tower)) {
-  var tower = Tower {
-    ..@home("ann").tower,
-    name: "Cy's",
-    set_on: PerDial { hours: 1, moon: 1, seasons: 1 },
-  }
-
-  change(edit tower)
-  @towers.put("cy", tower)
-  @edit_town(town => town.queue.push("cy"))
-}
-
-test "a new tower has 100 coins, and no run" {
-  rule = "a new tower has 100 coins, and no run"
-  expect broken_by("cy", state => state.settle_cy(_ => {})) is none
-  expect broken_by("cy", state => state.settle_cy(tower => tower.coins = 101)) == rule
-  expect broken_by("cy", state => state.settle_cy(tower => tower.set_on.seasons = 0)) == rule
-}
+// ---- Names ----
 
 test "a new name has a visible letter or digit" {
   rule = "a new name has a visible letter or digit"
@@ -215,6 +232,68 @@ test "no tower takes the name of another in its town" {
     == rule
 }
 
+// ---- Layouts ----
+
+test "a wheel is only mounted by its owner, in their own tower" {
+  rule = "a wheel is only mounted by its owner, in their own tower"
+  mounted = Wheel { ..wheel_of("ann"), seat: middle }
+  expect broken_by("ann", state => state.order(seat: middle)) == rule
+  expect broken_at_dawn(state => state.wheels.put(("t", 1), mounted)) == rule
+  abroad = edited(state => state.wheels.put(("u", 1), wheel_of("ann")))
+  expect broken_by("ann", state => state.wheels.put(("u", 1), mounted), before: abroad) == rule
+}
+
+test "mounted wheels fit in their frame" {
+  rule = "mounted wheels fit in their frame"
+  edge = Seat { at: Point { x: 10, y: 400 }, layer: 1 }
+  expect broken_by("ann", state => state.move_wheel(2, middle)) is none
+  expect broken_by("ann", state => state.move_wheel(2, edge)) == rule
+}
+
+// ---- Runs ----
+
+test "a new tower has 100 coins, and no run" {
+  rule = "a new tower has 100 coins, and no run"
+  expect broken_by("cy", state => state.settle_cy(_ => {})) is none
+  expect broken_by("cy", state => state.settle_cy(tower => tower.coins = 101)) == rule
+  expect broken_by("cy", state => state.settle_cy(tower => tower.set_on.seasons = 0)) == rule
+}
+
+// Ann has taken the idler out of her hour train today.
+fn with_stopped_train() -> State {
+  var state = with_hour_train()
+  state.move_wheel(12, none)
+  state
+}
+
+test "a new layout restarts no dial, and the last dawn's rates are remembered" {
+  rule = "a new layout restarts no dial, and the last dawn's rates are remembered"
+  (running, stopped) = (with_hour_train(), with_stopped_train())
+  expect broken_by("ann", state => state.move_wheel(12, none), before: running) is none
+  expect broken_by("ann", state => {
+    state.move_wheel(12, none)
+    state.edit_ann(tower => tower.set_on.set(each(Dial.all), 1))
+  }, before: running) == rule
+
+  // The rates aren't noted, are noted too late, are noted again, or are forgotten.
+  expect broken_by(
+    "ann",
+    state => state.edit_wheel(12, wheel => wheel.seat = none),
+    before: running,
+  ) == rule
+  expect broken_by("ann", state => {
+    state.edit_wheel(12, wheel => wheel.seat = none)
+    state.note_rates()
+  }, before: running) == rule
+
+  expect broken_by("ann", state => state.note_rates(), before: stopped) == rule
+  expect broken_by(
+    "ann",
+    state => state.edit_ann(tower => tower.rates_at_last_dawn = none),
+    before: stopped,
+  ) == rule
+}
+
 test "a dial's run only ever starts over from today" {
   rule = "a dial's run only ever starts over from today"
   var later = two_towers()
@@ -230,28 +309,29 @@ test "a dial's run only ever starts over from today" {
   }
 }
 
-test "no move counts toward a day that's over" {
-  rule = "no move counts toward a day that's over"
-  expect broken_by("ann", state => state.edit_ann(tower => tower.wishes = [1]), next_dawn - 1ms)
-    is none
-  expect broken_by("ann", state => state.edit_ann(tower => tower.wishes = [1]), next_dawn) == rule
-  expect broken_by("ann", state => state.move_wheel(2, middle), next_dawn) == rule
-  expect broken_by("cy", state => state.settle_cy(_ => {}), next_dawn - 1ms) is none
-  expect broken_by("cy", state => state.settle_cy(_ => {}), next_dawn) == rule
-  expect broken_by("ann", state => state.leave("ann"), next_dawn) is none
+test "dawn restarts just the dials whose rates differ from the last dawn's" {
+  rule = "dawn restarts just the dials whose rates differ from the last dawn's"
+  set_on = each(PerDial { hours: 1 }, PerDial {}, PerDial { hours: 1, seasons: 1 })
+  forgets_rates = each(true, false)
+  broken = broken_at_dawn(
+    state => state.edit_ann(tower => {
+      tower.set_on = set_on
+      if forgets_rates { tower.rates_at_last_dawn = none }
+    }),
+    with_stopped_train(),
+  )
+
+  expect if set_on == PerDial { hours: 1 } and forgets_rates {
+    broken is none
+  } else {
+    broken == rule
+  }
+
+  // Here no layout was sent.
+  expect broken_at_dawn(state => state.edit_ann(tower => tower.set_on.moon = 1)) == rule
 }
 
-// Ann orders wheel 3, whose price is 9 coins.
-fn State.order(edit self, coins: Size = 9, ready_on: Size = 2, seat: Seat? = none) {
-  @wheels.put(("t", 3), Wheel { ..wheel_of("ann"), ready_on, seat })
-  @edit_ann(tower => tower.coins -= coins)
-}
-
-fn edited(change: fn(edit State)) -> State {
-  var state = two_towers()
-  change(edit state)
-  state
-}
+// ---- The cutter ----
 
 test "a new wheel has to be cut before it's used" {
   rule = "a new wheel has to be cut before it's used"
@@ -294,6 +374,18 @@ test "only a wheel on the rack is scrapped" {
   expect broken_by("ann", state => state.leave("ann"), before: busy) is none
 }
 
+// ---- Pay ----
+
+const paid_in_full = "dawn pays each tower just what it earned or won"
+
+test "a tower earns only at dawn, and one day's wages at most" {
+  rule = "a tower earns only at dawn, and one day's wages at most"
+  expect broken_by("ann", state => state.pay("ann", 1)) == rule
+  expect broken_by("", state => state.pay("ann", 1)) is not none
+  expect broken_at_dawn(state => state.pay("ann", 40)) == paid_in_full
+  expect broken_at_dawn(state => state.pay("ann", 41)) == rule
+}
+
 test "coins only go to the cutter, and come from wages or scrap" {
   rule = "coins only go to the cutter, and come from wages or scrap"
   for coins in [99, 101] {
@@ -317,18 +409,12 @@ test "coins only go to the cutter, and come from wages or scrap" {
   }, next_dawn) is not none
 }
 
-test "a restorer has 40 wheels at most" {
-  owned = each(39, 40)
-  var stocked =
-    edited(state => for i in 1..owned { state.wheels.put(("t", 100 + i), wheel_of("ann")) })
-  stocked.edit_ann(tower => tower.wishes = [1])
-  rule: Text? = if owned == 40 { "a restorer has 40 wheels at most" } else { none }
-  expect broken_by("ann", state => state.order(), before: stocked) == rule
-  expect broken_at_dawn(state => state.draft(1, "ann"), stocked) == rule
-
-  // Only a full rack is passed over.
-  expect (broken_at_dawn(_ => {}, stocked) is none) == (owned == 40)
+test "dawn pays each tower just what it earned or won" {
+  expect broken_at_dawn(state => state.pay("ann", 2), with_hour_train()) is none
+  expect broken_at_dawn(state => state.pay("ann", each(0, 1, 4)), with_hour_train()) == paid_in_full
 }
+
+// ---- The draft ----
 
 // Wheels 1, 4 and 5 are in the yard, and Ann is ahead of Bo.
 fn broken_by_draft(anns_wishes: List<Int>, bos_wishes: List<Int>, given: [(Int, Str)]) -> Text? {
@@ -339,6 +425,13 @@ fn broken_by_draft(anns_wishes: List<Int>, bos_wishes: List<Int>, given: [(Int, 
   })
 
   broken_at_dawn(state => for (number, owner) in given { state.draft(number, owner) }, evening)
+}
+
+test "nobody takes a wheel from the yard before dawn" {
+  rule = "nobody takes a wheel from the yard before dawn"
+  expect broken_by("ann", state => state.edit_wheel(1, wheel => wheel.owner = "ann")) is not none
+  expect broken_by("", state => state.edit_wheel(1, wheel => wheel.owner = "ann")) == rule
+  expect broken_by_draft([1], [], [(1, "ann")]) is none
 }
 
 test "dawn gives a restorer one wheel at most, which they wished for" {
@@ -368,80 +461,6 @@ test "a wheel that you'd have liked better went to someone ahead of you" {
   expect broken_by_draft([2, 1], [], []) == rule
 }
 
-// Wheels 11 to 13 have driven Ann's hour dial exactly since yesterday ended.
-fn with_hour_train() -> State { edited(state => add_hour_train(edit state, "ann", 11)) }
-
-test "dawn pays each tower just what it earned or won" {
-  expect broken_at_dawn(state => state.pay("ann", 2), with_hour_train()) is none
-  expect broken_at_dawn(state => state.pay("ann", each(0, 1, 4)), with_hour_train()) == paid_in_full
-}
-
-test "a wheel is only mounted by its owner, in their own tower" {
-  rule = "a wheel is only mounted by its owner, in their own tower"
-  mounted = Wheel { ..wheel_of("ann"), seat: middle }
-  expect broken_by("ann", state => state.order(seat: middle)) == rule
-  expect broken_at_dawn(state => state.wheels.put(("t", 1), mounted)) == rule
-  abroad = edited(state => state.wheels.put(("u", 1), wheel_of("ann")))
-  expect broken_by("ann", state => state.wheels.put(("u", 1), mounted), before: abroad) == rule
-}
-
-// The same, once she has taken its idler out today.
-fn with_stopped_train() -> State {
-  var state = with_hour_train()
-  state.move_wheel(12, none)
-  state
-}
-
-test "a new layout restarts no dial, and the last dawn's rates are remembered" {
-  rule = "a new layout restarts no dial, and the last dawn's rates are remembered"
-  (running, stopped) = (with_hour_train(), with_stopped_train())
-  expect broken_by("ann", state => state.move_wheel(12, none), before: running) is none
-  expect broken_by("ann", state => {
-    state.move_wheel(12, none)
-    state.edit_ann(tower => tower.set_on.set(each(Dial.all), 1))
-  }, before: running) == rule
-
-  // The rates aren't noted, are noted too late, are noted again, or are forgotten.
-  expect broken_by(
-    "ann",
-    state => state.edit_wheel(12, wheel => wheel.seat = none),
-    before: running,
-  ) == rule
-  expect broken_by("ann", state => {
-    state.edit_wheel(12, wheel => wheel.seat = none)
-    state.note_rates()
-  }, before: running) == rule
-
-  expect broken_by("ann", state => state.note_rates(), before: stopped) == rule
-  expect broken_by(
-    "ann",
-    state => state.edit_ann(tower => tower.rates_at_last_dawn = none),
-    before: stopped,
-  ) == rule
-}
-
-test "dawn restarts just the dials whose rates differ from the last dawn's" {
-  rule = "dawn restarts just the dials whose rates differ from the last dawn's"
-  set_on = each(PerDial { hours: 1 }, PerDial {}, PerDial { hours: 1, seasons: 1 })
-  forgets_rates = each(true, false)
-  broken = broken_at_dawn(
-    state => state.edit_ann(tower => {
-      tower.set_on = set_on
-      if forgets_rates { tower.rates_at_last_dawn = none }
-    }),
-    with_stopped_train(),
-  )
-
-  expect if set_on == PerDial { hours: 1 } and forgets_rates {
-    broken is none
-  } else {
-    broken == rule
-  }
-
-  // Here no layout was sent.
-  expect broken_at_dawn(state => state.edit_ann(tower => tower.set_on.moon = 1)) == rule
-}
-
 test "nobody jumps the queue between dawns" {
   rule = "nobody jumps the queue between dawns"
   expect broken_at_dawn(state => state.edit_town(town => town.queue.reverse())) is none
@@ -449,6 +468,8 @@ test "nobody jumps the queue between dawns" {
   expect broken_by("bo", state => state.edit_town(town => town.queue = ["bo"])) == rule
   expect broken_by("cy", state => state.edit_town(town => town.queue.insert(0, "cy"))) == rule
 }
+
+// ---- Salvage and gifts ----
 
 test "a wheel is salvaged just if it was drafted" {
   rule = "a wheel is salvaged just if it was drafted"
@@ -499,38 +520,7 @@ test "a wheel that's given to the yard arrives today, in place of a salvaged one
     == "coins only go to the cutter, and come from wages or scrap"
 }
 
-const in_turn = "commissions follow one another, and each is open for ten days"
-
-test "an open commission doesn't change" {
-  other: Commission? = each(none, ending_on(11), ending_on(10, 7_251))
-  expect broken_by("ann", state => state.edit_town(town => town.commission = other)) == in_turn
-  expect broken_at_dawn(state => state.edit_town(town => town.commission = other)) == in_turn
-  early = Verdict { commission: ending_on(10) }
-  expect broken_at_dawn(state => state.edit_town(town => town.last_commission = early)) == in_turn
-  expect broken_by("", state => state.towns.put("u", state.home("ann").town)) == in_turn
-}
-
-// Puts the commission that ends with day 1 on record, and opens the next.
-fn State.renew(edit self, next: Commission? = ending_on(11)) {
-  @edit_town(town => {
-    town.last_commission = town.commission.map(commission => Verdict { commission })
-    town.commission = next
-  })
-}
-
-test "dawn opens a commission for ten days, if the last has ended or there was none" {
-  ended: Commission? = each(none, ending_on(1))
-  evening = edited(state => state.edit_town(town => town.commission = ended))
-  expect broken_at_dawn(state => state.renew(), evening) is none
-  expect broken_by("ann", state => state.renew(), before: evening) == in_turn
-  wrong: Commission? =
-    each(ended, none, ending_on(10), ending_on(12), ending_on(11, 1_999), ending_on(11, 20_001))
-  expect broken_at_dawn(state => state.renew(wrong), evening) == in_turn
-
-  unrecorded =
-    broken_at_dawn(state => state.edit_town(town => town.commission = ending_on(11)), evening)
-  expect if ended is none { unrecorded is none } else { unrecorded == in_turn }
-}
+// ---- Entries ----
 
 // Gives the restorer a salvaged wheel for each mount, numbered from `first`. Returns them as an
 // entry.
@@ -601,6 +591,51 @@ fn State.end_entry(edit self, restorer: Str) {
   expect @towers.update(restorer, tower => tower.entry.clear())
 }
 
+test "dawn ends an entry just when it ends its commission" {
+  rule = "dawn ends an entry just when it ends its commission"
+  expect broken_at_dawn(_ => {}, two_entries(2)) is none
+  expect broken_at_dawn(state => state.end_entry("ann"), two_entries(2)) == rule
+  kept = two_entries(1).home(each("ann", "bo"))
+  expect broken_by_judging(state => {
+    expect state.towers.update(kept.restorer, tower => tower.entry = kept.tower.entry)
+  }) == rule
+}
+
+// ---- Commissions ----
+
+const in_turn = "commissions follow one another, and each is open for ten days"
+
+test "an open commission doesn't change" {
+  other: Commission? = each(none, ending_on(11), ending_on(10, 7_251))
+  expect broken_by("ann", state => state.edit_town(town => town.commission = other)) == in_turn
+  expect broken_at_dawn(state => state.edit_town(town => town.commission = other)) == in_turn
+  early = Verdict { commission: ending_on(10) }
+  expect broken_at_dawn(state => state.edit_town(town => town.last_commission = early)) == in_turn
+  expect broken_by("", state => state.towns.put("u", state.home("ann").town)) == in_turn
+}
+
+// Puts the commission that ends with day 1 on record, and opens the next.
+fn State.renew(edit self, next: Commission? = ending_on(11)) {
+  @edit_town(town => {
+    town.last_commission = town.commission.map(commission => Verdict { commission })
+    town.commission = next
+  })
+}
+
+test "dawn opens a commission for ten days, if the last has ended or there was none" {
+  ended: Commission? = each(none, ending_on(1))
+  evening = edited(state => state.edit_town(town => town.commission = ended))
+  expect broken_at_dawn(state => state.renew(), evening) is none
+  expect broken_by("ann", state => state.renew(), before: evening) == in_turn
+  wrong: Commission? =
+    each(ended, none, ending_on(10), ending_on(12), ending_on(11, 1_999), ending_on(11, 20_001))
+  expect broken_at_dawn(state => state.renew(wrong), evening) == in_turn
+
+  unrecorded =
+    broken_at_dawn(state => state.edit_town(town => town.commission = ending_on(11)), evening)
+  expect if ended is none { unrecorded is none } else { unrecorded == in_turn }
+}
+
 fn State.record(edit self, winner: Winner?) {
   @edit_town(town => town.last_commission = Verdict { commission: ending_on(1), winner })
 }
@@ -615,16 +650,6 @@ fn broken_by_judging(make_edit: fn(edit State), evening: State = two_entries(1))
     for number in 21..=24 { state.wheels.remove(("t", number)) }
     make_edit(edit state)
   }, evening)
-}
-
-test "dawn ends an entry just when it ends its commission" {
-  rule = "dawn ends an entry just when it ends its commission"
-  expect broken_at_dawn(_ => {}, two_entries(2)) is none
-  expect broken_at_dawn(state => state.end_entry("ann"), two_entries(2)) == rule
-  kept = two_entries(1).home(each("ann", "bo"))
-  expect broken_by_judging(state => {
-    expect state.towers.update(kept.restorer, tower => tower.entry = kept.tower.entry)
-  }) == rule
 }
 
 test "one prize is paid, to the best entry, as its last day ends" {
