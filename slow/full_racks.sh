@@ -7,4 +7,4 @@ folder=$(mktemp -d)
 trap 'rm -r "$folder"' EXIT
 cd "$folder"
 export PORT="${PORT:-8091}"
-RACK=40 PROGRAM="$top/tmp/main" URL="http://127.0.0.1:$PORT" "$top/test/largest.py"
+RACK=40 PROGRAM="$top/tmp/main" "$top/test/largest.py"

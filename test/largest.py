@@ -2,31 +2,17 @@
 """Runs the built server at its limits: the longest train and the most meshes in each frame, the
 largest wheel, a full town and a yard of gifts.
 """
-import json
 import os
 import re
-import subprocess
 import time
-import urllib.error
-import urllib.request
 from concurrent.futures import ThreadPoolExecutor
 from fractions import Fraction
+
+from server import call, running_server, sign_up
 
 MAX_WHEELS = 40
 MAX_TOWERS = 6
 RACK = int(os.environ.get("RACK", 10))  # Full racks take a minute to draft, so slow/ does those.
-
-
-def call(token, method, path, body=None):
-    headers = {"content-type": "application/json"}
-    if token:
-        headers["authorization"] = f"Bearer {token}"
-    data = None if body is None else json.dumps(body).encode()
-    request = urllib.request.Request(os.environ["URL"] + path, data, headers, method=method)
-    try:
-        return json.load(urllib.request.urlopen(request, timeout=30))
-    except urllib.error.HTTPError as refusal:
-        return json.load(refusal)
 
 
 def fine(teeth, x, y, layer):
@@ -139,8 +125,7 @@ def full_yard(tokens, town):
 
 
 def play():
-    logins = [{"name": f"restorer{i}", "password": "a long password"} for i in range(MAX_TOWERS)]
-    tokens = [call(None, "POST", "/join", login)["token"] for login in logins]
+    tokens = [sign_up(f"restorer{i}") for i in range(MAX_TOWERS)]
     tower = call(tokens[0], "POST", "/towns", {"town": "𠮷" * 40, "tower": "Old Tom"})
     town = f"/towns/{tower['town']}"
     for i, token in enumerate(tokens[1:]):
@@ -165,12 +150,5 @@ def play():
     full_yard(tokens, town)
 
 
-server = subprocess.Popen(
-    [os.environ["PROGRAM"]], env={**os.environ, "DAY_SECONDS": "1"}, stdout=subprocess.PIPE
-)
-try:
-    assert server.stdout.readline(), "the server didn't start"
+with running_server(DAY_SECONDS="1"):
     play()
-finally:
-    server.terminate()
-    server.wait()
